@@ -1,0 +1,41 @@
+// The routes for host models, each of which has a throttle table.
+import error
+import json { Json }
+import server/http { Created, Reply, Request, Response, SignedIn }
+import server/verbs { Verbs }
+import ./paging { Listing, Wanted }
+import ./state { Model, database }
+import ./throttle { Name, Table }
+
+pub fn add_routes(edit router: http.Router<Text>) {
+  router.write("POST /models", create)
+  router.read("GET /models", list)
+  router.read("GET /models/:id", show)
+}
+
+data NewModel is Json { name: Name, states: Table }
+data ModelView is Json { id: Text, name: Text, states: Table }
+
+fn view(id: Str, model: Model) -> ModelView {
+  ModelView { id, name: model.name, states: model.states }
+}
+
+fn create(caller: SignedIn<Text>, request: Request, new: NewModel) -> Response {
+  database.write(request, caller, (state, tx) => {
+    id = tx.new_id()
+    model = Model { name: new.name, states: new.states }
+    state.models.insert((tx.user_id, id), model)
+    Created(view(id, model)).respond()
+  })
+}
+
+fn list(caller: SignedIn<Text>, request: Request, wanted: Wanted) -> Listing<ModelView> {
+  database.read(request, state => {
+    rows = state.models.all().under(caller.id)
+    paging.listing(rows.page(wanted.from, wanted.limit, ((_, id), model) => view(id, model)))
+  })
+}
+
+fn show(caller: SignedIn<Text>, request: Request, id: Str) -> ModelView {
+  database.read(request, state => view(id, error.found(state.models.get((caller.id, id)))))
+}

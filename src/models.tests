@@ -1,0 +1,35 @@
+import server/scenarios { kill, start }
+import ./scenes { add_model, sign_up, with_server }
+
+with scenarios
+
+test "a model's table outlasts a crash" {
+  with_server(() => {
+    ann = sign_up("ann")
+    id = add_model(ann).text_at("id")
+    kill()
+    start([])
+    expect ann.get("/models").text_at("items.0.id") == id
+    expect ann.get("/models/{id}").json_at("states.1")
+      == `{"name":"hot","enter_celsius":90,"exit_celsius":80,"throttled":true}`
+  })
+}
+
+test "a table that makes no sense is refused" {
+  with_server(() => {
+    ann = sign_up("ann")
+    hot = `{"name":"hot","enter_celsius":90,"exit_celsius":80}`
+    for states in [
+      "",
+      hot.replace("80", "90"),
+      hot.replace("80", "91"),
+      hot.replace("90", "90000"),
+      "{hot},{hot}",
+      "{hot},{hot.replace("90", "85")}",
+    ] {
+      expect ann.post("/models", "\{\"name\":\"rack\",\"states\":[{states}]}").status() == 400
+    }
+
+    expect ann.get("/models").int_at("items.size") == 0
+  })
+}

@@ -1,0 +1,25 @@
+// Helpers for the tests that run the real server on a simulated network, disk and clock.
+import server/scenarios { Reply, TestClient, anonymous, as_user }
+import ./main
+
+pub fn with_server(scene: fn()) { scenarios.run(main.main, scene) }
+
+pub fn sign_up(name: Str) -> TestClient {
+  as_user(name).with_login(anonymous().post("/join", "name={name}&password={name}+password", :form))
+}
+
+pub fn log_in(name: Str) -> TestClient {
+  as_user(name)
+    .with_login(anonymous().post("/login", "name={name}&password={name}+password", :form))
+}
+
+// Adds a model that's warm from 70 to 65, hot from 90 to 80 and critical from 100 to 95.
+// Warm isn't throttled.
+pub fn add_model(manager: TestClient) -> Reply {
+  states = [
+    `{"name":"warm","enter_celsius":70,"exit_celsius":65,"throttled":false}`,
+    `{"name":"hot","enter_celsius":90,"exit_celsius":80}`,
+    `{"name":"critical","enter_celsius":100,"exit_celsius":95}`,
+  ].join(",")
+  manager.post("/models", "\{\"name\":\"{manager.name} rack\",\"states\":[{states}]}")
+}

@@ -1,0 +1,42 @@
+// These tests break each rule in `State.rules` on purpose. The routes never do, so nothing else
+// would notice if a rule were weakened or removed.
+import ./throttle { ThrottleState }
+
+fn add_model(edit state: State, manager: Str, id: Str) {
+  hot = ThrottleState { name: "hot", enter_celsius: 90.0, exit_celsius: 80.0 }
+  state.models.put((manager, id), Model { name: "rack", states: [hot] })
+}
+
+// Ann has the model "m".
+fn anns_fleet() -> State {
+  var state = State {}
+  add_model(edit state, "ann", "m")
+  state
+}
+
+// Returns whether the rules let `user_id` make this edit to Ann's fleet.
+fn is_allowed(user_id: Str, make_edit: fn(edit State)) -> Bool {
+  before = anns_fleet()
+  var after = copy before, tx = saved_state.fake_tx(user_id, Moment.epoch())
+  make_edit(edit after)
+  saved_state.run_rules(before, after, edit tx)
+  tx.broken_rule is none
+}
+
+test "a manager changes only their own models" {
+  expect is_allowed("ann", state => add_model(edit state, "ann", "other"))
+  expect not is_allowed("bo", state => add_model(edit state, "ann", "other"))
+  expect not is_allowed("bo", state => state.models.remove(("ann", "m")))
+}
+
+test "a manager has at most 1,000 models" {
+  expect is_allowed("ann", state => for i in 1..1_000 { add_model(edit state, "ann", "{i}") })
+  expect not is_allowed("ann", state => for i in 0..1_000 { add_model(edit state, "ann", "{i}") })
+}
+
+test "a removed manager's fleet is deleted, and nobody else's is" {
+  var state = anns_fleet(), tx = saved_state.fake_tx("ann", Moment.epoch())
+  add_model(edit state, "bo", "m")
+  state.remove_member(edit tx, "ann")
+  expect state.models.all().keys() == [("bo", "m")]
+}
