@@ -1,4 +1,5 @@
 // Values that the tests of the pure modules share.
+import ./replay { Sample, Span }
 import ./throttle { Table, ThrottleState }
 
 pub fn three_states() -> Table {
@@ -7,4 +8,14 @@ pub fn three_states() -> Table {
     ThrottleState { name: "hot", enter_celsius: 90.0, exit_celsius: 80.0 },
     ThrottleState { name: "critical", enter_celsius: 100.0, exit_celsius: 95.0 },
   ]
+}
+
+// The time that's `n` minutes after Monday 2027-02-01 began.
+pub fn minute(n: Int) -> Moment { Moment.from_seconds(1_801_440_000) + 1m * n }
+
+pub fn minutes(start: Int, end: Int) -> Span { Span { start: minute(start), end: minute(end) } }
+
+// Makes a sample of each minute and temperature.
+pub fn samples(readings: [(Int, Int)]) -> List<Sample> {
+  readings.map(((n, celsius)) => Sample { time: minute(n), celsius: F64(celsius) })
 }
