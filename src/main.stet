@@ -10,12 +10,14 @@ import server/http
 import server/members
 import server/saved_state
 import ./accounts
+import ./hosts
 import ./models
 import ./state { database }
 
 fn add_routes(edit router: http.Router<Text>) {
   accounts.add_routes(edit router)
   models.add_routes(edit router)
+  hosts.add_routes(edit router)
   router.health("/healthz", () => true)
 }
 

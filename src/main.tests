@@ -3,14 +3,14 @@ import server/access_test { Customer }
 import server/request_search
 import server/scenarios { anonymous }
 import server/two_worlds
-import ./scenes { add_model, log_in, sign_up, with_server }
+import ./scenes { add_host, log_in, sign_up, with_server }
 
 with scenarios
 
 // If one of these tests can't make a request to a route work, send that route one here.
 fn set_up_customer(name: Str) -> Customer {
   (manager, spare) = (sign_up(name), log_in(name))
-  _ = add_model(manager)
+  _ = add_host(manager)
   Customer { people: [manager], leavers: [(spare, spare.new_request("POST", "/logout", ""))] }
 }
 
@@ -26,6 +26,6 @@ test "no sequence of requests breaks a rule" (seed: request_search.Seed) {
 test "nobody else can tell that Ann has a fleet" {
   two_worlds.run(with_server, worlds => {
     (ann, bo) = (sign_up("ann"), set_up_customer("bo").people[0])
-    _ = worlds.secretly(owner: ann, outsiders: [bo, anonymous()], () => add_model(ann))
+    _ = worlds.secretly(owner: ann, outsiders: [bo, anonymous()], () => add_host(ann))
   })
 }

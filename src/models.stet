@@ -11,6 +11,7 @@ pub fn add_routes(edit router: http.Router<Text>) {
   router.write("POST /models", create)
   router.read("GET /models", list)
   router.read("GET /models/:id", show)
+  router.write("DELETE /models/:id", delete)
 }
 
 data NewModel is Json { name: Name, states: Table }
@@ -38,4 +39,16 @@ fn list(caller: SignedIn<Text>, request: Request, wanted: Wanted) -> Listing<Mod
 
 fn show(caller: SignedIn<Text>, request: Request, id: Str) -> ModelView {
   database.read(request, state => view(id, error.found(state.models.get((caller.id, id)))))
+}
+
+fn delete(caller: SignedIn<Text>, request: Request, id: Str) -> Response {
+  database.write(request, caller, (state, tx) => {
+    if not state.models.has((tx.user_id, id)) { fail error.not_found() }
+    if state.hosts.count_by(it => it.model_id, id) > 0 {
+      fail error.conflict("a host still has this model", code: "in_use")
+    }
+
+    state.models.remove((tx.user_id, id))
+    http.empty(204)
+  })
 }

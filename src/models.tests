@@ -1,5 +1,5 @@
 import server/scenarios { kill, start }
-import ./scenes { add_model, sign_up, with_server }
+import ./scenes { add_host, add_model, sign_up, with_server }
 
 with scenarios
 
@@ -31,5 +31,14 @@ test "a table that makes no sense is refused" {
     }
 
     expect ann.get("/models").int_at("items.size") == 0
+  })
+}
+
+test "a model can be deleted only if no host has it" {
+  with_server(() => {
+    ann = sign_up("ann")
+    expect ann.delete("/models/{add_host(ann).text_at("model_id")}").status() == 409
+    expect ann.delete("/models/{add_model(ann).text_at("id")}").status() == 204
+    expect ann.get("/models").int_at("items.size") == 1
   })
 }

@@ -1,4 +1,5 @@
 // Helpers for the tests that run the real server on a simulated network, disk and clock.
+import json
 import server/scenarios { Reply, TestClient, anonymous, as_user }
 import ./main
 
@@ -22,4 +23,19 @@ pub fn add_model(manager: TestClient) -> Reply {
     `{"name":"critical","enter_celsius":100,"exit_celsius":95}`,
   ].join(",")
   manager.post("/models", "\{\"name\":\"{manager.name} rack\",\"states\":[{states}]}")
+}
+
+pub fn host_json(name: Str, model_id: Str, period: Str = "day") -> Text {
+  json.object()
+    .put("name", "{name} rig")
+    .put("model_id", model_id)
+    .put("owner_email", "{name}@example.com")
+    .put("period", period)
+    .put("budget_seconds", 600)
+    .finish()
+}
+
+// Adds a model, and a host whose budget is ten minutes.
+pub fn add_host(manager: TestClient, period: Str = "day") -> Reply {
+  manager.post("/hosts", host_json(manager.name, add_model(manager).text_at("id"), period))
 }

@@ -1,12 +1,38 @@
 // The stored data, and the rules that every change to it has to pass.
+import smtp
 import server/saved_state { Tx }
 import server/store
+import ./calendar { PeriodKind }
 import ./throttle { Name, Table }
 
 pub data Model { name: Name, states: Table }
 
+pub type Email = Text
+  where smtp.Address.parse_international(it) is not none, "must be an email address"
+
+pub type BudgetSeconds = Int where it >= 0
+
+pub data Host {
+  manager: Text,
+  name: Name,
+  model_id: Text,
+  owner_email: Email,
+  period: PeriodKind,
+  budget_seconds: BudgetSeconds,
+}
+
+pub data HostIndexes { manager: store.Index<Text>, model_id: store.Index<Text> }
+
+pub HostIndexes is store.Indexes<Text, Host> {
+  fn add_keys(edit self, _id: Text, host: Host) {
+    @manager.add(host.manager)
+    @model_id.add(host.model_id)
+  }
+}
+
 pub type State {
   pub models: store.Table<(Text, Text), Model> = store.Table(),  // by manager and id
+  pub hosts: store.Table<Text, Host, store.InMemory, HostIndexes> = store.Table(),
 }
 
 pub State is store.Tables
@@ -14,10 +40,13 @@ pub State is store.Tables
 pub const database = saved_state.Database<State>.new()
 
 const max_models = 1_000
+const max_hosts = 10_000
 
 // Deletes a removed manager's fleet. The library calls it as that manager.
 pub fn State.remove_member(edit self, edit tx: Tx, _member_id: Str) {
-  State { models: _ } = self  // A new table won't compile until it's listed here.
+  State { models: _, hosts: _ } = self  // A new table won't compile until it's listed here.
+  for id in @hosts.all_with_key(it => it.manager, tx.user_id).keys() { @hosts.remove(id) }
+
   _ = @models.remove_range(:under(tx.user_id))
 }
 
@@ -25,15 +54,36 @@ pub State is saved_state.Stored {
   keeps_members = true
 
   fn rules(before: State, after: State, edit tx: Tx) {
-    State { models } = after  // A new table won't compile until it's listed here.
+    State { models, hosts } = after  // A new table won't compile until it's listed here.
 
     own_models = models.all_changes(before.models, ((manager, _), _, _) => manager == tx.user_id)
     tx.guard_rule("a manager changes only their own models", own_models)
+
+    own_hosts = hosts.all_old_rows(before.hosts, host => host.manager == tx.user_id)
+      and hosts.all_new_values(before.hosts, host => host.manager, id => id == tx.user_id)
+    tx.guard_rule("a manager changes only their own hosts", own_hosts)
+
+    has_model = hosts.all_new_values(
+      before.hosts,
+      host => (host.manager, host.model_id),
+      key => models.has(key),
+    )
+      and models.all_changes(
+        before.models,
+        ((_, id), was, _) => was is none or hosts.count_by(it => it.model_id, id) == 0,
+      )
+    tx.guard_rule("a host's model stays as it is", has_model)
 
     tx.guard_rule(
       "a manager has at most 1,000 models",
       models.count_under(tx.user_id) <= max_models,
       message: "You have too many models.",
+    )
+
+    tx.guard_rule(
+      "a manager has at most 10,000 hosts",
+      hosts.count_by(it => it.manager, tx.user_id) <= max_hosts,
+      message: "You have too many hosts.",
     )
   }
 }

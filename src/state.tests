@@ -7,10 +7,22 @@ fn add_model(edit state: State, manager: Str, id: Str) {
   state.models.put((manager, id), Model { name: "rack", states: [hot] })
 }
 
-// Ann has the model "m".
+fn add_host(edit state: State, manager: Str, id: Str, model_id: Str = "m") {
+  state.hosts.put(id, Host {
+    manager,
+    name: "rig",
+    model_id,
+    owner_email: "owner@example.com",
+    period: :day,
+    budget_seconds: 60,
+  })
+}
+
+// Ann has the host "h", whose model is "m".
 fn anns_fleet() -> State {
   var state = State {}
   add_model(edit state, "ann", "m")
+  add_host(edit state, "ann", "h")
   state
 }
 
@@ -26,7 +38,22 @@ fn is_allowed(user_id: Str, make_edit: fn(edit State)) -> Bool {
 test "a manager changes only their own models" {
   expect is_allowed("ann", state => add_model(edit state, "ann", "other"))
   expect not is_allowed("bo", state => add_model(edit state, "ann", "other"))
-  expect not is_allowed("bo", state => state.models.remove(("ann", "m")))
+}
+
+test "a manager changes only their own hosts" {
+  expect is_allowed("ann", state => state.hosts.remove("h"))
+  expect not is_allowed("bo", state => state.hosts.remove("h"))
+  expect not is_allowed("bo", state => add_host(edit state, "ann", "other"))
+}
+
+test "a host's model stays as it is" {
+  expect not is_allowed("ann", state => state.models.remove(("ann", "m")))
+  expect not is_allowed("ann", state => add_host(edit state, "ann", "other", model_id: "missing"))
+}
+
+test "a manager has at most 10,000 hosts" {
+  expect is_allowed("ann", state => for i in 1..10_000 { add_host(edit state, "ann", "{i}") })
+  expect not is_allowed("ann", state => for i in 0..10_000 { add_host(edit state, "ann", "{i}") })
 }
 
 test "a manager has at most 1,000 models" {
@@ -37,6 +64,7 @@ test "a manager has at most 1,000 models" {
 test "a removed manager's fleet is deleted, and nobody else's is" {
   var state = anns_fleet(), tx = saved_state.fake_tx("ann", Moment.epoch())
   add_model(edit state, "bo", "m")
+  add_host(edit state, "bo", "bo's")
   state.remove_member(edit tx, "ann")
-  expect state.models.all().keys() == [("bo", "m")]
+  expect state.models.all().keys() == [("bo", "m")] and state.hosts.all().keys() == ["bo's"]
 }

@@ -1,0 +1,63 @@
+// The routes by which a manager keeps their hosts.
+import error
+import json { Json }
+import server/http { Created, Reply, Request, Response, SignedIn }
+import server/verbs { Verbs }
+import ./access
+import ./calendar { PeriodKind }
+import ./paging { Listing, Wanted }
+import ./state { BudgetSeconds, Email, Host, database }
+import ./throttle { Name }
+
+pub fn add_routes(edit router: http.Router<Text>) {
+  router.write("POST /hosts", create)
+  router.read("GET /hosts", list)
+  router.read("GET /hosts/:id", show)
+}
+
+data NewHost is Json {
+  name: Name,
+  model_id: Text,
+  owner_email: Email,
+  period: PeriodKind,
+  budget_seconds: BudgetSeconds,
+}
+
+data HostView is Json {
+  id: Text,
+  name: Text,
+  model_id: Text,
+  owner_email: Text,
+  period: PeriodKind,
+  budget_seconds: Int,
+}
+
+fn view(id: Str, host: Host) -> HostView {
+  Host { name, model_id, owner_email, period, budget_seconds, .. } = host
+  HostView { id, name, model_id, owner_email, period, budget_seconds }
+}
+
+fn create(caller: SignedIn<Text>, request: Request, new: NewHost) -> Response {
+  database.write(request, caller, (state, tx) => {
+    NewHost { name, model_id, owner_email, period, budget_seconds } = new
+    if not state.models.has((tx.user_id, model_id)) {
+      fail error.bad_request("you have no model with that id", code: "unknown_model")
+    }
+
+    id = tx.new_id()
+    host = Host { manager: tx.user_id, name, model_id, owner_email, period, budget_seconds }
+    state.hosts.insert(id, host)
+    Created(view(id, host)).respond()
+  })
+}
+
+fn list(caller: SignedIn<Text>, request: Request, wanted: Wanted) -> Listing<HostView> {
+  database.read(request, state => {
+    rows = state.hosts.all_with_key(it => it.manager, caller.id)
+    paging.listing(rows.page(wanted.from, wanted.limit, (id, host) => view(id, host)))
+  })
+}
+
+fn show(caller: SignedIn<Text>, request: Request, id: Str) -> HostView {
+  database.read(request, state => view(id, access.managed_host(state, caller.id, id)))
+}
