@@ -5,6 +5,9 @@ import server/members
 import server/verbs { Verbs }
 import ./state { database, State }
 
+// This long after logging in, a manager has to send their password to make a key or to leave.
+pub const password_grace = 10m
+
 pub fn add_routes(edit router: http.Router<Text>) {
   router.write("POST /logout", log_out)
 
@@ -31,8 +34,7 @@ fn log_out(caller: SignedIn<Text>, request: Request) -> Response {
   members.log_out(request, caller, database)
 }
 
-// Ten minutes after logging in, a member has to send their password to do this.
 fn leave(caller: SignedIn<Text>, request: Request) -> Response {
   password = account.password_if_sent(request)
-  members.delete_account(request, caller, password, database, password_grace: 600s)
+  members.delete_account(request, caller, password, database, password_grace)
 }

@@ -11,6 +11,8 @@ import server/members
 import server/saved_state
 import ./accounts
 import ./hosts
+import ./keys
+import ./logs
 import ./models
 import ./state { database }
 
@@ -18,6 +20,8 @@ fn add_routes(edit router: http.Router<Text>) {
   accounts.add_routes(edit router)
   models.add_routes(edit router)
   hosts.add_routes(edit router)
+  keys.add_routes(edit router)
+  logs.add_routes(edit router)
   router.health("/healthz", () => true)
 }
 

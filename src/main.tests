@@ -3,15 +3,20 @@ import server/access_test { Customer }
 import server/request_search
 import server/scenarios { anonymous }
 import server/two_worlds
-import ./scenes { add_host, log_in, sign_up, with_server }
+import ./scenes { add_model, add_rig, log_in, sign_up, with_server }
 
 with scenarios
 
 // If one of these tests can't make a request to a route work, send that route one here.
 fn set_up_customer(name: Str) -> Customer {
   (manager, spare) = (sign_up(name), log_in(name))
-  _ = add_host(manager)
-  Customer { people: [manager], leavers: [(spare, spare.new_request("POST", "/logout", ""))] }
+  rig = add_rig(manager)
+  _ = rig.upload([(0, 95), (20, 50)])
+  _ = rig.get("/logs")
+  Customer {
+    people: [manager, rig.host],
+    leavers: [(spare, spare.new_request("POST", "/logout", ""))],
+  }
 }
 
 test "each route keeps managers apart" {
@@ -25,7 +30,14 @@ test "no sequence of requests breaks a rule" (seed: request_search.Seed) {
 
 test "nobody else can tell that Ann has a fleet" {
   two_worlds.run(with_server, worlds => {
-    (ann, bo) = (sign_up("ann"), set_up_customer("bo").people[0])
-    _ = worlds.secretly(owner: ann, outsiders: [bo, anonymous()], () => add_host(ann))
+    (ann, bo) = (sign_up("ann"), sign_up("bo"))
+    rig = add_rig(bo)
+    _ = bo.delete("{rig.path}/logs/{rig.upload([(0, 95), (20, 50)]).text_at("id")}")
+    _ = bo.delete("/models/{add_model(bo).text_at("id")}")
+    _ = worlds.secretly(
+      owner: ann,
+      outsiders: [bo, rig.host, anonymous()],
+      () => add_rig(ann).upload([(0, 95), (20, 50)]),
+    )
   })
 }

@@ -1,6 +1,7 @@
 // Helpers for the tests that run the real server on a simulated network, disk and clock.
 import json
 import server/scenarios { Reply, TestClient, anonymous, as_user }
+import ./fixtures
 import ./main
 
 pub fn with_server(scene: fn()) { scenarios.run(main.main, scene) }
@@ -39,3 +40,28 @@ pub fn host_json(name: Str, model_id: Str, period: Str = "day") -> Text {
 pub fn add_host(manager: TestClient, period: Str = "day") -> Reply {
   manager.post("/hosts", host_json(manager.name, add_model(manager).text_at("id"), period))
 }
+
+// A host, with its manager's client and its own.
+pub data Rig { manager: TestClient, path: Text, host: TestClient }
+
+pub fn new_key(manager: TestClient, host_path: Str) -> TestClient {
+  key = manager.post("{host_path}/key", `{}`).text_at("key")
+  as_user("{manager.name}'s host").with_header("authorization", "Bearer {key}")
+}
+
+pub fn add_rig(manager: TestClient, period: Str = "day") -> Rig {
+  path = "/hosts/{add_host(manager, period).text_at("id")}"
+  Rig { manager, path, host: new_key(manager, path) }
+}
+
+// Writes a log with these minutes since 2027-02-01 and temperatures.
+pub fn log_text(readings: [(Int, Int)]) -> Text {
+  rows = fixtures.samples(readings).map(sample => "{sample.time},{sample.celsius}\n")
+  "time,celsius\n{rows.join("")}"
+}
+
+pub fn Rig.upload(self, readings: [(Int, Int)]) -> Reply {
+  @host.post("/logs", log_text(readings), :text)
+}
+
+pub fn Rig.get(self, path: Str) -> Reply { @manager.get("{@path}{path}") }

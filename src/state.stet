@@ -1,8 +1,11 @@
 // The stored data, and the rules that every change to it has to pass.
 import smtp
+import server/api_keys
+import server/attachments
 import server/saved_state { Tx }
 import server/store
 import ./calendar { PeriodKind }
+import ./replay { Span }
 import ./throttle { Name, Table }
 
 pub data Model { name: Name, states: Table }
@@ -30,9 +33,20 @@ pub HostIndexes is store.Indexes<Text, Host> {
   }
 }
 
+pub data Log { file: attachments.File, uploaded_at: Moment, sample_count: Size, span: Span }
+
+pub data LogIndexes { start: store.Index<(Text, Moment)> }
+
+pub LogIndexes is store.Indexes<(Text, Text), Log> {
+  fn add_keys(edit self, key: (Text, Text), log: Log) { @start.add((key.0, log.span.start)) }
+}
+
 pub type State {
   pub models: store.Table<(Text, Text), Model> = store.Table(),  // by manager and id
   pub hosts: store.Table<Text, Host, store.InMemory, HostIndexes> = store.Table(),
+
+  // By host and the file's SHA-256, so a host has each log once.
+  pub logs: store.Table<(Text, Text), Log, store.InMemory, LogIndexes> = store.Table(),
 }
 
 pub State is store.Tables
@@ -44,17 +58,23 @@ const max_hosts = 10_000
 
 // Deletes a removed manager's fleet. The library calls it as that manager.
 pub fn State.remove_member(edit self, edit tx: Tx, _member_id: Str) {
-  State { models: _, hosts: _ } = self  // A new table won't compile until it's listed here.
-  for id in @hosts.all_with_key(it => it.manager, tx.user_id).keys() { @hosts.remove(id) }
+  // A new table won't compile until it's listed here.
+  State { models: _, hosts: _, logs: _ } = self
+  for id in @hosts.all_with_key(it => it.manager, tx.user_id).keys() {
+    api_keys.revoke_team_keys(edit tx, id)
+    @hosts.remove(id)
+    _ = @logs.remove_range(:under(id))
+  }
 
   _ = @models.remove_range(:under(tx.user_id))
 }
 
 pub State is saved_state.Stored {
   keeps_members = true
+  keeps_files = true
 
   fn rules(before: State, after: State, edit tx: Tx) {
-    State { models, hosts } = after  // A new table won't compile until it's listed here.
+    State { models, hosts, logs: _ } = after  // A new table won't compile until it's listed here.
 
     own_models = models.all_changes(before.models, ((manager, _), _, _) => manager == tx.user_id)
     tx.guard_rule("a manager changes only their own models", own_models)

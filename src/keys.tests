@@ -1,0 +1,31 @@
+import server/scenarios { wait }
+import ./scenes { Rig, add_rig, new_key, sign_up, with_server }
+
+with scenarios
+
+fn can_upload(rig: Rig) -> Bool { rig.upload([(0, 50), (1, 50)]).status() != 401 }
+
+test "a key ends when it's replaced or revoked, or its manager leaves" {
+  with_server(() => {
+    ann = sign_up("ann")
+    (rig, other) = (add_rig(ann), add_rig(ann))
+    rekeyed = Rig { ..rig, host: new_key(ann, rig.path) }
+    expect can_upload(rekeyed) and not can_upload(rig)
+
+    expect ann.delete("{rig.path}/key").status() == 204
+    expect can_upload(other) and not can_upload(rekeyed)
+
+    expect ann.delete("/me").status() == 204
+    wait(5s)
+    expect not can_upload(other)
+  })
+}
+
+test "an old session needs the password to make a key" {
+  with_server(() => {
+    rig = add_rig(sign_up("ann"))
+    wait(11m)
+    expect rig.manager.post("{rig.path}/key", `{}`).status() == 403
+    expect rig.manager.post("{rig.path}/key", `{"password":"ann password"}`).status() == 201
+  })
+}

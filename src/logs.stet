@@ -1,0 +1,103 @@
+// The routes for temperature logs. A host uploads them, and its manager can get them back.
+import error
+import json { Json }
+import streams
+import server/attachments
+import server/http { Request, Response, SignedIn }
+import server/verbs { Verbs }
+import ./access
+import ./log_file
+import ./paging { Listing, Wanted }
+import ./replay { Span }
+import ./state { Log, State, database }
+
+const max_log_bytes = 16 << 20
+
+pub fn add_routes(edit router: http.Router<Text>) {
+  from_host = http.Options { caller_kinds: ["team_key"], max_body: max_log_bytes }
+  router.with(from_host, group => group.write("POST /logs", upload))
+  router.read("GET /hosts/:id/logs", list)
+  router.stream("GET /hosts/:id/logs/:log_id", download)
+  router.write("DELETE /hosts/:id/logs/:log_id", delete)
+}
+
+data LogView is Json {
+  id: Text,
+  uploaded_at: Moment,
+  bytes: Int,
+  samples: Int,
+  first_sample: Moment,
+  last_sample: Moment,
+}
+
+fn view(log: Log) -> LogView {
+  LogView {
+    id: log.file.sha256,
+    uploaded_at: log.uploaded_at,
+    bytes: log.file.blob.size,
+    samples: log.sample_count,
+    first_sample: log.span.start,
+    last_sample: log.span.end,
+  }
+}
+
+fn upload(caller: SignedIn<Text>, request: Request, body: http.Body) -> Response {
+  host_id = access.uploading_host(database.members(), caller)
+  now = Clock.now()
+  samples = request.compute(() => Frozen.of(log_file.read(body.bytes, now)))
+  span = Span { start: samples[0].time, end: samples[samples.size - 1].time }
+
+  var position: Size = 0
+  attachments.create(
+    caller,
+    host_id,
+    database.upload_folder(),
+    max_log_bytes,
+    () => streams.next_from(body.bytes, edit position),
+    database,
+    (state, tx, file) => {
+      _ = error.found(state.hosts.get(host_id))
+      if state.logs.get((host_id, file.sha256)) is some(earlier) {
+        return http.json_of(200, view(earlier))
+      }
+
+      log = Log { file, uploaded_at: tx.now, sample_count: samples.size, span }
+      state.logs.insert((host_id, file.sha256), log)
+      http.json_of(201, view(log))
+    },
+  )
+}
+
+fn list(caller: SignedIn<Text>, request: Request, id: Str, wanted: Wanted) -> Listing<LogView> {
+  database.read(request, state => {
+    _ = access.managed_host(state, caller.id, id)
+    rows = state.logs.all_by(it => it.start).under(id).reversed()
+    paging.listing(rows.page(wanted.from, wanted.limit, (_, log) => view(log)))
+  })
+}
+
+fn managed_log(state: State, manager: Str, host_id: Str, log_id: Str) -> Log {
+  _ = access.managed_host(state, manager, host_id)
+  error.found(state.logs.get((host_id, log_id)))
+}
+
+fn download(caller: SignedIn<Text>, edit out: http.Stream, request: Request, id: Str, log_id: Str) {
+  log = database.read(request, state => managed_log(state, caller.id, id, log_id))
+  attachments.send(
+    request,
+    database.upload_folder(),
+    log.file,
+    "text/csv",
+    "{log_id}.csv",
+    edit out,
+  )
+}
+
+// This frees the file's share of the host's quota.
+fn delete(caller: SignedIn<Text>, request: Request, id: Str, log_id: Str) -> Response {
+  database.write(request, caller, (state, tx) => {
+    _ = managed_log(state, tx.user_id, id, log_id)
+    state.logs.remove((id, log_id))
+    http.empty(204)
+  })
+}
