@@ -19,3 +19,6 @@ pub fn minutes(start: Int, end: Int) -> Span { Span { start: minute(start), end:
 pub fn samples(readings: [(Int, Int)]) -> List<Sample> {
   readings.map(((n, celsius)) => Sample { time: minute(n), celsius: F64(celsius) })
 }
+
+// A temperature near the thresholds of `three_states`.
+pub type Reading = Int where 60 <= it <= 105

@@ -1,0 +1,88 @@
+// A host's history is a row of segments that never overlap. Each is a part of one log, and is kept
+// so that it can be replayed again, since a log that arrives late may change the state it begins
+// in.
+import ./log_file { Samples }
+import ./replay { Position, Replay, Sample, Span }
+import ./throttle { Level, Table, next_level }
+
+// `start` is where the replay begins, which is at the first sample or shortly before it.
+pub data Segment { start: Position, samples: Samples }
+
+// Makes a segment that has nothing before it.
+pub fn Segment.new(states: Table, samples: [Sample]) -> Segment {
+  Segment { start: Position { sample: samples[0], level: 0 }, samples: thinned(states, samples) }
+}
+
+// The time that its own samples cover.
+pub fn Segment.span(self) -> Span {
+  Span { start: @samples[0].time, end: @samples[@samples.size - 1].time }
+}
+
+pub fn Segment.replay(self, states: Table) -> Replay { replay.replay(states, @start, @samples) }
+
+// A gap between logs that's this short is a sample interval. In a longer one, the host may have
+// been off.
+pub const max_gap = 5m
+
+// Returns where its replay should begin, given where the segment before it ended.
+pub fn Segment.start_after(self, previous_end: Position) -> Position {
+  first = @samples[0]
+  if first.time - previous_end.sample.time <= max_gap { return previous_end }
+  Position { sample: first, level: previous_end.level }
+}
+
+// This keeps a segment quick to replay.
+const max_intervals = 4_096
+
+// Returns the parts of a log that cover only new time, as the indexes of their first and last
+// samples. `covered` is in order of time.
+pub fn new_parts(samples: [Sample], covered: [Span]) -> List<(Size, Size)> {
+  var parts = List<(Size, Size)>(), next_covered = 0
+  for last in 1..samples.size {
+    first = last - 1
+    while covered.get(next_covered) is some(span) and span.end <= samples[first].time {
+      next_covered += 1
+    }
+
+    if covered.get(next_covered) is some(span) and span.start < samples[last].time { continue }
+    if edit parts.last() is some(part) and part.1 == first and last - part.0 <= max_intervals {
+      part.1 = last
+    } else {
+      parts.push((first, last))
+    }
+  }
+
+  parts
+}
+
+// Drops the samples that make no difference to a replay, whatever state it begins in. That leaves
+// each one that could change the state, those at either end of a day, and the hottest between each
+// two of those, so that a stretch's peak is right in any period.
+fn thinned(states: Table, samples: [Sample]) -> List<Sample> {
+  var kept = List<Sample>(), ends_in_peak = false
+  var possible_levels: List<Level> = List.filled_by(states.size + 1, level => Level(level))
+  for i, sample in samples {
+    var is_needed =
+      not (is_same_day(samples.get(i - 1), sample) and is_same_day(samples.get(i + 1), sample))
+    for edit level in possible_levels {
+      next = next_level(states, level, sample.celsius)
+      if next != level { is_needed = true }
+      level = next
+    }
+
+    possible_levels.dedup()
+    if is_needed or not ends_in_peak {
+      kept.push(sample)
+    } else if sample.celsius > kept[kept.size - 1].celsius {
+      kept[kept.size - 1] = sample
+    }
+
+    ends_in_peak = not is_needed
+  }
+
+  kept
+}
+
+fn is_same_day(neighbor: Sample?, sample: Sample) -> Bool {
+  neighbor is some(other) and other.time.round_down(24h) == sample.time.round_down(24h)
+}
