@@ -1,5 +1,5 @@
 // Values that the tests of the pure modules share.
-import ./replay { Sample, Span }
+import ./replay { Ranking, Sample, Span, Stretch }
 import ./throttle { Table, ThrottleState }
 
 pub fn three_states() -> Table {
@@ -22,3 +22,9 @@ pub fn samples(readings: [(Int, Int)]) -> List<Sample> {
 
 // A temperature near the thresholds of `three_states`.
 pub type Reading = Int where 60 <= it <= 105
+
+pub fn worst_stretches(stretches: [Stretch], window: Span) -> List<Stretch> {
+  var ranking = Ranking { window }
+  ranking.add(stretches)
+  ranking.worst()
+}

@@ -10,6 +10,7 @@ import ./log_file
 import ./paging { Listing, Wanted }
 import ./replay { Span }
 import ./state { Log, State, database }
+import ./totals
 
 const max_log_bytes = 16 << 20
 
@@ -56,13 +57,14 @@ fn upload(caller: SignedIn<Text>, request: Request, body: http.Body) -> Response
     () => streams.next_from(body.bytes, edit position),
     database,
     (state, tx, file) => {
-      _ = error.found(state.hosts.get(host_id))
+      host = error.found(state.hosts.get(host_id))
       if state.logs.get((host_id, file.sha256)) is some(earlier) {
         return http.json_of(200, view(earlier))
       }
 
       log = Log { file, uploaded_at: tx.now, sample_count: samples.size, span }
       state.logs.insert((host_id, file.sha256), log)
+      _ = totals.add_log(edit state, host_id, host, samples)
       http.json_of(201, view(log))
     },
   )
@@ -93,7 +95,7 @@ fn download(caller: SignedIn<Text>, edit out: http.Stream, request: Request, id:
   )
 }
 
-// This frees the file's share of the host's quota.
+// This frees the file's share of the host's quota. The time that it counted stays counted.
 fn delete(caller: SignedIn<Text>, request: Request, id: Str, log_id: Str) -> Response {
   database.write(request, caller, (state, tx) => {
     _ = managed_log(state, tx.user_id, id, log_id)

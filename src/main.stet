@@ -14,6 +14,7 @@ import ./hosts
 import ./keys
 import ./logs
 import ./models
+import ./periods
 import ./state { database }
 
 fn add_routes(edit router: http.Router<Text>) {
@@ -22,6 +23,7 @@ fn add_routes(edit router: http.Router<Text>) {
   hosts.add_routes(edit router)
   keys.add_routes(edit router)
   logs.add_routes(edit router)
+  periods.add_routes(edit router)
   router.health("/healthz", () => true)
 }
 

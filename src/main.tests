@@ -13,6 +13,7 @@ fn set_up_customer(name: Str) -> Customer {
   rig = add_rig(manager)
   _ = rig.upload([(0, 95), (20, 50)])
   _ = rig.get("/logs")
+  _ = rig.get("/periods/2027-02-01")
   Customer {
     people: [manager, rig.host],
     leavers: [(spare, spare.new_request("POST", "/logout", ""))],

@@ -17,7 +17,7 @@ pub data Stretch { span: Span, level: Level, peak_celsius: Celsius }
 pub data Replay { end: Position, stretches: List<Stretch> }
 
 // The interval between two samples is spent in the state that the earlier one left the host in.
-// Each throttled interval is a stretch of its own here, and `worst_stretches` joins them.
+// Each throttled interval is a stretch of its own here, and a `Ranking` joins them.
 pub fn replay(states: Table, start: Position, samples: [Sample]) -> Replay {
   var position = start, stretches = List<Stretch>()
   for sample in samples {
@@ -49,22 +49,33 @@ pub fn time_within(stretches: [Stretch], window: Span) -> Duration {
 
 const max_worst = 5
 
-// Returns the longest stretches inside the window, longest first. Ties go to the earlier one.
-// `stretches` has to be in order of time.
-pub fn worst_stretches(stretches: [Stretch], window: Span) -> List<Stretch> {
-  var joined = List<Stretch>()
+// Finds the longest stretches inside a window, without keeping them all. `latest` may still grow.
+pub data Ranking { window: Span, longest: List<Stretch> = [], latest: Stretch? = none }
+
+// Stretches have to be added in order of time.
+pub fn Ranking.add(edit self, stretches: [Stretch]) {
   for stretch in stretches {
-    part = stretch.cut_to(window) else continue
-    if edit joined.last() is some(last) and last.span.end == part.span.start {
-      last.span.end = part.span.end
-      last.level = max(last.level, part.level)
-      if part.peak_celsius > last.peak_celsius { last.peak_celsius = part.peak_celsius }
+    part = stretch.cut_to(@window) else continue
+    if edit @latest is some(latest) and latest.span.end == part.span.start {
+      latest.span.end = part.span.end
+      latest.level = max(latest.level, part.level)
+      if part.peak_celsius > latest.peak_celsius { latest.peak_celsius = part.peak_celsius }
     } else {
-      joined.push(part)
+      @rank_latest()
+      @latest = part
     }
   }
+}
 
-  joined.sort_by(stretch => -stretch.span.length())
-  joined.truncate(max_worst)
-  joined
+fn Ranking.rank_latest(edit self) {
+  latest = @latest.take() else return
+  place = @longest.count(stretch => stretch.span.length() >= latest.span.length())
+  @longest.insert(place, latest)
+  @longest.truncate(max_worst)
+}
+
+// Returns the longest first. A tie goes to the earlier one.
+pub fn Ranking.worst(take self) -> List<Stretch> {
+  @rank_latest()
+  @longest
 }

@@ -1,4 +1,4 @@
-import ./fixtures { minutes, samples, three_states }
+import ./fixtures { minutes, samples, three_states, worst_stretches }
 
 fn stretches_of(readings: [(Int, Int)]) -> List<Stretch> {
   log = samples(readings)

@@ -1,5 +1,5 @@
-import ./fixtures { Reading, minutes, samples, three_states }
-import ./replay { time_within, worst_stretches }
+import ./fixtures { Reading, minutes, samples, three_states, worst_stretches }
+import ./replay { time_within }
 
 // Makes a sample for each minute from 0 through `last`.
 fn steady(last: Int) -> List<Sample> { samples(List.filled_by(last + 1, n => (n, 95))) }

@@ -1,11 +1,13 @@
 // The stored data, and the rules that every change to it has to pass.
 import smtp
+import time { Date }
 import server/api_keys
 import server/attachments
 import server/saved_state { Tx }
 import server/store
 import ./calendar { PeriodKind }
 import ./replay { Span }
+import ./segment { Segment }
 import ./throttle { Name, Table }
 
 pub data Model { name: Name, states: Table }
@@ -41,17 +43,32 @@ pub LogIndexes is store.Indexes<(Text, Text), Log> {
   fn add_keys(edit self, key: (Text, Text), log: Log) { @start.add((key.0, log.span.start)) }
 }
 
+pub type Total = Duration where it >= 0s
+
+pub data Period { throttled: Total = 0s, budget_seconds: BudgetSeconds }
+
 pub type State {
   pub models: store.Table<(Text, Text), Model> = store.Table(),  // by manager and id
   pub hosts: store.Table<Text, Host, store.InMemory, HostIndexes> = store.Table(),
 
   // By host and the file's SHA-256, so a host has each log once.
   pub logs: store.Table<(Text, Text), Log, store.InMemory, LogIndexes> = store.Table(),
+
+  // By host and the time of the first sample.
+  pub segments: store.Table<(Text, Moment), Segment> = store.Table(),
+
+  // By host and first day.
+  pub periods: store.Table<(Text, Date), Period> = store.Table(),
 }
 
 pub State is store.Tables
 
 pub const database = saved_state.Database<State>.new()
+
+pub fn State.table_of(self, host: Host) -> Table {
+  model = @models.get((host.manager, host.model_id)) else panic("a host's model is never removed")
+  model.states
+}
 
 const max_models = 1_000
 const max_hosts = 10_000
@@ -59,14 +76,25 @@ const max_hosts = 10_000
 // Deletes a removed manager's fleet. The library calls it as that manager.
 pub fn State.remove_member(edit self, edit tx: Tx, _member_id: Str) {
   // A new table won't compile until it's listed here.
-  State { models: _, hosts: _, logs: _ } = self
+  State { models: _, hosts: _, logs: _, segments: _, periods: _ } = self
   for id in @hosts.all_with_key(it => it.manager, tx.user_id).keys() {
     api_keys.revoke_team_keys(edit tx, id)
     @hosts.remove(id)
     _ = @logs.remove_range(:under(id))
+    _ = @segments.remove_range(:under(id))
+    _ = @periods.remove_range(:under(id))
   }
 
   _ = @models.remove_range(:under(tx.user_id))
+}
+
+// Whether the segment at `key` covers `span` without running into its neighbors.
+fn State.has_room_for(self, key: (Text, Moment), span: Span) -> Bool {
+  earlier = @segments.all().under(key.0).before(key).reversed().limit(1).values()
+  later = @segments.all().under(key.0).after(key).limit(1).keys()
+  key.1 == span.start
+    and earlier.all(segment => segment.span().end <= span.start)
+    and later.all(((_, start)) => span.end <= start)
 }
 
 pub State is saved_state.Stored {
@@ -74,7 +102,8 @@ pub State is saved_state.Stored {
   keeps_files = true
 
   fn rules(before: State, after: State, edit tx: Tx) {
-    State { models, hosts, logs: _ } = after  // A new table won't compile until it's listed here.
+    // A new table won't compile until it's listed here.
+    State { models, hosts, logs: _, segments, periods: _ } = after
 
     own_models = models.all_changes(before.models, ((manager, _), _, _) => manager == tx.user_id)
     tx.guard_rule("a manager changes only their own models", own_models)
@@ -93,6 +122,12 @@ pub State is saved_state.Stored {
         ((_, id), was, _) => was is none or hosts.count_by(it => it.model_id, id) == 0,
       )
     tx.guard_rule("a host's model stays as it is", has_model)
+
+    no_overlap = segments.all_changes(
+      before.segments,
+      (key, _, now) => now is not some(segment) or after.has_room_for(key, segment.span()),
+    )
+    tx.guard_rule("no time is in two of a host's segments", no_overlap)
 
     tx.guard_rule(
       "a manager has at most 1,000 models",

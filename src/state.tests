@@ -1,5 +1,6 @@
 // These tests break each rule in `State.rules` on purpose. The routes never do, so nothing else
 // would notice if a rule were weakened or removed.
+import ./fixtures { minute, samples, three_states }
 import ./throttle { ThrottleState }
 
 fn add_model(edit state: State, manager: Str, id: Str) {
@@ -49,6 +50,24 @@ test "a manager changes only their own hosts" {
 test "a host's model stays as it is" {
   expect not is_allowed("ann", state => state.models.remove(("ann", "m")))
   expect not is_allowed("ann", state => add_host(edit state, "ann", "other", model_id: "missing"))
+}
+
+fn add_segment(edit state: State, start: Int, end: Int) {
+  state.segments.put(
+    ("h", minute(start)),
+    Segment(three_states(), samples([(start, 95), (end, 95)])),
+  )
+}
+
+test "no time is in two of a host's segments" {
+  expect is_allowed(
+    "ann",
+    state => for start in [0, 10, 20] { add_segment(edit state, start, start + 10) },
+  )
+  expect not is_allowed(
+    "ann",
+    state => for start in [0, 9] { add_segment(edit state, start, start + 10) },
+  )
 }
 
 test "a manager has at most 10,000 hosts" {

@@ -49,3 +49,7 @@ pub fn next_level(states: Table, level: Level, celsius: Celsius) -> Level {
 pub fn is_throttled(states: Table, level: Level) -> Bool {
   level > 0 and states[level - 1].throttled
 }
+
+pub fn state_name(states: Table, level: Level) -> Text {
+  if level == 0 { "normal" } else { states[level - 1].name }
+}

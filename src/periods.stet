@@ -1,0 +1,82 @@
+// The routes that show a host's throttled time in each budget period.
+import error
+import json { Json }
+import time { Date }
+import server/http { Request, SignedIn }
+import server/verbs { Verbs }
+import ./access
+import ./paging { Listing, Wanted }
+import ./replay { Stretch }
+import ./state { Host, Period, database }
+import ./throttle { Table }
+import ./totals
+
+pub fn add_routes(edit router: http.Router<Text>) {
+  router.read("GET /hosts/:id/periods", list)
+  router.read("GET /hosts/:id/periods/:day", show)
+}
+
+data PeriodView is Json {
+  start: Moment,
+  end: Moment,
+  throttled_seconds: time.Seconds,
+  budget_seconds: Int,
+  worst_stretches: List<StretchView>? = none,
+}
+
+data StretchView is Json {
+  start: Moment,
+  end: Moment,
+  seconds: time.Seconds,
+  hottest_state: Text,
+  peak_celsius: F64,
+}
+
+fn view(host: Host, first_day: Date, period: Period) -> PeriodView {
+  span = host.period.span(first_day)
+  PeriodView {
+    start: span.start,
+    end: span.end,
+    throttled_seconds: period.throttled,
+    budget_seconds: period.budget_seconds,
+  }
+}
+
+fn stretch_view(states: Table, stretch: Stretch) -> StretchView {
+  Stretch { span, level, peak_celsius } = stretch
+  StretchView {
+    start: span.start,
+    end: span.end,
+    seconds: span.length(),
+    hottest_state: throttle.state_name(states, level),
+    peak_celsius,
+  }
+}
+
+fn list(caller: SignedIn<Text>, request: Request, id: Str, wanted: Wanted) -> Listing<PeriodView> {
+  database.read(request, state => {
+    host = access.managed_host(state, caller.id, id)
+    rows = state.periods.all().under(id).reversed()
+    paging.listing(
+      rows.page(
+        wanted.from,
+        wanted.limit,
+        ((_, first_day), period) => view(host, first_day, period),
+      )
+    )
+  })
+}
+
+// `day` is any day in the period.
+fn show(caller: SignedIn<Text>, request: Request, id: Str, day: Date) -> PeriodView {
+  database.read(request, state => {
+    host = access.managed_host(state, caller.id, id)
+    first_day = host.period.first_day(day)
+    period = error.found(state.periods.get((id, first_day)))
+    worst = totals.worst_stretches(state, id, host, first_day)
+    PeriodView {
+      ..view(host, first_day, period),
+      worst_stretches: worst.map(stretch => stretch_view(state.table_of(host), stretch)),
+    }
+  })
+}

@@ -1,0 +1,75 @@
+import tasks
+import server/scenarios
+import ./scenes { add_rig, log_text, sign_up, with_server }
+
+with scenarios
+
+test "a period shows its total and its worst stretches" {
+  with_server(() => {
+    rig = add_rig(sign_up("ann"))
+    _ = rig.upload([(-3, 91), (2, 101), (4, 85), (5, 79), (6, 85), (1500, 20)])
+    periods = rig.get("/periods")
+    expect [0, 1, 2].map(i => periods.int_at("items.{i}.throttled_seconds")) == [0, 300, 180]
+    expect rig.get("/periods/2027-02-01").json_at("worst_stretches")
+      == `[{"start":"2027-02-01T00:00:00.000Z","end":"2027-02-01T00:05:00.000Z","seconds":300,"hottest_state":"critical","peak_celsius":101}]`
+    expect rig.get("/periods/2027-02-03").status() == 404
+  })
+}
+
+test "a week and a month each have one total" {
+  with_server(() => {
+    ann = sign_up("ann")
+    for (period, total) in [("week", 3m), ("month", 7m)] {
+      rig = add_rig(ann, period)
+      _ = rig.upload([(0, 95), (1, 20), (10_078, 95), (10_084, 20)])
+      expect rig.throttled() == total
+      expect rig.get("/periods/2027-02-07").text_at("start") == "2027-02-01T00:00:00.000Z"
+    }
+  })
+}
+
+test "a log isn't counted again if it's resent, reworded, grown or deleted" {
+  with_server(() => {
+    rig = add_rig(sign_up("ann"))
+    log: List<(Int, Int)> = [(0, 95), (4, 85)]
+    id = rig.upload(log).text_at("id")
+    expect rig.upload(log).status() == 200
+    expect rig.host.post("/logs", log_text(log).replace("\n", "\r\n"), :text).status() == 201
+    expect rig.manager.delete("{rig.path}/logs/{id}").status() == 204
+    expect rig.throttled() == 4m
+    expect rig.upload(log).status() == 201
+    expect rig.throttled() == 4m
+
+    _ = rig.upload([(0, 95), (4, 85), (7, 20)])
+    expect rig.throttled() == 7m
+  })
+}
+
+test "the state carries over a long gap, which counts nothing until a late log fills it" {
+  with_server(() => {
+    rig = add_rig(sign_up("ann"))
+    _ = rig.upload([(0, 95), (1, 95)])
+    _ = rig.upload([(100, 85), (102, 85)])
+    expect rig.throttled() == 3m
+
+    // The host cooled down in between, so at 85 it was never throttled again.
+    _ = rig.upload([(2, 70), (99, 70)])
+    expect rig.throttled() == 2m
+  })
+}
+
+test "logs that arrive together are each counted once" {
+  with_server(() => {
+    rig = add_rig(sign_up("ann"))
+    logs: List<List<(Int, Int)>> = [
+      [(0, 95), (2, 85)],
+      [(0, 95), (2, 85)],
+      [(3, 85), (5, 85)],
+      [(2, 85), (3, 85), (5, 85)],
+    ]
+    statuses =
+      simulate(only: [], () => tasks.map_index(logs.size, i => rig.upload(logs[i]).status()))
+    expect statuses.sorted() == [200, 201, 201, 201]
+    expect rig.throttled() == 5m
+  })
+}
