@@ -20,7 +20,7 @@ pub fn log_in(name: Str) -> TestClient {
 pub fn add_model(manager: TestClient) -> Reply {
   states = [
     `{"name":"warm","enter_celsius":70,"exit_celsius":65,"throttled":false}`,
-    `{"name":"hot","enter_celsius":90,"exit_celsius":80}`,
+    `{"name":"hot","enter_celsius":90,"exit_celsius":80,"throttled":true}`,
     `{"name":"critical","enter_celsius":100,"exit_celsius":95}`,
   ].join(",")
   manager.post("/models", "\{\"name\":\"{manager.name} rack\",\"states\":[{states}]}")
