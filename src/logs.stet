@@ -6,6 +6,7 @@ import server/attachments
 import server/http { Request, Response, SignedIn }
 import server/verbs { Verbs }
 import ./access
+import ./alerts
 import ./log_file
 import ./paging { Listing, Wanted }
 import ./replay { Span }
@@ -64,7 +65,10 @@ fn upload(caller: SignedIn<Text>, request: Request, body: http.Body) -> Response
 
       log = Log { file, uploaded_at: tx.now, sample_count: samples.size, span }
       state.logs.insert((host_id, file.sha256), log)
-      _ = totals.add_log(edit state, host_id, host, samples)
+      for first_day in totals.add_log(edit state, host_id, host, samples) {
+        alerts.raise_if_due(edit state, edit tx, host_id, host, first_day)
+      }
+
       http.json_of(201, view(log))
     },
   )

@@ -7,7 +7,7 @@ import server/verbs { Verbs }
 import ./access
 import ./paging { Listing, Wanted }
 import ./replay { Stretch }
-import ./state { Host, Period, database }
+import ./state { Host, Period, State, database }
 import ./throttle { Table }
 import ./totals
 
@@ -21,8 +21,11 @@ data PeriodView is Json {
   end: Moment,
   throttled_seconds: time.Seconds,
   budget_seconds: Int,
+  alert: AlertView?,
   worst_stretches: List<StretchView>? = none,
 }
+
+data AlertView is Json { raised_at: Moment }
 
 data StretchView is Json {
   start: Moment,
@@ -32,13 +35,16 @@ data StretchView is Json {
   peak_celsius: F64,
 }
 
-fn view(host: Host, first_day: Date, period: Period) -> PeriodView {
+fn view(state: State, host_id: Str, host: Host, first_day: Date, period: Period) -> PeriodView {
   span = host.period.span(first_day)
   PeriodView {
     start: span.start,
     end: span.end,
     throttled_seconds: period.throttled,
     budget_seconds: period.budget_seconds,
+    alert: state.alerts.read((host_id, first_day), alert => AlertView {
+      raised_at: alert.raised_at,
+    }),
   }
 }
 
@@ -61,7 +67,7 @@ fn list(caller: SignedIn<Text>, request: Request, id: Str, wanted: Wanted) -> Li
       rows.page(
         wanted.from,
         wanted.limit,
-        ((_, first_day), period) => view(host, first_day, period),
+        ((_, first_day), period) => view(state, id, host, first_day, period),
       )
     )
   })
@@ -75,7 +81,7 @@ fn show(caller: SignedIn<Text>, request: Request, id: Str, day: Date) -> PeriodV
     period = error.found(state.periods.get((id, first_day)))
     worst = totals.worst_stretches(state, id, host, first_day)
     PeriodView {
-      ..view(host, first_day, period),
+      ..view(state, id, host, first_day, period),
       worst_stretches: worst.map(stretch => stretch_view(state.table_of(host), stretch)),
     }
   })

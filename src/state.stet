@@ -6,7 +6,7 @@ import server/attachments
 import server/saved_state { Tx }
 import server/store
 import ./calendar { PeriodKind }
-import ./replay { Span }
+import ./replay { Span, Stretch }
 import ./segment { Segment }
 import ./throttle { Name, Table }
 
@@ -47,6 +47,12 @@ pub type Total = Duration where it >= 0s
 
 pub data Period { throttled: Total = 0s, budget_seconds: BudgetSeconds }
 
+// A total that just equals its budget hasn't passed it.
+pub fn Period.is_over_budget(self) -> Bool { @throttled > Duration.from_seconds(@budget_seconds) }
+
+// That a period passed its budget, with how things stood then.
+pub data Alert { raised_at: Moment, period: Period, worst: List<Stretch> }
+
 pub type State {
   pub models: store.Table<(Text, Text), Model> = store.Table(),  // by manager and id
   pub hosts: store.Table<Text, Host, store.InMemory, HostIndexes> = store.Table(),
@@ -57,8 +63,9 @@ pub type State {
   // By host and the time of the first sample.
   pub segments: store.Table<(Text, Moment), Segment> = store.Table(),
 
-  // By host and first day.
+  // Both by host and the period's first day.
   pub periods: store.Table<(Text, Date), Period> = store.Table(),
+  pub alerts: store.Table<(Text, Date), Alert> = store.Table(),
 }
 
 pub State is store.Tables
@@ -76,13 +83,14 @@ const max_hosts = 10_000
 // Deletes a removed manager's fleet. The library calls it as that manager.
 pub fn State.remove_member(edit self, edit tx: Tx, _member_id: Str) {
   // A new table won't compile until it's listed here.
-  State { models: _, hosts: _, logs: _, segments: _, periods: _ } = self
+  State { models: _, hosts: _, logs: _, segments: _, periods: _, alerts: _ } = self
   for id in @hosts.all_with_key(it => it.manager, tx.user_id).keys() {
     api_keys.revoke_team_keys(edit tx, id)
     @hosts.remove(id)
     _ = @logs.remove_range(:under(id))
     _ = @segments.remove_range(:under(id))
     _ = @periods.remove_range(:under(id))
+    _ = @alerts.remove_range(:under(id))
   }
 
   _ = @models.remove_range(:under(tx.user_id))
@@ -103,7 +111,7 @@ pub State is saved_state.Stored {
 
   fn rules(before: State, after: State, edit tx: Tx) {
     // A new table won't compile until it's listed here.
-    State { models, hosts, logs: _, segments, periods: _ } = after
+    State { models, hosts, logs: _, segments, periods, alerts } = after
 
     own_models = models.all_changes(before.models, ((manager, _), _, _) => manager == tx.user_id)
     tx.guard_rule("a manager changes only their own models", own_models)
@@ -128,6 +136,25 @@ pub State is saved_state.Stored {
       (key, _, now) => now is not some(segment) or after.has_room_for(key, segment.span()),
     )
     tx.guard_rule("no time is in two of a host's segments", no_overlap)
+
+    none_missed = periods.all_changes(
+      before.periods,
+      (key, _, now) => now is not some(period) or not period.is_over_budget() or alerts.has(key),
+    )
+    tx.guard_rule("a period that's over its budget has an alert", none_missed)
+
+    none_false = alerts.all_changes(
+      before.alerts,
+      (key, was, _) => was is not none
+        or (periods.get(key) is some(period) and period.is_over_budget()),
+    )
+    tx.guard_rule("only a period that's over its budget gets an alert", none_false)
+
+    alerts_stay = alerts.all_changes(
+      before.alerts,
+      ((host_id, _), was, now) => was is none or (now is none and not hosts.has(host_id)),
+    )
+    tx.guard_rule("an alert lasts as long as its host", alerts_stay)
 
     tx.guard_rule(
       "a manager has at most 1,000 models",

@@ -29,7 +29,10 @@ fn anns_fleet() -> State {
 
 // Returns whether the rules let `user_id` make this edit to Ann's fleet.
 fn is_allowed(user_id: Str, make_edit: fn(edit State)) -> Bool {
-  before = anns_fleet()
+  is_allowed_from(anns_fleet(), user_id, make_edit)
+}
+
+fn is_allowed_from(before: State, user_id: Str, make_edit: fn(edit State)) -> Bool {
   var after = copy before, tx = saved_state.fake_tx(user_id, Moment.epoch())
   make_edit(edit after)
   saved_state.run_rules(before, after, edit tx)
@@ -68,6 +71,34 @@ test "no time is in two of a host's segments" {
     "ann",
     state => for start in [0, 9] { add_segment(edit state, start, start + 10) },
   )
+}
+
+fn day() -> (Text, Date) { ("h", time.date(minute(0))) }
+
+fn set_total(edit state: State, throttled: Total, has_alert: Bool) {
+  period = Period { throttled, budget_seconds: 60 }
+  state.periods.put(day(), period)
+  if has_alert {
+    state.alerts.put(day(), Alert { raised_at: minute(0), period, worst: [] })
+  }
+}
+
+test "a period gets an alert exactly when it's over its budget" {
+  total = each(59s, 60s, 60s + 1us)
+  has_alert = each(false, true)
+  expect is_allowed("ann", state => set_total(edit state, total, has_alert))
+    == (has_alert == (total > 60s))
+}
+
+test "an alert lasts as long as its host" {
+  var alerted = anns_fleet()
+  set_total(edit alerted, 2m, has_alert: true)
+  expect not is_allowed_from(alerted, "ann", state => state.alerts.remove(day()))
+  expect not is_allowed_from(alerted, "ann", state => set_total(edit state, 3m, has_alert: true))
+  expect is_allowed_from(alerted, "ann", state => {
+    state.hosts.remove("h")
+    state.alerts.remove(day())
+  })
 }
 
 test "a manager has at most 10,000 hosts" {
