@@ -23,6 +23,7 @@ test "a host needs its manager's model, an address, a known period and a budget"
       ("@", " at "),
       (".com", `.com\r\nBcc: a@b.c`),
       ("day", "year"),
+      (" rig", `\nrig`),
       (":600", ":-1"),
     ] {
       expect ann.post("/hosts", host.replace(good, bad)).status() == 400

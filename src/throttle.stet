@@ -2,7 +2,11 @@
 import json { Json }
 
 pub type Celsius = F64 where -273.15 <= it <= 1000.0
-pub type Name = Text where 1 <= it.char_count() <= 100
+
+// Names go into mails, so they can't have line breaks or other control characters.
+pub type Name = Text
+  where 1 <= it.char_count() <= 100 and not it.chars.any(c => c.is_unsafe_to_print()),
+    "must be 1 to 100 printable characters"
 
 pub data ThrottleState is Json {
   name: Name,
