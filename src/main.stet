@@ -13,17 +13,21 @@ import ./accounts
 import ./hosts
 import ./keys
 import ./logs
+import ./mailer { Mailer }
 import ./models
 import ./periods
 import ./state { database }
 
-fn add_routes(edit router: http.Router<Text>) {
+fn add_routes(edit router: http.Router<Text>, alert_mailer: Mailer) {
+  from alert_mailer
+
   accounts.add_routes(edit router)
   models.add_routes(edit router)
   hosts.add_routes(edit router)
   keys.add_routes(edit router)
   logs.add_routes(edit router)
   periods.add_routes(edit router)
+  router.background(() => alert_mailer.run())
   router.health("/healthz", () => true)
 }
 
@@ -43,17 +47,19 @@ fn main() {
 
   // Check the settings first, since opening the data may upgrade it, and that can't be undone.
   http_config.validate(host)
+  _ = mailer.from_settings()
   with saved_state.Store = database.open() {
     // Up to four cores serve requests. They share what's provided above, and each has its own
     // copy of anything that's created inside this call.
     cores.each(config.core_count(port), _ => {
+      alert_mailer = mailer.from_settings()
       http.serve(
         host,
         port,
         http_config,
         sign_in,
         http.coded_errors,
-        add_routes,
+        router => add_routes(edit router, alert_mailer),
         store: database.upkeep(),
       )
     })

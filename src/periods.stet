@@ -7,7 +7,7 @@ import server/verbs { Verbs }
 import ./access
 import ./paging { Listing, Wanted }
 import ./replay { Stretch }
-import ./state { Host, Period, State, database }
+import ./state { Delivery, Host, Period, State, database }
 import ./throttle { Table }
 import ./totals
 
@@ -25,7 +25,7 @@ data PeriodView is Json {
   worst_stretches: List<StretchView>? = none,
 }
 
-data AlertView is Json { raised_at: Moment }
+data AlertView is Json { raised_at: Moment, mail: Delivery }
 
 data StretchView is Json {
   start: Moment,
@@ -44,6 +44,7 @@ fn view(state: State, host_id: Str, host: Host, first_day: Date, period: Period)
     budget_seconds: period.budget_seconds,
     alert: state.alerts.read((host_id, first_day), alert => AlertView {
       raised_at: alert.raised_at,
+      mail: alert.delivery,
     }),
   }
 }

@@ -50,8 +50,17 @@ pub data Period { throttled: Total = 0s, budget_seconds: BudgetSeconds }
 // A total that just equals its budget hasn't passed it.
 pub fn Period.is_over_budget(self) -> Bool { @throttled > Duration.from_seconds(@budget_seconds) }
 
+// What has become of an alert's mail. With `:unconfirmed`, the relay may have accepted it, and with
+// `:failed`, it certainly hasn't.
+pub type Delivery = waiting | unconfirmed | sent | failed
+
 // That a period passed its budget, with how things stood then.
-pub data Alert { raised_at: Moment, period: Period, worst: List<Stretch> }
+pub data Alert {
+  raised_at: Moment,
+  period: Period,
+  worst: List<Stretch>,
+  delivery: Delivery = :waiting,
+}
 
 pub type State {
   pub models: store.Table<(Text, Text), Model> = store.Table(),  // by manager and id
@@ -108,6 +117,7 @@ fn State.has_room_for(self, key: (Text, Moment), span: Span) -> Bool {
 pub State is saved_state.Stored {
   keeps_members = true
   keeps_files = true
+  keeps_jobs = true
 
   fn rules(before: State, after: State, edit tx: Tx) {
     // A new table won't compile until it's listed here.
@@ -150,11 +160,14 @@ pub State is saved_state.Stored {
     )
     tx.guard_rule("only a period that's over its budget gets an alert", none_false)
 
-    alerts_stay = alerts.all_changes(
-      before.alerts,
-      ((host_id, _), was, now) => was is none or (now is none and not hosts.has(host_id)),
-    )
-    tx.guard_rule("an alert lasts as long as its host", alerts_stay)
+    alerts_stay = alerts.all_changes(before.alerts, ((host_id, _), was, now) => match (was, now) {
+      (none, _) => true
+      (some(_), none) => not hosts.has(host_id)
+      (some(earlier), some(alert)) =>
+        earlier.delivery is not :sent and alert.raised_at == earlier.raised_at
+    })
+
+    tx.guard_rule("an alert lasts as long as its host, and is final once sent", alerts_stay)
 
     tx.guard_rule(
       "a manager has at most 1,000 models",

@@ -90,10 +90,17 @@ test "a period gets an alert exactly when it's over its budget" {
     == (has_alert == (total > 60s))
 }
 
-test "an alert lasts as long as its host" {
+fn set_delivery(edit state: State, delivery: Delivery) {
+  expect state.alerts.update(day(), alert => { alert.delivery = delivery })
+}
+
+test "an alert lasts as long as its host, and is final once sent" {
   var alerted = anns_fleet()
   set_total(edit alerted, 2m, has_alert: true)
   expect not is_allowed_from(alerted, "ann", state => state.alerts.remove(day()))
+  expect is_allowed_from(alerted, "", state => set_delivery(edit state, :sent))
+  set_delivery(edit alerted, :sent)
+  expect not is_allowed_from(alerted, "", state => set_delivery(edit state, :waiting))
   expect not is_allowed_from(alerted, "ann", state => set_total(edit state, 3m, has_alert: true))
   expect is_allowed_from(alerted, "ann", state => {
     state.hosts.remove("h")

@@ -12,7 +12,17 @@ data Made is Json { id: Text }
 // Starts the server, and waits until it says that it's ready.
 fn start() -> exec.Child {
   program = settings.program("PROGRAM") else panic("PROGRAM isn't set")
-  options = exec.Start { output: :pipe, error: :inherit, overrides: exec.any_environment() }
+  env = [
+    exec.EnvVar { name: "SMTP", value: "log" },
+    exec.EnvVar { name: "MAIL_FROM", value: "throttle@example.com" },
+  ]
+  options = exec.Start {
+    settings: env,
+    output: :pipe,
+    error: :inherit,
+    overrides: exec.any_environment(),
+  }
+
   :started(server) = exec.start(program, options) else panic("the server didn't start")
   if Exec.stream(server, :output)?.next() is none { panic("the server didn't start") }
   server

@@ -1,0 +1,110 @@
+// Mails each alert to its host's owner, at most once.
+//
+// Just before the relay is given a mail's last line, the alert is saved as `:unconfirmed`, and only
+// a `:waiting` alert is ever sent. So a crash or a lost reply can't lead to a second copy. The mark
+// is taken back only when it's certain that the relay didn't accept the mail.
+import backoff
+import error
+import logging
+import settings
+import smtp
+import server/jobs { Queue }
+import server/mail
+import server/rules
+import server/saved_state { Tx }
+import ./alerts { AlertKey, Mails }
+import ./state { Delivery, State, database }
+import ./summary
+
+pub unique type Mailer { relay: mail.Relay, sender: smtp.Address }
+
+pub fn from_settings() -> Mailer {
+  mail_from = settings.text("MAIL_FROM") else fail settings.invalid("MAIL_FROM", "it isn't set")
+  sender = smtp.Address.parse(mail_from)
+    else fail settings.invalid("MAIL_FROM", "it isn't an email address")
+  Mailer { relay: relay_from_settings(), sender }
+}
+
+fn relay_from_settings() -> mail.Relay {
+  if settings.text("LOCAL_SMTP") is not none { return mail.relay_plain("LOCAL_SMTP") }
+  relay = mail.relay("SMTP")
+  if settings.secret("SMTP_LOGIN") is none {
+    relay
+  } else {
+    relay.with_login_from_env("SMTP_LOGIN")
+  }
+}
+
+// Runs until the server stops.
+pub fn Mailer.run(self) {
+  options = jobs.Options { try_timeout: mail.try_timeout, give_up: :after(24h * 30) }
+  Mails {}.run(database, :one_peer, job => @deliver(job), save_outcome, options)
+}
+
+// Returns what became of the mail, or none if there was nothing to send. It fails to be tried
+// again.
+fn Mailer.deliver(self, job: jobs.Job<AlertKey>) -> Delivery? {
+  message = try @waiting_mail(database.state(), job.value)
+  var may_have_marked = false
+  verdict = mail.try_send_smtp_if(@relay, job.idempotency_key, message, confirm: () => {
+    may_have_marked = true  // A change that fails may still have been saved.
+    may_have_marked = move_delivery(job.value, :waiting, :unconfirmed)
+    may_have_marked
+  })
+
+  match verdict {
+    :done(_) => return :sent
+    :outcome_unknown(_) => return :unconfirmed
+    :give_up(e, _) => return give_up(job.value, e)
+    :retry(e) | :busy(e) => if job.is_last_try { return give_up(job.value, e) }
+  }
+
+  if may_have_marked {
+    _ = as_cleanup(
+      () => backoff.retry_any_failure(() => move_delivery(job.value, :unconfirmed, :waiting))
+    )
+  }
+
+  jobs.require_sent(verdict)
+  panic("a mail that wasn't sent fails its job")
+}
+
+fn give_up(key: AlertKey, reason: error.Error) -> Delivery {
+  logging.error("mail failed", [("host", "{key.host_id}"), ("reason", reason.detail())])
+  :failed
+}
+
+fn Mailer.waiting_mail(self, state: State, key: AlertKey) -> smtp.Mail? {
+  host = try state.hosts.get(key.host_id)
+  alert = try state.alerts.get((key.host_id, key.first_day))
+  if alert.delivery is not :waiting { return none }
+
+  address = smtp.Address.parse_international(host.owner_email) else panic("an Email is an address")
+  summary.Summary { subject, text } = summary.of(host, state.table_of(host), key.first_day, alert)
+  smtp.Mail {
+    sender: smtp.Mailbox { name: "Throttle Residency Mailer", address: @sender },
+    to: [smtp.Mailbox { name: "", address }],
+    subject,
+    text,
+  }
+}
+
+// Returns false, and changes nothing, unless the alert's delivery is `from`.
+fn move_delivery(key: AlertKey, from: Delivery, to: Delivery) -> Bool {
+  database.change(rules.no_caller(), (state, tx) => {
+    tx.allow_when_full()
+    if not state.hosts.has(key.host_id) { return false }
+    var alert = state.alerts.get((key.host_id, key.first_day)) else return false
+    if alert.delivery != from { return false }
+    alert.delivery = to
+    state.alerts.put((key.host_id, key.first_day), alert)
+    true
+  })
+}
+
+fn save_outcome(edit state: State, edit _tx: Tx, key: AlertKey, outcome: Delivery?) {
+  delivery = outcome else return
+  _ = state.alerts.update((key.host_id, key.first_day), alert => {
+    if alert.delivery is not :sent { alert.delivery = delivery }
+  })
+}

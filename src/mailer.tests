@@ -1,0 +1,109 @@
+import tasks
+import server/scenarios { becomes_true, checkpoint, kill, last_as_reply, set_peer, start, wait }
+import ./scenes { Rig, add_rig, sign_up, with_server }
+
+with scenarios
+
+fn mail_status(rig: Rig) -> Text { rig.get("/periods/2027-02-01").text_at("alert.mail") }
+
+test "the owner is mailed when a period passes its budget, and never again for that period" {
+  with_server(() => {
+    rig = add_rig(sign_up("ann"))
+    since = checkpoint()
+    _ = rig.upload([(0, 95), (10, 101)])
+    wait(1m)
+    expect since.outgoing_calls("MAIL").is_empty()
+
+    _ = rig.upload([(10, 101), (12, 20)])
+    expect becomes_true(10s, () => mail_status(rig) == "sent")
+    mail = last_as_reply(since.outgoing_calls("MAIL ann@example.com"))
+    expect mail.header("subject") == "ann rig is over its throttle budget for 2027-02-01"
+    expect mail.contains("1. 12m0s, from 2027-02-01T00:00:00Z to 2027-02-01T00:12:00Z")
+
+    kill()
+    start([])
+    _ = rig.upload([(10, 101), (12, 20)])
+    _ = rig.upload([(20, 95), (90, 20)])
+    wait(1m)
+    expect since.outgoing_calls("MAIL").size == 1
+
+    _ = rig.upload([(1440, 95), (1451, 20)])
+    wait(1m)
+    expect since.outgoing_calls("MAIL").size == 2
+  })
+}
+
+test "a total that falls back and passes the budget again brings no second mail" {
+  with_server(() => {
+    rig = add_rig(sign_up("ann"))
+    since = checkpoint()
+    _ = rig.upload([(0, 95), (1, 95)])
+    _ = rig.upload([(100, 85), (120, 85)])
+    _ = rig.upload([(50, 20), (60, 20)])
+    expect rig.throttled() == 1m
+    _ = rig.upload([(200, 95), (220, 20)])
+    wait(1m)
+    expect since.outgoing_calls("MAIL").size == 1
+  })
+}
+
+test "a mail waits out a relay that's down or says to try later" {
+  with_server(() => {
+    rig = add_rig(sign_up("ann"))
+    set_peer("smtp", each(:down, :status(451)))
+    _ = rig.upload([(0, 95), (20, 20)])
+    wait(3m)
+    expect mail_status(rig) == "waiting"
+
+    kill()
+    start([])
+    set_peer("smtp", :ok)
+    since = checkpoint()
+    expect becomes_true(15m, () => mail_status(rig) == "sent")
+    expect since.outgoing_calls("MAIL").size == 1
+  })
+}
+
+test "a mail that the relay may have taken isn't sent again" {
+  with_server(() => {
+    rig = add_rig(sign_up("ann"))
+    since = checkpoint()
+    is_killed = each(false, true)
+    set_peer("smtp", if is_killed { :slow(5s) } else { :drop })
+    _ = rig.upload([(0, 95), (20, 20)])
+    wait(2s)
+    if is_killed {
+      kill()
+      start([])
+    }
+
+    set_peer("smtp", :ok)
+    wait(30m, jumps: 10)
+    expect mail_status(rig) == "unconfirmed" and since.outgoing_calls("MAIL").size == 1
+  })
+}
+
+test "whatever fails, logs are counted once and the owner is mailed at most once" {
+  set_time_limit(5m)
+  with_server(() => {
+    rig = add_rig(sign_up("ann"))
+    since = checkpoint()
+    logs: List<List<(Int, Int)>> = [[(0, 95), (11, 85)], [(11, 85), (25, 20)]]
+    replies = simulate(() => {
+      sent = tasks.map_index(2, i => rig.upload(logs[i]))
+      wait(2s)
+      sent
+    })
+
+    for i, reply in replies {
+      status = rig.upload(logs[i]).status()
+      expect status == 200 or (status == 201 and reply.end is not :status(201))
+    }
+
+    expect rig.throttled() == 25m
+    wait(30m, jumps: 10)
+    mails = since.outgoing_calls("MAIL").size
+    expect (mail_status(rig) == "sent" and mails == 1)
+      or (mail_status(rig) == "unconfirmed" and mails <= 1)
+  })
+}
