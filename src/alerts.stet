@@ -1,5 +1,6 @@
 // Notices when a period's total first passes its budget. The alert that this saves is what keeps
 // it from being noticed again.
+import error
 import json { Json }
 import time { Date }
 import server/jobs
@@ -25,5 +26,17 @@ pub fn raise_if_due(edit state: State, edit tx: Tx, host_id: Str, host: Host, fi
 
   worst = totals.worst_stretches(state, host_id, host, first_day)
   state.alerts.insert((host_id, first_day), Alert { raised_at: tx.now, period, worst })
+  Mails {}.add(edit tx, host.manager, AlertKey { host_id, first_day })
+}
+
+// Queues a mail again, but only if it's certain that the relay never accepted it.
+pub fn retry_mail(edit state: State, edit tx: Tx, host_id: Str, host: Host, first_day: Date) {
+  var alert = error.found(state.alerts.get((host_id, first_day)))
+  if alert.delivery is not :failed {
+    fail error.conflict("only a mail that failed can be tried again", code: "not_failed")
+  }
+
+  alert.delivery = :waiting
+  state.alerts.put((host_id, first_day), alert)
   Mails {}.add(edit tx, host.manager, AlertKey { host_id, first_day })
 }

@@ -1,4 +1,4 @@
-import server/scenarios { wait }
+import server/scenarios { checkpoint, wait }
 import ./scenes { add_rig, sign_up, with_server }
 
 with scenarios
@@ -24,5 +24,23 @@ test "a total that only overshoots while a late log is being added raises nothin
     _ = rig.upload([(100, 85), (109, 85)])
     _ = rig.upload([(50, 95), (59, 20)])
     expect rig.throttled() == 9m and not rig.get("/periods/2027-02-01").contains("alert")
+  })
+}
+
+test "a new budget applies to the current period, and can't bring a second mail" {
+  with_server(() => {
+    rig = add_rig(sign_up("ann"))
+    today = 28 * 1440
+    _ = rig.upload([(0, 95), (5, 20), (today, 95), (today + 5, 20)])
+    since = checkpoint()
+    for budget in [60, 600, 0] {
+      expect rig.manager.patch(rig.path, "\{\"budget_seconds\":{budget}}").status() == 200
+      wait(10s)
+      expect since.outgoing_calls("MAIL").size == 1
+      expect rig.get("/periods/2027-03-01").int_at("budget_seconds") == budget
+    }
+
+    expect rig.get("/periods/2027-02-01").int_at("budget_seconds") == 600
+    expect rig.manager.patch(rig.path, `{"period":"week"}`).status() == 400
   })
 }

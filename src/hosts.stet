@@ -1,9 +1,11 @@
 // The routes by which a manager keeps their hosts.
 import error
 import json { Json }
+import time
 import server/http { Created, Reply, Request, Response, SignedIn }
 import server/verbs { Verbs }
 import ./access
+import ./alerts
 import ./calendar { PeriodKind }
 import ./paging { Listing, Wanted }
 import ./state { BudgetSeconds, Email, Host, database }
@@ -13,6 +15,7 @@ pub fn add_routes(edit router: http.Router<Text>) {
   router.write("POST /hosts", create)
   router.read("GET /hosts", list)
   router.read("GET /hosts/:id", show)
+  router.write("PATCH /hosts/:id", change)
 }
 
 data NewHost is Json {
@@ -60,4 +63,37 @@ fn list(caller: SignedIn<Text>, request: Request, wanted: Wanted) -> Listing<Hos
 
 fn show(caller: SignedIn<Text>, request: Request, id: Str) -> HostView {
   database.read(request, state => view(id, access.managed_host(state, caller.id, id)))
+}
+
+data Editable is Json { name: Name, owner_email: Email, budget_seconds: BudgetSeconds }
+
+fn change(
+  caller: SignedIn<Text>,
+  request: Request,
+  id: Str,
+  patch: http.Patch<Editable>,
+) -> Response {
+  database.write(request, caller, (state, tx) => {
+    was = access.managed_host(state, tx.user_id, id)
+    Editable { name, owner_email, budget_seconds } = patch.applied_to(Editable {
+      name: was.name,
+      owner_email: was.owner_email,
+      budget_seconds: was.budget_seconds,
+    })
+
+    host = Host { ..was, name, owner_email, budget_seconds }
+    state.hosts.put(id, host)
+
+    // Periods that are over keep their budgets, or a lower one would bring a mail about each.
+    current = host.period.first_day(time.date(tx.now))
+    for (_, first_day) in state.periods.all().under(id).from((id, current)).keys() {
+      _ = state.periods.update((id, first_day), period => {
+        period.budget_seconds = budget_seconds
+      })
+
+      alerts.raise_if_due(edit state, edit tx, id, host, first_day)
+    }
+
+    http.json_of(200, view(id, host))
+  })
 }

@@ -6,6 +6,10 @@ with scenarios
 
 fn mail_status(rig: Rig) -> Text { rig.get("/periods/2027-02-01").text_at("alert.mail") }
 
+fn retry_mail(rig: Rig) -> Int {
+  rig.manager.post("{rig.path}/periods/2027-02-01/retry-mail", "").status()
+}
+
 test "the owner is mailed when a period passes its budget, and never again for that period" {
   with_server(() => {
     rig = add_rig(sign_up("ann"))
@@ -80,6 +84,25 @@ test "a mail that the relay may have taken isn't sent again" {
     set_peer("smtp", :ok)
     wait(30m, jumps: 10)
     expect mail_status(rig) == "unconfirmed" and since.outgoing_calls("MAIL").size == 1
+    expect retry_mail(rig) == 409
+  })
+}
+
+test "a mail that was refused can be tried again at a corrected address, once" {
+  with_server(() => {
+    rig = add_rig(sign_up("ann"))
+    set_peer("smtp", :status(550))
+    _ = rig.upload([(0, 95), (20, 20)])
+    expect becomes_true(10s, () => mail_status(rig) == "failed")
+
+    set_peer("smtp", :ok)
+    since = checkpoint()
+    expect rig.manager.patch(rig.path, `{"owner_email":"cy@example.com"}`).status() == 200
+    expect tasks.map_index(2, _ => retry_mail(rig)).sorted() == [202, 409]
+    expect becomes_true(10s, () => mail_status(rig) == "sent")
+    expect retry_mail(rig) == 409
+    expect since.outgoing_calls("MAIL").size == 1
+      and since.outgoing_calls("MAIL cy@example.com").size == 1
   })
 }
 

@@ -1,7 +1,7 @@
 // Tests that cover every route, including those that are added later.
 import server/access_test { Customer }
 import server/request_search
-import server/scenarios { anonymous }
+import server/scenarios { anonymous, set_peer, wait }
 import server/two_worlds
 import ./scenes { add_model, add_rig, log_in, sign_up, with_server }
 
@@ -11,7 +11,13 @@ with scenarios
 fn set_up_customer(name: Str) -> Customer {
   (manager, spare) = (sign_up(name), log_in(name))
   rig = add_rig(manager)
+
+  // The relay refuses the first mail, so that there's one to try again.
+  set_peer("smtp", :status(550))
   _ = rig.upload([(0, 95), (20, 50)])
+  wait(1s)
+  set_peer("smtp", :ok)
+  _ = manager.post("{rig.path}/periods/2027-02-01/retry-mail", "")
   _ = rig.get("/logs")
   _ = rig.get("/periods/2027-02-01")
   Customer {

@@ -2,9 +2,10 @@
 import error
 import json { Json }
 import time { Date }
-import server/http { Request, SignedIn }
+import server/http { Request, Response, SignedIn }
 import server/verbs { Verbs }
 import ./access
+import ./alerts
 import ./paging { Listing, Wanted }
 import ./replay { Stretch }
 import ./state { Delivery, Host, Period, State, database }
@@ -14,6 +15,7 @@ import ./totals
 pub fn add_routes(edit router: http.Router<Text>) {
   router.read("GET /hosts/:id/periods", list)
   router.read("GET /hosts/:id/periods/:day", show)
+  router.write("POST /hosts/:id/periods/:day/retry-mail", retry_mail)
 }
 
 data PeriodView is Json {
@@ -85,5 +87,13 @@ fn show(caller: SignedIn<Text>, request: Request, id: Str, day: Date) -> PeriodV
       ..view(state, id, host, first_day, period),
       worst_stretches: worst.map(stretch => stretch_view(state.table_of(host), stretch)),
     }
+  })
+}
+
+fn retry_mail(caller: SignedIn<Text>, request: Request, id: Str, day: Date) -> Response {
+  database.write(request, caller, (state, tx) => {
+    host = access.managed_host(state, tx.user_id, id)
+    alerts.retry_mail(edit state, edit tx, id, host, host.period.first_day(day))
+    http.empty(202)
   })
 }
