@@ -3,7 +3,7 @@ import server/account
 import server/http { Anyone, NoLimit, Request, Response, SignedIn }
 import server/members
 import server/verbs { Verbs }
-import ./state { database, State }
+import ./state { database }
 
 // This long after logging in, a manager has to send their password to make a key or to leave.
 pub const password_grace = 10m
@@ -17,8 +17,6 @@ pub fn add_routes(edit router: http.Router<Text>) {
     group.write("POST /login", log_in)
     group.write("DELETE /me", leave)
   })
-
-  members.on_removed(edit router, database, State.remove_member)
 }
 
 // server/members limits these two itself.

@@ -8,6 +8,7 @@ import ./access
 import ./alerts
 import ./calendar { PeriodKind }
 import ./paging { Listing, Wanted }
+import ./removal
 import ./state { BudgetSeconds, Email, Host, database }
 import ./throttle { Name }
 
@@ -16,6 +17,7 @@ pub fn add_routes(edit router: http.Router<Text>) {
   router.read("GET /hosts", list)
   router.read("GET /hosts/:id", show)
   router.write("PATCH /hosts/:id", change)
+  router.write("DELETE /hosts/:id", delete)
 }
 
 data NewHost is Json {
@@ -95,5 +97,13 @@ fn change(
     }
 
     http.json_of(200, view(id, host))
+  })
+}
+
+fn delete(caller: SignedIn<Text>, request: Request, id: Str) -> Response {
+  database.write(request, caller, (state, tx) => {
+    _ = access.managed_host(state, tx.user_id, id)
+    removal.remove_host(edit state, edit tx, id)
+    http.empty(204)
   })
 }

@@ -16,6 +16,7 @@ import ./logs
 import ./mailer { Mailer }
 import ./models
 import ./periods
+import ./removal
 import ./state { database }
 
 fn add_routes(edit router: http.Router<Text>, alert_mailer: Mailer) {
@@ -27,6 +28,7 @@ fn add_routes(edit router: http.Router<Text>, alert_mailer: Mailer) {
   keys.add_routes(edit router)
   logs.add_routes(edit router)
   periods.add_routes(edit router)
+  removal.add_work(edit router)
   router.background(() => alert_mailer.run())
   router.health("/healthz", () => true)
 }

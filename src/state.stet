@@ -1,7 +1,6 @@
 // The stored data, and the rules that every change to it has to pass.
 import smtp
 import time { Date }
-import server/api_keys
 import server/attachments
 import server/saved_state { Tx }
 import server/store
@@ -62,6 +61,12 @@ pub data Alert {
   delivery: Delivery = :waiting,
 }
 
+pub data RemovalIndexes { due: store.Due }
+
+pub RemovalIndexes is store.Indexes<Text, Moment> {
+  fn add_keys(edit self, _host_id: Text, due: Moment) { @due.add(due) }
+}
+
 pub type State {
   pub models: store.Table<(Text, Text), Model> = store.Table(),  // by manager and id
   pub hosts: store.Table<Text, Host, store.InMemory, HostIndexes> = store.Table(),
@@ -75,6 +80,9 @@ pub type State {
   // Both by host and the period's first day.
   pub periods: store.Table<(Text, Date), Period> = store.Table(),
   pub alerts: store.Table<(Text, Date), Alert> = store.Table(),
+
+  // The hosts whose history is still to be deleted, and when the next batch is due.
+  pub removed_hosts: store.Table<Text, Moment, store.InMemory, RemovalIndexes> = store.Table(),
 }
 
 pub State is store.Tables
@@ -88,22 +96,6 @@ pub fn State.table_of(self, host: Host) -> Table {
 
 const max_models = 1_000
 const max_hosts = 10_000
-
-// Deletes a removed manager's fleet. The library calls it as that manager.
-pub fn State.remove_member(edit self, edit tx: Tx, _member_id: Str) {
-  // A new table won't compile until it's listed here.
-  State { models: _, hosts: _, logs: _, segments: _, periods: _, alerts: _ } = self
-  for id in @hosts.all_with_key(it => it.manager, tx.user_id).keys() {
-    api_keys.revoke_team_keys(edit tx, id)
-    @hosts.remove(id)
-    _ = @logs.remove_range(:under(id))
-    _ = @segments.remove_range(:under(id))
-    _ = @periods.remove_range(:under(id))
-    _ = @alerts.remove_range(:under(id))
-  }
-
-  _ = @models.remove_range(:under(tx.user_id))
-}
 
 // Whether the segment at `key` covers `span` without running into its neighbors.
 fn State.has_room_for(self, key: (Text, Moment), span: Span) -> Bool {
@@ -121,7 +113,7 @@ pub State is saved_state.Stored {
 
   fn rules(before: State, after: State, edit tx: Tx) {
     // A new table won't compile until it's listed here.
-    State { models, hosts, logs: _, segments, periods, alerts } = after
+    State { models, hosts, logs: _, segments, periods, alerts, removed_hosts: _ } = after
 
     own_models = models.all_changes(before.models, ((manager, _), _, _) => manager == tx.user_id)
     tx.guard_rule("a manager changes only their own models", own_models)

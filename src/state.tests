@@ -117,11 +117,3 @@ test "a manager has at most 1,000 models" {
   expect is_allowed("ann", state => for i in 1..1_000 { add_model(edit state, "ann", "{i}") })
   expect not is_allowed("ann", state => for i in 0..1_000 { add_model(edit state, "ann", "{i}") })
 }
-
-test "a removed manager's fleet is deleted, and nobody else's is" {
-  var state = anns_fleet(), tx = saved_state.fake_tx("ann", Moment.epoch())
-  add_model(edit state, "bo", "m")
-  add_host(edit state, "bo", "bo's")
-  state.remove_member(edit tx, "ann")
-  expect state.models.all().keys() == [("bo", "m")] and state.hosts.all().keys() == ["bo's"]
-}

@@ -1,0 +1,47 @@
+// Removes hosts. A host goes at once, and its history follows in batches, since there may be too
+// much of that for one change.
+import server/api_keys
+import server/http
+import server/jobs
+import server/members
+import server/saved_state { Tx }
+import ./state { State, database }
+
+pub fn add_work(edit router: http.Router<Text>) {
+  members.on_removed(edit router, database, remove_fleet)
+  router.background(
+    () => jobs.when_due(database, state => state.removed_hosts.times(it => it.due), purge)
+  )
+}
+
+pub fn remove_host(edit state: State, edit tx: Tx, id: Str) {
+  api_keys.revoke_team_keys(edit tx, id)
+  state.hosts.remove(id)
+  state.removed_hosts.put(id, tx.now)
+}
+
+// The library calls this as the manager who was removed.
+fn remove_fleet(edit state: State, edit tx: Tx, _member_id: Str) {
+  for id in state.hosts.all_with_key(it => it.manager, tx.user_id).keys() {
+    remove_host(edit state, edit tx, id)
+  }
+
+  _ = state.models.remove_range(:under(tx.user_id))
+}
+
+const batch = 500
+
+fn purge(edit state: State, edit tx: Tx, id: Str) {
+  // A new table won't compile until it's listed here.
+  State { models: _, hosts: _, logs: _, segments: _, periods: _, alerts: _, removed_hosts: _ } =
+    state
+  removed = state.logs.remove_range(:under(id), batch).size
+    + state.segments.remove_range(:under(id), batch).size
+    + state.periods.remove_range(:under(id), batch).size
+    + state.alerts.remove_range(:under(id), batch).size
+  if removed < batch {
+    state.removed_hosts.remove(id)
+  } else {
+    state.removed_hosts.put(id, tx.now + 1ms)
+  }
+}
