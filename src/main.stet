@@ -9,7 +9,7 @@ import server/config
 import server/http
 import server/members
 import server/saved_state
-import ./accounts
+import ./accounts { JoinCode }
 import ./hosts
 import ./keys
 import ./logs
@@ -50,7 +50,8 @@ fn main() {
   // Check the settings first, since opening the data may upgrade it, and that can't be undone.
   http_config.validate(host)
   _ = mailer.from_settings()
-  with saved_state.Store = database.open() {
+  join_code = JoinCode.from_settings()
+  with settings.Given = settings.give(join_code), saved_state.Store = database.open() {
     // Up to four cores serve requests. They share what's provided above, and each has its own
     // copy of anything that's created inside this call.
     cores.each(config.core_count(port), _ => {

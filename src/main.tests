@@ -10,6 +10,8 @@ with scenarios
 // If one of these tests can't make a request to a route work, send that route one here.
 fn set_up_customer(name: Str) -> Customer {
   (manager, spare) = (sign_up(name), log_in(name))
+  state = `{"name":"hot","enter_celsius":90,"exit_celsius":80,"throttled":true}`
+  _ = manager.post("/models", "\{\"name\":\"{name} blade\",\"states\":[{state}]}")
   rig = add_rig(manager)
 
   // The relay refuses the first mail, so that there's one to try again.

@@ -5,12 +5,18 @@ import ./fixtures
 import ./main
 
 pub fn with_server(scene: fn()) {
-  settings = ["SMTP={mail_relay_address("smtp")}", "MAIL_FROM=throttle@example.com"]
+  settings = [
+    "SMTP={mail_relay_address("smtp")}",
+    "MAIL_FROM=throttle@example.com",
+    "JOIN_CODE=lab-join-code",
+  ]
   scenarios.run(main.main, settings: settings, scene)
 }
 
 pub fn sign_up(name: Str) -> TestClient {
-  as_user(name).with_login(anonymous().post("/join", "name={name}&password={name}+password", :form))
+  as_user(name).with_login(
+    anonymous().post("/join", "code=lab-join-code&name={name}&password={name}+password", :form)
+  )
 }
 
 pub fn log_in(name: Str) -> TestClient {

@@ -5,7 +5,7 @@ import settings
 import unix
 import web
 
-data Login is Json { name: Text, password: Text }
+data Login is Json { name: Text, password: Text, code: Text }
 data Joined is Json { token: Text }
 data Made is Json { id: Text }
 
@@ -14,6 +14,7 @@ fn start() -> exec.Child {
   program = settings.program("PROGRAM") else panic("PROGRAM isn't set")
   env = [
     exec.EnvVar { name: "SMTP", value: "log" },
+    exec.EnvVar { name: "JOIN_CODE", value: "lab-join-code" },
     exec.EnvVar { name: "MAIL_FROM", value: "throttle@example.com" },
   ]
   options = exec.Start {
@@ -31,7 +32,7 @@ fn start() -> exec.Child {
 fn main() {
   url = settings.url("URL") else panic("URL isn't set")
   var api = web.Client { site: web.site(url) }, server = start()
-  login = Login { name: "ann", password: "a long password" }
+  login = Login { name: "ann", password: "a long password", code: "lab-join-code" }
   token = api.post_json<Joined>("/join", json.encode(login)).token
   api.auth = web.bearer_from_secret(copy token, url)
   model = api.post_json<Made>(
