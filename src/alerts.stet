@@ -5,7 +5,7 @@ import json { Json }
 import time { Date }
 import server/jobs
 import server/saved_state { Tx }
-import ./state { Alert, Host, State }
+import ./state { Alert, Host, Period, State }
 import ./totals
 
 pub data AlertKey { host_id: Text, first_day: Date }
@@ -19,14 +19,55 @@ pub Mails is jobs.Queue {
   Value = AlertKey
 }
 
-// Call this in the change that edits the period's total or its budget.
-pub fn raise_if_due(edit state: State, edit tx: Tx, host_id: Str, host: Host, first_day: Date) {
-  period = state.periods.get((host_id, first_day)) else panic("the caller has saved this period")
-  if not period.is_over_budget() or state.alerts.has((host_id, first_day)) { return }
+// Every change to a period's total or budget is saved by this.
+pub fn save_periods(
+  edit state: State,
+  edit tx: Tx,
+  host_id: Str,
+  host: Host,
+  periods: [(Date, Period)],
+) {
+  claim identical(state, State { ..old state, periods: state.periods, alerts: state.alerts })
+  claim adds_only_due_alerts(old state, state)
+  claim every key: (Text, Date) {
+    identical(state.periods.row(key), (old state).periods.row(key)) or not is_missed(state, key)
+  }
 
-  worst = totals.worst_stretches(state, host_id, host, first_day)
-  state.alerts.insert((host_id, first_day), Alert { raised_at: tx.now, period, worst })
-  Mails {}.add(edit tx, host.manager, AlertKey { host_id, first_day })
+  for done, (first_day, period) in periods {
+    invariant every key: (Text, Date) {
+      identical(state.periods.row(key), (old state).periods.row(key))
+        or (key.0 == host_id and any i in 0..done { periods[i].0 == key.1 })
+    }
+
+    state.periods.put((host_id, first_day), period)
+  }
+
+  for done, (first_day, _) in periods {
+    invariant adds_only_due_alerts(old state, state)
+    invariant every i in 0..done { not is_missed(state, (host_id, periods[i].0)) }
+
+    period = state.periods.get((host_id, first_day)) else panic("that period was just saved")
+    if not period.is_over_budget() or state.alerts.has((host_id, first_day)) { continue }
+
+    worst = totals.worst_stretches(state, host_id, host, first_day)
+    state.alerts.insert((host_id, first_day), Alert { raised_at: tx.now, period, worst })
+    Mails {}.add(edit tx, host.manager, AlertKey { host_id, first_day })
+  }
+}
+
+spec fn adds_only_due_alerts(before: State, after: State) -> Bool {
+  every key: (Text, Date) {
+    identical(after.alerts.row(key), before.alerts.row(key))
+      or (before.alerts.row(key) is none
+        and after.periods.row(key) is some(period)
+        and period.is_over_budget())
+  }
+}
+
+spec fn is_missed(state: State, key: (Text, Date)) -> Bool {
+  state.periods.row(key) is some(period)
+    and period.is_over_budget()
+    and state.alerts.row(key) is none
 }
 
 // Queues a mail again, but only if it's certain that the relay never accepted it.

@@ -9,7 +9,7 @@ import ./alerts
 import ./calendar { PeriodKind }
 import ./paging { Listing, Wanted }
 import ./removal
-import ./state { BudgetSeconds, Email, Host, database }
+import ./state { BudgetSeconds, Email, Host, Period, database }
 import ./throttle { Name }
 
 pub fn add_routes(edit router: http.Router<Text>) {
@@ -88,14 +88,10 @@ fn change(
 
     // Periods that are over keep their budgets, or a lower one would bring a mail about each.
     current = host.period.first_day(time.date(tx.now))
-    for (_, first_day) in state.periods.all().under(id).from((id, current)).keys() {
-      _ = state.periods.update((id, first_day), period => {
-        period.budget_seconds = budget_seconds
-      })
-
-      alerts.raise_if_due(edit state, edit tx, id, host, first_day)
-    }
-
+    open = state.periods.all().under(id).from((id, current)).to_list()
+    rebudgeted =
+      open.map((((_, first_day), period)) => (first_day, Period { ..period, budget_seconds }))
+    alerts.save_periods(edit state, edit tx, id, host, rebudgeted)
     http.json_of(200, view(id, host))
   })
 }

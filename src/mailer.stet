@@ -89,8 +89,10 @@ fn Mailer.waiting_mail(self, state: State, key: AlertKey) -> smtp.Mail? {
   }
 }
 
+type Unsent = Delivery where it is not :sent
+
 // Returns false, and changes nothing, unless the alert's delivery is `from`.
-fn move_delivery(key: AlertKey, from: Delivery, to: Delivery) -> Bool {
+fn move_delivery(key: AlertKey, from: Unsent, to: Delivery) -> Bool {
   database.change(rules.no_caller(), (state, tx) => {
     tx.allow_when_full()
     if not state.hosts.has(key.host_id) { return false }

@@ -32,6 +32,8 @@ fn remove_fleet(edit state: State, edit tx: Tx, _member_id: Str) {
 const batch = 500
 
 fn purge(edit state: State, edit tx: Tx, id: Str) {
+  if state.hosts.has(id) { panic("a removed host's id is never used again") }
+
   // A new table won't compile until it's listed here.
   State { models: _, hosts: _, logs: _, segments: _, periods: _, alerts: _, removed_hosts: _ } =
     state

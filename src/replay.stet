@@ -19,8 +19,20 @@ pub data Replay { end: Position, stretches: List<Stretch> }
 // The interval between two samples is spent in the state that the earlier one left the host in.
 // Each throttled interval is a stretch of its own here, and a `Ranking` joins them.
 pub fn replay(states: Table, start: Position, samples: [Sample]) -> Replay {
+  claim result.end.level == level_after(states, start.level, samples)
+  claim every window: Span {
+    micros_within(result.stretches, window) == throttled_micros(states, start, samples, window)
+  }
+
   var position = start, stretches = List<Stretch>()
-  for sample in samples {
+  for done, sample in samples {
+    invariant position.level == level_after(states, start.level, samples[..done])
+    invariant position.sample.time
+      == if done == 0 { start.sample.time } else { samples[done - 1].time }
+    invariant every window: Span {
+      micros_within(stretches, window) == throttled_micros(states, start, samples[..done], window)
+    }
+
     Position { sample: previous, level } = position
     if is_throttled(states, level) {
       span = Span { start: previous.time, end: sample.time }
@@ -33,18 +45,45 @@ pub fn replay(states: Table, start: Position, samples: [Sample]) -> Replay {
   Replay { end: position, stretches }
 }
 
+spec fn level_after(states: Table, start: Level, samples: [Sample]) -> Level {
+  last = samples.last() else return start
+  next_level(states, level_after(states, start, samples[..samples.size - 1]), last.celsius)
+}
+
+// The sum of the sample intervals that were spent in throttled states, inside a window.
+spec fn throttled_micros(states: Table, start: Position, samples: [Sample], window: Span) -> Int {
+  last = samples.last() else return 0
+  earlier = samples[..samples.size - 1]
+  since = (earlier.last() else start.sample).time
+  level = level_after(states, start.level, earlier)
+  counts = 1 <= level <= states.size and states[level - 1].throttled
+  throttled_micros(states, start, earlier, window)
+    + if counts { overlap(since, last.time, window) } else { 0 }
+}
+
+spec fn micros_within(stretches: [Stretch], window: Span) -> Int {
+  stretches.sum(stretch => overlap(stretch.span.start, stretch.span.end, window))
+}
+
+spec fn overlap(start: Moment, end: Moment, window: Span) -> Int {
+  max(0, min(end, window.end).micros() - max(start, window.start).micros())
+}
+
 fn Stretch.cut_to(self, window: Span) -> Stretch? {
   span = Span { start: max(@span.start, window.start), end: min(@span.end, window.end) }
   if span.start < span.end { Stretch { ..self, span } } else { none }
 }
 
 pub fn time_within(stretches: [Stretch], window: Span) -> Duration {
-  var total = 0s
+  claim result.micros() == micros_within(stretches, window)
+
+  var micros = 0
   for stretch in stretches {
-    if stretch.cut_to(window) is some(part) { total += part.span.length() }
+    if stretch.cut_to(window) is some(part) { micros += part.span.length().micros() }
   }
 
-  total
+  Duration.checked_from_micros(micros)
+    else panic("stretches that don't overlap fit in their window")
 }
 
 const max_worst = 5

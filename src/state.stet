@@ -47,7 +47,11 @@ pub type Total = Duration where it >= 0s
 pub data Period { throttled: Total = 0s, budget_seconds: BudgetSeconds }
 
 // A total that just equals its budget hasn't passed it.
-pub fn Period.is_over_budget(self) -> Bool { @throttled > Duration.from_seconds(@budget_seconds) }
+pub fn Period.is_over_budget(self) -> Bool {
+  claim result == (@throttled.micros() > @budget_seconds * 1_000_000)
+
+  @throttled > Duration.from_seconds(@budget_seconds)
+}
 
 // What has become of an alert's mail. With `:unconfirmed`, the relay may have accepted it, and with
 // `:failed`, it certainly hasn't.
@@ -116,11 +120,13 @@ pub State is saved_state.Stored {
     State { models, hosts, logs: _, segments, periods, alerts, removed_hosts: _ } = after
 
     own_models = models.all_changes(before.models, ((manager, _), _, _) => manager == tx.user_id)
-    tx.guard_rule("a manager changes only their own models", own_models)
+    kept_own_models = tx.keeps_rule("a manager changes only their own models", own_models)
+    proved require kept_own_models
 
     own_hosts = hosts.all_old_rows(before.hosts, host => host.manager == tx.user_id)
       and hosts.all_new_values(before.hosts, host => host.manager, id => id == tx.user_id)
-    tx.guard_rule("a manager changes only their own hosts", own_hosts)
+    kept_own_hosts = tx.keeps_rule("a manager changes only their own hosts", own_hosts)
+    proved require kept_own_hosts
 
     has_model = hosts.all_new_values(
       before.hosts,
@@ -143,14 +149,17 @@ pub State is saved_state.Stored {
       before.periods,
       (key, _, now) => now is not some(period) or not period.is_over_budget() or alerts.has(key),
     )
-    tx.guard_rule("a period that's over its budget has an alert", none_missed)
+    kept_none_missed = tx.keeps_rule("a period that's over its budget has an alert", none_missed)
+    proved require kept_none_missed
 
     none_false = alerts.all_changes(
       before.alerts,
       (key, was, _) => was is not none
         or (periods.get(key) is some(period) and period.is_over_budget()),
     )
-    tx.guard_rule("only a period that's over its budget gets an alert", none_false)
+    kept_none_false =
+      tx.keeps_rule("only a period that's over its budget gets an alert", none_false)
+    proved require kept_none_false
 
     alerts_stay = alerts.all_changes(before.alerts, ((host_id, _), was, now) => match (was, now) {
       (none, _) => true
@@ -159,7 +168,9 @@ pub State is saved_state.Stored {
         earlier.delivery is not :sent and alert.raised_at == earlier.raised_at
     })
 
-    tx.guard_rule("an alert lasts as long as its host, and is final once sent", alerts_stay)
+    kept_alerts_stay =
+      tx.keeps_rule("an alert lasts as long as its host, and is final once sent", alerts_stay)
+    proved require kept_alerts_stay
 
     tx.guard_rule(
       "a manager has at most 1,000 models",

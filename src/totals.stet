@@ -1,4 +1,4 @@
-// Adds a log to a host's history, and keeps each period's total in step with that history.
+// Adds a log to a host's history, and works out what that does to each period's total.
 import time { Date }
 import ./calendar { PeriodKind }
 import ./replay { Position, Sample, Span, Stretch }
@@ -6,8 +6,13 @@ import ./segment { Segment }
 import ./state { Host, Period, State }
 import ./throttle { Table }
 
-// Returns the first days of the periods that the log had a bearing on.
-pub fn add_log(edit state: State, host_id: Str, host: Host, samples: [Sample]) -> List<Date> {
+// Returns the periods that the log had a bearing on, with their new totals, for the caller to save.
+pub fn add_log(
+  edit state: State,
+  host_id: Str,
+  host: Host,
+  samples: [Sample],
+) -> List<(Date, Period)> {
   states = state.table_of(host)
   log_span = Span { start: samples[0].time, end: samples[samples.size - 1].time }
   covered = segments_near(state, host_id, log_span).map(key => stored(state, key).span())
@@ -19,14 +24,11 @@ pub fn add_log(edit state: State, host_id: Str, host: Host, samples: [Sample]) -
   }
 
   join_up(edit state, host_id, log_span, edit tally)
-  for first_day, change in tally.changes {
-    var period = state.periods.get((host_id, first_day))
+  tally.changes.map((first_day, change) => {
+    was = state.periods.get((host_id, first_day))
       else Period { budget_seconds: host.budget_seconds }
-    period.throttled += change
-    state.periods.put((host_id, first_day), period)
-  }
-
-  tally.changes.keys()
+    (first_day, Period { ..was, throttled: was.throttled + change })
+  })
 }
 
 // How much an upload changes each period's total. This is saved only once it's complete, since a

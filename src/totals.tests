@@ -19,6 +19,12 @@ fn with_model() -> State {
   state
 }
 
+fn upload(edit state: State, host: Host, log: [Sample]) {
+  for (first_day, period) in add_log(edit state, "h", host, log) {
+    state.periods.put(("h", first_day), period)
+  }
+}
+
 // What the host's sensor read, and how many minutes after the reading before.
 type Gap = Int where 1 <= it <= 7
 data Step { gap: Gap, celsius: Reading }
@@ -79,7 +85,7 @@ test "totals and worst stretches match the model after each upload, in any order
   host = rig()
   var state = with_model(), logs = List<(Int, Int)>()
   for Upload { first, intervals } in uploads.first_items(12) {
-    _ = add_log(edit state, "h", host, samples(readings[first..=first + intervals]))
+    upload(edit state, host, samples(readings[first..=first + intervals]))
     logs.push((readings[first].0, readings[first + intervals].0))
     throttled = throttled_minutes(readings, logs)
     for (start, end) in [(-30, 0), (0, 200)] {
@@ -94,20 +100,20 @@ test "totals and worst stretches match the model after each upload, in any order
 test "a late log changes every later log that stays between the thresholds" {
   var state = with_model()
   for start in [100, 200, 300] {
-    _ = add_log(edit state, "h", rig(), samples([(start, 85), (start + 10, 85)]))
+    upload(edit state, rig(), samples([(start, 85), (start + 10, 85)]))
   }
 
   day = ("h", time.date(minute(0)))
   expect state.periods.get(day)?.throttled == 0s
-  _ = add_log(edit state, "h", rig(), samples([(0, 20), (10, 90)]))
+  upload(edit state, rig(), samples([(0, 20), (10, 90)]))
   expect state.periods.get(day)?.throttled == 30m
 }
 
 test "a stretch that's longer than a segment is still one stretch" {
   var state = with_model()
   monthly = Host { ..rig(), period: :month }
-  periods = add_log(edit state, "h", monthly, samples(List.filled_by(10_001, n => (n, 95))))
+  upload(edit state, monthly, samples(List.filled_by(10_001, n => (n, 95))))
   expect state.segments.size() == 3
-  expect worst_stretches(state, "h", monthly, periods[0])
+  expect worst_stretches(state, "h", monthly, time.date(minute(0)))
     == [Stretch { span: minutes(0, 10_000), level: 2, peak_celsius: 95.0 }]
 }
