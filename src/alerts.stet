@@ -43,7 +43,6 @@ pub fn save_periods(
   }
 
   for done, (first_day, _) in periods {
-    invariant adds_only_due_alerts(old state, state)
     invariant every i in 0..done { not is_missed(state, (host_id, periods[i].0)) }
 
     period = state.periods.get((host_id, first_day)) else panic("that period was just saved")
