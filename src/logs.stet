@@ -16,7 +16,8 @@ import ./totals
 const max_log_bytes = 16 << 20
 
 pub fn add_routes(edit router: http.Router<Text>) {
-  from_host = http.Options { caller_kinds: ["team_key"], max_body: max_log_bytes }
+  // A log that fills the gaps between 20,000 earlier ones takes most of a second.
+  from_host = http.Options { caller_kinds: ["team_key"], max_body: max_log_bytes, cpu: 5s }
   router.with(from_host, group => group.write("POST /logs", upload))
   router.read("GET /hosts/:id/logs", list)
   router.stream("GET /hosts/:id/logs/:log_id", download)
