@@ -15,3 +15,16 @@
 6. A key uploads only its own host's logs, and a manager sees and changes only their own fleet.
 
 ## Other rules
+- The interval between two samples is spent in the state that the earlier one left the host in. It's split between the periods that it crosses.
+- A host begins in no state, running normally. If it's inside several states' thresholds, it's in the hottest, and that one says whether it's throttled.
+- Where logs overlap, the first to arrive stands. An interval of a later log is left out, whole, if an earlier log covers any of it.
+- A late log can lower a total, by showing that the host had cooled down. An alert that was raised stays, and its mail has the figures from when it was raised.
+- A total that equals its budget hasn't passed it.
+- A period that's over can still pass its budget, by a late log, and its owner is then mailed.
+- A new budget applies to the current period, at once, and to periods that have no total yet. The others keep theirs.
+- The worst stretches are the five longest unbroken ones, cut to the period. A tie goes to the earlier.
+- A mail goes to whoever is the owner when it's sent. It's `failed` if the relay refuses it for good, or after 30 days of tries.
+- One bad line refuses a whole log. So does a sample from before 1970 or over ten minutes in the future, a temperature outside -273.15 to 1000, or a span of over 366 days.
+- Deleting a log frees its file, and leaves its time counted. Deleting a host deletes its history and cancels its waiting mail.
+- A manager may have 1,000 models and 10,000 hosts, and a host may keep 100,000 logs or 1 GiB of them.
+- From ten minutes after logging in, making a key or deleting the account needs `password` in the body.

@@ -1,3 +1,84 @@
 # Throttle Residency Mailer
 
-An HTTP service that totals the time that test hosts spend throttled, and mails a host's owner when a budget is passed.
+An HTTP service for labs that run fleets of test hosts. A manager describes each host model's throttle table, and each host uploads temperature logs under its own key. The service replays the logs through the table, totals each host's throttled time for every day, week or month, and mails the host's owner once when a total passes its budget.
+
+## Running it
+
+`stet build` writes the server to tmp/main, and `stet release` writes one for production to out/.
+
+    JOIN_CODE=lab-join-code MAIL_FROM=throttle@example.com SMTP=log tmp/main
+
+| Setting | Meaning |
+|-|-|
+| `JOIN_CODE` | The secret that a manager needs in order to join |
+| `MAIL_FROM` | The address that mail comes from |
+| `SMTP` | The mail relay's HOST:PORT, which has to offer TLS. `log` prints each mail instead |
+| `SMTP_LOGIN` | user:password@HOST, if the relay needs a login |
+| `LOCAL_SMTP` | In place of `SMTP`, the HOST:PORT of a relay on this machine that has no TLS |
+| `HOST`, `PORT`, `DATA` | Where it listens and keeps its data: 127.0.0.1, 8080 and data/ by default |
+| `HOSTS` | The host names that it answers to |
+
+In another shell, this sets up a host with a budget of ten minutes a day, and uploads a log with 15 throttled minutes. The server then prints the mail.
+
+```sh
+post() { curl -s "127.0.0.1:8080$1" -H "Authorization: Bearer $TOKEN" --json "$2"; }
+field() { sed "s/.*\"$1\":\"\([^\"]*\)\".*/\1/"; }
+
+TOKEN=$(curl -s 127.0.0.1:8080/join \
+  --json '{"name": "ann", "password": "a long password", "code": "lab-join-code"}' | field token)
+MODEL=$(post /models '{"name": "Rack 2U", "states": [
+  {"name": "warm", "enter_celsius": 70, "exit_celsius": 65, "throttled": false},
+  {"name": "hot", "enter_celsius": 90, "exit_celsius": 80}]}' | field id)
+RIG=$(post /hosts '{"name": "rig-7", "model_id": "'$MODEL'", "owner_email": "bo@example.com",
+  "period": "day", "budget_seconds": 600}' | field id)
+KEY=$(post /hosts/$RIG/key '{}' | field key)
+
+curl -s 127.0.0.1:8080/logs -H "Authorization: Bearer $KEY" --data-binary 'time,celsius
+2027-01-04T09:00:00Z,85
+2027-01-04T09:05:00Z,92.5
+2027-01-04T09:10:00Z,84
+2027-01-04T09:20:00Z,79'
+curl -s 127.0.0.1:8080/hosts/$RIG/periods/2027-01-04 -H "Authorization: Bearer $TOKEN"
+```
+
+## Routes
+
+A host sends its key as a bearer token, and a manager sends the token from joining or logging in. A list comes as `{"items": […], "next": …}`, and takes `?limit=` and `?from=`, which is the last page's `next`.
+
+| Route | What it does |
+|-|-|
+| `POST /join`, `/login`, `/logout` | Start or end a manager's session |
+| `DELETE /me` | Deletes the manager and their fleet |
+| `POST /models` | Adds a model. Its 1 to 16 states go in rising order of `enter_celsius`, and each is `throttled` unless it says otherwise |
+| `GET /models`, `GET` or `DELETE /models/:id` | List, show or delete models. One that a host has can't be deleted |
+| `POST /hosts` | Adds a host. Its `period` is `day`, `week` or `month` |
+| `GET /hosts`, `GET` or `DELETE /hosts/:id` | List, show or delete hosts |
+| `PATCH /hosts/:id` | Changes `name`, `owner_email` or `budget_seconds` |
+| `POST` or `DELETE /hosts/:id/key` | Replace or revoke the host's key. A key is shown only once |
+| `POST /logs` | Takes a log from the host whose key is sent: 201, or 200 if it already has that file |
+| `GET /hosts/:id/logs`, `GET` or `DELETE /hosts/:id/logs/:log_id` | List, download or delete the files |
+| `GET /hosts/:id/periods` | Lists the totals, latest first. One that passed its budget has an `alert`, whose `mail` is `waiting`, `sent`, `failed` or `unconfirmed` |
+| `GET /hosts/:id/periods/:day` | Shows the period that has that day, with its five longest stretches |
+| `POST /hosts/:id/periods/:day/retry-mail` | Tries a `failed` mail again |
+| `GET /healthz` | Says whether the server is ready |
+
+A log is CSV of up to 16 MiB, with the columns `time` (RFC 3339) and `celsius`, and at least two samples in rising order of time. Logs may overlap, and may arrive in any order.
+
+## What's proved and what's tested
+
+**Proved:**
+- At each sample, a host enters a state exactly when it reaches the entry threshold, and leaves one exactly when it falls below the exit threshold.
+- Replaying a run of samples gives, for any window of time, exactly the sum of the intervals spent in throttled states. Choosing the samples to replay, and adding the runs up into a period's total, are only tested.
+- No route or job can leave a period's saved total over its budget without an alert, or raise one for a period that's within it. An alert isn't raised again or removed while its host exists, and doesn't change once it's marked as sent. Mailing it is only tested.
+- No route or job can change a model or a host, except for the manager whose it is.
+
+These take the store library's word for what it saves.
+
+**Checked at every change:** no time is in two parts of a host's saved history, and a host's model is neither changed nor removed.
+
+**Only tested:**
+- Totals and worst stretches match a plain minute-by-minute model, for generated logs that overlap and arrive in any order.
+- An owner gets at most one mail for a period, and a log is counted once, through crashes, power failures, a full disk, a failing relay and uploads that race.
+- A manager can't see another's fleet or touch its logs and keys, and a key can only upload its own host's logs.
+- Reading a log, the bounds of periods, and the mail's words.
+- The built server takes the largest log, and keeps its totals through a kill.
