@@ -1,6 +1,9 @@
-// Compares the totals with a plain model, which looks at a host's whole history minute by minute.
+// Compares the totals with two plain models. The one here goes minute by minute, for logs of the
+// same readings. The one in plain_history.tests takes any table, and logs that disagree.
 import ./fixtures { Reading, minute, minutes, samples, three_states }
+import ./plain_history { PlainHistory }
 import ./state { Model }
+import ./throttle { ThrottleState }
 
 fn rig() -> Host {
   Host {
@@ -13,9 +16,9 @@ fn rig() -> Host {
   }
 }
 
-fn with_model() -> State {
+fn with_model(states: Table = three_states()) -> State {
   var state = State {}
-  state.models.insert(("ann", "m"), Model { name: "rack", states: three_states() })
+  state.models.insert(("ann", "m"), Model { name: "rack", states })
   state
 }
 
@@ -95,6 +98,107 @@ test "totals and worst stretches match the model after each upload, in any order
       expect worst_stretches(state, "h", host, day) == longest_runs(throttled, start, end)
     }
   }
+}
+
+// Thresholds and readings are multiples of five degrees, so that they often meet exactly. A state's
+// exit may be below those of the cooler states, and any state may be unthrottled.
+type Fives = Int where 1 <= it <= 6
+data DrawnState { rise: Fives, band: Fives, throttled: Bool }
+type DrawnTable = List<DrawnState> where 1 <= it.size <= 4
+
+fn table_from(drawn: DrawnTable) -> Table {
+  var states = List<ThrottleState>(), enter = 50
+  for DrawnState { rise, band, throttled } in drawn {
+    enter += 5 * rise.ceil_div(3)
+    (enter_celsius, exit_celsius) = (F64(enter), F64(enter - 5 * band))
+    states.push(ThrottleState { name: "at {enter}", enter_celsius, exit_celsius, throttled })
+  }
+
+  states
+}
+
+// A log's samples are whole ticks from its origin, give or take a microsecond.
+table Tick    | length: Duration {
+  short       | 150s
+  longest_gap | 5m
+  hours       | 8h
+  days        | 24h * 3
+}
+
+table Origin        | day: Str {
+  every_kind_begins | "2027-02-01"
+  leap_day          | "2024-02-29"
+  new_year          | "2026-01-01"
+}
+
+type Jitter = Int where -1 <= it <= 1
+type Ticks = Int where 1 <= it <= 3
+type FirstTick = Int where -16 <= it <= 8
+type Heat = Int where 7 <= it <= 18
+data DrawnSample { ticks: Ticks, jitter: Jitter, heat: Heat }
+type DrawnSize = Int where 2 <= it <= 10
+data DrawnLog { first: FirstTick, size: DrawnSize, samples: [DrawnSample; 10] }
+
+fn log_from(drawn: DrawnLog, origin: Origin, tick: Tick) -> List<Sample> {
+  day = Date.parse(origin.day) else panic("that's a date")
+  var log = List<Sample>(), at = day.start_of_day() + tick.length * drawn.first
+  for DrawnSample { ticks, jitter, heat } in drawn.samples[..drawn.size] {
+    log.push(Sample { time: at + 1us * jitter, celsius: F64(5 * heat) })
+    at += tick.length * ticks
+  }
+
+  log
+}
+
+fn expect_same(state: State, host: Host, plain: PlainHistory) {
+  expected = plain.stretches()
+  expect expected.all((first_day, _) => state.periods.has(("h", first_day)))
+  for ((_, first_day), period) in state.periods.all().to_list() {
+    runs = expected.get(first_day) else []
+    expect period.throttled.micros() == runs.sum(run => (run.span.end - run.span.start).micros())
+    expect worst_stretches(state, "h", host, first_day)
+      == runs.sorted_by(run => run.span.start - run.span.end).first_items(5)
+  }
+}
+
+test "any table, kind of period and logs give the plain history's totals and stretches" (
+  drawn_table: DrawnTable,
+  kind: PeriodKind,
+  origin: Origin,
+  ticks: [Tick; 2],
+  drawn_logs: [DrawnLog; 6],
+) {
+  (states, host) = (table_from(drawn_table), Host { ..rig(), period: kind })
+  logs = List.filled_by(drawn_logs.size, i => log_from(drawn_logs[i], origin, ticks[i % 2]))
+  var state = with_model(states), plain = PlainHistory { states, kind }
+  for log in logs {
+    upload(edit state, host, log)
+    plain.add(log)
+    expect_same(state, host, plain)
+  }
+
+  // Sending them all again changes nothing.
+  for log in reverse logs { upload(edit state, host, log) }
+
+  expect_same(state, host, plain)
+}
+
+test "a host is throttled or not by its hottest state, which may have the lowest exit" {
+  var state = with_model([
+    ThrottleState { name: "hot", enter_celsius: 90.0, exit_celsius: 85.0 },
+    ThrottleState { name: "fans", enter_celsius: 100.0, exit_celsius: 60.0, throttled: false },
+  ])
+  day = ("h", time.date(minute(0)))
+  upload(
+    edit state,
+    rig(),
+    samples([(100, 92), (104, 70), (106, 92), (114, 59), (130, 92), (146, 92)]),
+  )
+  expect state.periods.get(day)?.throttled == 28m
+
+  // It turns out to have been in the unthrottled state until it fell below 60.
+  upload(edit state, rig(), samples([(0, 90), (1, 100)]))
+  expect state.periods.get(day)?.throttled == 17m
 }
 
 test "a late log changes every later log that stays between the thresholds" {
