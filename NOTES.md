@@ -17,7 +17,7 @@
 ## Other rules
 - The interval between two samples is spent in the state that the earlier one left the host in. It's split between the periods that it crosses.
 - A host begins in no state, running normally. If it's inside several states' thresholds, it's in the hottest, and that one says whether it's throttled.
-- Where logs overlap, the first to arrive stands. An interval of a later log is left out, whole, if an earlier log covers any of it.
+- Where logs overlap, the first to arrive stands. An interval of a later log is left out, whole, if it overlaps a part of an earlier log that was kept. An interval that was left out covers nothing, so a later log can still fill that time.
 - A late log can lower a total, by showing that the host had cooled down. An alert that was raised stays, and its mail has the figures from when it was raised.
 - A total that equals its budget hasn't passed it.
 - A period that's over can still pass its budget, by a late log, and its owner is then mailed.

@@ -45,6 +45,25 @@ test "a log isn't counted again if it's resent, reworded, grown or deleted" {
   })
 }
 
+test "only the kept parts of earlier logs keep an interval out" {
+  with_server(() => {
+    rig = add_rig(sign_up("ann"))
+    _ = rig.upload([(20, 95), (22, 95)])
+
+    // Its first interval overlaps that log, so all 30 minutes of it are left out.
+    _ = rig.upload([(0, 95), (30, 95), (31, 95)])
+    expect rig.throttled() == 3m
+
+    // This one overlaps only what was left out, so it counts.
+    _ = rig.upload([(5, 95), (9, 95)])
+    expect rig.throttled() == 7m
+
+    // This one overlaps the second log's last minute, which was kept.
+    _ = rig.upload([(28, 95), (60, 95)])
+    expect rig.throttled() == 7m
+  })
+}
+
 test "the state carries over a long gap, which counts nothing until a late log fills it" {
   with_server(() => {
     rig = add_rig(sign_up("ann"))
