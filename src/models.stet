@@ -44,7 +44,7 @@ fn show(caller: SignedIn<Text>, request: Request, id: Str) -> ModelView {
 fn delete(caller: SignedIn<Text>, request: Request, id: Str) -> Response {
   database.write(request, caller, (state, tx) => {
     if not state.models.has((tx.user_id, id)) { fail error.not_found() }
-    if state.hosts.count_by(it => it.model_id, id) > 0 {
+    if state.hosts.count_by(it => it.model, (tx.user_id, id)) > 0 {
       fail error.conflict("a host still has this model", code: "in_use")
     }
 

@@ -23,10 +23,32 @@ pub fn remove_host(edit state: State, edit tx: Tx, id: Str) {
 // The library calls this as the manager who was removed.
 fn remove_fleet(edit state: State, edit tx: Tx, _member_id: Str) {
   for id in state.hosts.all_with_key(it => it.manager, tx.user_id).keys() {
+    invariant every other: Text {
+      state.hosts.row(other) is none
+        or identical(state.hosts.row(other), (old state).hosts.row(other))
+    }
+
     remove_host(edit state, edit tx, id)
   }
 
+  prove every model_id: Text {
+    state.hosts.count_by(it => it.model, (tx.user_id, model_id)) == 0
+  } by {
+    model_is_unused(state, tx.user_id, model_id)
+  }
+
   _ = state.models.remove_range(:under(tx.user_id))
+}
+
+proof fn model_is_unused(state: State, manager: Text, model_id: Text) {
+  require every id: Text { state.hosts.row(id)?.manager != manager }
+  claim state.hosts.rows_with(it => it.model, (manager, model_id)).size() == 0
+
+  users = state.hosts.rows_with(it => it.model, (manager, model_id))
+  if users.keys().first() is some(id) {
+    prove users.has(id)
+    prove state.hosts.row(id)?.manager == manager
+  }
 }
 
 const batch = 500

@@ -25,12 +25,12 @@ pub data Host {
   budget_seconds: BudgetSeconds,
 }
 
-pub data HostIndexes { manager: store.Index<Text>, model_id: store.Index<Text> }
+pub data HostIndexes { manager: store.Index<Text>, model: store.Index<(Text, Text)> }
 
 pub HostIndexes is store.Indexes<Text, Host> {
   fn add_keys(edit self, _id: Text, host: Host) {
     @manager.add(host.manager)
-    @model_id.add(host.model_id)
+    @model.add((host.manager, host.model_id))
   }
 }
 
@@ -128,6 +128,16 @@ pub State is saved_state.Stored {
     kept_own_hosts = tx.keeps_rule("a manager changes only their own hosts", own_hosts)
     proved require kept_own_hosts
 
+    // Every saved total depends on these.
+    same_basis = hosts.all_changes(before.hosts, (_, was, now) => match (was, now) {
+      (some(earlier), some(host)) =>
+        host.model_id == earlier.model_id and host.period == earlier.period
+      else => true
+    })
+
+    kept_same_basis = tx.keeps_rule("a host keeps its model and its kind of period", same_basis)
+    proved require kept_same_basis
+
     has_model = hosts.all_new_values(
       before.hosts,
       host => (host.manager, host.model_id),
@@ -135,9 +145,10 @@ pub State is saved_state.Stored {
     )
       and models.all_changes(
         before.models,
-        ((_, id), was, _) => was is none or hosts.count_by(it => it.model_id, id) == 0,
+        (key, was, _) => was is none or hosts.count_by(it => it.model, key) == 0,
       )
-    tx.guard_rule("a host's model stays as it is", has_model)
+    kept_has_model = tx.keeps_rule("a host's model stays as it is", has_model)
+    proved require kept_has_model
 
     no_overlap = segments.all_changes(
       before.segments,

@@ -53,6 +53,27 @@ test "a manager changes only their own hosts" {
 test "a host's model stays as it is" {
   expect not is_allowed("ann", state => state.models.remove(("ann", "m")))
   expect not is_allowed("ann", state => add_host(edit state, "ann", "other", model_id: "missing"))
+  expect not is_allowed("ann", state => {
+    expect state.models.update(("ann", "m"), model => { model.states = three_states() })
+  })
+}
+
+fn change_host(edit state: State, change: fn(edit Host)) { expect state.hosts.update("h", change) }
+
+test "a host keeps its model and its kind of period" {
+  var fleet = anns_fleet()
+  add_model(edit fleet, "ann", "other")
+  expect is_allowed_from(fleet, "ann", state => change_host(edit state, host => {
+    host.budget_seconds = 1
+  }))
+
+  expect not is_allowed_from(fleet, "ann", state => change_host(edit state, host => {
+    host.model_id = "other"
+  }))
+
+  expect not is_allowed_from(fleet, "ann", state => change_host(edit state, host => {
+    host.period = :week
+  }))
 }
 
 fn add_segment(edit state: State, start: Int, end: Int) {
