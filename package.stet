@@ -7,3 +7,7 @@ limits src/main.stet
   // `including` lets an operator link a subfolder to another disk, which they name in MORE_DATA.
   may edit ($DATA or data) including $MORE_DATA
   may connect to $LOCAL_SMTP, $SMTP
+
+  // Only the mailer may say what became of a mail, which it does by acting for `state.mailer_id`.
+  only src/mailer may use saved_state.Tx.act_for
+  nobody may use saved_state.Tx.skip_proof

@@ -58,8 +58,10 @@ spec fn adds_only_due_alerts(before: State, after: State) -> Bool {
   every key: (Text, Date) {
     identical(after.alerts.row(key), before.alerts.row(key))
       or (before.alerts.row(key) is none
-        and after.periods.row(key) is some(period)
-        and period.is_over_budget())
+        and after.alerts.row(key) is some(alert)
+        and after.periods.row(key) == alert.period
+        and alert.period.is_over_budget()
+        and alert.delivery is :waiting)
   }
 }
 

@@ -11,9 +11,9 @@ import smtp
 import server/jobs { Queue }
 import server/mail
 import server/rules
-import server/saved_state { Tx }
+import server/saved_state { Operator, Tx }
 import ./alerts { AlertKey, Mails }
-import ./state { Delivery, State, database }
+import ./state { Delivery, State, database, mailer_id }
 import ./summary
 
 pub unique type Mailer { relay: mail.Relay, sender: smtp.Address }
@@ -36,19 +36,25 @@ fn relay_from_settings() -> mail.Relay {
 }
 
 // Runs until the server stops.
-pub fn Mailer.run(self) {
+pub fn Mailer.run(self, operator: Operator) {
   options = jobs.Options { try_timeout: mail.try_timeout, give_up: :after(24h * 30) }
-  Mails {}.run(database, :one_peer, job => @deliver(job), save_outcome, options)
+  Mails {}.run(
+    database,
+    :one_peer,
+    job => @deliver(operator, job),
+    (state, tx, key, outcome) => save_outcome(edit state, edit tx, operator, key, outcome),
+    options,
+  )
 }
 
 // Returns what became of the mail, or none if there was nothing to send. It fails to be tried
 // again.
-fn Mailer.deliver(self, job: jobs.Job<AlertKey>) -> Delivery? {
+fn Mailer.deliver(self, operator: Operator, job: jobs.Job<AlertKey>) -> Delivery? {
   message = try @waiting_mail(database.state(), job.value)
   var may_have_marked = false
   verdict = mail.try_send_smtp_if(@relay, job.idempotency_key, message, confirm: () => {
     may_have_marked = true  // A change that fails may still have been saved.
-    may_have_marked = move_delivery(job.value, :waiting, :unconfirmed)
+    may_have_marked = move_delivery(operator, job.value, :waiting, :unconfirmed)
     may_have_marked
   })
 
@@ -61,7 +67,9 @@ fn Mailer.deliver(self, job: jobs.Job<AlertKey>) -> Delivery? {
 
   if may_have_marked {
     _ = as_cleanup(
-      () => backoff.retry_any_failure(() => move_delivery(job.value, :unconfirmed, :waiting))
+      () => backoff.retry_any_failure(
+        () => move_delivery(operator, job.value, :unconfirmed, :waiting)
+      )
     )
   }
 
@@ -89,11 +97,12 @@ fn Mailer.waiting_mail(self, state: State, key: AlertKey) -> smtp.Mail? {
   }
 }
 
-type Unsent = Delivery where it is not :sent
+type Undecided = Delivery where it is :waiting | :unconfirmed
 
 // Returns false, and changes nothing, unless the alert's delivery is `from`.
-fn move_delivery(key: AlertKey, from: Unsent, to: Delivery) -> Bool {
+fn move_delivery(operator: Operator, key: AlertKey, from: Undecided, to: Delivery) -> Bool {
   database.change(rules.no_caller(), (state, tx) => {
+    tx.act_for(operator, mailer_id)
     tx.allow_when_full()
     if not state.hosts.has(key.host_id) { return false }
     var alert = state.alerts.get((key.host_id, key.first_day)) else return false
@@ -104,9 +113,16 @@ fn move_delivery(key: AlertKey, from: Unsent, to: Delivery) -> Bool {
   })
 }
 
-fn save_outcome(edit state: State, edit _tx: Tx, key: AlertKey, outcome: Delivery?) {
+fn save_outcome(
+  edit state: State,
+  edit tx: Tx,
+  operator: Operator,
+  key: AlertKey,
+  outcome: Delivery?,
+) {
   delivery = outcome else return
+  tx.act_for(operator, mailer_id)
   _ = state.alerts.update((key.host_id, key.first_day), alert => {
-    if alert.delivery is not :sent { alert.delivery = delivery }
+    if alert.delivery is :waiting | :unconfirmed { alert.delivery = delivery }
   })
 }

@@ -29,7 +29,7 @@ fn add_routes(edit router: http.Router<Text>, alert_mailer: Mailer) {
   logs.add_routes(edit router)
   periods.add_routes(edit router)
   removal.add_work(edit router)
-  router.background(() => alert_mailer.run())
+  database.background(edit router, operator => alert_mailer.run(operator))
   router.health("/healthz", () => true)
 }
 

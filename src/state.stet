@@ -57,6 +57,20 @@ pub fn Period.is_over_budget(self) -> Bool {
 // `:failed`, it certainly hasn't.
 pub type Delivery = waiting | unconfirmed | sent | failed
 
+// The user that the mailer's changes are made for. Acting for a user takes the store's operator,
+// which no route or other job has.
+pub const mailer_id = "(mailer)"
+
+// Only the mailer can know that the relay didn't accept a mail, so only it may move one on from
+// `:unconfirmed`, which could lead to a second copy.
+fn may_move(from: Delivery, to: Delivery, user_id: Str) -> Bool {
+  from == to or match from {
+    :waiting | :unconfirmed => user_id == mailer_id
+    :failed => to is :waiting
+    :sent => false
+  }
+}
+
 // That a period passed its budget, with how things stood then.
 pub data Alert {
   raised_at: Moment,
@@ -163,25 +177,35 @@ pub State is saved_state.Stored {
     kept_none_missed = tx.keeps_rule("a period that's over its budget has an alert", none_missed)
     proved require kept_none_missed
 
-    none_false = alerts.all_changes(
-      before.alerts,
-      (key, was, _) => was is not none
-        or (periods.get(key) is some(period) and period.is_over_budget()),
-    )
+    none_false = alerts.all_changes(before.alerts, (key, was, now) => match (was, now) {
+      (none, some(alert)) => periods.get(key) == alert.period
+        and alert.period.is_over_budget()
+        and alert.delivery is :waiting
+      else => true
+    })
+
     kept_none_false =
-      tx.keeps_rule("only a period that's over its budget gets an alert", none_false)
+      tx.keeps_rule("an alert begins as waiting, for a period that's over its budget", none_false)
     proved require kept_none_false
 
     alerts_stay = alerts.all_changes(before.alerts, ((host_id, _), was, now) => match (was, now) {
       (none, _) => true
       (some(_), none) => not hosts.has(host_id)
-      (some(earlier), some(alert)) =>
-        earlier.delivery is not :sent and alert.raised_at == earlier.raised_at
+      (some(earlier), some(alert)) => Alert { ..alert, delivery: earlier.delivery } == earlier
     })
 
     kept_alerts_stay =
-      tx.keeps_rule("an alert lasts as long as its host, and is final once sent", alerts_stay)
+      tx.keeps_rule("an alert and its figures last as long as its host", alerts_stay)
     proved require kept_alerts_stay
+
+    moves_in_order = alerts.all_changes(before.alerts, (_, was, now) => match (was, now) {
+      (some(earlier), some(alert)) => may_move(earlier.delivery, alert.delivery, tx.user_id)
+      else => true
+    })
+
+    kept_moves_in_order =
+      tx.keeps_rule("only the mailer says what became of a mail", moves_in_order)
+    proved require kept_moves_in_order
 
     tx.guard_rule(
       "a manager has at most 1,000 models",

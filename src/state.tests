@@ -1,6 +1,6 @@
 // These tests break each rule in `State.rules` on purpose. The routes never do, so nothing else
 // would notice if a rule were weakened or removed.
-import ./fixtures { minute, samples, three_states }
+import ./fixtures { minute, minutes, samples, three_states }
 import ./throttle { ThrottleState }
 
 fn add_model(edit state: State, manager: Str, id: Str) {
@@ -111,22 +111,80 @@ test "a period gets an alert exactly when it's over its budget" {
     == (has_alert == (total > 60s))
 }
 
-fn set_delivery(edit state: State, delivery: Delivery) {
-  expect state.alerts.update(day(), alert => { alert.delivery = delivery })
+fn change_alert(edit state: State, change: fn(edit Alert)) {
+  expect state.alerts.update(day(), change)
 }
 
-test "an alert lasts as long as its host, and is final once sent" {
-  var alerted = anns_fleet()
-  set_total(edit alerted, 2m, has_alert: true)
-  expect not is_allowed_from(alerted, "ann", state => state.alerts.remove(day()))
-  expect is_allowed_from(alerted, "", state => set_delivery(edit state, :sent))
-  set_delivery(edit alerted, :sent)
-  expect not is_allowed_from(alerted, "", state => set_delivery(edit state, :waiting))
-  expect not is_allowed_from(alerted, "ann", state => set_total(edit state, 3m, has_alert: true))
-  expect is_allowed_from(alerted, "ann", state => {
+fn alerted(delivery: Delivery) -> State {
+  var state = anns_fleet()
+  set_total(edit state, 2m, has_alert: true)
+  change_alert(edit state, alert => { alert.delivery = delivery })
+  state
+}
+
+test "an alert begins as waiting, with its period's figures" {
+  expect not is_allowed("ann", state => {
+    set_total(edit state, 2m, has_alert: true)
+    change_alert(edit state, alert => { alert.delivery = :sent })
+  })
+
+  expect not is_allowed("ann", state => {
+    set_total(edit state, 2m, has_alert: true)
+    change_alert(edit state, alert => { alert.period.throttled = 3m })
+  })
+}
+
+test "an alert and its figures last as long as its host" {
+  (fleet, user_id) = (alerted(each(Delivery.all)), each("ann", "", mailer_id))
+  stretch = Stretch { span: minutes(0, 2), level: 1, peak_celsius: 95.0 }
+  expect not is_allowed_from(fleet, user_id, state => state.alerts.remove(day()))
+  expect not is_allowed_from(fleet, user_id, state => change_alert(edit state, alert => {
+    alert.raised_at += 1s
+  }))
+
+  expect not is_allowed_from(fleet, user_id, state => change_alert(edit state, alert => {
+    alert.period.throttled += 1s
+  }))
+
+  expect not is_allowed_from(fleet, user_id, state => change_alert(edit state, alert => {
+    alert.period.budget_seconds = 1
+  }))
+
+  expect not is_allowed_from(
+    fleet,
+    user_id,
+    state => change_alert(edit state, alert => alert.worst.push(stretch)),
+  )
+  expect is_allowed_from(fleet, "ann", state => {
     state.hosts.remove("h")
     state.alerts.remove(day())
   })
+}
+
+// Lists the changes to a mail's status that the rules let this user make.
+fn allowed_moves(user_id: Str) -> List<(Delivery, Delivery)> {
+  Delivery.all
+    .flat_map(from => Delivery.all.filter(to => to != from).map(to => (from, to)))
+    .filter(
+      ((from, to)) => is_allowed_from(
+        alerted(from),
+        user_id,
+        state => change_alert(edit state, alert => { alert.delivery = to }),
+      )
+    )
+}
+
+test "only the mailer says what became of a mail, and one that's sent stays sent" {
+  expect allowed_moves(each("ann", "")) == [(:failed, :waiting)]
+  expect allowed_moves(mailer_id) == [
+    (:waiting, :unconfirmed),
+    (:waiting, :sent),
+    (:waiting, :failed),
+    (:unconfirmed, :waiting),
+    (:unconfirmed, :sent),
+    (:unconfirmed, :failed),
+    (:failed, :waiting),
+  ]
 }
 
 test "a manager has at most 10,000 hosts" {
