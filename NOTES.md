@@ -23,7 +23,7 @@
 - A period that's over can still pass its budget, by a late log, and its owner is then mailed.
 - A new budget applies to the current period, at once, and to periods that have no total yet. The others keep theirs.
 - The worst stretches are the five longest unbroken ones, cut to the period. A tie goes to the earlier.
-- A mail goes to whoever is the owner when it's sent. It's `failed` if the relay refuses it for good, or after 30 days of tries.
+- A mail goes to whoever is the owner when it's sent. It's `failed` if the relay refuses it for good, or if it still can't be sent 30 days after it was queued.
 - One bad line refuses a whole log. So does a sample from before 1970 or over ten minutes in the future, a temperature outside -273.15 to 1000, or a span of over 366 days.
 - Deleting a log frees its file, and leaves its time counted. Deleting a host deletes its history and cancels its waiting mail.
 - A manager may have 1,000 models and 10,000 hosts, and a host may keep 100,000 logs or 1 GiB of them.

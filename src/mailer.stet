@@ -35,9 +35,13 @@ fn relay_from_settings() -> mail.Relay {
   }
 }
 
+const max_wait = 24h * 30
+
 // Runs until the server stops.
 pub fn Mailer.run(self, operator: Operator) {
-  options = jobs.Options { try_timeout: mail.try_timeout, give_up: :after(24h * 30) }
+  // `deliver` decides when to give up. If the queue did, as after a last try that was canceled, the
+  // alert would be left waiting for good.
+  options = jobs.Options { try_timeout: mail.try_timeout, give_up: :not_ever }
   Mails {}.run(
     database,
     :one_peer,
@@ -62,7 +66,9 @@ fn Mailer.deliver(self, operator: Operator, job: jobs.Job<AlertKey>) -> Delivery
     :done(_) => return :sent
     :outcome_unknown(_) => return :unconfirmed
     :give_up(e, _) => return give_up(job.value, e)
-    :retry(e) | :busy(e) => if job.is_last_try { return give_up(job.value, e) }
+    :retry(e) | :busy(e) => if Clock.now() - job.added_at >= max_wait {
+      return give_up(job.value, e)
+    }
   }
 
   if may_have_marked {

@@ -1,6 +1,9 @@
 import tasks
-import server/scenarios { becomes_true, checkpoint, kill, last_as_reply, set_peer, start, wait }
-import ./scenes { Rig, add_rig, sign_up, with_server }
+import server/scenarios {
+  becomes_true, checkpoint, close, day, kill, last_as_reply, listen_at, move_clock, set_disk_fault,
+  set_peer, start, wait, write,
+}
+import ./scenes { Rig, add_rig, log_in, sign_up, with_server }
 
 with scenarios
 
@@ -65,6 +68,87 @@ test "a mail waits out a relay that's down or says to try later" {
     since = checkpoint()
     expect becomes_true(15m, () => mail_status(rig) == "sent")
     expect since.outgoing_calls("MAIL").size == 1
+  })
+}
+
+test "a mail fails after 30 days of tries, and can then be tried again" {
+  set_time_limit(2m)
+  with_server(() => {
+    var rig = add_rig(sign_up("ann"))
+    set_peer("smtp", each(:down, :status(451)))
+    _ = rig.upload([(0, 95), (20, 20)])
+    wait(day * 30 - 1h, jumps: 10)
+    rig.manager = log_in("ann")
+    expect mail_status(rig) == "waiting"
+
+    wait(2h, jumps: 10)
+    expect mail_status(rig) == "failed"
+
+    // It isn't tried again until the manager asks.
+    set_peer("smtp", :ok)
+    since = checkpoint()
+    wait(1h, jumps: 5)
+    expect since.outgoing_calls("MAIL").is_empty()
+    expect retry_mail(rig) == 202
+    expect becomes_true(15m, () => mail_status(rig) == "sent")
+    expect since.outgoing_calls("MAIL").size == 1
+  })
+}
+
+// Lets a mail wait for 30 days, and has `last_try` run the step in which it's tried again.
+fn expect_an_outcome(last_try: fn(fn())) {
+  with_server(() => {
+    var rig = add_rig(sign_up("ann"))
+    set_peer("smtp", :status(451))
+    _ = rig.upload([(0, 95), (20, 20)])
+    wait(5s)
+    set_peer("smtp", :ok)
+    since = checkpoint()
+    last_try(() => {
+      move_clock(day * 31)
+      wait(3s)
+    })
+
+    wait(30m, jumps: 10)
+    rig.manager = log_in("ann")
+    mails = since.outgoing_calls("MAIL").size
+    expect (mail_status(rig), mails) is ("sent", 1) | ("unconfirmed", 0 | 1) | ("failed", 0)
+  })
+}
+
+test "whatever fails at its last try, a mail isn't left waiting or wrongly called failed" {
+  set_time_limit(5m)
+  expect_an_outcome(step => simulate(() => step()))
+}
+
+test "a mail whose last try is canceled isn't left waiting" {
+  expect_an_outcome(step => simulate(replay: "cancel(Tls.connect, 1)", () => step()))
+}
+
+// Plays a relay that takes a whole mail, and then gives this answer.
+fn take_mail(rig: Rig, answer: Str) {
+  listen_at("relay", 2525)
+  for line in ["220 ready", "250 hello", "250 sender ok", "250 recipient ok"] {
+    _ = write("relay", "{line}\r\n", 10m)
+  }
+
+  expect write("relay", "354 go on\r\n", 5s).any(sent => sent.contains("over its throttle budget"))
+  expect becomes_true(5s, () => mail_status(rig) == "unconfirmed")
+  _ = write("relay", "{answer}\r\n", 1s)
+  close("relay")
+}
+
+test "a mail that's turned down after its last line isn't left unconfirmed" {
+  with_server(() => {
+    start(["LOCAL_SMTP=127.0.0.1:2525"])
+    rig = add_rig(sign_up("ann"))
+    _ = rig.upload([(0, 95), (20, 20)])
+    take_mail(rig, "451 4.3.0 try later")
+    expect becomes_true(5s, () => mail_status(rig) == "waiting")
+
+    (answer, status) = each(("250 taken", "sent"), ("552 5.3.4 too big", "failed"))
+    take_mail(rig, answer)
+    expect becomes_true(5s, () => mail_status(rig) == status)
   })
 }
 
