@@ -19,10 +19,24 @@ pub Mails is jobs.Queue {
   Value = AlertKey
 }
 
+// This runs at the end of every change, so a route can't forget it. An alert that goes back to
+// waiting from `:unconfirmed` needs nothing, since the mailer does that while it still has the job.
+pub inline fn queue_mails(before: State, after: State, edit tx: Tx) {
+  _ = after.alerts.all_changes(before.alerts, ((host_id, first_day), was, now) => {
+    if now?.delivery == :waiting
+        and (was?.delivery else :failed) == :failed
+        and after.hosts.get(host_id) is some(host) {
+      Mails {}.add(edit tx, host.manager, AlertKey { host_id, first_day })
+    }
+
+    true
+  })
+}
+
 // Every change to a period's total or budget is saved by this.
 pub fn save_periods(
   edit state: State,
-  edit tx: Tx,
+  now: Moment,
   host_id: Str,
   host: Host,
   periods: [(Date, Period)],
@@ -49,8 +63,7 @@ pub fn save_periods(
     if not period.is_over_budget() or state.alerts.has((host_id, first_day)) { continue }
 
     worst = totals.worst_stretches(state, host_id, host, first_day)
-    state.alerts.insert((host_id, first_day), Alert { raised_at: tx.now, period, worst })
-    Mails {}.add(edit tx, host.manager, AlertKey { host_id, first_day })
+    state.alerts.insert((host_id, first_day), Alert { raised_at: now, period, worst })
   }
 }
 
@@ -71,8 +84,8 @@ spec fn is_missed(state: State, key: (Text, Date)) -> Bool {
     and state.alerts.row(key) is none
 }
 
-// Queues a mail again, but only if it's certain that the relay never accepted it.
-pub fn retry_mail(edit state: State, edit tx: Tx, host_id: Str, host: Host, first_day: Date) {
+// Has a mail sent again, but only if it's certain that the relay never accepted it.
+pub fn retry_mail(edit state: State, host_id: Str, first_day: Date) {
   var alert = error.found(state.alerts.get((host_id, first_day)))
   if alert.delivery is not :failed {
     fail error.conflict("only a mail that failed can be tried again", code: "not_failed")
@@ -80,5 +93,4 @@ pub fn retry_mail(edit state: State, edit tx: Tx, host_id: Str, host: Host, firs
 
   alert.delivery = :waiting
   state.alerts.put((host_id, first_day), alert)
-  Mails {}.add(edit tx, host.manager, AlertKey { host_id, first_day })
 }

@@ -91,7 +91,7 @@ fn change(
     open = state.periods.all().under(id).from((id, current)).to_list()
     rebudgeted =
       open.map((((_, first_day), period)) => (first_day, Period { ..period, budget_seconds }))
-    alerts.save_periods(edit state, edit tx, id, host, rebudgeted)
+    alerts.save_periods(edit state, tx.now, id, host, rebudgeted)
     http.json_of(200, view(id, host))
   })
 }

@@ -67,7 +67,7 @@ fn upload(caller: SignedIn<Text>, request: Request, body: http.Body) -> Response
       log = Log { file, uploaded_at: tx.now, sample_count: samples.size, span }
       state.logs.insert((host_id, file.sha256), log)
       periods = totals.add_log(edit state, host_id, host, samples)
-      alerts.save_periods(edit state, edit tx, host_id, host, periods)
+      alerts.save_periods(edit state, tx.now, host_id, host, periods)
       http.json_of(201, view(log))
     },
   )

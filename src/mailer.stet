@@ -51,9 +51,11 @@ pub fn Mailer.run(self, operator: Operator) {
   )
 }
 
+type Outcome = Delivery where it is not :waiting
+
 // Returns what became of the mail, or none if there was nothing to send. It fails to be tried
 // again.
-fn Mailer.deliver(self, operator: Operator, job: jobs.Job<AlertKey>) -> Delivery? {
+fn Mailer.deliver(self, operator: Operator, job: jobs.Job<AlertKey>) -> Outcome? {
   message = try @waiting_mail(database.state(), job.value)
   var may_have_marked = false
   verdict = mail.try_send_smtp_if(@relay, job.idempotency_key, message, confirm: () => {
@@ -83,7 +85,7 @@ fn Mailer.deliver(self, operator: Operator, job: jobs.Job<AlertKey>) -> Delivery
   panic("a mail that wasn't sent fails its job")
 }
 
-fn give_up(key: AlertKey, reason: error.Error) -> Delivery {
+fn give_up(key: AlertKey, reason: error.Error) -> Outcome {
   logging.error("mail failed", [("host", "{key.host_id}"), ("reason", reason.detail())])
   :failed
 }
@@ -119,13 +121,22 @@ fn move_delivery(operator: Operator, key: AlertKey, from: Undecided, to: Deliver
   })
 }
 
+fn is_waiting(state: State, key: AlertKey) -> Bool {
+  state.hosts.has(key.host_id)
+    and state.alerts.get((key.host_id, key.first_day))?.delivery == :waiting
+}
+
 fn save_outcome(
   edit state: State,
   edit tx: Tx,
   operator: Operator,
   key: AlertKey,
-  outcome: Delivery?,
+  outcome: Outcome?,
 ) {
+  // The job ends with this change, so nothing would send a mail that was left waiting.
+  claim if succeeds { not is_waiting(state, key) }
+
+  if outcome is none and is_waiting(state, key) { fail error.other("the mail is waiting again") }
   delivery = outcome else return
   tx.act_for(operator, mailer_id)
   _ = state.alerts.update((key.host_id, key.first_day), alert => {

@@ -93,7 +93,7 @@ fn show(caller: SignedIn<Text>, request: Request, id: Str, day: Date) -> PeriodV
 fn retry_mail(caller: SignedIn<Text>, request: Request, id: Str, day: Date) -> Response {
   database.write(request, caller, (state, tx) => {
     host = access.managed_host(state, tx.user_id, id)
-    alerts.retry_mail(edit state, edit tx, id, host, host.period.first_day(day))
+    alerts.retry_mail(edit state, id, host.period.first_day(day))
     http.empty(202)
   })
 }

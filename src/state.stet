@@ -2,8 +2,10 @@
 import smtp
 import time { Date }
 import server/attachments
+import server/jobs { Queue }
 import server/saved_state { Tx }
 import server/store
+import ./alerts { Mails, queue_mails }
 import ./calendar { PeriodKind }
 import ./replay { Span, Stretch }
 import ./segment { Segment }
@@ -129,6 +131,10 @@ pub State is saved_state.Stored {
   keeps_files = true
   keeps_jobs = true
 
+  fn add_to_change(before: State, edit after: State, edit tx: Tx) {
+    queue_mails(before, after, edit tx)
+  }
+
   fn rules(before: State, after: State, edit tx: Tx) {
     // A new table won't compile until it's listed here.
     State { models, hosts, logs: _, segments, periods, alerts, removed_hosts: _ } = after
@@ -206,6 +212,15 @@ pub State is saved_state.Stored {
     kept_moves_in_order =
       tx.keeps_rule("only the mailer says what became of a mail", moves_in_order)
     proved require kept_moves_in_order
+
+    // The queue only says how many mails a manager has, and not which.
+    has_mail = alerts.all_changes(
+      before.alerts,
+      ((host_id, _), _, now) => now?.delivery != :waiting
+        or hosts.get(host_id) is not some(host)
+        or Mails {}.count_for(tx, host.manager) > 0,
+    )
+    tx.guard_rule("a waiting alert has a mail queued", has_mail)
 
     tx.guard_rule(
       "a manager has at most 1,000 models",

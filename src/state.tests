@@ -1,5 +1,6 @@
 // These tests break each rule in `State.rules` on purpose. The routes never do, so nothing else
 // would notice if a rule were weakened or removed.
+import ./alerts { AlertKey }
 import ./fixtures { minute, minutes, samples, three_states }
 import ./throttle { ThrottleState }
 
@@ -33,10 +34,19 @@ fn is_allowed(user_id: Str, make_edit: fn(edit State)) -> Bool {
 }
 
 fn is_allowed_from(before: State, user_id: Str, make_edit: fn(edit State)) -> Bool {
+  // The mailer makes its changes while it has a job.
+  finish_change(before, user_id, has_job: user_id == mailer_id, make_edit).broken_rule is none
+}
+
+fn finish_change(before: State, user_id: Str, has_job: Bool, make_edit: fn(edit State)) -> Tx {
   var after = copy before, tx = saved_state.fake_tx(user_id, Moment.epoch())
+  if has_job {
+    Mails {}.add(edit tx, "ann", AlertKey { host_id: "h", first_day: day().1 })
+  }
+
   make_edit(edit after)
   saved_state.run_rules(before, after, edit tx)
-  tx.broken_rule is none
+  tx
 }
 
 test "a manager changes only their own models" {
@@ -185,6 +195,30 @@ test "only the mailer says what became of a mail, and one that's sent stays sent
     (:unconfirmed, :failed),
     (:failed, :waiting),
   ]
+}
+
+test "any change that leaves an alert newly waiting queues its mail, once" {
+  raised = finish_change(
+    anns_fleet(),
+    "ann",
+    has_job: false,
+    state => set_total(edit state, 2m, has_alert: true),
+  )
+  retried = finish_change(alerted(:failed), "ann", has_job: false, set_waiting)
+  taken_back = finish_change(alerted(:unconfirmed), mailer_id, has_job: true, set_waiting)
+  for tx in [raised, retried, taken_back] {
+    expect tx.broken_rule is none and Mails {}.count_for(tx, "ann") == 1
+    expect Mails {}.first_for(tx, "ann")?.value == AlertKey { host_id: "h", first_day: day().1 }
+  }
+}
+
+fn set_waiting(edit state: State) {
+  change_alert(edit state, alert => { alert.delivery = :waiting })
+}
+
+test "a waiting alert has a mail queued" {
+  expect finish_change(alerted(:unconfirmed), mailer_id, has_job: false, set_waiting).broken_rule
+    is not none
 }
 
 test "a manager has at most 10,000 hosts" {
