@@ -9,7 +9,7 @@ limits src/main.stet
   may connect to $LOCAL_SMTP, $SMTP
 
   // Only the mailer may say what became of a mail, which it does by acting for `state.mailer_id`.
-  only src/mailer may use saved_state.Tx.act_for
+  only src/mailer may use saved_state.Tx.act_for, server/mail
   // A waiting alert's mail is queued once, and stays queued until the mailer is done with it.
   only src/alerts may use jobs.Queue.add
   nobody may use jobs.Queue.cancel, jobs.Queue.remove_for

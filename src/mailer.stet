@@ -56,9 +56,29 @@ type Outcome = Delivery where it is not :waiting
 // Returns what became of the mail, or none if there was nothing to send. It fails to be tried
 // again.
 fn Mailer.deliver(self, operator: Operator, job: jobs.Job<AlertKey>) -> Outcome? {
+  // It offers the relay one mail. That can be sent again, now or by a manager, only if the relay
+  // certainly didn't accept it.
+  claim never uses network except [mail.try_send_smtp_if]
+  claim mail.try_send_smtp_if.calls.size <= 1
+  claim before move_delivery(_, _, _, to) {
+    to is :unconfirmed or last mail.try_send_smtp_if returned :retry(_) | :busy(_)
+  }
+
+  claim if mail.try_send_smtp_if returned :done(_) { succeeds and result == :sent }
+  claim if mail.try_send_smtp_if returned :outcome_unknown(_) {
+    succeeds and result == :unconfirmed
+  }
+
+  claim if succeeds and result == :sent { mail.try_send_smtp_if returned :done(_) }
+
   message = try @waiting_mail(database.state(), job.value)
   var may_have_marked = false
   verdict = mail.try_send_smtp_if(@relay, job.idempotency_key, message, confirm: () => {
+    // The relay gets the last line only if this very try has saved the mark.
+    claim if succeeds and result {
+      move_delivery(key: job.value, from: :waiting, to: :unconfirmed) returned true
+    }
+
     may_have_marked = true  // A change that fails may still have been saved.
     may_have_marked = move_delivery(operator, job.value, :waiting, :unconfirmed)
     may_have_marked
@@ -110,6 +130,11 @@ type Undecided = Delivery where it is :waiting | :unconfirmed
 // Returns false, and changes nothing, unless the alert's delivery is `from`.
 fn move_delivery(operator: Operator, key: AlertKey, from: Undecided, to: Delivery) -> Bool {
   database.change(rules.no_caller(), (state, tx) => {
+    claim if succeeds and result {
+      (old state).alerts.row((key.host_id, key.first_day))?.delivery == from
+        and state.alerts.row((key.host_id, key.first_day))?.delivery == to
+    }
+
     tx.act_for(operator, mailer_id)
     tx.allow_when_full()
     if not state.hosts.has(key.host_id) { return false }
