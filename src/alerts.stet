@@ -42,6 +42,10 @@ pub fn save_periods(
   periods: [(Date, Period)],
 ) {
   claim identical(state, State { ..old state, periods: state.periods, alerts: state.alerts })
+  claim every key: (Text, Date) {
+    (old state).periods.row(key) is none or state.periods.row(key) is not none
+  }
+
   claim adds_only_due_alerts(old state, state)
   claim every key: (Text, Date) {
     identical(state.periods.row(key), (old state).periods.row(key)) or not is_missed(state, key)

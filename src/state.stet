@@ -1,6 +1,7 @@
 // The stored data, and the rules that every change to it has to pass.
 import smtp
 import time { Date }
+import server/api_keys
 import server/attachments
 import server/jobs { Queue }
 import server/saved_state { Tx }
@@ -126,6 +127,12 @@ fn State.has_room_for(self, key: (Text, Moment), span: Span) -> Bool {
     and later.all(((_, start)) => span.end <= start)
 }
 
+// What's left of a removed host is nobody's, and a job deletes it.
+fn State.may_change_history(self, tx: Tx, host_id: Str) -> Bool {
+  is_manager = @hosts.read(host_id, host => host.manager == tx.user_id) else return true
+  is_manager or api_keys.list(tx.members, :team(host_id)).any(key => tx.user_id == "key:{key.id}")
+}
+
 pub State is saved_state.Stored {
   keeps_members = true
   keeps_files = true
@@ -137,7 +144,7 @@ pub State is saved_state.Stored {
 
   fn rules(before: State, after: State, edit tx: Tx) {
     // A new table won't compile until it's listed here.
-    State { models, hosts, logs: _, segments, periods, alerts, removed_hosts: _ } = after
+    State { models, hosts, logs, segments, periods, alerts, removed_hosts: _ } = after
 
     own_models = models.all_changes(before.models, ((manager, _), _, _) => manager == tx.user_id)
     kept_own_models = tx.keeps_rule("a manager changes only their own models", own_models)
@@ -147,6 +154,15 @@ pub State is saved_state.Stored {
       and hosts.all_new_values(before.hosts, host => host.manager, id => id == tx.user_id)
     kept_own_hosts = tx.keeps_rule("a manager changes only their own hosts", own_hosts)
     proved require kept_own_hosts
+
+    own_history = logs.all_changes(before.logs, (key, _, _) => after.may_change_history(tx, key.0))
+      and segments.all_changes(before.segments, (key, _, _) => after.may_change_history(tx, key.0))
+      and periods.all_changes(before.periods, (key, _, _) => after.may_change_history(tx, key.0))
+      and alerts.all_changes(
+        before.alerts,
+        (key, _, _) => tx.user_id == mailer_id or after.may_change_history(tx, key.0),
+      )
+    tx.guard_rule("only a host's manager and its own key change its history", own_history)
 
     // Every saved total depends on these.
     same_basis = hosts.all_changes(before.hosts, (_, was, now) => match (was, now) {
@@ -175,6 +191,21 @@ pub State is saved_state.Stored {
       (key, _, now) => now is not some(segment) or after.has_room_for(key, segment.span()),
     )
     tx.guard_rule("no time is in two of a host's segments", no_overlap)
+
+    // Time that was forgotten would be counted again, if its log were sent again.
+    history_stays = segments.all_changes(
+      before.segments,
+      ((host_id, _), was, now) => was is none
+        or not hosts.has(host_id)
+        or now?.samples == was?.samples,
+    )
+      and periods.all_changes(
+        before.periods,
+        ((host_id, _), _, now) => now is not none or not hosts.has(host_id),
+      )
+    kept_history_stays =
+      tx.keeps_rule("samples and totals last as long as their host", history_stays)
+    proved require kept_history_stays
 
     none_missed = periods.all_changes(
       before.periods,

@@ -114,6 +114,34 @@ fn set_total(edit state: State, throttled: Total, has_alert: Bool) {
   }
 }
 
+test "only a host's manager and its own key change its history" {
+  file = attachments.fake_file()
+  log = Log { file, uploaded_at: minute(9), sample_count: 2, span: minutes(0, 9) }
+  user_id = each("ann", "bo", "", "key:another")
+  for is_kept in [
+    is_allowed(user_id, state => state.logs.put(("h", file.sha256), log)),
+    is_allowed(user_id, state => add_segment(edit state, 0, 9)),
+    is_allowed(user_id, state => set_total(edit state, 1s, has_alert: false)),
+    is_allowed_from(alerted(:failed), user_id, set_waiting),
+  ] {
+    expect is_kept == (user_id == "ann")
+  }
+}
+
+test "samples and totals last as long as their host" {
+  var fleet = anns_fleet()
+  add_segment(edit fleet, 0, 10)
+  set_total(edit fleet, 1s, has_alert: false)
+  expect not is_allowed_from(fleet, "ann", state => state.segments.remove(("h", minute(0))))
+  expect not is_allowed_from(fleet, "ann", state => add_segment(edit state, 0, 5))
+  expect not is_allowed_from(fleet, "ann", state => state.periods.remove(day()))
+  fleet.hosts.remove("h")
+  expect is_allowed_from(fleet, "", state => {
+    state.segments.remove(("h", minute(0)))
+    state.periods.remove(day())
+  })
+}
+
 test "a period gets an alert exactly when it's over its budget" {
   total = each(59s, 60s, 60s + 1us)
   has_alert = each(false, true)
@@ -185,7 +213,8 @@ fn allowed_moves(user_id: Str) -> List<(Delivery, Delivery)> {
 }
 
 test "only the mailer says what became of a mail, and one that's sent stays sent" {
-  expect allowed_moves(each("ann", "")) == [(:failed, :waiting)]
+  expect allowed_moves("ann") == [(:failed, :waiting)]
+  expect allowed_moves("") == []
   expect allowed_moves(mailer_id) == [
     (:waiting, :unconfirmed),
     (:waiting, :sent),

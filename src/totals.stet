@@ -13,6 +13,9 @@ pub fn add_log(
   host: Host,
   samples: [Sample],
 ) -> List<(Date, Period)> {
+  claim identical(state, State { ..old state, segments: state.segments })
+  claim keeps_samples(old state, state)
+
   states = state.table_of(host)
   log_span = Span { start: samples[0].time, end: samples[samples.size - 1].time }
   covered = segments_near(state, host_id, log_span).map(key => stored(state, key).span())
@@ -29,6 +32,13 @@ pub fn add_log(
       else Period { budget_seconds: host.budget_seconds }
     (first_day, Period { ..was, throttled: was.throttled + change })
   })
+}
+
+spec fn keeps_samples(before: State, after: State) -> Bool {
+  every key: (Text, Moment) {
+    before.segments.row(key) is not some(was)
+      or (after.segments.row(key) is some(now) and identical(now.samples, was.samples))
+  }
 }
 
 // How much an upload changes each period's total. This is saved only once it's complete, since a
@@ -49,6 +59,9 @@ fn Tally.count(edit self, counted: Segment, sign: Int) {
 // Has each segment begin where the one before it ended. That starts with those that are new in
 // `changed`, and goes on past it for as long as it makes a difference.
 fn join_up(edit state: State, host_id: Str, changed: Span, edit tally: Tally) {
+  claim identical(state, State { ..old state, segments: state.segments })
+  claim keeps_samples(old state, state)
+
   var key = segments_near(state, host_id, changed)[0]
   var previous_end = stored(state, key).replay(tally.states).end
   while state.segments.all().under(host_id).after(key).limit(1).keys() is [next_key] {
