@@ -10,16 +10,16 @@ with scenarios
 // If one of these tests can't make a request to a route work, send that route one here.
 fn set_up_customer(name: Str) -> Customer {
   (manager, spare) = (sign_up(name), log_in(name))
-  state = `{"name":"hot","enter_celsius":90,"exit_celsius":80,"throttled":true}`
-  _ = manager.post("/models", "\{\"name\":\"{name} blade\",\"states\":[{state}]}")
+  _ = add_model(manager)  // No host has this one, so it can be deleted.
   rig = add_rig(manager)
 
-  // The relay refuses the first mail, so that there's one to try again.
+  // The relay refuses the mail both times, which leaves one that can still be tried again.
   set_peer("smtp", :status(550))
   _ = rig.upload([(0, 95), (20, 50)])
   wait(1s)
-  set_peer("smtp", :ok)
   _ = manager.post("{rig.path}/periods/2027-02-01/retry-mail", "")
+  wait(1s)
+  set_peer("smtp", :ok)
   _ = rig.get("/logs")
   _ = rig.get("/periods/2027-02-01")
   Customer {

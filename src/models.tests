@@ -30,6 +30,8 @@ test "a table that makes no sense is refused" {
       expect ann.post("/models", "\{\"name\":\"rack\",\"states\":[{states}]}").status() == 400
     }
 
+    expect ann.post("/models", "\{\"name\":\"rack\",\"states\":[{hot.replace("80", "90")}]}")
+      .contains("exit_celsius must be below enter_celsius")
     expect ann.get("/models").int_at("items.size") == 0
   })
 }

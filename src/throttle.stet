@@ -13,14 +13,19 @@ pub data ThrottleState is Json {
   enter_celsius: Celsius,
   exit_celsius: Celsius,
   throttled: Bool = true,
-} where exit_celsius < enter_celsius, "exit_celsius must be below enter_celsius"
+}
 
 const max_states = 16
 
 // The states go from coolest to hottest. Below them all, a host runs normally.
-pub type Table = List<ThrottleState>
+type OrderedStates = List<ThrottleState>
   where 1 <= it.size <= max_states and is_ordered(it),
     "must have 1 to 16 states, in rising order of enter_celsius"
+
+// With this `where` on each state instead, the access test can't make `throttled` work.
+pub type Table = OrderedStates
+  where it.all(state => state.exit_celsius < state.enter_celsius),
+    "exit_celsius must be below enter_celsius"
 
 fn is_ordered(states: [ThrottleState]) -> Bool {
   every i in 0..states.size {
