@@ -15,6 +15,9 @@ import ./totals
 
 const max_log_bytes = 16 << 20
 
+// What one host may keep.
+pub const quota = attachments.Options { max_files_per_owner: 100_000, max_bytes_per_owner: 1 << 30 }
+
 pub fn add_routes(edit router: http.Router<Text>) {
   // A log that fills the gaps between 20,000 earlier ones takes most of a second.
   from_host = http.Options { caller_kinds: ["team_key"], max_body: max_log_bytes, cpu: 5s }

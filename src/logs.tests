@@ -1,5 +1,6 @@
-import server/scenarios { anonymous, kill, start }
-import ./scenes { add_rig, log_text, sign_up, with_server }
+import tasks
+import server/scenarios { Reply, anonymous, kill, start }
+import ./scenes { Rig, add_rig, log_text, new_key, sign_up, with_server, with_small_quota }
 
 with scenarios
 
@@ -40,5 +41,57 @@ test "only a host's key uploads, and it does nothing else" {
 
     expect rig.host.get(rig.path).status() == 401
     expect rig.host.post("{rig.path}/key", `{}`).status() == 401
+  })
+}
+
+// slow/quota.py fills these in the built server. The tests below allow 3 logs or 1,000 bytes.
+expect quota.max_files_per_owner == 100_000 and quota.max_bytes_per_owner == 1_073_741_824
+
+// Uploads a log of this many bytes, with one throttled minute in this hour.
+fn upload_sized(rig: Rig, hour: Int, bytes: Size) -> Reply {
+  log = log_text([(hour * 60, 95), (hour * 60 + 1, 20)])
+  rig.host.post("/logs", log.pad_end(bytes, '\n'), :text)
+}
+
+test "a host keeps no more than its quota, and a log that's refused counts for nothing" {
+  with_small_quota(() => {
+    ann = sign_up("ann")
+    (rig, other) = (add_rig(ann), add_rig(ann))
+    (sizes, refusal) = each(([100, 100, 100], 507), ([400, 500, 100], 403))
+    ids = List.filled_by(3, hour => upload_sized(rig, hour, sizes[hour]).text_at("id"))
+    expect upload_sized(rig, 3, 100).status() == refusal
+    expect rig.throttled() == 3m and rig.get("/logs").int_at("items.size") == 3
+
+    // A log that it already has takes no room, and each host has its own.
+    expect upload_sized(rig, 0, sizes[0]).status() == 200
+    expect upload_sized(other, 3, 100).status() == 201
+
+    // Neither a restart nor a new key makes room, but deleting a log does.
+    kill()
+    start([])
+    rekeyed = Rig { ..rig, host: new_key(ann, rig.path) }
+    expect upload_sized(rekeyed, 3, 100).status() == refusal
+    expect ann.delete("{rig.path}/logs/{ids[2]}").status() == 204
+    expect upload_sized(rekeyed, 3, 100).status() == 201
+    expect rig.throttled() == 4m
+  })
+}
+
+test "the quota of bytes is exact" {
+  with_small_quota(() => {
+    rig = add_rig(sign_up("ann"))
+    _ = upload_sized(rig, 0, 600)
+    expect upload_sized(rig, 1, 401).status() == 403
+    expect upload_sized(rig, 1, 400).status() == 201
+  })
+}
+
+test "uploads that race can't pass the quota" {
+  with_small_quota(() => {
+    rig = add_rig(sign_up("ann"))
+    statuses =
+      simulate(only: [], () => tasks.map_index(5, hour => upload_sized(rig, hour, 100).status()))
+    expect statuses.sorted() == [201, 201, 201, 507, 507]
+    expect rig.throttled() == 3m
   })
 }

@@ -4,6 +4,7 @@
 import cores
 import settings
 import system
+import server/attachments
 import server/auth
 import server/config
 import server/http
@@ -37,7 +38,10 @@ fn sign_in(request: http.SignInRequest) -> auth.SignIn<Text> {
   members.identify_caller(request, database.members())
 }
 
-fn main() {
+fn main() { serve(logs.quota) }
+
+// The quota is a parameter so that tests can reach it.
+pub fn serve(quota: attachments.Options) {
   system.private_file_modes()  // so that this machine's other users can't read what it saves
   host = settings.host("HOST") else "127.0.0.1"
   port = settings.port("PORT") else 8080
@@ -51,7 +55,8 @@ fn main() {
   http_config.validate(host)
   _ = mailer.from_settings()
   join_code = JoinCode.from_settings()
-  with settings.Given = settings.give(join_code), saved_state.Store = database.open() {
+  with settings.Given = settings.give(join_code),
+      saved_state.Store = database.open(saved_state.Options { files: quota }) {
     // Up to four cores serve requests. They share what's provided above, and each has its own
     // copy of anything that's created inside this call.
     cores.each(config.core_count(port), _ => {

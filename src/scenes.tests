@@ -1,16 +1,25 @@
 // Helpers for the tests that run the real server on a simulated network, disk and clock.
 import json
+import server/attachments
 import server/scenarios { Reply, TestClient, anonymous, as_user, mail_relay_address }
 import ./fixtures
 import ./main
 
-pub fn with_server(scene: fn()) {
-  settings = [
-    "SMTP={mail_relay_address("smtp")}",
-    "MAIL_FROM=throttle@example.com",
-    "JOIN_CODE=lab-join-code",
-  ]
-  scenarios.run(main.main, settings: settings, scene)
+fn test_settings() -> List<Text> {
+  ["SMTP={mail_relay_address("smtp")}", "MAIL_FROM=throttle@example.com", "JOIN_CODE=lab-join-code"]
+}
+
+pub fn with_server(scene: fn()) { scenarios.run(main.main, settings: test_settings(), scene) }
+
+const small_quota = attachments.Options { max_files_per_owner: 3, max_bytes_per_owner: 1_000 }
+
+fn serve_with_small_quota() -> u8 {
+  main.serve(small_quota) catch _ { return 1 }
+  0
+}
+
+pub fn with_small_quota(scene: fn()) {
+  scenarios.run(serve_with_small_quota, settings: test_settings(), scene)
 }
 
 pub fn sign_up(name: Str) -> TestClient {
