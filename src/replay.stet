@@ -3,6 +3,12 @@ import ./throttle { Celsius, Level, Table, is_throttled, next_level }
 
 pub data Sample { time: Moment, celsius: Celsius }
 
+pub spec fn is_rising(samples: [Sample]) -> Bool {
+  every j in 0..samples.size {
+    every i in 0..j { samples[i].time < samples[j].time }
+  }
+}
+
 // From `start` up to, but not including, `end`.
 pub data Span { start: Moment, end: Moment }
 

@@ -2,7 +2,7 @@
 // so that it can be replayed again, since a log that arrives late may change the state it begins
 // in.
 import ./log_file { Samples }
-import ./replay { Position, Replay, Sample, Span }
+import ./replay { Position, Replay, Sample, Span, is_rising }
 import ./throttle { Level, Table, next_level }
 
 // `start` is where the replay begins, which is at the first sample or shortly before it.
@@ -37,8 +37,36 @@ const max_intervals = 4_096
 // Returns the parts of a log that cover only new time, as the indexes of their first and last
 // samples. `covered` is in order of time.
 pub fn new_parts(samples: [Sample], covered: [Span]) -> List<(Size, Size)> {
+  claim every (first, last) in result { first < last < samples.size }
+  claim every j in 0..result.size {
+    every i in 0..j { result[i].1 <= result[j].0 }
+  }
+
+  // An interval is in a part exactly if it overlaps nothing that's covered.
+  claim if is_rising(samples) and is_in_order(covered) {
+    every end in 1..samples.size {
+      is_in_a_part(result, end) == is_new(samples[end - 1], samples[end], covered)
+    }
+  }
+
   var parts = List<(Size, Size)>(), next_covered = 0
   for last in 1..samples.size {
+    invariant every part in parts { part.0 < part.1 < last }
+    invariant every j in 0..parts.size {
+      every i in 0..j { parts[i].1 <= parts[j].0 }
+    }
+
+    invariant 0 <= next_covered <= covered.size
+    invariant if is_rising(samples) {
+      every i in 0..next_covered { covered[i].end <= samples[last - 1].time }
+    }
+
+    invariant if is_rising(samples) and is_in_order(covered) {
+      every end in 1..last {
+        is_in_a_part(parts, end) == is_new(samples[end - 1], samples[end], covered)
+      }
+    }
+
     first = last - 1
     while covered.get(next_covered) is some(span) and span.end <= samples[first].time {
       next_covered += 1
@@ -53,6 +81,21 @@ pub fn new_parts(samples: [Sample], covered: [Span]) -> List<(Size, Size)> {
   }
 
   parts
+}
+
+pub spec fn is_in_order(spans: [Span]) -> Bool {
+  every j in 0..spans.size {
+    every i in 0..j { spans[i].start <= spans[j].start }
+  }
+}
+
+// Whether one of the parts has the interval that ends at this sample.
+pub spec fn is_in_a_part(parts: [(Size, Size)], end: Int) -> Bool {
+  any part in parts { part.0 < end <= part.1 }
+}
+
+pub spec fn is_new(from: Sample, to: Sample, covered: [Span]) -> Bool {
+  every span in covered { span.end <= from.time or to.time <= span.start }
 }
 
 // Drops the samples that make no difference to a replay, whatever state it begins in. That leaves
