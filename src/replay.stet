@@ -51,13 +51,18 @@ pub fn replay(states: Table, start: Position, samples: [Sample]) -> Replay {
   Replay { end: position, stretches }
 }
 
-spec fn level_after(states: Table, start: Level, samples: [Sample]) -> Level {
+pub spec fn level_after(states: Table, start: Level, samples: [Sample]) -> Level {
   last = samples.last() else return start
   next_level(states, level_after(states, start, samples[..samples.size - 1]), last.celsius)
 }
 
 // The sum of the sample intervals that were spent in throttled states, inside a window.
-spec fn throttled_micros(states: Table, start: Position, samples: [Sample], window: Span) -> Int {
+pub spec fn throttled_micros(
+  states: Table,
+  start: Position,
+  samples: [Sample],
+  window: Span,
+) -> Int {
   last = samples.last() else return 0
   earlier = samples[..samples.size - 1]
   since = (earlier.last() else start.sample).time
@@ -71,7 +76,7 @@ spec fn micros_within(stretches: [Stretch], window: Span) -> Int {
   stretches.sum(stretch => overlap(stretch.span.start, stretch.span.end, window))
 }
 
-spec fn overlap(start: Moment, end: Moment, window: Span) -> Int {
+pub spec fn overlap(start: Moment, end: Moment, window: Span) -> Int {
   max(0, min(end, window.end).micros() - max(start, window.start).micros())
 }
 

@@ -1,9 +1,13 @@
 // A host's history is a row of segments that never overlap. Each is a part of one log, and is kept
 // so that it can be replayed again, since a log that arrives late may change the state it begins
 // in.
+part proofs/segment
+
 import ./log_file { Samples }
-import ./replay { Position, Replay, Sample, Span, is_rising }
-import ./throttle { Level, Table, next_level }
+import ./replay {
+  Position, Replay, Sample, Span, is_rising, level_after, overlap, throttled_micros,
+}
+import ./throttle { Celsius, Level, Table, next_level }
 
 // `start` is where the replay begins, which is at the first sample or shortly before it.
 pub data Segment { start: Position, samples: Samples }
@@ -102,18 +106,46 @@ pub spec fn is_new(from: Sample, to: Sample, covered: [Span]) -> Bool {
 // each one that could change the state, those at either end of a day, and the hottest between each
 // two of those, so that a stretch's peak is right in any period.
 fn thinned(states: Table, samples: [Sample]) -> List<Sample> {
+  claim if is_rising(samples) and samples.size > 0 { stands_for(states, result, samples) }
+
   var kept = List<Sample>(), ends_in_peak = false
   var possible_levels: List<Level> = List.filled_by(states.size + 1, level => Level(level))
+  prove every level in 0..=states.size { possible_levels[level] == level }
   for i, sample in samples {
-    var is_needed =
-      not (is_same_day(samples.get(i - 1), sample) and is_same_day(samples.get(i + 1), sample))
-    for edit level in possible_levels {
-      next = next_level(states, level, sample.celsius)
-      if next != level { is_needed = true }
-      level = next
+    invariant (kept.size == 0) == (i == 0)
+    invariant if ends_in_peak { kept.size >= 2 and i < samples.size }
+    invariant if i > 0 { identical(kept[0], samples[0]) }
+    invariant if i > 0 and not ends_in_peak { identical(kept[kept.size - 1], samples[i - 1]) }
+    invariant every level in 0..=states.size {
+      possible_levels.has(level_after(states, level, samples[..i]))
     }
 
-    possible_levels.dedup()
+    invariant if is_rising(samples) and i > 0 { is_shortcut(states, kept, samples[..i]) }
+    invariant if is_rising(samples) and ends_in_peak {
+      is_shortcut(states, kept[..kept.size - 1], samples[..i])
+    }
+
+    may_change = advance(states, edit possible_levels, sample.celsius)
+    is_needed = may_change
+      or not (is_same_day(samples.get(i - 1), sample) and is_same_day(samples.get(i + 1), sample))
+    proof if is_rising(samples) {
+      if i == 0 {
+        first_is_shortcut(states, sample)
+      } else {
+        keep_sample(states, kept, samples[..i], sample)
+      }
+
+      if not is_needed {
+        drop_sample(states, kept, samples[..i], sample)
+        if ends_in_peak {
+          drop_sample(states, kept[..kept.size - 1], samples[..i], sample)
+          keep_sample(states, kept[..kept.size - 1], samples[..i], sample)
+        }
+      }
+    }
+
+    prove identical(samples[..i + 1], samples[..i] + [sample])
+
     if is_needed or not ends_in_peak {
       kept.push(sample)
     } else if sample.celsius > kept[kept.size - 1].celsius {
@@ -124,6 +156,41 @@ fn thinned(states: Table, samples: [Sample]) -> List<Sample> {
   }
 
   kept
+}
+
+// Moves each of these levels on by one sample, and returns whether any of them changed.
+fn advance(states: Table, edit levels: List<Level>, celsius: Celsius) -> Bool {
+  claim every level in old levels { levels.has(next_level(states, level, celsius)) }
+  claim every level in old levels { result or next_level(states, level, celsius) == level }
+
+  var has_changed = false
+  for edit level in levels {
+    next = next_level(states, level, celsius)
+    if next != level { has_changed = true }
+    level = next
+  }
+
+  levels.dedup()
+  has_changed
+}
+
+// Whether `kept` runs from the same first sample to the same last one as `all`, and replaying it
+// gives the same final state and the same throttled time in every window, from any start.
+pub spec fn stands_for(states: Table, kept: [Sample], all: [Sample]) -> Bool {
+  kept.size > 0
+    and all.size > 0
+    and is_rising(kept)
+    and identical(kept[0], all[0])
+    and identical(kept[kept.size - 1], all[all.size - 1])
+    and every start: Position {
+      if start.level <= states.size {
+        level_after(states, start.level, kept) == level_after(states, start.level, all)
+          and every window: Span {
+            throttled_micros(states, start, kept, window)
+              == throttled_micros(states, start, all, window)
+          }
+      }
+    }
 }
 
 fn is_same_day(neighbor: Sample?, sample: Sample) -> Bool {
