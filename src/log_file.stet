@@ -2,7 +2,7 @@
 import csv
 import error
 import time
-import ./replay { Sample }
+import ./replay { Sample, is_rising }
 import ./throttle { Celsius }
 
 // A sample from the future would take the place of the real one, when that came.
@@ -15,6 +15,8 @@ const max_span = 24h * 366
 pub type Samples = List<Sample> where it.size >= 2
 
 pub fn read(bytes: [u8], now: Moment) -> Samples fails error.Error {
+  claim if succeeds { is_rising(result) }
+
   text = bytes.utf8() else fail invalid("the log isn't UTF-8 text")
   samples = read_rows(text, now) catch csv.ParseError(e) {
     fail invalid("line {e.line} isn't valid CSV")
@@ -31,6 +33,8 @@ pub fn read(bytes: [u8], now: Moment) -> Samples fails error.Error {
 const max_columns = 1_000
 
 fn read_rows(text: Str, now: Moment) -> List<Sample> {
+  claim if succeeds { is_rising(result) }
+
   var rows = csv.named_reader(text, ',', max_cells: max_columns), samples = List<Sample>()
   time_column = rows.names.find("time") else fail invalid("the header has no time column")
   celsius_column = rows.names.find("celsius") else fail invalid("the header has no celsius column")

@@ -9,6 +9,12 @@ pub spec fn is_rising(samples: [Sample]) -> Bool {
   }
 }
 
+pub fn is_in_time_order(samples: [Sample]) -> Bool {
+  claim result == is_rising(samples)
+
+  every i in 1..samples.size { samples[i - 1].time < samples[i].time }
+}
+
 // From `start` up to, but not including, `end`.
 pub data Span { start: Moment, end: Moment }
 
@@ -25,6 +31,7 @@ pub data Replay { end: Position, stretches: List<Stretch> }
 // The interval between two samples is spent in the state that the earlier one left the host in.
 // Each throttled interval is a stretch of its own here, and a `Ranking` joins them.
 pub fn replay(states: Table, start: Position, samples: [Sample]) -> Replay {
+  claim result.end.sample.time == (samples.last() else start.sample).time
   claim result.end.level == level_after(states, start.level, samples)
   claim every window: Span {
     micros_within(result.stretches, window) == throttled_micros(states, start, samples, window)

@@ -1,10 +1,18 @@
 // Adds a log to a host's history, and works out what that does to each period's total.
+part proofs/totals
+
 import time { Date }
 import ./calendar { PeriodKind }
-import ./replay { Position, Sample, Span, Stretch }
-import ./segment { Segment }
+import ./history {
+  Segments, adds_only_parts_of, begins_normally, is_free, is_joined, is_joined_up, is_laid_out,
+  is_part_of, is_sound, is_well_formed, keeps_new_intervals, keeps_samples, micros_of, saved_micros,
+  total_micros,
+}
+import ./replay { Position, Sample, Span, Stretch, is_rising, level_after, throttled_micros }
+import ./segment { Segment, stands_for }
 import ./state { Host, Period, State }
 import ./throttle { Table }
+import ./timeline { covered_near, key_after, segments_near, stored }
 
 // Returns the periods that the log had a bearing on, with their new totals, for the caller to save.
 pub fn add_log(
@@ -13,83 +21,230 @@ pub fn add_log(
   host: Host,
   samples: [Sample],
 ) -> List<(Date, Period)> {
+  require samples.size >= 2, replay.is_in_time_order(samples)
   claim identical(state, State { ..old state, segments: state.segments })
-  claim keeps_samples(old state, state)
+  claim keeps_samples((old state).segments, state.segments, host_id)
 
-  states = state.table_of(host)
-  log_span = Span { start: samples[0].time, end: samples[samples.size - 1].time }
-  covered = segments_near(state, host_id, log_span).map(key => stored(state, key).span())
-  var tally = Tally { states, kind: host.period }
-  for (first, last) in segment.new_parts(samples, covered) {
-    added = Segment(states, samples[first..=last])
-    tally.count(added, sign: 1)
-    state.segments.insert((host_id, added.span().start), added)
+  spec before = old state.segments
+  spec states = (old state).table_of(host)
+
+  // The history gains the log's intervals that overlap nothing in it, and nothing else.
+  claim if is_sound(before, host_id, states) {
+    is_sound(state.segments, host_id, states)
+      and keeps_new_intervals(before, state.segments, host_id, samples)
+      and adds_only_parts_of(before, state.segments, host_id, states, samples)
   }
 
-  join_up(edit state, host_id, log_span, edit tally)
-  tally.changes.map((first_day, change) => {
+  // Each period's total moves by as much as the history's throttled time in it does.
+  claim if is_sound(before, host_id, states) {
+    every day: Date {
+      if host.period.begins_on(day) and not result.any(listed => listed.0 == day) {
+        total_micros(state.segments, host_id, states, host.period.span(day))
+          == total_micros(before, host_id, states, host.period.span(day))
+      }
+    }
+  }
+
+  claim every (day, period) in result {
+    host.period.begins_on(day)
+      and if is_sound(before, host_id, states) {
+        period.throttled.micros() - saved_micros(state, host_id, day)
+          == total_micros(state.segments, host_id, states, host.period.span(day))
+            - total_micros(before, host_id, states, host.period.span(day))
+      }
+  }
+
+  var tally = Tally { states: state.table_of(host), kind: host.period }
+  add_new_parts(edit state.segments, host_id, samples, edit tally)
+  proof if is_sound(before, host_id, states) {
+    stays_joined_outside(before, state.segments, host_id, states, span_of(samples))
+  }
+
+  join_up(edit state.segments, host_id, span_of(samples), edit tally)
+  tally.new_totals(state, host_id, host)
+}
+
+// How many microseconds an upload adds to each period's total. This is saved only once it's
+// complete, since a total may overshoot on the way.
+type Tally { states: Table, kind: PeriodKind, changes: Map<Date, Int> = Map() }
+  claim every first_day, _ in @changes { @kind.begins_on(first_day) }
+
+type Sign = Int where it == 1 or it == -1
+
+fn Tally.count(edit self, counted: Segment, sign: Sign) {
+  claim if is_well_formed(counted) {
+    every day: Date {
+      if @kind.begins_on(day) {
+        (@changes.get(day) else 0)
+          == ((old @changes).get(day) else 0) + sign * micros_of(counted, @states, @kind.span(day))
+      }
+    }
+  }
+
+  stretches = counted.replay(@states).stretches
+  span = Span { start: counted.start.sample.time, end: counted.span().end }
+  first_days = @kind.periods_in(span)
+  for done, first_day in first_days {
+    invariant every day: Date {
+      (@changes.get(day) else 0)
+        == ((old @changes).get(day) else 0)
+          + if first_days[..done].has(day) {
+            sign * micros_of(counted, @states, @kind.span(day))
+          } else {
+            0
+          }
+    }
+
+    prove first_days.count_of(first_day) == 1 and not first_days[..done].has(first_day)
+    micros = replay.time_within(stretches, @kind.span(first_day)).micros()
+    @changes.get_or_insert(first_day, 0) += sign * micros
+  }
+
+  prove every day: Date {
+    if is_well_formed(counted) and @kind.begins_on(day) and not @kind.has_time_in(day, span) {
+      micros_of(counted, @states, @kind.span(day)) == 0
+    }
+  } by {
+    none_outside(@states, counted.start, counted.samples, @kind.span(day))
+  }
+}
+
+fn Tally.new_totals(self, state: State, host_id: Str, host: Host) -> List<(Date, Period)> {
+  claim every day, _ in @changes { result.any(listed => listed.0 == day) }
+  claim every (day, period) in result {
+    @changes.get(day) is some(change)
+      and period.throttled.micros() == saved_micros(state, host_id, day) + change
+  }
+
+  @changes.map((first_day, change) => {
     was = state.periods.get((host_id, first_day))
       else Period { budget_seconds: host.budget_seconds }
-    (first_day, Period { ..was, throttled: was.throttled + change })
+    throttled = Duration.checked_from_micros(was.throttled.micros() + change)
+      else panic("a total fits in its period")
+    (first_day, Period { ..was, throttled })
   })
 }
 
-spec fn keeps_samples(before: State, after: State) -> Bool {
-  every key: (Text, Moment) {
-    before.segments.row(key) is not some(was)
-      or (after.segments.row(key) is some(now) and identical(now.samples, was.samples))
+// Every segment is saved by this, so that the tally keeps up.
+fn save(edit segments: Segments, key: (Text, Moment), take saved: Segment, edit tally: Tally) {
+  claim identical(segments.row(key), some(old saved))
+    and segments.differs_only_at(old segments, key)
+  claim if is_well_formed(old saved)
+      and ((old segments).row(key) is not some(was) or is_well_formed(was)) {
+    tally.follows(old tally, old segments, segments, key.0)
+  }
+
+  if segments.get(key) is some(was) { tally.count(was, sign: -1) }
+  tally.count(saved, sign: 1)
+  segments.put(key, saved)
+  proof history.total_after_edit(old segments, segments, key.0, tally.states, key.1)
+}
+
+fn add_new_parts(edit segments: Segments, host_id: Str, samples: [Sample], edit tally: Tally) {
+  proved require samples.size >= 2, is_rising(samples)
+  claim only_adds(old segments, segments, host_id, span_of(samples))
+  claim if is_laid_out(old segments, host_id) {
+    is_laid_out(segments, host_id)
+      and tally.follows(old tally, old segments, segments, host_id)
+      and adds_only_parts_of(old segments, segments, host_id, tally.states, samples)
+      and keeps_new_intervals(old segments, segments, host_id, samples)
+  }
+
+  parts = segment.new_parts(samples, covered_near(segments, host_id, span_of(samples)))
+  for done, (first, last) in parts {
+    invariant only_adds(old segments, segments, host_id, span_of(samples))
+    invariant every start: Moment {
+      identical(segments.row((host_id, start)), (old segments).row((host_id, start)))
+        or (done > 0
+          and segments.row((host_id, start)) is some(added)
+          and added.span().end <= samples[parts[done - 1].1].time)
+    }
+
+    invariant every i in 0..done {
+      segments.row((host_id, samples[parts[i].0].time)) is some(added)
+        and added.span().end == samples[parts[i].1].time
+    }
+
+    invariant if is_laid_out(old segments, host_id) { is_laid_out(segments, host_id) }
+    invariant if is_laid_out(old segments, host_id) {
+      tally.follows(old tally, old segments, segments, host_id)
+    }
+
+    invariant adds_only_parts_of(old segments, segments, host_id, tally.states, samples)
+
+    added = Segment(tally.states, samples[first..=last])
+    key = (host_id, added.span().start)
+    if segments.has(key) { panic("a new part overlaps no segment") }
+    prove stands_for(tally.states, added.samples, samples[first..=last])
+    prove added.span().start == samples[first].time and added.span().end == samples[last].time
+    prove is_part_of(tally.states, added, samples)
+    prove if is_laid_out(old segments, host_id) {
+      is_free(old segments, host_id, samples[first].time, samples[last].time)
+    } by {
+      prove every end in first + 1..=last { segment.is_in_a_part(parts, end) }
+      run_is_free(old segments, host_id, samples, first, last)
+    }
+
+    prove if is_laid_out(old segments, host_id) {
+      is_free(segments, host_id, samples[first].time, samples[last].time)
+    }
+
+    save(edit segments, key, added, edit tally)
   }
 }
 
-// How much an upload changes each period's total. This is saved only once it's complete, since a
-// total may overshoot on the way.
-type Tally { states: Table, kind: PeriodKind, changes: Map<Date, Duration> = Map() }
-
-fn Tally.count(edit self, counted: Segment, sign: Int) {
-  stretches = counted.replay(@states).stretches
-  for first_day in @kind.periods_in(Span {
-    start: counted.start.sample.time,
-    end: counted.span().end,
-  }) {
-    @changes.get_or_insert(first_day, 0s) += replay.time_within(stretches, @kind.span(first_day))
-      * sign
-  }
+fn span_of(samples: [Sample]) -> Span {
+  Span { start: samples[0].time, end: samples[samples.size - 1].time }
 }
 
 // Has each segment begin where the one before it ended. That starts with those that are new in
 // `changed`, and goes on past it for as long as it makes a difference.
-fn join_up(edit state: State, host_id: Str, changed: Span, edit tally: Tally) {
-  claim identical(state, State { ..old state, segments: state.segments })
-  claim keeps_samples(old state, state)
+fn join_up(edit segments: Segments, host_id: Str, changed: Span, edit tally: Tally) {
+  claim only_moves_starts(old segments, segments, host_id)
+  claim if is_laid_out(old segments, host_id) {
+    is_laid_out(segments, host_id) and tally.follows(old tally, old segments, segments, host_id)
+  }
 
-  var key = segments_near(state, host_id, changed)[0]
-  var previous_end = stored(state, key).replay(tally.states).end
-  while state.segments.all().under(host_id).after(key).limit(1).keys() is [next_key] {
+  claim if is_laid_out(old segments, host_id)
+      and is_joined_outside(old segments, host_id, tally.states, changed) {
+    is_joined_up(segments, host_id, tally.states)
+  }
+
+  var key = segments_near(segments, host_id, changed)[0]
+  var previous_end = stored(segments, key).replay(tally.states).end
+  while key_after(segments, key) is some(next_key) {
+    invariant key.0 == host_id
+      and segments.row(key) is some(previous)
+      and previous_end.sample.time == previous.span().end
+      and previous_end.level == level_after(tally.states, previous.start.level, previous.samples)
+    invariant only_moves_starts(old segments, segments, host_id)
+    invariant every start: Moment {
+      start <= key.1
+        or identical(segments.row((host_id, start)), (old segments).row((host_id, start)))
+    }
+
+    invariant if is_laid_out(old segments, host_id) { is_laid_out(segments, host_id) }
+    invariant if is_laid_out(old segments, host_id) {
+      tally.follows(old tally, old segments, segments, host_id)
+    }
+
+    invariant if is_laid_out(old segments, host_id)
+        and is_joined_outside(old segments, host_id, tally.states, changed) {
+      is_joined_through(segments, host_id, tally.states, key.1)
+    }
+
     key = next_key
-    var next = stored(state, key)
+    var next = stored(segments, key)
     start = next.start_after(previous_end)
     if start != next.start {
-      tally.count(next, sign: -1)
       next.start = start
-      tally.count(next, sign: 1)
-      state.segments.put(key, next)
+      save(edit segments, key, next, edit tally)
     } else if next.span().start >= changed.end {
       return
     }
 
     previous_end = next.replay(tally.states).end
   }
-}
-
-// Returns the keys of the segments that begin in `span`, and of the last one to begin before it.
-fn segments_near(state: State, host_id: Str, span: Span) -> List<(Text, Moment)> {
-  start = (host_id, span.start)
-  state.segments.all().under(host_id).before(start).reversed().limit(1).keys()
-    + state.segments.all().under(host_id).from(start).before((host_id, span.end)).keys()
-}
-
-fn stored(state: State, key: (Text, Moment)) -> Segment {
-  state.segments.get(key) else panic("the key was just read from this table")
 }
 
 pub fn worst_stretches(state: State, host_id: Str, host: Host, first_day: Date) -> List<Stretch> {
@@ -99,8 +254,8 @@ pub fn worst_stretches(state: State, host_id: Str, host: Host, first_day: Date) 
   // A segment's replay may begin shortly before its first sample.
   reach = Span { start: window.start, end: window.end + segment.max_gap }
   var ranking = replay.Ranking { window }
-  for key in segments_near(state, host_id, reach) {
-    ranking.add(stored(state, key).replay(states).stretches)
+  for key in segments_near(state.segments, host_id, reach) {
+    ranking.add(stored(state.segments, key).replay(states).stretches)
   }
 
   ranking.worst()

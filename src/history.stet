@@ -1,0 +1,176 @@
+// What it means for a host's saved history and totals to be right. Only claims use this.
+part proofs/history
+
+import time { Date }
+import server/store
+import ./replay { Sample, Span, is_rising, level_after, throttled_micros }
+import ./segment { Segment, stands_for }
+import ./state { State }
+import ./throttle { Table }
+
+pub type Segments = store.Table<(Text, Moment), Segment>
+
+pub spec fn is_sound(segments: Segments, host_id: Str, states: Table) -> Bool {
+  is_laid_out(segments, host_id) and is_joined_up(segments, host_id, states)
+}
+
+pub spec fn saved_micros(state: State, host_id: Str, first_day: Date) -> Int {
+  period = state.periods.row((host_id, first_day)) else return 0
+  period.throttled.micros()
+}
+
+// Each segment is saved under the time of its first sample, and no time is in two of them.
+pub spec fn is_laid_out(segments: Segments, host_id: Str) -> Bool {
+  (every start: Moment {
+    if segments.row((host_id, start)) is some(segment) {
+      segment.span().start == start and is_well_formed(segment)
+    }
+  })
+    and every earlier: Moment {
+      every later: Moment {
+        if earlier < later
+            and segments.row((host_id, earlier)) is some(segment)
+            and segments.row((host_id, later)) is not none {
+          segment.span().end <= later
+        }
+      }
+    }
+}
+
+// Whether none of a host's segments has any of this time.
+pub spec fn is_free(segments: Segments, host_id: Str, from: Moment, to: Moment) -> Bool {
+  every start: Moment {
+    if segments.row((host_id, start)) is some(segment) { segment.span().end <= from or to <= start }
+  }
+}
+
+pub spec fn is_well_formed(segment: Segment) -> Bool {
+  is_rising(segment.samples) and segment.start.sample.time <= segment.span().start
+}
+
+// The first segment begins with the host running normally, and each other one carries on from the
+// one before it. So replaying them one by one is replaying the whole history.
+pub spec fn is_joined_up(segments: Segments, host_id: Str, states: Table) -> Bool {
+  begins_normally(segments, host_id) and every earlier: Moment {
+    every later: Moment { is_joined(segments, host_id, states, earlier, later) }
+  }
+}
+
+pub spec fn begins_normally(segments: Segments, host_id: Str) -> Bool {
+  every start: Moment {
+    if segments.row((host_id, start)) is some(first) and has_none_before(segments, host_id, start) {
+      first.start.level == 0 and first.start.sample.time == start
+    }
+  }
+}
+
+// If these two are neighbors, the state carries over, and so does a gap of up to five minutes.
+pub spec fn is_joined(
+  segments: Segments,
+  host_id: Str,
+  states: Table,
+  earlier: Moment,
+  later: Moment,
+) -> Bool {
+  previous = segments.row((host_id, earlier)) else return true
+  next = segments.row((host_id, later)) else return true
+  if earlier >= later or not has_none_between(segments, host_id, earlier, later) { return true }
+
+  end = previous.span().end
+  next.start.level == level_after(states, previous.start.level, previous.samples)
+    and next.start.sample.time == if later - end <= 5m { end } else { later }
+}
+
+pub spec fn has_none_before(segments: Segments, host_id: Str, end: Moment) -> Bool {
+  every start: Moment { start >= end or segments.row((host_id, start)) is none }
+}
+
+pub spec fn has_none_between(
+  segments: Segments,
+  host_id: Str,
+  earlier: Moment,
+  later: Moment,
+) -> Bool {
+  every start: Moment {
+    start <= earlier or start >= later or segments.row((host_id, start)) is none
+  }
+}
+
+// Whether the host's segments still have the samples that they had, and the other hosts' are as
+// they were.
+pub spec fn keeps_samples(before: Segments, after: Segments, host_id: Str) -> Bool {
+  every key: (Text, Moment) {
+    identical(after.row(key), before.row(key))
+      or (key.0 == host_id
+        and after.row(key) is some(now)
+        and (before.row(key) is not some(was) or identical(now.samples, was.samples)))
+  }
+}
+
+// Whether each of the log's intervals that overlapped no segment is now inside one.
+pub spec fn keeps_new_intervals(
+  before: Segments,
+  after: Segments,
+  host_id: Str,
+  samples: [Sample],
+) -> Bool {
+  every end in 1..samples.size {
+    if is_free(before, host_id, samples[end - 1].time, samples[end].time) {
+      any first in 0..end {
+        after.row((host_id, samples[first].time)) is some(kept)
+          and samples[end].time <= kept.span().end
+      }
+    }
+  }
+}
+
+// Whether each new segment stands for a run of the log's samples.
+pub spec fn adds_only_parts_of(
+  before: Segments,
+  after: Segments,
+  host_id: Str,
+  states: Table,
+  samples: [Sample],
+) -> Bool {
+  every start: Moment {
+    if before.row((host_id, start)) is none and after.row((host_id, start)) is some(added) {
+      is_part_of(states, added, samples)
+    }
+  }
+}
+
+pub spec fn is_part_of(states: Table, part: Segment, samples: [Sample]) -> Bool {
+  any last in 0..samples.size {
+    any first in 0..last { stands_for(states, part.samples, samples[first..=last]) }
+  }
+}
+
+// The time that all of a host's segments spent throttled inside a window.
+pub spec fn total_micros(segments: Segments, host_id: Str, states: Table, window: Span) -> Int {
+  micros_from(segments, host_id, states, window, -last_micro)
+}
+
+const last_micro = 1 << 59
+
+// Adds up the segments that begin at this microsecond or at any later one.
+spec fn micros_from(
+  segments: Segments,
+  host_id: Str,
+  states: Table,
+  window: Span,
+  micro: Int,
+) -> Int {
+  opaque
+
+  decreases last_micro + 1 - micro
+
+  if micro < -last_micro or micro > last_micro { return 0 }
+  start = Moment.checked_from_micros(micro) else return 0
+  micros_of(segments.row((host_id, start)), states, window)
+    + micros_from(segments, host_id, states, window, micro + 1)
+}
+
+pub spec fn micros_of(row: Segment?, states: Table, window: Span) -> Int {
+  segment = row else return 0
+  throttled_micros(states, segment.start, segment.samples, window)
+}

@@ -1,0 +1,90 @@
+// Lemmas for the proof that an upload keeps a host's history and totals right.
+part of totals
+
+// Whether all that has changed in this tally since it `was` is what has changed in the segments.
+spec fn Tally.follows(self, was: Tally, before: Segments, after: Segments, host_id: Str) -> Bool {
+  every day: Date {
+    if @kind.begins_on(day) {
+      (@changes.get(day) else 0) - (was.changes.get(day) else 0)
+        == total_micros(after, host_id, @states, @kind.span(day))
+          - total_micros(before, host_id, @states, @kind.span(day))
+    }
+  }
+}
+
+// Whether the only changes are new segments of this host, which begin in `span` with nothing before
+// them.
+spec fn only_adds(before: Segments, after: Segments, host_id: Str, span: Span) -> Bool {
+  every key: (Text, Moment) {
+    identical(after.row(key), before.row(key))
+      or (key.0 == host_id
+        and span.start <= key.1 < span.end
+        and before.row(key) is none
+        and after.row(key) is some(added)
+        and added.start.level == 0
+        and added.start.sample.time == key.1)
+  }
+}
+
+spec fn only_moves_starts(before: Segments, after: Segments, host_id: Str) -> Bool {
+  every key: (Text, Moment) {
+    identical(after.row(key), before.row(key))
+      or (key.0 == host_id
+        and before.row(key) is some(was)
+        and after.row(key) is some(now)
+        and identical(now.samples, was.samples))
+  }
+}
+
+spec fn is_joined_outside(segments: Segments, host_id: Str, states: Table, span: Span) -> Bool {
+  begins_normally(segments, host_id) and every earlier: Moment {
+    every later: Moment {
+      if later < span.start or earlier >= span.end {
+        is_joined(segments, host_id, states, earlier, later)
+      }
+    }
+  }
+}
+
+spec fn is_joined_through(segments: Segments, host_id: Str, states: Table, last: Moment) -> Bool {
+  begins_normally(segments, host_id) and every earlier: Moment {
+    every later: Moment {
+      later > last or is_joined(segments, host_id, states, earlier, later)
+    }
+  }
+}
+
+// A replay has no time in a window that it doesn't reach.
+proof fn none_outside(states: Table, start: Position, samples: [Sample], window: Span) {
+  require is_rising(samples), samples.size > 0, start.sample.time <= samples[0].time
+  require max(window.start, start.sample.time) >= min(window.end, samples[samples.size - 1].time)
+  claim throttled_micros(states, start, samples, window) == 0
+
+  if samples.size > 1 {
+    none_outside(states, start, samples[..samples.size - 1], window)
+  }
+}
+
+// A run of intervals is free if each of them is.
+proof fn run_is_free(segments: Segments, host_id: Str, samples: [Sample], first: Int, last: Int) {
+  require is_laid_out(segments, host_id), is_rising(samples), 0 <= first < last < samples.size
+  require every end in first + 1..=last {
+    is_free(segments, host_id, samples[end - 1].time, samples[end].time)
+  }
+
+  decreases last
+  claim is_free(segments, host_id, samples[first].time, samples[last].time)
+
+  if last > first + 1 { run_is_free(segments, host_id, samples, first, last - 1) }
+}
+
+proof fn stays_joined_outside(
+  before: Segments,
+  after: Segments,
+  host_id: Str,
+  states: Table,
+  span: Span,
+) {
+  require is_joined_up(before, host_id, states), only_adds(before, after, host_id, span)
+  claim is_joined_outside(after, host_id, states, span)
+}

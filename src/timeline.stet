@@ -1,0 +1,83 @@
+// Finds a host's segments by time.
+import ./history { Segments, has_none_before, has_none_between, is_free, is_laid_out }
+import ./replay { Sample, Span }
+import ./segment { Segment }
+
+pub fn stored(segments: Segments, key: (Text, Moment)) -> Segment {
+  segments.get(key) else panic("the key was just read from this table")
+}
+
+pub fn key_after(segments: Segments, key: (Text, Moment)) -> (Text, Moment)? {
+  claim match result {
+    some(next) => next.0 == key.0
+      and next.1 > key.1
+      and segments.row(next) is not none
+      and has_none_between(segments, key.0, key.1, next.1)
+    none => every start: Moment { start <= key.1 or segments.row((key.0, start)) is none }
+  }
+
+  segments.all().under(key.0).after(key).limit(1).keys().first()
+}
+
+fn key_before(segments: Segments, key: (Text, Moment)) -> (Text, Moment)? {
+  claim match result {
+    some(last) => last.0 == key.0
+      and last.1 < key.1
+      and segments.row(last) is not none
+      and has_none_between(segments, key.0, last.1, key.1)
+    none => has_none_before(segments, key.0, key.1)
+  }
+
+  segments.all().under(key.0).before(key).reversed().limit(1).keys().first()
+}
+
+fn keys_within(segments: Segments, host_id: Str, span: Span) -> List<(Text, Moment)> {
+  claim every key: (Text, Moment) {
+    result.has(key)
+      == (key.0 == host_id and span.start <= key.1 < span.end and segments.row(key) is not none)
+  }
+
+  claim every j in 0..result.size {
+    every i in 0..j { result[i].1 < result[j].1 }
+  }
+
+  segments.all().under(host_id).from((host_id, span.start)).before((host_id, span.end)).keys()
+}
+
+// Returns the keys of the segments that begin in `span`, and of the last one to begin before it.
+pub fn segments_near(segments: Segments, host_id: Str, span: Span) -> List<(Text, Moment)> {
+  claim every key in result { key.0 == host_id and segments.row(key) is not none }
+  claim every j in 0..result.size {
+    every i in 0..j { result[i].1 < result[j].1 }
+  }
+
+  claim every start: Moment {
+    if segments.row((host_id, start)) is not none and span.start <= start < span.end {
+      result.has((host_id, start))
+    }
+  }
+
+  claim has_none_before(segments, host_id, span.start)
+    or (result.size > 0
+      and result[0].1 < span.start
+      and has_none_between(segments, host_id, result[0].1, span.start))
+
+  within = keys_within(segments, host_id, span)
+  if key_before(segments, (host_id, span.start)) is some(key) { [key] + within } else { within }
+}
+
+// Returns the times that are covered already, of those that a log with this span could overlap.
+pub fn covered_near(segments: Segments, host_id: Str, span: Span) -> List<Span> {
+  claim if is_laid_out(segments, host_id) { segment.is_in_order(result) }
+  claim if is_laid_out(segments, host_id) {
+    every from: Sample {
+      every to: Sample {
+        if span.start <= from.time < to.time <= span.end {
+          segment.is_new(from, to, result) == is_free(segments, host_id, from.time, to.time)
+        }
+      }
+    }
+  }
+
+  segments_near(segments, host_id, span).map(key => stored(segments, key).span())
+}
