@@ -42,8 +42,13 @@ pub fn save_periods(
   periods: [(Date, Period)],
 ) {
   claim identical(state, State { ..old state, periods: state.periods, alerts: state.alerts })
+  claim every (first_day, _) in periods {
+    state.periods.row((host_id, first_day)) is some(saved) and periods.has((first_day, saved))
+  }
+
   claim every key: (Text, Date) {
-    (old state).periods.row(key) is none or state.periods.row(key) is not none
+    identical(state.periods.row(key), (old state).periods.row(key))
+      or (key.0 == host_id and periods.any(listed => listed.0 == key.1))
   }
 
   claim adds_only_due_alerts(old state, state)
@@ -55,6 +60,11 @@ pub fn save_periods(
     invariant every key: (Text, Date) {
       identical(state.periods.row(key), (old state).periods.row(key))
         or (key.0 == host_id and any i in 0..done { periods[i].0 == key.1 })
+    }
+
+    invariant every i in 0..done {
+      state.periods.row((host_id, periods[i].0)) is some(saved)
+        and periods.has((periods[i].0, saved))
     }
 
     state.periods.put((host_id, first_day), period)

@@ -10,6 +10,29 @@ import ./throttle { Table }
 
 pub type Segments = store.Table<(Text, Moment), Segment>
 
+// `State.rules` has every route and job prove that it keeps this true.
+pub spec fn all_are_right(state: State) -> Bool {
+  every host_id: Text { is_right(state, host_id) }
+}
+
+// The host's history is sound, and each period's total is the throttled time that it has in that
+// period. No total is saved under any other day, where it could bring a second mail.
+pub spec fn is_right(state: State, host_id: Str) -> Bool {
+  opaque
+  host = state.hosts.row(host_id) else return true
+  model = state.models.row((host.manager, host.model_id)) else return false
+  is_sound(state.segments, host_id, model.states) and every day: Date {
+    if host.period.begins_on(day) {
+      saved_micros(state, host_id, day)
+        == total_micros(state.segments, host_id, model.states, host.period.span(day))
+    } else {
+      state.periods.row((host_id, day)) is none
+    }
+  }
+}
+
+pub proof fn a_new_server_is_right() { claim all_are_right(State {}) }
+
 pub spec fn is_sound(segments: Segments, host_id: Str, states: Table) -> Bool {
   is_laid_out(segments, host_id) and is_joined_up(segments, host_id, states)
 }

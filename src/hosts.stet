@@ -1,7 +1,7 @@
 // The routes by which a manager keeps their hosts.
 import error
 import json { Json }
-import time
+import time { Date }
 import server/http { Created, Reply, Request, Response, SignedIn }
 import server/verbs { Verbs }
 import ./access
@@ -9,7 +9,7 @@ import ./alerts
 import ./calendar { PeriodKind }
 import ./paging { Listing, Wanted }
 import ./removal
-import ./state { BudgetSeconds, Email, Host, Period, database }
+import ./state { BudgetSeconds, Email, Host, Period, State, database }
 import ./throttle { Name }
 
 pub fn add_routes(edit router: http.Router<Text>) {
@@ -50,6 +50,10 @@ fn create(caller: SignedIn<Text>, request: Request, new: NewHost) -> Response {
     }
 
     id = tx.new_id()
+    if state.segments.count_under(id) > 0 or state.periods.count_under(id) > 0 {
+      panic("a new id has no history")
+    }
+
     host = Host { manager: tx.user_id, name, model_id, owner_email, period, budget_seconds }
     state.hosts.insert(id, host)
     Created(view(id, host)).respond()
@@ -85,15 +89,25 @@ fn change(
 
     host = Host { ..was, name, owner_email, budget_seconds }
     state.hosts.put(id, host)
-
-    // Periods that are over keep their budgets, or a lower one would bring a mail about each.
-    current = host.period.first_day(time.date(tx.now))
-    open = state.periods.all().under(id).from((id, current)).to_list()
-    rebudgeted =
-      open.map((((_, first_day), period)) => (first_day, Period { ..period, budget_seconds }))
-    alerts.save_periods(edit state, tx.now, id, host, rebudgeted)
+    alerts.save_periods(edit state, tx.now, id, host, rebudgeted(state, id, host, tx.now))
     http.json_of(200, view(id, host))
   })
+}
+
+// Periods that are over keep their budgets, or a lower one would bring a mail about each.
+fn rebudgeted(state: State, id: Str, host: Host, now: Moment) -> List<(Date, Period)> {
+  claim every (first_day, period) in result {
+    state.periods.row((id, first_day))?.throttled == period.throttled
+  }
+
+  current = host.period.first_day(time.date(now))
+  open = state.periods.all().under(id).from((id, current)).to_list()
+  open.map(
+    (((_, first_day), period)) => (
+      first_day,
+      Period { ..period, budget_seconds: host.budget_seconds },
+    )
+  )
 }
 
 fn delete(caller: SignedIn<Text>, request: Request, id: Str) -> Response {

@@ -7,10 +7,11 @@ import server/http { Request, Response, SignedIn }
 import server/verbs { Verbs }
 import ./access
 import ./alerts
+import ./history
 import ./log_file
 import ./paging { Listing, Wanted }
-import ./replay { Span }
-import ./state { Log, State, database }
+import ./replay { Sample, Span }
+import ./state { Host, Log, State, database }
 import ./totals
 
 const max_log_bytes = 16 << 20
@@ -69,11 +70,20 @@ fn upload(caller: SignedIn<Text>, request: Request, body: http.Body) -> Response
 
       log = Log { file, uploaded_at: tx.now, sample_count: samples.size, span }
       state.logs.insert((host_id, file.sha256), log)
-      periods = totals.add_log(edit state, host_id, host, samples)
-      alerts.save_periods(edit state, tx.now, host_id, host, periods)
+      count_log(edit state, tx.now, host_id, host, samples)
       http.json_of(201, view(log))
     },
   )
+}
+
+fn count_log(edit state: State, now: Moment, host_id: Str, host: Host, samples: [Sample]) {
+  claim if identical(state.hosts.row(host_id), some(host))
+      and history.is_right(old state, host_id) {
+    history.is_right(state, host_id)
+  }
+
+  periods = totals.add_log(edit state, host_id, host, samples)
+  alerts.save_periods(edit state, now, host_id, host, periods)
 }
 
 fn list(caller: SignedIn<Text>, request: Request, id: Str, wanted: Wanted) -> Listing<LogView> {

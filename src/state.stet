@@ -8,6 +8,7 @@ import server/saved_state { Tx }
 import server/store
 import ./alerts { Mails, queue_mails }
 import ./calendar { PeriodKind }
+import ./history
 import ./replay { Span, Stretch }
 import ./segment { Segment }
 import ./throttle { Name, Table }
@@ -264,5 +265,11 @@ pub State is saved_state.Stored {
       hosts.count_by(it => it.manager, tx.user_id) <= max_hosts,
       message: "You have too many hosts.",
     )
+
+    // Every total is the throttled time in its host's history. That's too slow to check as it runs.
+    if not tx.skips_proof {
+      proof history.others_stay_right(before, after)
+      proved require if history.all_are_right(before) { history.all_are_right(after) }
+    }
   }
 }

@@ -1,4 +1,4 @@
-// Lemmas about the sum over a host's segments.
+// Lemmas about the sum over a host's segments, and the changes that leave it right.
 part of history
 
 // Changing one segment changes a total by as much as that segment's own time.
@@ -48,5 +48,77 @@ proof fn sum_after_edit(
 
   if micro <= last_micro {
     sum_after_edit(before, after, host_id, states, edited, window, micro + 1)
+  }
+}
+
+// Whether nothing has changed that this host's totals depend on, or the totals themselves.
+pub spec fn is_untouched(before: State, after: State, host_id: Str) -> Bool {
+  was = before.hosts.row(host_id) else return false
+  host = after.hosts.row(host_id) else return false
+  model_key = (host.manager, host.model_id)
+  (was.manager, was.model_id) == model_key
+    and was.period == host.period
+    and (before.models.row(model_key) is none
+      or identical(after.models.row(model_key), before.models.row(model_key)))
+    and (every start: Moment {
+      identical(after.segments.row((host_id, start)), before.segments.row((host_id, start)))
+    })
+    and every day: Date {
+      after.periods.row((host_id, day))?.throttled == before.periods.row((host_id, day))?.throttled
+    }
+}
+
+pub spec fn is_new(state: State, host_id: Str) -> Bool {
+  state.hosts.row(host_id) is some(host)
+    and state.models.row((host.manager, host.model_id)) is not none
+    and (every start: Moment { state.segments.row((host_id, start)) is none })
+    and every day: Date { state.periods.row((host_id, day)) is none }
+}
+
+// So a change has something to prove only about a host whose history it edits.
+pub proof fn others_stay_right(before: State, after: State) {
+  claim every host_id: Text {
+    if after.hosts.row(host_id) is none
+        or is_new(after, host_id)
+        or (is_right(before, host_id) and is_untouched(before, after, host_id)) {
+      is_right(after, host_id)
+    }
+  } by {
+    if is_new(after, host_id) { new_is_right(after, host_id) }
+    if is_right(before, host_id) and is_untouched(before, after, host_id) {
+      untouched_is_right(before, after, host_id)
+    }
+  }
+}
+
+proof fn new_is_right(state: State, host_id: Str) {
+  require is_new(state, host_id)
+  claim is_right(state, host_id)
+
+  if state.hosts.row(host_id) is some(host)
+      and state.models.row((host.manager, host.model_id)) is some(model) {
+    prove every window: Span {
+      total_micros(state.segments, host_id, model.states, window) == 0
+    } by {
+      empty_sum(state.segments, host_id, model.states, window, -last_micro)
+    }
+  }
+}
+
+proof fn empty_sum(segments: Segments, host_id: Str, states: Table, window: Span, micro: Int) {
+  require every start: Moment { segments.row((host_id, start)) is none }
+  decreases last_micro + 1 - micro
+  claim micros_from(segments, host_id, states, window, micro) == 0
+
+  if micro <= last_micro { empty_sum(segments, host_id, states, window, micro + 1) }
+}
+
+proof fn untouched_is_right(before: State, after: State, host_id: Str) {
+  require is_right(before, host_id), is_untouched(before, after, host_id)
+  claim is_right(after, host_id)
+
+  if after.hosts.row(host_id) is some(host)
+      and after.models.row((host.manager, host.model_id)) is some(model) {
+    total_after_edit(before.segments, after.segments, host_id, model.states, Moment.epoch())
   }
 }
