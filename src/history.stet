@@ -3,7 +3,7 @@ part proofs/history
 
 import time { Date }
 import server/store
-import ./replay { Sample, Span, is_rising, level_after, throttled_micros }
+import ./replay { Position, Sample, Span, is_rising, level_after, throttled_micros }
 import ./segment { Segment, stands_for }
 import ./state { State }
 import ./throttle { Table }
@@ -196,4 +196,14 @@ spec fn micros_from(
 pub spec fn micros_of(row: Segment?, states: Table, window: Span) -> Int {
   segment = row else return 0
   throttled_micros(states, segment.start, segment.samples, window)
+}
+
+// However logs overlap or repeat, a host is never charged for more time than there was.
+pub proof fn total_fits_its_window(segments: Segments, host_id: Str, states: Table, window: Span) {
+  require is_sound(segments, host_id, states), window.start <= window.end
+  claim 0
+    <= total_micros(segments, host_id, states, window)
+    <= window.end.micros() - window.start.micros()
+
+  sum_fits(segments, host_id, states, window, -last_micro, -last_micro)
 }

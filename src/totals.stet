@@ -105,7 +105,7 @@ fn Tally.count(edit self, counted: Segment, sign: Sign) {
       micros_of(counted, @states, @kind.span(day)) == 0
     }
   } by {
-    none_outside(@states, counted.start, counted.samples, @kind.span(day))
+    history.replay_fits(@states, counted.start, counted.samples, @kind.span(day))
   }
 }
 

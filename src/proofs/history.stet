@@ -122,3 +122,52 @@ proof fn untouched_is_right(before: State, after: State, host_id: Str) {
     total_after_edit(before.segments, after.segments, host_id, model.states, Moment.epoch())
   }
 }
+
+// If the next segment's replay begins at `since` or later, the rest fit in what's left of the
+// window.
+proof fn sum_fits(
+  segments: Segments,
+  host_id: Str,
+  states: Table,
+  window: Span,
+  micro: Int,
+  since: Int,
+) {
+  require is_sound(segments, host_id, states), micro >= -last_micro
+  require every start: Moment {
+    if start.micros() >= micro
+        and segments.row((host_id, start)) is some(next)
+        and every earlier: Moment {
+          earlier.micros() < micro or earlier >= start or segments.row((host_id, earlier)) is none
+        } {
+      next.start.sample.time.micros() >= since
+    }
+  }
+
+  decreases last_micro + 1 - micro
+  claim 0
+    <= micros_from(segments, host_id, states, window, micro)
+    <= max(0, window.end.micros() - max(since, window.start.micros()))
+
+  if micro <= last_micro and Moment.checked_from_micros(micro) is some(start) {
+    if segments.row((host_id, start)) is some(segment) {
+      replay_fits(states, segment.start, segment.samples, window)
+      prove every later: Moment { is_joined(segments, host_id, states, start, later) }
+      sum_fits(segments, host_id, states, window, micro + 1, segment.span().end.micros())
+    } else {
+      sum_fits(segments, host_id, states, window, micro + 1, since)
+    }
+  }
+}
+
+// A replay has no more time in a window than it has passed there.
+pub proof fn replay_fits(states: Table, start: Position, samples: [Sample], window: Span) {
+  require is_rising(samples), samples.size > 0, start.sample.time <= samples[0].time
+  claim 0
+    <= throttled_micros(states, start, samples, window)
+    <= replay.overlap(start.sample.time, samples[samples.size - 1].time, window)
+
+  if samples.size > 1 {
+    replay_fits(states, start, samples[..samples.size - 1], window)
+  }
+}

@@ -54,17 +54,6 @@ spec fn is_joined_through(segments: Segments, host_id: Str, states: Table, last:
   }
 }
 
-// A replay has no time in a window that it doesn't reach.
-proof fn none_outside(states: Table, start: Position, samples: [Sample], window: Span) {
-  require is_rising(samples), samples.size > 0, start.sample.time <= samples[0].time
-  require max(window.start, start.sample.time) >= min(window.end, samples[samples.size - 1].time)
-  claim throttled_micros(states, start, samples, window) == 0
-
-  if samples.size > 1 {
-    none_outside(states, start, samples[..samples.size - 1], window)
-  }
-}
-
 // A run of intervals is free if each of them is.
 proof fn run_is_free(segments: Segments, host_id: Str, samples: [Sample], first: Int, last: Int) {
   require is_laid_out(segments, host_id), is_rising(samples), 0 <= first < last < samples.size
