@@ -14,6 +14,29 @@ pub fn managed_host(state: State, manager: Str, id: Str) -> Host {
   host
 }
 
+// Nothing calls this. It proves that the answer for any id, even a refusal, is the same whether or
+// not another manager's host exists.
+pub fn hides_others(
+  edit state: State,
+  manager: Str,
+  asked_id: Str,
+  other_id: Str,
+) -> ProofOnly<Bool> fails nothing {
+  claim result
+
+  if state.hosts.get(other_id)?.manager == manager { return proof_only(true) }
+  with_other = answer(state, manager, asked_id)
+  state.hosts.remove(other_id)
+  without_other = answer(state, manager, asked_id)
+  proof_only(identical(with_other, without_other))
+}
+
+type Answer = found(Host) | refused(error.Error)
+
+fn answer(state: State, manager: Str, id: Str) -> Answer {
+  :found(managed_host(state, manager, id) catch e { return :refused(e) })
+}
+
 // Returns the id of the host whose key the caller sent. Nothing else in a request can name it.
 pub fn uploading_host(all: members.Members, caller: http.SignedIn<Text>) -> Text {
   api_keys.team_of(all, caller) else fail error.new(401, code: "key_revoked")
