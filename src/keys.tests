@@ -24,7 +24,9 @@ test "a key ends when it's replaced or revoked, or its manager leaves" {
 test "an old session needs the password to make a key" {
   with_server(() => {
     rig = add_rig(sign_up("ann"))
-    wait(11m)
+    wait(9m)
+    expect rig.manager.post("{rig.path}/key", `{}`).status() == 201
+    wait(2m)
     expect rig.manager.post("{rig.path}/key", `{}`).status() == 403
     expect rig.manager.post("{rig.path}/key", `{"password":"ann password"}`).status() == 201
   })

@@ -43,10 +43,15 @@ test "nobody else can tell that Ann has a fleet" {
     rig = add_rig(bo)
     _ = bo.delete("{rig.path}/logs/{rig.upload([(0, 95), (20, 50)]).text_at("id")}")
     _ = bo.delete("/models/{add_model(bo).text_at("id")}")
-    _ = worlds.secretly(
-      owner: ann,
-      outsiders: [bo, rig.host, anonymous()],
-      () => add_rig(ann).upload([(0, 95), (20, 50)]),
-    )
+    anns_host = worlds.secretly(owner: ann, outsiders: [bo, rig.host, anonymous()], () => {
+      anns = add_rig(ann)
+      _ = anns.upload([(0, 95), (20, 50)])
+      anns.get("")
+    })
+
+    // The test wouldn't guess the day that her host passed its budget.
+    period = "/hosts/{anns_host.text_at("id")}/periods/2027-02-01"
+    _ = bo.get(period)
+    _ = bo.post("{period}/retry-mail", "")
   })
 }

@@ -82,6 +82,7 @@ fn main() {
   host = web.Client { site: web.site(url), auth: web.bearer_from_secret(key, url) }
 
   log = largest_log()
+  expect_upload(host, log + "\n", 413)
   expect_upload(host, log, 201)
   deadline = Clock.monotonic() + 30s
   while latest_periods(manager, host_id).any(period => period.alert.mail != "sent") {
