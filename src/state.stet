@@ -134,6 +134,17 @@ fn State.may_change_history(self, tx: Tx, host_id: Str) -> Bool {
   is_manager or api_keys.list(tx.members, :team(host_id)).any(key => tx.user_id == "key:{key.id}")
 }
 
+// An upload may change thousands of segments, and its caller only has to be checked once.
+fn changed_hosts(before: history.Segments, after: history.Segments) -> Set<Text> {
+  var host_ids = Set<Text>()
+  _ = after.all_changes(before, ((host_id, _), _, _) => {
+    host_ids.add(host_id)
+    true
+  })
+
+  host_ids
+}
+
 pub State is saved_state.Stored {
   keeps_members = true
   keeps_files = true
@@ -157,7 +168,7 @@ pub State is saved_state.Stored {
     proved require kept_own_hosts
 
     own_history = logs.all_changes(before.logs, (key, _, _) => after.may_change_history(tx, key.0))
-      and segments.all_changes(before.segments, (key, _, _) => after.may_change_history(tx, key.0))
+      and changed_hosts(before.segments, segments).all(id => after.may_change_history(tx, id))
       and periods.all_changes(before.periods, (key, _, _) => after.may_change_history(tx, key.0))
       and alerts.all_changes(
         before.alerts,
