@@ -31,23 +31,20 @@ fn remove_fleet(edit state: State, edit tx: Tx, _member_id: Str) {
     remove_host(edit state, edit tx, id)
   }
 
-  prove every model_id: Text {
-    state.hosts.count_by(it => it.model, (tx.user_id, model_id)) == 0
-  } by {
-    model_is_unused(state, tx.user_id, model_id)
-  }
-
+  proof models_are_unused(state, tx.user_id)
   _ = state.models.remove_range(:under(tx.user_id))
 }
 
-proof fn model_is_unused(state: State, manager: Text, model_id: Text) {
+proof fn models_are_unused(state: State, manager: Text) {
   require every id: Text { state.hosts.row(id)?.manager != manager }
-  claim state.hosts.rows_with(it => it.model, (manager, model_id)).size() == 0
-
-  users = state.hosts.rows_with(it => it.model, (manager, model_id))
-  if users.keys().first() is some(id) {
-    prove users.has(id)
-    prove state.hosts.row(id)?.manager == manager
+  claim every model_id: Text {
+    state.hosts.rows_with(it => it.model, (manager, model_id)).size() == 0
+  } by {
+    users = state.hosts.rows_with(it => it.model, (manager, model_id))
+    if users.keys().first() is some(id) {
+      prove users.has(id)
+      prove state.hosts.row(id)?.manager == manager
+    }
   }
 }
 
