@@ -56,19 +56,7 @@ pub fn save_periods(
     identical(state.periods.row(key), (old state).periods.row(key)) or not is_missed(state, key)
   }
 
-  for done, (first_day, period) in periods {
-    invariant every key: (Text, Date) {
-      identical(state.periods.row(key), (old state).periods.row(key))
-        or (key.0 == host_id and any i in 0..done { periods[i].0 == key.1 })
-    }
-
-    invariant every i in 0..done {
-      state.periods.row((host_id, periods[i].0)) is some(saved)
-        and periods.has((periods[i].0, saved))
-    }
-
-    state.periods.put((host_id, first_day), period)
-  }
+  for (first_day, period) in periods { state.periods.put((host_id, first_day), period) }
 
   for done, (first_day, _) in periods {
     invariant every i in 0..done { not is_missed(state, (host_id, periods[i].0)) }

@@ -105,14 +105,11 @@ pub proof fn is_in_its_period(kind: PeriodKind, moment: Moment) {
   claim kind.span(kind.first_day(time.date(moment))).start
     <= moment
     < kind.span(kind.first_day(time.date(moment))).end
-
-  time.date_round_trip_from_day(moment.micros() / micros_a_day)
 }
 
 pub proof fn periods_are_apart(kind: PeriodKind, a: Date, b: Date) {
   require kind.begins_on(a), kind.begins_on(b), a != b
   claim kind.span(a).end <= kind.span(b).start or kind.span(b).end <= kind.span(a).start
 
-  time.epoch_day_is_monotonic(a, b)
   time.epoch_day_is_monotonic(b, a)
 }

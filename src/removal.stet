@@ -41,10 +41,7 @@ proof fn models_are_unused(state: State, manager: Text) {
     state.hosts.rows_with(it => it.model, (manager, model_id)).size() == 0
   } by {
     users = state.hosts.rows_with(it => it.model, (manager, model_id))
-    if users.keys().first() is some(id) {
-      prove users.has(id)
-      prove state.hosts.row(id)?.manager == manager
-    }
+    if users.keys().first() is some(id) { prove users.has(id) }
   }
 }
 

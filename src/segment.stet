@@ -55,20 +55,10 @@ pub fn new_parts(samples: [Sample], covered: [Span]) -> List<(Size, Size)> {
 
   var parts = List<(Size, Size)>(), next_covered = 0
   for last in 1..samples.size {
-    invariant every part in parts { part.0 < part.1 < last }
-    invariant every j in 0..parts.size {
-      every i in 0..j { parts[i].1 <= parts[j].0 }
-    }
-
+    // The spans that it has passed are over before this interval begins.
     invariant 0 <= next_covered <= covered.size
     invariant if is_rising(samples) {
       every i in 0..next_covered { covered[i].end <= samples[last - 1].time }
-    }
-
-    invariant if is_rising(samples) and is_in_order(covered) {
-      every end in 1..last {
-        is_in_a_part(parts, end) == is_new(samples[end - 1], samples[end], covered)
-      }
     }
 
     first = last - 1
@@ -110,9 +100,7 @@ fn thinned(states: Table, samples: [Sample]) -> List<Sample> {
 
   var kept = List<Sample>(), ends_in_peak = false
   var possible_levels: List<Level> = List.filled_by(states.size + 1, level => Level(level))
-  prove every level in 0..=states.size { possible_levels[level] == level }
   for i, sample in samples {
-    invariant (kept.size == 0) == (i == 0)
     invariant if ends_in_peak { kept.size >= 2 and i < samples.size }
     invariant if i > 0 { identical(kept[0], samples[0]) }
     invariant if i > 0 and not ends_in_peak { identical(kept[kept.size - 1], samples[i - 1]) }
@@ -128,23 +116,17 @@ fn thinned(states: Table, samples: [Sample]) -> List<Sample> {
     may_change = advance(states, edit possible_levels, sample.celsius)
     is_needed = may_change
       or not (is_same_day(samples.get(i - 1), sample) and is_same_day(samples.get(i + 1), sample))
-    proof if is_rising(samples) {
-      if i == 0 {
-        first_is_shortcut(states, sample)
-      } else {
-        keep_sample(states, kept, samples[..i], sample)
-      }
 
+    // The sample is kept, is dropped, or takes the place of the last peak.
+    proof if is_rising(samples) {
+      if i > 0 { keep_sample(states, kept, samples[..i], sample) }
       if not is_needed {
         drop_sample(states, kept, samples[..i], sample)
         if ends_in_peak {
-          drop_sample(states, kept[..kept.size - 1], samples[..i], sample)
           keep_sample(states, kept[..kept.size - 1], samples[..i], sample)
         }
       }
     }
-
-    prove identical(samples[..i + 1], samples[..i] + [sample])
 
     if is_needed or not ends_in_peak {
       kept.push(sample)

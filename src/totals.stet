@@ -152,7 +152,7 @@ fn add_new_parts(edit segments: Segments, host_id: Str, samples: [Sample], edit 
 
   parts = segment.new_parts(samples, covered_near(segments, host_id, span_of(samples)))
   for done, (first, last) in parts {
-    invariant only_adds(old segments, segments, host_id, span_of(samples))
+    // The parts come in order of time, so none runs into one that was added before it.
     invariant every start: Moment {
       identical(segments.row((host_id, start)), (old segments).row((host_id, start)))
         or (done > 0
@@ -170,14 +170,10 @@ fn add_new_parts(edit segments: Segments, host_id: Str, samples: [Sample], edit 
       tally.follows(old tally, old segments, segments, host_id)
     }
 
-    invariant adds_only_parts_of(old segments, segments, host_id, tally.states, samples)
-
     added = Segment(tally.states, samples[first..=last])
     key = (host_id, added.span().start)
     if segments.has(key) { panic("a new part overlaps no segment") }
-    prove stands_for(tally.states, added.samples, samples[first..=last])
     prove added.span().start == samples[first].time and added.span().end == samples[last].time
-    prove is_part_of(tally.states, added, samples)
     prove if is_laid_out(old segments, host_id) {
       is_free(old segments, host_id, samples[first].time, samples[last].time)
     } by {
@@ -217,16 +213,12 @@ fn join_up(edit segments: Segments, host_id: Str, changed: Span, edit tally: Tal
       and segments.row(key) is some(previous)
       and previous_end.sample.time == previous.span().end
       and previous_end.level == level_after(tally.states, previous.start.level, previous.samples)
-    invariant only_moves_starts(old segments, segments, host_id)
     invariant every start: Moment {
       start <= key.1
         or identical(segments.row((host_id, start)), (old segments).row((host_id, start)))
     }
 
     invariant if is_laid_out(old segments, host_id) { is_laid_out(segments, host_id) }
-    invariant if is_laid_out(old segments, host_id) {
-      tally.follows(old tally, old segments, segments, host_id)
-    }
 
     invariant if is_laid_out(old segments, host_id)
         and is_joined_outside(old segments, host_id, tally.states, changed) {

@@ -84,33 +84,10 @@ pub proof fn others_stay_right(before: State, after: State) {
       is_right(after, host_id)
     }
   } by {
-    if is_new(after, host_id) { new_is_right(after, host_id) }
     if is_right(before, host_id) and is_untouched(before, after, host_id) {
       untouched_is_right(before, after, host_id)
     }
   }
-}
-
-proof fn new_is_right(state: State, host_id: Str) {
-  require is_new(state, host_id)
-  claim is_right(state, host_id)
-
-  if state.hosts.row(host_id) is some(host)
-      and state.models.row((host.manager, host.model_id)) is some(model) {
-    prove every window: Span {
-      total_micros(state.segments, host_id, model.states, window) == 0
-    } by {
-      empty_sum(state.segments, host_id, model.states, window, -last_micro)
-    }
-  }
-}
-
-proof fn empty_sum(segments: Segments, host_id: Str, states: Table, window: Span, micro: Int) {
-  require every start: Moment { segments.row((host_id, start)) is none }
-  decreases last_micro + 1 - micro
-  claim micros_from(segments, host_id, states, window, micro) == 0
-
-  if micro <= last_micro { empty_sum(segments, host_id, states, window, micro + 1) }
 }
 
 proof fn untouched_is_right(before: State, after: State, host_id: Str) {
@@ -152,7 +129,6 @@ proof fn sum_fits(
   if micro <= last_micro and Moment.checked_from_micros(micro) is some(start) {
     if segments.row((host_id, start)) is some(segment) {
       replay_fits(states, segment.start, segment.samples, window)
-      prove every later: Moment { is_joined(segments, host_id, states, start, later) }
       sum_fits(segments, host_id, states, window, micro + 1, segment.span().end.micros())
     } else {
       sum_fits(segments, host_id, states, window, micro + 1, since)

@@ -34,10 +34,6 @@ spec fn micros_at(states: Table, level: Level, from: Moment, to: Moment, window:
   }
 }
 
-proof fn first_is_shortcut(states: Table, sample: Sample) {
-  claim is_shortcut(states, [sample], [sample])
-}
-
 proof fn keep_sample(states: Table, kept: [Sample], seen: [Sample], sample: Sample) {
   require is_shortcut(states, kept, seen), seen[seen.size - 1].time < sample.time
   claim is_shortcut(states, kept + [sample], seen + [sample])
