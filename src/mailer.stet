@@ -8,6 +8,7 @@ import error
 import logging
 import settings
 import smtp
+import time { Date }
 import server/jobs { Queue }
 import server/mail
 import server/rules
@@ -111,6 +112,8 @@ fn give_up(key: AlertKey, reason: error.Error) -> Outcome {
 }
 
 fn Mailer.waiting_mail(self, state: State, key: AlertKey) -> smtp.Mail? {
+  claim (result is not none) == is_waiting(state, key)
+
   host = try state.hosts.get(key.host_id)
   alert = try state.alerts.get((key.host_id, key.first_day))
   if alert.delivery is not :waiting { return none }
@@ -130,6 +133,7 @@ type Undecided = Delivery where it is :waiting | :unconfirmed
 // Returns false, and changes nothing, unless the alert's delivery is `from`.
 fn move_delivery(operator: Operator, key: AlertKey, from: Undecided, to: Delivery) -> Bool {
   database.change(rules.no_caller(), (state, tx) => {
+    claim if succeeds and not result { identical(state, old state) }
     claim if succeeds and result {
       (old state).alerts.row((key.host_id, key.first_day))?.delivery == from
         and state.alerts.row((key.host_id, key.first_day))?.delivery == to
@@ -160,6 +164,15 @@ fn save_outcome(
 ) {
   // The job ends with this change, so nothing would send a mail that was left waiting.
   claim if succeeds { not is_waiting(state, key) }
+
+  // It saves nothing but the outcome.
+  claim every other: (Text, Date) {
+    identical(state.alerts.row(other), (old state).alerts.row(other))
+      or (other == (key.host_id, key.first_day)
+        and state.alerts.row(other) is some(alert)
+        and outcome is some(delivery)
+        and alert.delivery == delivery)
+  }
 
   if outcome is none and is_waiting(state, key) { fail error.other("the mail is waiting again") }
   delivery = outcome else return
