@@ -13,6 +13,8 @@
 4. When a period's total passes its budget, the owner is mailed. A period that never passed it brings no mail.
 5. An owner is never mailed twice about one host's period.
 6. A key uploads only its own host's logs, and a manager sees and changes only their own fleet.
+7. A host's model, that model's table and its kind of period never change, since every total depends on them.
+8. An alert keeps the figures that it was raised with. While it's `waiting` it has a mail queued, and only the mailer moves it on from `waiting` or `unconfirmed`.
 
 ## Other rules
 - The interval between two samples is spent in the state that the earlier one left the host in. It's split between the periods that it crosses.
@@ -26,5 +28,5 @@
 - A mail goes to whoever is the owner when it's sent. It's `failed` if the relay refuses it for good, or if it still can't be sent 30 days after it was queued.
 - One bad line refuses a whole log. So does a sample from before 1970 or over ten minutes in the future, a temperature outside -273.15 to 1000, or a span of over 366 days.
 - Deleting a log frees its file, and leaves its time counted. Deleting a host deletes its history and cancels its waiting mail.
-- A manager may have 1,000 models and 10,000 hosts, and a host may keep 100,000 logs or 1 GiB of them.
+- A manager may have 1,000 models and 10,000 hosts, and a host may keep 100,000 logs or 1 GiB of them. Past those, a new log gets 507 or 403, and counts for nothing.
 - From ten minutes after logging in, making a key or deleting the account needs `password` in the body.

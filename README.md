@@ -66,19 +66,42 @@ A log is CSV of up to 16 MiB, with the columns `time` (RFC 3339) and `celsius`, 
 
 ## What's proved and what's tested
 
-**Proved:**
+**Proved, about totals:**
 - At each sample, a host enters a state exactly when it reaches the entry threshold, and leaves one exactly when it falls below the exit threshold.
-- Replaying a run of samples gives, for any window of time, exactly the sum of the intervals spent in throttled states. Choosing the samples to replay, and adding the runs up into a period's total, are only tested.
-- No route or job can leave a period's saved total over its budget without an alert, or raise one for a period that's within it. An alert isn't raised again or removed while its host exists, and doesn't change once it's marked as sent. Mailing it is only tested.
+- Adding a log to a host's history keeps each interval that overlaps nothing there, and no other. The samples that it drops to save room change no total, nor the state that the log ends in. That an upload hands over the samples that its file has is only tested.
+- After any route or job, each period's saved total is exactly the sum of the intervals in that history that were spent throttled in that period. The state carries over from log to log, and a gap of up to five minutes counts. Showing a total in a reply or a mail is only tested.
+- No time is in a history twice, and no total is longer than its period.
+- Days, weeks from Monday and months each cover the years 1970 to 9999, with no gap and no overlap.
+- While a host exists, no route or job can change its model, that model's table or its kind of period, or remove its samples or totals.
+
+The proofs about histories and totals start from a new server, and show that each change keeps them right. Nothing adds the totals up again as it runs, so they say nothing of data that was edited by hand or saved by a faulty build.
+
+**Proved, about mail:**
+- No route or job can leave a period's total over its budget without an alert, or raise one for a period that's within it. An alert keeps its figures, and isn't raised again or removed while its host exists.
+- Only the mailer can change a mail's status, except that a `failed` one can be set to `waiting` again. A `sent` one stays sent.
+- The mailer lets a mail's last line go only after it has moved that mail from `waiting` to `unconfirmed`. If the relay then accepts it or doesn't answer, that try ends as `sent` or `unconfirmed`, and never as `waiting` or `failed`.
+- The mailer doesn't finish a job while its alert is still `waiting`.
+
+That these add up to one mail through crashes, that it's delivered at all, and that it goes to the owner, are only tested.
+
+**Proved, about access:**
 - No route or job can change a model or a host, except for the manager whose it is.
+- Looking a host up gives a manager the same answer, or the same refusal, whether or not another manager's host exists. That every route looks its host up this way is only tested.
 
-These take the store library's word for what it saves.
+All of these take the libraries' word for what the store saves, and for what the relay answered.
 
-**Checked at every change:** no time is in two parts of a host's saved history, and a host's model is neither changed nor removed.
+**Checked at every change:**
+- The time that it adds to a history overlaps nothing there, even in data that the proofs don't cover.
+- Only a host's manager and its own key change its logs, history, totals and alerts, apart from the mailer's changes to alerts.
+- When an alert is set to `waiting`, its manager has a mail queued. The queue doesn't say which, so that it's this alert's mail is only tested.
+- A manager has at most 1,000 models and 10,000 hosts.
 
 **Only tested:**
-- Totals and worst stretches match a plain minute-by-minute model, for generated logs that overlap and arrive in any order.
+- The worst stretches and their peaks. These and the totals match a plain model, for generated tables, kinds of period and logs that overlap, disagree and arrive in any order.
 - An owner gets at most one mail for a period, and a log is counted once, through crashes, power failures, a full disk, a failing relay and uploads that race.
-- A manager can't see another's fleet or touch its logs and keys, and a key can only upload its own host's logs.
-- Reading a log, the bounds of periods, and the mail's words.
-- The built server takes the largest log, and keeps its totals through a kill.
+- A mail becomes `failed` after 30 days, and isn't left `waiting` whatever fails at its last try.
+- Which periods a new budget applies to.
+- A manager can't see another's fleet or touch its keys, and a key can only upload logs.
+- The limits on the logs that a host keeps. The gate tries small ones, and `slow/quota.py` fills the real ones.
+- Reading a log, and the mail's words.
+- The built server takes the largest log and no larger, and keeps its totals through a kill.
