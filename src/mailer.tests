@@ -125,30 +125,67 @@ test "a mail whose last try is canceled isn't left waiting" {
   expect_an_outcome(step => simulate(replay: "cancel(Tls.connect, 1)", () => step()))
 }
 
-// Plays a relay that takes a whole mail, and then gives this answer.
-fn take_mail(rig: Rig, answer: Str) {
+// Has the server use a relay that the test plays, and gives it a mail to send.
+fn alerted_rig() -> Rig {
+  start(["LOCAL_SMTP=127.0.0.1:2525"])
+  rig = add_rig(sign_up("ann"))
+  _ = rig.upload([(0, 95), (20, 20)])
+  rig
+}
+
+// Plays the relay until the server asks to send the mail's text, and returns what the server said.
+fn greet() -> Text {
   listen_at("relay", 2525)
+  var heard = ""
   for line in ["220 ready", "250 hello", "250 sender ok", "250 recipient ok"] {
-    _ = write("relay", "{line}\r\n", 10m)
+    for sent in write("relay", "{line}\r\n", 10m) { heard.add(sent.body) }
   }
 
-  expect write("relay", "354 go on\r\n", 5s).any(sent => sent.contains("over its throttle budget"))
-  expect becomes_true(5s, () => mail_status(rig) == "unconfirmed")
+  heard
+}
+
+// Asks for the mail's text, and returns whether its last line came too.
+fn take_text() -> Bool {
+  write("relay", "354 go on\r\n", 5s)
+    .any(sent => sent.contains("over its throttle budget") and sent.body.ends_with("\r\n.\r\n"))
+}
+
+fn answer_with(answer: Str) {
   _ = write("relay", "{answer}\r\n", 1s)
   close("relay")
 }
 
+// Plays a relay that takes a whole mail, and then gives this answer.
+fn take_mail(rig: Rig, answer: Str) {
+  expect greet().contains("RCPT TO:<ann@example.com>")
+  expect take_text() and mail_status(rig) == "unconfirmed"
+  answer_with(answer)
+}
+
 test "a mail that's turned down after its last line isn't left unconfirmed" {
   with_server(() => {
-    start(["LOCAL_SMTP=127.0.0.1:2525"])
-    rig = add_rig(sign_up("ann"))
-    _ = rig.upload([(0, 95), (20, 20)])
+    rig = alerted_rig()
     take_mail(rig, "451 4.3.0 try later")
     expect becomes_true(5s, () => mail_status(rig) == "waiting")
 
     (answer, status) = each(("250 taken", "sent"), ("552 5.3.4 too big", "failed"))
     take_mail(rig, answer)
     expect becomes_true(5s, () => mail_status(rig) == status)
+  })
+}
+
+test "a mail that's put off while the disk is full is sent once there's room" {
+  with_server(() => {
+    rig = alerted_rig()
+    _ = greet()
+    expect take_text()
+    set_disk_fault(:full)
+    answer_with("451 4.3.0 try later")
+    wait(1m)
+    set_disk_fault(:ok)
+    expect becomes_true(1m, () => mail_status(rig) == "waiting")
+    take_mail(rig, "250 taken")
+    expect becomes_true(5s, () => mail_status(rig) == "sent")
   })
 }
 
