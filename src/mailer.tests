@@ -1,7 +1,7 @@
 import tasks
 import server/scenarios {
-  becomes_true, checkpoint, close, day, kill, last_as_reply, listen_at, move_clock, set_disk_fault,
-  set_peer, start, wait, write,
+  DiskFault, becomes_true, checkpoint, close, day, kill, last_as_reply, listen_at, move_clock,
+  set_disk_fault, set_peer, start, wait, write,
 }
 import ./scenes { Rig, add_rig, log_in, sign_up, with_server }
 
@@ -186,6 +186,37 @@ test "a mail that's put off while the disk is full is sent once there's room" {
     expect becomes_true(1m, () => mail_status(rig) == "waiting")
     take_mail(rig, "250 taken")
     expect becomes_true(5s, () => mail_status(rig) == "sent")
+  })
+}
+
+test "however the disk fails, a mail that the relay answered for isn't left unconfirmed" {
+  set_time_limit(2m)
+  with_server(() => {
+    rig = alerted_rig()
+    fault = each(DiskFault.full, :error)
+    is_early = each(false, true)
+    (answer, status) = each(
+      ("250 taken", "sent"),
+      ("451 4.3.0 try later", "waiting"),
+      ("552 5.3.4 too big", "failed"),
+    )
+
+    // The fault begins before the mail's last line or after it, and outlasts the try's time limits.
+    _ = greet()
+    if is_early { set_disk_fault(fault) }
+    has_last_line = take_text()
+    expect has_last_line == not is_early
+    set_disk_fault(fault)
+    answer_with(answer)
+    wait(each(1m, 2h), jumps: 10)
+    set_disk_fault(:ok)
+    wait(2m)
+    expect mail_status(rig) == if has_last_line { status } else { "waiting" }
+
+    if mail_status(rig) == "waiting" {
+      take_mail(rig, "250 taken")
+      expect becomes_true(5s, () => mail_status(rig) == "sent")
+    }
   })
 }
 
