@@ -99,6 +99,7 @@ All of these take the libraries' word for what the store saves, and for what the
 **Only tested:**
 - The worst stretches and their peaks. These and the totals match a plain model, for generated tables, kinds of period and logs that overlap, disagree and arrive in any order.
 - An owner gets at most one mail for a period, and a log is counted once, through crashes, power failures, a full disk, a failing relay and uploads that race.
+- A mail that the relay answered for isn't left `unconfirmed` by a full or failing disk, as long as the server keeps running.
 - A mail becomes `failed` after 30 days, and isn't left `waiting` whatever fails at its last try.
 - Which periods a new budget applies to.
 - A manager can't see another's fleet or touch its keys, and a key can only upload logs.

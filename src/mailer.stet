@@ -8,6 +8,7 @@ import error
 import logging
 import settings
 import smtp
+import system
 import time { Date }
 import server/jobs { Queue }
 import server/mail
@@ -41,8 +42,9 @@ const max_wait = 24h * 30
 // Runs until the server stops.
 pub fn Mailer.run(self, operator: Operator) {
   // `deliver` decides when to give up. If the queue did, as after a last try that was canceled, the
-  // alert would be left waiting for good.
-  options = jobs.Options { try_timeout: mail.try_timeout, give_up: :not_ever }
+  // alert would be left waiting for good. A try may have to wait out a failing disk, so it has no
+  // time limit, but each step with the relay has one.
+  options = jobs.Options { try_timeout: forever, give_up: :not_ever }
   Mails {}.run(
     database,
     :one_peer,
@@ -94,10 +96,12 @@ fn Mailer.deliver(self, operator: Operator, job: jobs.Job<AlertKey>) -> Outcome?
     }
   }
 
+  // Only this try knows that the mail wasn't sent, so it goes on until that's saved.
   if may_have_marked {
     _ = as_cleanup(
       () => backoff.retry_any_failure(
-        () => move_delivery(operator, job.value, :unconfirmed, :waiting)
+        () => move_delivery(operator, job.value, :unconfirmed, :waiting),
+        max_attempts: system.no_limit,
       )
     )
   }

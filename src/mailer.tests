@@ -1,7 +1,7 @@
 import tasks
 import server/scenarios {
   DiskFault, becomes_true, checkpoint, close, day, kill, last_as_reply, listen_at, move_clock,
-  set_disk_fault, set_peer, start, wait, write,
+  send_sigterm, set_disk_fault, set_peer, start, wait, write,
 }
 import ./scenes { Rig, add_rig, log_in, sign_up, with_server }
 
@@ -133,11 +133,13 @@ fn alerted_rig() -> Rig {
   rig
 }
 
+const greeting: List<Text> = ["220 ready", "250 hello", "250 sender ok", "250 recipient ok"]
+
 // Plays the relay until the server asks to send the mail's text, and returns what the server said.
 fn greet() -> Text {
   listen_at("relay", 2525)
   var heard = ""
-  for line in ["220 ready", "250 hello", "250 sender ok", "250 recipient ok"] {
+  for line in greeting {
     for sent in write("relay", "{line}\r\n", 10m) { heard.add(sent.body) }
   }
 
@@ -217,6 +219,33 @@ test "however the disk fails, a mail that the relay answered for isn't left unco
       take_mail(rig, "250 taken")
       expect becomes_true(5s, () => mail_status(rig) == "sent")
     }
+  })
+}
+
+test "a try that's waiting for the disk doesn't hold up a shutdown" {
+  with_server(() => {
+    _ = alerted_rig()
+    _ = greet()
+    expect take_text()
+    set_disk_fault(:full)
+    answer_with("451 4.3.0 try later")
+    wait(1m)
+    asked_at = checkpoint().at
+    send_sigterm()
+    expect checkpoint().at - asked_at < 10_000
+  })
+}
+
+test "a mail is tried again if the relay goes silent before its last line" {
+  with_server(() => {
+    rig = alerted_rig()
+    listen_at("silent", 2525)
+    for line in greeting[..each(1..=4)] {
+      expect write("silent", "{line}\r\n", 10m).any(sent => not sent.body.is_empty())
+    }
+
+    take_mail(rig, "250 taken")
+    expect becomes_true(5s, () => mail_status(rig) == "sent")
   })
 }
 
