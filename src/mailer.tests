@@ -249,6 +249,20 @@ test "a mail is tried again if the relay goes silent before its last line" {
   })
 }
 
+test "a mail goes to the new owner, if that changes before the relay has it" {
+  with_server(() => {
+    rig = alerted_rig()
+    expect greet().contains("RCPT TO:<ann@example.com>")
+    expect rig.manager.patch(rig.path, `{"owner_email":"cy@example.com"}`).status() == 200
+    expect not take_text()
+    close("relay")
+
+    expect greet().contains("RCPT TO:<cy@example.com>") and take_text()
+    answer_with("250 taken")
+    expect becomes_true(5s, () => mail_status(rig) == "sent")
+  })
+}
+
 test "a mail that the relay may have taken isn't sent again" {
   with_server(() => {
     rig = add_rig(sign_up("ann"))
