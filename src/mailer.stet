@@ -63,7 +63,7 @@ fn Mailer.deliver(self, operator: Operator, job: jobs.Job<AlertKey>) -> Outcome?
   // certainly didn't accept it.
   claim never uses network except [mail.try_send_smtp_if]
   claim mail.try_send_smtp_if.calls.size <= 1
-  claim before move_delivery(_, _, _, to) {
+  claim before move_delivery(to: to) {
     to is :unconfirmed or last mail.try_send_smtp_if returned :retry(_) | :busy(_)
   }
 
@@ -76,14 +76,18 @@ fn Mailer.deliver(self, operator: Operator, job: jobs.Job<AlertKey>) -> Outcome?
 
   message = try @waiting_mail(database.state(), job.value)
   var may_have_marked = false
-  verdict = mail.try_send_smtp_if(@relay, job.idempotency_key, message, confirm: () => {
+  verdict = mail.try_send_smtp_if(@relay, job.idempotency_key, copy message, confirm: () => {
     // The relay gets the last line only if this very try has saved the mark.
     claim if succeeds and result {
-      move_delivery(key: job.value, from: :waiting, to: :unconfirmed) returned true
+      saved_state.Database.change returned _
+        and last mark(key: job.value, message: message) returned true
     }
 
     may_have_marked = true  // A change that fails may still have been saved.
-    may_have_marked = move_delivery(operator, job.value, :waiting, :unconfirmed)
+    may_have_marked = database.change(
+      rules.no_caller(),
+      (state, tx) => mark(edit state, edit tx, operator, job.value, message),
+    )
     may_have_marked
   })
 
@@ -96,16 +100,7 @@ fn Mailer.deliver(self, operator: Operator, job: jobs.Job<AlertKey>) -> Outcome?
     }
   }
 
-  // Only this try knows that the mail wasn't sent, so it goes on until that's saved.
-  if may_have_marked {
-    _ = as_cleanup(
-      () => backoff.retry_any_failure(
-        () => move_delivery(operator, job.value, :unconfirmed, :waiting),
-        max_attempts: system.no_limit,
-      )
-    )
-  }
-
+  if may_have_marked { take_back_mark(operator, job.value) }
   jobs.require_sent(verdict)
   panic("a mail that wasn't sent fails its job")
 }
@@ -117,6 +112,7 @@ fn give_up(key: AlertKey, reason: error.Error) -> Outcome {
 
 fn Mailer.waiting_mail(self, state: State, key: AlertKey) -> smtp.Mail? {
   claim (result is not none) == is_waiting(state, key)
+  claim if result is some(message) { is_for_owner(state, key.host_id, message) }
 
   host = try state.hosts.get(key.host_id)
   alert = try state.alerts.get((key.host_id, key.first_day))
@@ -132,26 +128,61 @@ fn Mailer.waiting_mail(self, state: State, key: AlertKey) -> smtp.Mail? {
   }
 }
 
+// Records that this mail may have been sent. Returns false, and changes nothing, if it mustn't be.
+fn mark(
+  edit state: State,
+  edit tx: Tx,
+  operator: Operator,
+  key: AlertKey,
+  message: smtp.Mail,
+) -> Bool {
+  claim if succeeds and not result { identical(state, old state) }
+  claim if succeeds and result {
+    is_waiting(old state, key)
+      and is_for_owner(old state, key.host_id, message)
+      and state.alerts.row((key.host_id, key.first_day))?.delivery == :unconfirmed
+  }
+
+  move_delivery(edit state, edit tx, operator, key, :waiting, :unconfirmed)
+}
+
+fn is_for_owner(state: State, host_id: Str, message: smtp.Mail) -> Bool {
+  host = state.hosts.get(host_id) else return false
+  message.to.size == 1 and message.to[0].address.as_str() == host.owner_email
+}
+
+// Only this try knows that the mail wasn't sent, so it goes on until that's saved.
+fn take_back_mark(operator: Operator, key: AlertKey) {
+  _ = as_cleanup(
+    () => backoff.retry_any_failure(
+      () => database.change(
+        rules.no_caller(),
+        (state, tx) => move_delivery(edit state, edit tx, operator, key, :unconfirmed, :waiting),
+      ),
+      max_attempts: system.no_limit,
+    )
+  )
+}
+
 type Undecided = Delivery where it is :waiting | :unconfirmed
 
 // Returns false, and changes nothing, unless the alert's delivery is `from`.
-fn move_delivery(operator: Operator, key: AlertKey, from: Undecided, to: Delivery) -> Bool {
-  database.change(rules.no_caller(), (state, tx) => {
-    claim if succeeds and not result { identical(state, old state) }
-    claim if succeeds and result {
-      (old state).alerts.row((key.host_id, key.first_day))?.delivery == from
-        and state.alerts.row((key.host_id, key.first_day))?.delivery == to
-    }
-
-    tx.act_for(operator, mailer_id)
-    tx.allow_when_full()
-    if not state.hosts.has(key.host_id) { return false }
-    var alert = state.alerts.get((key.host_id, key.first_day)) else return false
-    if alert.delivery != from { return false }
-    alert.delivery = to
-    state.alerts.put((key.host_id, key.first_day), alert)
-    true
-  })
+inline fn move_delivery(
+  edit state: State,
+  edit tx: Tx,
+  operator: Operator,
+  key: AlertKey,
+  from: Undecided,
+  to: Delivery,
+) -> Bool {
+  tx.act_for(operator, mailer_id)
+  tx.allow_when_full()
+  if not state.hosts.has(key.host_id) { return false }
+  var alert = state.alerts.get((key.host_id, key.first_day)) else return false
+  if alert.delivery != from { return false }
+  alert.delivery = to
+  state.alerts.put((key.host_id, key.first_day), alert)
+  true
 }
 
 fn is_waiting(state: State, key: AlertKey) -> Bool {
