@@ -79,10 +79,10 @@ The proofs about histories and totals start from a new server, and show that eac
 **Proved, about mail:**
 - No route or job can leave a period's total over its budget without an alert, or raise one for a period that's within it. An alert keeps its figures, and isn't raised again or removed while its host exists.
 - Only the mailer can change a mail's status, except that a `failed` one can be set to `waiting` again. A `sent` one stays sent.
-- The mailer lets a mail's last line go only after it has moved that mail from `waiting` to `unconfirmed`. If the relay then accepts it or doesn't answer, that try ends as `sent` or `unconfirmed`, and never as `waiting` or `failed`.
+- The mailer lets a mail's last line go only after it has moved that mail from `waiting` to `unconfirmed`, and it does that only for a mail that's addressed to whoever is the host's owner just then. If the relay then accepts it or doesn't answer, that try ends as `sent` or `unconfirmed`, and never as `waiting` or `failed`.
 - The mailer doesn't finish a job while its alert is still `waiting`.
 
-That these add up to one mail through crashes, that it's delivered at all, and that it goes to the owner, are only tested.
+That these add up to one mail through crashes, that it's delivered at all, and that the relay is given the very mail that was checked, are only tested.
 
 **Proved, about access:**
 - No route or job can change a model or a host, except for the manager whose it is.

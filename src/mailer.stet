@@ -63,9 +63,7 @@ fn Mailer.deliver(self, operator: Operator, job: jobs.Job<AlertKey>) -> Outcome?
   // certainly didn't accept it.
   claim never uses network except [mail.try_send_smtp_if]
   claim mail.try_send_smtp_if.calls.size <= 1
-  claim before move_delivery(to: to) {
-    to is :unconfirmed or last mail.try_send_smtp_if returned :retry(_) | :busy(_)
-  }
+  claim before take_back_mark(_, _) { last mail.try_send_smtp_if returned :retry(_) | :busy(_) }
 
   claim if mail.try_send_smtp_if returned :done(_) { succeeds and result == :sent }
   claim if mail.try_send_smtp_if returned :outcome_unknown(_) {
@@ -78,16 +76,10 @@ fn Mailer.deliver(self, operator: Operator, job: jobs.Job<AlertKey>) -> Outcome?
   var may_have_marked = false
   verdict = mail.try_send_smtp_if(@relay, job.idempotency_key, copy message, confirm: () => {
     // The relay gets the last line only if this very try has saved the mark.
-    claim if succeeds and result {
-      saved_state.Database.change returned _
-        and last mark(key: job.value, message: message) returned true
-    }
+    claim if succeeds and result { mark(key: job.value) returned true }
 
     may_have_marked = true  // A change that fails may still have been saved.
-    may_have_marked = database.change(
-      rules.no_caller(),
-      (state, tx) => mark(edit state, edit tx, operator, job.value, message),
-    )
+    may_have_marked = mark(operator, job.value, message)
     may_have_marked
   })
 
@@ -128,22 +120,20 @@ fn Mailer.waiting_mail(self, state: State, key: AlertKey) -> smtp.Mail? {
   }
 }
 
-// Records that this mail may have been sent. Returns false, and changes nothing, if it mustn't be.
-fn mark(
-  edit state: State,
-  edit tx: Tx,
-  operator: Operator,
-  key: AlertKey,
-  message: smtp.Mail,
-) -> Bool {
-  claim if succeeds and not result { identical(state, old state) }
-  claim if succeeds and result {
-    is_waiting(old state, key)
-      and is_for_owner(old state, key.host_id, message)
-      and state.alerts.row((key.host_id, key.first_day))?.delivery == :unconfirmed
-  }
+// Saves that this mail may have been sent. Returns false, and changes nothing, if it mustn't be.
+fn mark(operator: Operator, key: AlertKey, message: smtp.Mail) -> Bool {
+  database.change(rules.no_caller(), (state, tx) => {
+    claim if succeeds and not result { identical(state, old state) }
+    claim if succeeds and result {
+      is_waiting(old state, key)
+        and is_for_owner(old state, key.host_id, message)
+        and state.alerts.row((key.host_id, key.first_day))?.delivery == :unconfirmed
+    }
 
-  move_delivery(edit state, edit tx, operator, key, :waiting, :unconfirmed)
+    // The owner may have changed since the mail was written. The next try writes to the new one.
+    is_for_owner(state, key.host_id, message)
+      and move_delivery(edit state, edit tx, operator, key, :waiting, :unconfirmed)
+  })
 }
 
 fn is_for_owner(state: State, host_id: Str, message: smtp.Mail) -> Bool {

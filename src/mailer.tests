@@ -263,6 +263,16 @@ test "a mail goes to the new owner, if that changes before the relay has it" {
   })
 }
 
+test "a mail is withheld if its host or its manager goes before the relay has it" {
+  with_server(() => {
+    rig = alerted_rig()
+    _ = greet()
+    expect rig.manager.delete(each(rig.path, "/me")).status() == 204
+    wait(1s)
+    expect not take_text()
+  })
+}
+
 test "a mail that the relay may have taken isn't sent again" {
   with_server(() => {
     rig = add_rig(sign_up("ann"))
