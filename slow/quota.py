@@ -1,5 +1,6 @@
 #!/usr/bin/env python3
-"""Fills a host's real quota of logs in the built server, by bytes and then by files.
+"""Fills a host's real quota of logs in the built server, by bytes and then by files, and sends
+late logs that bear on a whole quota of earlier ones.
 
 The gate doesn't run this, since it takes minutes and about 2 GB of disk:
 
@@ -18,6 +19,7 @@ from concurrent.futures import ThreadPoolExecutor
 MAX_LOG_BYTES = 16 << 20
 MAX_LOGS = 100_000
 SENDERS = 8
+MAX_WAIT_SECONDS = 2.5  # half of the CPU time at which an upload is refused
 
 
 class Client:
@@ -33,34 +35,74 @@ class Client:
     def post(self, path, **fields):
         return self.call("POST", path, json.dumps(fields))[1]
 
-    def upload(self, n, size=0):
-        """Sends a log with one throttled second, which is second `2 * n` of January 2025."""
-        start, end = (time.gmtime(1_735_689_600 + 2 * n + i) for i in (0, 1))
-        log = time.strftime("time,celsius\n%FT%TZ,95\n", start) + time.strftime("%FT%TZ,20\n", end)
+    def upload(self, readings, size=0):
+        """Sends a log with these seconds since 2025 began and temperatures."""
+        rows = (time.strftime(f"%FT%TZ,{c}\n", time.gmtime(1_735_689_600 + s)) for s, c in readings)
+        log = "time,celsius\n" + "".join(rows)
         return self.call("POST", "/logs", log.ljust(size, "\n"), "text/csv")[0]
 
 
-def fill(port, token, count, size, senders, refusal):
-    manager = Client(port, token)
-    hot = {"name": "hot", "enter_celsius": 90, "exit_celsius": 80}
-    model_id = manager.post("/models", name="rack", states=[hot])["id"]
-    host = manager.post(
-        "/hosts", name="rig", model_id=model_id, owner_email="owner@example.com",
-        period="month", budget_seconds=10**6,
-    )
-    key = manager.post(f"/hosts/{host['id']}/key")["key"]
+class Rig:
+    """A new host, which is throttled from 90 degrees until it falls below 80."""
 
-    def send_share(first):
-        client = Client(port, key)
-        return {client.upload(n, size) for n in range(first, count, senders)}
+    def __init__(self, port, token):
+        self.port, self.token = port, token
+        manager = Client(port, token)
+        hot = {"name": "hot", "enter_celsius": 90, "exit_celsius": 80}
+        model_id = manager.post("/models", name="rack", states=[hot])["id"]
+        self.path = "/hosts/" + manager.post(
+            "/hosts", name="rig", model_id=model_id, owner_email="owner@example.com",
+            period="month", budget_seconds=10**6,
+        )["id"]
+        self.key = manager.post(f"{self.path}/key")["key"]
 
-    with ThreadPoolExecutor(senders) as pool:
-        assert set().union(*pool.map(send_share, range(senders))) == {201}
+    def upload(self, readings):
+        return Client(self.port, self.key).upload(readings)
 
-    assert Client(port, key).upload(count) == refusal
-    _, period = Client(port, token).call("GET", f"/hosts/{host['id']}/periods/2025-01-01")
-    assert period["throttled_seconds"] == count
+    def upload_all(self, logs, size=0, senders=SENDERS):
+        def send_share(first):
+            client = Client(self.port, self.key)
+            return {client.upload(log, size) for log in logs[first::senders]}
+
+        with ThreadPoolExecutor(senders) as pool:
+            assert set().union(*pool.map(send_share, range(senders))) == {201}
+
+    def throttled_seconds(self):
+        _, periods = Client(self.port, self.token).call("GET", f"{self.path}/periods")
+        return sum(period["throttled_seconds"] for period in periods["items"])
+
+
+def fill(rig, count, size, senders, refusal):
+    logs = [[(2 * n, 95), (2 * n + 1, 20)] for n in range(count + 1)]
+    rig.upload_all(logs[:count], size, senders)
+    assert rig.upload(logs[count]) == refusal
+    assert rig.throttled_seconds() == count
     print(f"{count} logs were kept, and the next got {refusal}")
+
+
+def longest_wait(other, upload):
+    """Returns the seconds that another host's uploads had to wait for this one, which has to work."""
+    waits = [0]
+    with ThreadPoolExecutor(1) as pool:
+        status = pool.submit(upload)
+        while not status.done():
+            began = time.monotonic()
+            assert other.upload([(0, 20), (1, 20)]) in (200, 201)
+            waits.append(time.monotonic() - began)
+            time.sleep(0.01)
+
+    assert status.result() == 201, status.result()
+    return max(waits)
+
+
+def send_late_logs(rig, other):
+    # The host sends a log a minute, and stays between its thresholds.
+    count = MAX_LOGS - 10
+    rig.upload_all([[(60 * n, 85), (60 * n + 30, 85)] for n in range(1, count + 1)])
+    end = 60 * count + 30
+    wait = longest_wait(other, lambda: rig.upload([(0, 95), (1, 95)]))
+    assert wait < MAX_WAIT_SECONDS, wait
+    assert rig.throttled_seconds() == end
 
 
 def main():
@@ -78,8 +120,9 @@ def main():
             assert server.stdout.readline(), "the server didn't start"
             login = dict(name="ann", password="a long password", code="lab-join-code")
             token = Client(port).post("/join", **login)["token"]
-            fill(port, token, (1 << 30) // MAX_LOG_BYTES, MAX_LOG_BYTES, senders=1, refusal=403)
-            fill(port, token, MAX_LOGS, 0, senders=SENDERS, refusal=507)
+            fill(Rig(port, token), (1 << 30) // MAX_LOG_BYTES, MAX_LOG_BYTES, senders=1, refusal=403)
+            fill(Rig(port, token), MAX_LOGS, 0, senders=SENDERS, refusal=507)
+            send_late_logs(Rig(port, token), Rig(port, token))
         finally:
             server.kill()
             server.wait()
