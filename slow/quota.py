@@ -100,9 +100,18 @@ def send_late_logs(rig, other):
     count = MAX_LOGS - 10
     rig.upload_all([[(60 * n, 85), (60 * n + 30, 85)] for n in range(1, count + 1)])
     end = 60 * count + 30
-    wait = longest_wait(other, lambda: rig.upload([(0, 95), (1, 95)]))
-    assert wait < MAX_WAIT_SECONDS, wait
-    assert rig.throttled_seconds() == end
+
+    # These are all the ways for one log to bear on the whole history, with the total after each.
+    for name, log, total in [
+        ("overlaps every log", [(60, 95), (end, 95)], 0),
+        ("changes the state in every log", [(0, 95), (1, 95)], end),
+        ("fills every gap", [(s, 85) for s in range(60, end + 1, 30)], end),
+        ("changes the state in every log and gap", [(2, 20), (3, 20)], 2),
+    ]:
+        wait = longest_wait(other, lambda: rig.upload(log))
+        print(f"a log that {name} kept others waiting for {wait:.1f} s")
+        assert wait < MAX_WAIT_SECONDS
+        assert rig.throttled_seconds() == total
 
 
 def main():
