@@ -119,13 +119,19 @@ pub fn State.table_of(self, host: Host) -> Table {
 const max_models = 1_000
 const max_hosts = 10_000
 
-// Whether the segment at `key` covers `span` without running into its neighbors.
-fn State.has_room_for(self, key: (Text, Moment), span: Span) -> Bool {
-  earlier = @segments.all().under(key.0).before(key).reversed().limit(1).values()
-  later = @segments.all().under(key.0).after(key).limit(1).keys()
-  key.1 == span.start
-    and earlier.all(segment => segment.span().end <= span.start)
-    and later.all(((_, start)) => span.end <= start)
+// Whether the host's segments that begin from `first` to `last`, and their neighbors, are each
+// under the right key and clear of the next.
+fn State.are_apart(self, host_id: Str, first: Moment, last: Moment) -> Bool {
+  earlier = @segments.all().under(host_id).before((host_id, first)).reversed().limit(1).values()
+  var free_from = earlier.first()?.span().end else first
+  for row in @segments.all().under(host_id).from((host_id, first)) {
+    (start, span) = (row.key().1, row.value().span())
+    if start != span.start or start < free_from { return false }
+    if start > last { break }
+    free_from = span.end
+  }
+
+  true
 }
 
 // What's left of a removed host is nobody's, and a job deletes it.
@@ -134,15 +140,20 @@ fn State.may_change_history(self, tx: Tx, host_id: Str) -> Bool {
   is_manager or api_keys.list(tx.members, :team(host_id)).any(key => tx.user_id == "key:{key.id}")
 }
 
-// An upload may change thousands of segments, and its caller only has to be checked once.
-fn changed_hosts(before: history.Segments, after: history.Segments) -> Set<Text> {
-  var host_ids = Set<Text>()
-  _ = after.all_changes(before, ((host_id, _), _, _) => {
-    host_ids.add(host_id)
+// Returns each host whose segments changed, with the starts of the first and the last of those. An
+// upload may change 100,000, which is too many to look up each one's caller and neighbors.
+fn changed_segments(
+  before: history.Segments,
+  after: history.Segments,
+) -> Map<Text, (Moment, Moment)> {
+  var changed = Map<Text, (Moment, Moment)>()
+  _ = after.all_changes(before, ((host_id, start), _, _) => {
+    edit starts = changed.get_or_insert(host_id, (start, start))
+    starts = (min(starts.0, start), max(starts.1, start))
     true
   })
 
-  host_ids
+  changed
 }
 
 pub State is saved_state.Stored {
@@ -167,8 +178,9 @@ pub State is saved_state.Stored {
     kept_own_hosts = tx.keeps_rule("a manager changes only their own hosts", own_hosts)
     proved require kept_own_hosts
 
+    changed = changed_segments(before.segments, segments)
     own_history = logs.all_changes(before.logs, (key, _, _) => after.may_change_history(tx, key.0))
-      and changed_hosts(before.segments, segments).all(id => after.may_change_history(tx, id))
+      and changed.all((id, _) => after.may_change_history(tx, id))
       and periods.all_changes(before.periods, (key, _, _) => after.may_change_history(tx, key.0))
       and alerts.all_changes(
         before.alerts,
@@ -198,10 +210,7 @@ pub State is saved_state.Stored {
     kept_has_model = tx.keeps_rule("a host's model stays as it is", has_model)
     proved require kept_has_model
 
-    no_overlap = segments.all_changes(
-      before.segments,
-      (key, _, now) => now is not some(segment) or after.has_room_for(key, segment.span()),
-    )
+    no_overlap = changed.all((id, (first, last)) => after.are_apart(id, first, last))
     tx.guard_rule("no time is in two of a host's segments", no_overlap)
 
     // Time that was forgotten would be counted again, if its log were sent again.

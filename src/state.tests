@@ -104,6 +104,31 @@ test "no time is in two of a host's segments" {
   )
 }
 
+type Start = Int where 0 <= it <= 12
+type Length = Int where 1 <= it <= 4
+
+test "new segments are refused exactly if they overlap each other or a saved one" (
+  added: [(Start, Length); 2],
+) {
+  var fleet = anns_fleet(), spans: List<(Int, Int)> = [(2, 4), (7, 8), (13, 15)]
+  for (start, end) in spans { add_segment(edit fleet, start, end) }
+
+  for (start, length) in added {
+    if spans.all(span => span.0 != start) { spans.push((start, start + length)) }
+  }
+
+  are_apart = spans.all(a => spans.all(b => a == b or a.1 <= b.0 or b.1 <= a.0))
+  expect are_apart == is_allowed_from(fleet, "ann", state => {
+    for (start, end) in spans { add_segment(edit state, start, end) }
+  })
+}
+
+test "a segment is saved under the time of its first sample" {
+  expect not is_allowed("ann", state => {
+    state.segments.put(("h", minute(0)), Segment(three_states(), samples([(1, 95), (2, 95)])))
+  })
+}
+
 fn day() -> (Text, Date) { ("h", time.date(minute(0))) }
 
 fn set_total(edit state: State, throttled: Total, has_alert: Bool) {

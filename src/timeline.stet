@@ -7,18 +7,6 @@ pub fn stored(segments: Segments, key: (Text, Moment)) -> Segment {
   segments.get(key) else panic("the key was just read from this table")
 }
 
-pub fn key_after(segments: Segments, key: (Text, Moment)) -> (Text, Moment)? {
-  claim match result {
-    some(next) => next.0 == key.0
-      and next.1 > key.1
-      and segments.row(next) is not none
-      and has_none_between(segments, key.0, key.1, next.1)
-    none => every start: Moment { start <= key.1 or segments.row((key.0, start)) is none }
-  }
-
-  segments.all().under(key.0).after(key).limit(1).keys().first()
-}
-
 fn key_before(segments: Segments, key: (Text, Moment)) -> (Text, Moment)? {
   claim match result {
     some(last) => last.0 == key.0

@@ -12,7 +12,7 @@ import ./replay { Position, Sample, Span, Stretch, is_rising, level_after, throt
 import ./segment { Segment, stands_for }
 import ./state { Host, Period, State }
 import ./throttle { Table }
-import ./timeline { covered_near, key_after, segments_near, stored }
+import ./timeline { covered_near, segments_near, stored }
 
 // Returns the periods that the log had a bearing on, with their new totals, for the caller to save.
 pub fn add_log(
@@ -208,7 +208,15 @@ fn join_up(edit segments: Segments, host_id: Str, changed: Span, edit tally: Tal
 
   var key = segments_near(segments, host_id, changed)[0]
   var previous_end = stored(segments, key).replay(tally.states).end
-  while key_after(segments, key) is some(next_key) {
+
+  // One walk over a copy is much quicker than searching for each key among fresh edits.
+  unedited = copy segments
+  for row in unedited.all().under(host_id).after(key) {
+    invariant every other: (Text, Moment) {
+      _rest.rows_left().has(other)
+        == (other.0 == host_id and other.1 > key.1 and unedited.row(other) is not none)
+    }
+
     invariant key.0 == host_id
       and segments.row(key) is some(previous)
       and previous_end.sample.time == previous.span().end
@@ -225,14 +233,24 @@ fn join_up(edit segments: Segments, host_id: Str, changed: Span, edit tally: Tal
       is_joined_through(segments, host_id, tally.states, key.1)
     }
 
-    key = next_key
-    var next = stored(segments, key)
+    spec before = segments
+    spec previous_key = key
+    key = row.key()
+    var next = row.value()
+    prove key.0 == host_id and key.1 > previous_key.1
+    prove history.has_none_between(segments, host_id, previous_key.1, key.1)
+    prove identical(segments.row(key), some(next))
     start = next.start_after(previous_end)
     if start != next.start {
       next.start = start
       save(edit segments, key, next, edit tally)
     } else if next.span().start >= changed.end {
       return
+    }
+
+    proof if is_laid_out(old segments, host_id)
+        and is_joined_outside(old segments, host_id, tally.states, changed) {
+      joins_one_more(before, segments, host_id, tally.states, previous_key.1, key.1)
     }
 
     previous_end = next.replay(tally.states).end

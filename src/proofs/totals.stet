@@ -54,6 +54,25 @@ spec fn is_joined_through(segments: Segments, host_id: Str, states: Table, last:
   }
 }
 
+proof fn joins_one_more(
+  before: Segments,
+  after: Segments,
+  host_id: Str,
+  states: Table,
+  last: Moment,
+  next: Moment,
+) {
+  require is_joined_through(before, host_id, states, last)
+  require last < next, history.has_none_between(before, host_id, last, next)
+  require before.row((host_id, last)) is not none, after.row((host_id, next)) is not none
+  require every start: Moment {
+    start == next or identical(after.row((host_id, start)), before.row((host_id, start)))
+  }
+
+  require is_joined(after, host_id, states, last, next)
+  claim is_joined_through(after, host_id, states, next)
+}
+
 // A run of intervals is free if each of them is.
 proof fn run_is_free(segments: Segments, host_id: Str, samples: [Sample], first: Int, last: Int) {
   require is_laid_out(segments, host_id), is_rising(samples), 0 <= first < last < samples.size
