@@ -63,6 +63,7 @@ fn Mailer.deliver(self, operator: Operator, job: jobs.Job<AlertKey>) -> Outcome?
   // certainly didn't accept it.
   claim never uses network except [mail.try_send_smtp_if]
   claim mail.try_send_smtp_if.calls.size <= 1
+  claim never uses saved_state.Store except [saved_state.Database.state, mark, take_back_mark]
   claim before take_back_mark(_, _) { last mail.try_send_smtp_if returned :retry(_) | :busy(_) }
 
   claim if mail.try_send_smtp_if returned :done(_) { succeeds and result == :sent }
