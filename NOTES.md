@@ -1,6 +1,13 @@
 # Notes
 
 ## Open questions
+- **How long is history kept, and how late may a log be?** The spec doesn't say, so it's kept for as long as its host, in memory, and a log may be any age. That leaves three harms:
+  - No quota covers history, and deleting a log doesn't free it. One host that changes state at every sample filled a server of 256 MB with 9 million samples. Every manager's uploads then got 507 until it was deleted.
+  - A late log can change the state in all that follows it, and other writers wait for that. With a full quota of logs they wait up to 1.5 s. A key that's misused can make it 5 s for each upload.
+  - If that's too much for one change, a valid log is refused (see Other rules).
+
+  The alternative is a window, such as 90 days, past which samples are dropped, totals are final and logs are refused, along with a limit on the samples that a host has in it. That would refuse some logs that count today.
+- **Should a period that's long over bring a mail?** The spec mails every crossing, so it does. A log of two hot samples a year apart, as from a clock that jumped, then sends the owner 365 mails. The alternative is to raise those alerts without a mail, or to send one mail for them all.
 - **Does the time between two logs count?** The spec doesn't say. It counts as one more sample interval if it's at most five minutes, as when a log is rotated. A longer gap counts nothing, since a host that shut down while hot would otherwise be charged for all the time it was off. The state carries over either way. Inside one log every interval counts, however long.
 - **Which is worse, a second mail or none?** SMTP can't rule out both, and the spec says "never again". So if the relay goes silent just as a mail is handed over, or the server stops before it can save the relay's answer, the mail isn't sent again, and the period shows it as `unconfirmed`.
 - **What is a budget period?** A calendar day, a week from Monday or a month, in UTC, chosen for each host.
@@ -25,8 +32,9 @@
 - A period that's over can still pass its budget, by a late log, and its owner is then mailed.
 - A new budget applies to the current period, at once, and to periods that have no total yet. The others keep theirs.
 - The worst stretches are the five longest unbroken ones, cut to the period. A tie goes to the earlier.
-- A mail goes to whoever is the owner when it's sent. It's `failed` if the relay refuses it for good, or if it still can't be sent 30 days after it was queued.
+- A mail goes to whoever is the owner when the relay is given its last line. It's `failed` if the relay refuses it for good, or if it still can't be sent 30 days after it was queued.
 - One bad line refuses a whole log. So does a sample from before 1970 or over ten minutes in the future, a temperature outside -273.15 to 1000, or a span of over 366 days.
+- A log gets 422 or 413, and counts for nothing, if it would take over 5 s of CPU time or rewrite over 64 MiB of its host's history. That takes one that bears on several hundred thousand earlier logs, or changes the state at about four million samples that each cross a threshold.
 - Deleting a log frees its file, and leaves its time counted. Deleting a host deletes its history and cancels its waiting mail.
 - A manager may have 1,000 models and 10,000 hosts, and a host may keep 100,000 logs or 1 GiB of them. Past those, a new log gets 507 or 403, and counts for nothing.
 - From ten minutes after logging in, making a key or deleting the account needs `password` in the body.

@@ -18,6 +18,8 @@ An HTTP service for labs that run fleets of test hosts. A manager describes each
 | `HOST`, `PORT`, `DATA` | Where it listens and keeps its data: 127.0.0.1, 8080 and data/ by default |
 | `HOSTS` | The host names that it answers to |
 
+Histories are kept in memory for as long as their hosts. Allow about 700 bytes for each log, and 20 for each sample that crosses a threshold. Once three quarters of `STET_MEMORY`, or of the machine's memory, is in use, every upload gets 507.
+
 In another shell, this sets up a host with a budget of ten minutes a day, and uploads a log with 15 throttled minutes. The server then prints the mail.
 
 ```sh
@@ -103,6 +105,6 @@ All of these take the libraries' word for what the store saves, and for what the
 - A mail becomes `failed` after 30 days, and isn't left `waiting` whatever fails at its last try.
 - Which periods a new budget applies to.
 - A manager can't see another's fleet or touch its keys, and a key can only upload logs.
-- The limits on the logs that a host keeps. The gate tries small ones, and `slow/quota.py` fills the real ones.
+- The limits on the logs that a host keeps. The gate tries small ones, and `slow/quota.py` fills the real ones. It also times late logs that bear on a full quota of earlier ones.
 - Reading a log, and the mail's words.
 - The built server takes the largest log and no larger, and keeps its totals through a kill.
