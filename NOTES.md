@@ -7,11 +7,6 @@
   - If that's too much for one change, a valid log is refused (see Other rules).
 
   The alternative is a window, such as 90 days, past which samples are dropped, totals are final and logs are refused, along with a limit on the samples that a host has in it. That would refuse some logs that count today.
-- **Should a period that's long over bring a mail?** The spec mails every crossing, so it does. A log of two hot samples a year apart, as from a clock that jumped, then sends the owner 365 mails. The alternative is to raise those alerts without a mail, or to send one mail for them all.
-- **Does the time between two logs count?** The spec doesn't say. It counts as one more sample interval if it's at most five minutes, as when a log is rotated. A longer gap counts nothing, since a host that shut down while hot would otherwise be charged for all the time it was off. The state carries over either way. Inside one log every interval counts, however long.
-- **Which is worse, a second mail or none?** SMTP can't rule out both, and the spec says "never again". So if the relay goes silent just as a mail is handed over, or the server stops before it can save the relay's answer, the mail isn't sent again, and the period shows it as `unconfirmed`.
-- **What is a budget period?** A calendar day, a week from Monday or a month, in UTC, chosen for each host.
-- **Can a throttle table change?** No, and nor can a host's model or kind of period, since the spec doesn't say what would become of the totals. Add a new model and host instead.
 
 ## What must always hold
 1. A host enters a state only when it reaches that state's entry temperature, and leaves it only when it falls below the exit temperature. In between, it stays put.
@@ -25,14 +20,18 @@
 
 ## Other rules
 - The interval between two samples is spent in the state that the earlier one left the host in. It's split between the periods that it crosses.
+- Inside one log every interval counts, however long. The time between two logs counts as one more interval if it's at most five minutes, as when a log is rotated. A longer gap counts nothing, since the host may have been off. The state carries over either way.
+- A budget period is a calendar day, a week from Monday or a month, in UTC, chosen for each host.
+- A throttle table can't change, and nor can a host's model or kind of period. Add a new model and host instead.
 - A host begins in no state, running normally. If it's inside several states' thresholds, it's in the hottest, and that one says whether it's throttled.
 - Where logs overlap, the first to arrive stands. An interval of a later log is left out, whole, if it overlaps a part of an earlier log that was kept. An interval that was left out covers nothing, so a later log can still fill that time.
 - A late log can lower a total, by showing that the host had cooled down. An alert that was raised stays, and its mail has the figures from when it was raised.
 - A total that equals its budget hasn't passed it.
-- A period that's over can still pass its budget, by a late log, and its owner is then mailed.
+- A period that's over can still pass its budget, by a late log, and it then brings its one mail, however long ago it was. So two hot samples a year apart can bring a mail for every day between them.
 - A new budget applies to the current period, at once, and to periods that have no total yet. The others keep theirs.
 - The worst stretches are the five longest unbroken ones, cut to the period. A tie goes to the earlier.
 - A mail goes to whoever is the owner when the relay is given its last line. It's `failed` if the relay refuses it for good, or if it still can't be sent 30 days after it was queued.
+- If the relay goes silent just as a mail is handed over, or the server stops before it can save the relay's answer, the period shows the mail as `unconfirmed`, and it's never sent again.
 - One bad line refuses a whole log. So does a sample from before 1970 or over ten minutes in the future, a temperature outside -273.15 to 1000, or a span of over 366 days.
 - A log gets 422 or 413, and counts for nothing, if it would take over 5 s of CPU time or rewrite over 64 MiB of its host's history. That takes one that bears on several hundred thousand earlier logs, or changes the state at about four million samples that each cross a threshold.
 - Deleting a log frees its file, and leaves its time counted. Deleting a host deletes its history and cancels its waiting mail.
