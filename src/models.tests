@@ -1,4 +1,4 @@
-import server/scenarios { kill, start }
+import server/scenarios { TestClient, kill, start }
 import ./scenes { add_host, add_model, sign_up, with_server }
 
 with scenarios
@@ -33,6 +33,25 @@ test "a table that makes no sense is refused" {
     expect ann.post("/models", "\{\"name\":\"rack\",\"states\":[{hot.replace("80", "90")}]}")
       .contains("exit_celsius must be below enter_celsius")
     expect ann.get("/models").int_at("items.size") == 0
+  })
+}
+
+// Sends a table whose states have these enter and exit temperatures.
+fn send_table(manager: TestClient, thresholds: [(Int, Int)]) -> scenarios.Reply {
+  states = thresholds.map(
+    ((enter, exit)) => "\{\"name\":\"s\",\"enter_celsius\":{enter},\"exit_celsius\":{exit}}"
+  )
+  manager.post("/models", "\{\"name\":\"rack\",\"states\":[{states.join(",")}]}")
+}
+
+fn expect_bad_exit(reply: scenarios.Reply, field: Str) {
+  expect reply.status() == 400 and reply.text_at("field") == field
+  expect reply.text_at("message") == "{field}: exit_celsius must be below enter_celsius"
+}
+
+test "a refused table says which state's exit isn't below its entry" {
+  with_server(() => {
+    expect_bad_exit(send_table(sign_up("ann"), [(70, 65), (90, 90), (95, 99)]), "states[1]")
   })
 }
 
