@@ -55,6 +55,23 @@ test "a refused table says which state's exit isn't below its entry" {
   })
 }
 
+// How far each state's exit is below its entry.
+type Band = Int where -1 <= it <= 12
+type Bands = List<Band> where 1 <= it.size <= 16
+
+test "a table is taken if every exit is below its entry, or else the first that isn't is named" (
+  bands: Bands,
+) {
+  with_server(() => {
+    thresholds = List.filled_by(bands.size, i => (50 + i, 50 + i - bands[i]))
+    reply = send_table(sign_up("ann"), thresholds)
+    match bands.find_where(band => band <= 0) {
+      some(first) => expect_bad_exit(reply, "states[{first}]")
+      none => expect reply.status() == 201
+    }
+  })
+}
+
 test "a model can be deleted only if no host has it" {
   with_server(() => {
     ann = sign_up("ann")
