@@ -5,7 +5,7 @@ import server/http { Created, Reply, Request, Response, SignedIn }
 import server/verbs { Verbs }
 import ./paging { Listing, Wanted }
 import ./state { Model, database }
-import ./throttle { Name, Table }
+import ./throttle { Name, OrderedStates, Table }
 
 pub fn add_routes(edit router: http.Router<Text>) {
   router.write("POST /models", create)
@@ -14,17 +14,28 @@ pub fn add_routes(edit router: http.Router<Text>) {
   router.write("DELETE /models/:id", delete)
 }
 
-data NewModel is Json { name: Name, states: Table }
+data NewModel is Json { name: Name, states: OrderedStates }
 data ModelView is Json { id: Text, name: Text, states: Table }
 
 fn view(id: Str, model: Model) -> ModelView {
   ModelView { id, name: model.name, states: model.states }
 }
 
+// If the body were read as a Table, its refusal wouldn't say which state is at fault.
+fn checked_table(states: OrderedStates) -> Table {
+  if states.find_where(state => state.exit_celsius >= state.enter_celsius) is some(index) {
+    refusal = error.bad_request("exit_celsius must be below enter_celsius")
+    fail error.with_field(refusal, "states[{index}]")
+  }
+
+  states
+}
+
 fn create(caller: SignedIn<Text>, request: Request, new: NewModel) -> Response {
+  states = checked_table(new.states)
   database.write(request, caller, (state, tx) => {
     id = tx.new_id()
-    model = Model { name: new.name, states: new.states }
+    model = Model { name: new.name, states }
     state.models.insert((tx.user_id, id), model)
     Created(view(id, model)).respond()
   })

@@ -18,7 +18,7 @@ pub data ThrottleState is Json {
 const max_states = 16
 
 // The states go from coolest to hottest. Below them all, a host runs normally.
-type OrderedStates = List<ThrottleState>
+pub type OrderedStates = List<ThrottleState>
   where 1 <= it.size <= max_states and is_ordered(it),
     "must have 1 to 16 states, in rising order of enter_celsius"
 
