@@ -54,7 +54,7 @@ A host sends its key as a bearer token, and a manager sends the token from joini
 | `POST /models` | Adds a model. Its 1 to 16 states go in rising order of `enter_celsius`, and each is `throttled` unless it says otherwise |
 | `GET /models`, `GET` or `DELETE /models/:id` | List, show or delete models. One that a host has can't be deleted |
 | `POST /hosts` | Adds a host. Its `period` is `day`, `week` or `month` |
-| `GET /hosts`, `GET` or `DELETE /hosts/:id` | List, show or delete hosts |
+| `GET /hosts`, `GET` or `DELETE /hosts/:id` | List, show or delete hosts. Each shows its `history_size` |
 | `PATCH /hosts/:id` | Changes `name`, `owner_email` or `budget_seconds` |
 | `POST` or `DELETE /hosts/:id/key` | Replace or revoke the host's key. A key is shown only once |
 | `POST /logs` | Takes a log from the host whose key is sent: 201, or 200 if it already has that file |

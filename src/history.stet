@@ -5,10 +5,10 @@ import time { Date }
 import server/store
 import ./replay { Position, Sample, Span, is_rising, level_after, throttled_micros }
 import ./segment { Segment, stands_for }
-import ./state { State }
+import ./state { SegmentIndexes, State }
 import ./throttle { Table }
 
-pub type Segments = store.Table<(Text, Moment), Segment>
+pub type Segments = store.Table<(Text, Moment), Segment, store.InMemory, SegmentIndexes>
 
 // `State.rules` has every route and job prove that it keeps this true.
 pub spec fn all_are_right(state: State) -> Bool {

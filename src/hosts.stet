@@ -35,11 +35,13 @@ data HostView is Json {
   owner_email: Text,
   period: PeriodKind,
   budget_seconds: Int,
+  history_size: Int,
 }
 
-fn view(id: Str, host: Host) -> HostView {
+fn view(state: State, id: Str, host: Host) -> HostView {
   Host { name, model_id, owner_email, period, budget_seconds, .. } = host
-  HostView { id, name, model_id, owner_email, period, budget_seconds }
+  history_size = state.history_size(id)
+  HostView { id, name, model_id, owner_email, period, budget_seconds, history_size }
 }
 
 fn create(caller: SignedIn<Text>, request: Request, new: NewHost) -> Response {
@@ -56,19 +58,19 @@ fn create(caller: SignedIn<Text>, request: Request, new: NewHost) -> Response {
 
     host = Host { manager: tx.user_id, name, model_id, owner_email, period, budget_seconds }
     state.hosts.insert(id, host)
-    Created(view(id, host)).respond()
+    Created(view(state, id, host)).respond()
   })
 }
 
 fn list(caller: SignedIn<Text>, request: Request, wanted: Wanted) -> Listing<HostView> {
   database.read(request, state => {
     rows = state.hosts.all_with_key(it => it.manager, caller.id)
-    paging.listing(rows.page(wanted.from, wanted.limit, (id, host) => view(id, host)))
+    paging.listing(rows.page(wanted.from, wanted.limit, (id, host) => view(state, id, host)))
   })
 }
 
 fn show(caller: SignedIn<Text>, request: Request, id: Str) -> HostView {
-  database.read(request, state => view(id, access.managed_host(state, caller.id, id)))
+  database.read(request, state => view(state, id, access.managed_host(state, caller.id, id)))
 }
 
 data Editable is Json { name: Name, owner_email: Email, budget_seconds: BudgetSeconds }
@@ -90,7 +92,7 @@ fn change(
     host = Host { ..was, name, owner_email, budget_seconds }
     state.hosts.put(id, host)
     alerts.save_periods(edit state, tx.now, id, host, rebudgeted(state, id, host, tx.now))
-    http.json_of(200, view(id, host))
+    http.json_of(200, view(state, id, host))
   })
 }
 

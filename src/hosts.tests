@@ -1,5 +1,5 @@
-import server/scenarios
-import ./scenes { add_host, add_model, host_json, sign_up, with_server }
+import server/scenarios { kill, start }
+import ./scenes { add_host, add_model, add_rig, host_json, sign_up, with_server }
 
 with scenarios
 
@@ -11,6 +11,29 @@ test "hosts are listed a page at a time" {
     expect page.json_at("items") == "[{first.body}]"
     expect ann.get("/hosts?from={page.text_at("next")}").json_at("items") == "[{second.body}]"
     expect ann.get("/hosts/{second.text_at("id")}").text_at("period") == "week"
+  })
+}
+
+test "wherever a host is shown, it has the size of its own history" {
+  with_server(() => {
+    ann = sign_up("ann")
+    rig = add_rig(ann)
+    expect rig.history_size() == 0
+
+    // The first piece has three samples, and the second keeps three of its five.
+    log_id = rig.upload([(0, 95), (1, 20), (2, 95)]).text_at("id")
+    _ = rig.upload([(10, 20), (11, 20), (12, 20), (13, 20), (14, 20)])
+    expect add_host(ann).int_at("history_size") == 0
+    expect rig.history_size() == 26
+    expect ann.patch(rig.path, `{"name":"renamed"}`).int_at("history_size") == 26
+    listed = ann.get("/hosts")
+    expect listed.int_at("items.0.history_size") == 26
+      and listed.int_at("items.1.history_size") == 0
+
+    expect ann.delete("{rig.path}/logs/{log_id}").status() == 204
+    kill()
+    start([])
+    expect rig.history_size() == 26
   })
 }
 

@@ -84,6 +84,8 @@ pub fn Rig.upload(self, readings: [(Int, Int)]) -> Reply {
 
 pub fn Rig.get(self, path: Str) -> Reply { @manager.get("{@path}{path}") }
 
+pub fn Rig.history_size(self) -> Int { @get("").int_at("history_size") }
+
 // The total for 2027-02-01, or for the week or month that it begins.
 pub fn Rig.throttled(self) -> Duration {
   Duration.from_seconds(@get("/periods/2027-02-01").int_at("throttled_seconds"))

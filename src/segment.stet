@@ -22,6 +22,9 @@ pub fn Segment.span(self) -> Span {
   Span { start: @samples[0].time, end: @samples[@samples.size - 1].time }
 }
 
+// Its share of the size of its host's history, where users know it as a piece.
+pub fn Segment.size(self) -> Size { @samples.size + 10 }
+
 pub fn Segment.replay(self, states: Table) -> Replay { replay.replay(states, @start, @samples) }
 
 // A gap between logs that's this short is a sample interval. In a longer one, the host may have

@@ -46,6 +46,15 @@ pub LogIndexes is store.Indexes<(Text, Text), Log> {
   fn add_keys(edit self, key: (Text, Text), log: Log) { @start.add((key.0, log.span.start)) }
 }
 
+// The store adds these amounts up as it starts and at each edit, so no size is saved.
+pub data SegmentIndexes { size: store.Index<Text> }
+
+pub SegmentIndexes is store.Indexes<(Text, Moment), Segment> {
+  fn add_keys(edit self, key: (Text, Moment), segment: Segment) {
+    @size.add_amount(key.0, segment.size())
+  }
+}
+
 pub type Total = Duration where it >= 0s
 
 pub data Period { throttled: Total = 0s, budget_seconds: BudgetSeconds }
@@ -97,7 +106,8 @@ pub type State {
   pub logs: store.Table<(Text, Text), Log, store.InMemory, LogIndexes> = store.Table(),
 
   // By host and the time of the first sample.
-  pub segments: store.Table<(Text, Moment), Segment> = store.Table(),
+  pub segments: store.Table<(Text, Moment), Segment, store.InMemory, SegmentIndexes> =
+    store.Table(),
 
   // Both by host and the period's first day.
   pub periods: store.Table<(Text, Date), Period> = store.Table(),
@@ -115,6 +125,8 @@ pub fn State.table_of(self, host: Host) -> Table {
   model = @models.get((host.manager, host.model_id)) else panic("a host's model is never removed")
   model.states
 }
+
+pub fn State.history_size(self, host_id: Str) -> Size { @segments.sum_by(it => it.size, host_id) }
 
 const max_models = 1_000
 const max_hosts = 10_000

@@ -150,7 +150,14 @@ fn log_from(drawn: DrawnLog, origin: Origin, tick: Tick) -> List<Sample> {
   log
 }
 
+// The samples that are kept, plus 10 for each piece.
+fn counted_size(state: State) -> Int {
+  pieces = state.segments.all().values()
+  pieces.sum(piece => piece.samples.size) + 10 * pieces.size
+}
+
 fn expect_same(state: State, host: Host, plain: PlainHistory) {
+  expect state.history_size("h") == counted_size(state)
   expected = plain.stretches()
   expect expected.all((first_day, _) => state.periods.has(("h", first_day)))
   for ((_, first_day), period) in state.periods.all().to_list() {
