@@ -1,0 +1,87 @@
+// What the scripts share: the built server, and its managers and hosts.
+import exec
+import json { Json }
+import settings
+import tasks
+import web
+
+// Starts the server, and waits until it says that it's ready.
+pub fn start(memory: Setting? = none) -> exec.Child {
+  program = settings.program("PROGRAM") else panic("PROGRAM isn't set")
+  var variables: List<exec.EnvVar> = [
+    exec.EnvVar { name: "SMTP", value: "log" },
+    exec.EnvVar { name: "MAIL_FROM", value: "throttle@example.com" },
+    exec.EnvVar { name: "JOIN_CODE", value: "lab-join-code" },
+  ]
+  if memory is some(value) { variables.push(exec.EnvVar { name: "STET_MEMORY", value }) }
+
+  options = exec.Start {
+    settings: variables,
+    output: :pipe,
+    error: :inherit,
+    overrides: exec.any_environment(),
+  }
+
+  :started(server) = exec.start(program, options) else panic("the server didn't start")
+  if Exec.stream(server, :output)?.next() is none { panic("the server didn't start") }
+  server
+}
+
+fn client(token: Str? = none) -> web.Client {
+  url = settings.url("URL") else panic("URL isn't set")
+  web.Client { site: web.site(url), auth: token.map(secret => web.bearer_from_secret(secret, url)) }
+}
+
+data Login is Json { name: Text, password: Text, code: Text }
+data Joined is Json { token: Text }
+
+pub fn join(name: Str) -> web.Client {
+  login = Login { name, password: "a long password", code: "lab-join-code" }
+  client(client().post_json<Joined>("/join", json.encode(login)).token)
+}
+
+// A host, with its manager's client and its own.
+pub data Rig { id: Text, manager: web.Client, host: web.Client }
+
+data Made is Json { id: Text }
+data NewKey is Json { key: Text }
+
+// Adds a host that's throttled from 90 degrees until it falls below 80.
+pub fn add_rig(manager: web.Client, period: Str = "month", budget_seconds: Int = 200_000) -> Rig {
+  states = `{"name":"rack","states":[{"name":"hot","enter_celsius":90,"exit_celsius":80}]}`
+  host = json.object()
+    .put("name", "rig-7")
+    .put("model_id", manager.post_json<Made>("/models", states).id)
+    .put("owner_email", "owner@example.com")
+    .put("period", period)
+    .put("budget_seconds", budget_seconds)
+  id = manager.post_json<Made>("/hosts", host.finish()).id
+  Rig { id, manager, host: client(manager.post_json<NewKey>("/hosts/{id}/key", `{}`).key) }
+}
+
+pub fn Rig.upload(self, log: Str) -> web.SendResult {
+  @host.send("/logs", web.Request { method: "POST", body: :bytes("text/csv", log) })
+}
+
+pub fn Rig.expect_upload(self, log: Str, status: u16) {
+  sent = @upload(log)
+  if sent.status() != some(status) {
+    panic("an upload got {sent.status() else 0}, and not {status}")
+  }
+}
+
+pub data Alert is Json { mail: Text }
+pub data Period is Json { throttled_seconds: Int, alert: Alert? = none }
+data Periods is Json { items: List<Period> }
+
+pub fn Rig.latest_periods(self) -> List<Period> {
+  @manager.get_json<Periods>("/hosts/{@id}/periods?limit=200").items
+}
+
+pub fn Rig.wait_for_mails(self) {
+  deadline = Clock.monotonic() + 30s
+  while @latest_periods().any(period => period.alert is some(alert) and alert.mail != "sent") {
+    if Clock.monotonic() > deadline { panic("the mails weren't sent") }
+    _ = tasks.sleep(100ms)
+  }
+}
