@@ -3,6 +3,7 @@ import exec
 import json { Json }
 import settings
 import tasks
+import time { Timestamp }
 import web
 
 // Starts the server, and waits until it says that it's ready.
@@ -84,4 +85,46 @@ pub fn Rig.wait_for_mails(self) {
     if Clock.monotonic() > deadline { panic("the mails weren't sent") }
     _ = tasks.sleep(100ms)
   }
+}
+
+data Shown is Json { history_size: Int }
+
+pub fn Rig.history_size(self) -> Int { @manager.get_json<Shown>("/hosts/{@id}").history_size }
+
+pub fn Rig.expect_size(self, least: Int, most: Int) {
+  size = @history_size()
+  if not (least <= size <= most) {
+    panic("a history's size is {size}, and not {least} to {most}")
+  }
+}
+
+data Refusal is Json { error: Text, message: Text }
+
+// Returns false if the log was refused for the host's own history. Any other refusal is a fault.
+pub fn Rig.has_room_for(self, log: Str) -> Bool {
+  :response(reply) = @upload(log) else panic("an upload got no reply")
+  if reply.status == 201 { return true }
+
+  refusal = reply.parse_json<Refusal>()
+  if reply.status != 507
+      or refusal.error != "history_full"
+      or not refusal.message.contains("3,000,000") {
+    panic("an upload got {reply.status} {refusal.error}: {refusal.message}")
+  }
+
+  false
+}
+
+// Writes a log with these seconds since 2026-06-01 began, and temperatures.
+pub fn log_text(readings: [(Int, Int)]) -> Text {
+  june = time.parse("2026-06-01T00:00:00Z") else panic("that's a time")
+  var log = "time,celsius\n"
+  for (second, celsius) in readings { log.add("{Timestamp.of(june + 1s * second)},{celsius}\n") }
+
+  log
+}
+
+// Writes the log of a faulty sensor, which reads 95 at even seconds and 60 at odd ones.
+pub fn flapping(first: Int, count: Size) -> Text {
+  log_text(List.filled_by(count, i => (first + i, if (first + i) % 2 == 0 { 95 } else { 60 })))
 }
