@@ -17,6 +17,9 @@
 6. A key uploads only its own host's logs, and a manager sees and changes only their own fleet.
 7. A host's model, that model's table and its kind of period never change, since every total depends on them.
 8. An alert keeps the figures that it was raised with. While it's `waiting` it has a mail queued, and only the mailer moves it on from `waiting` or `unconfirmed`.
+9. No upload raises a host's history to over its limit, even when uploads race.
+10. `history_size` is always the true size of what's kept.
+11. A refused log changes nothing.
 
 ## Other rules
 - The interval between two samples is spent in the state that the earlier one left the host in. It's split between the periods that it crosses.

@@ -128,6 +128,7 @@ pub fn State.table_of(self, host: Host) -> Table {
 
 pub fn State.history_size(self, host_id: Str) -> Size { @segments.sum_by(it => it.size, host_id) }
 
+pub const max_history_size = 3_000_000
 const max_models = 1_000
 const max_hosts = 10_000
 
@@ -224,6 +225,12 @@ pub State is saved_state.Stored {
 
     no_overlap = changed.all((id, (first, last)) => after.are_apart(id, first, last))
     tx.guard_rule("no time is in two of a host's segments", no_overlap)
+
+    // A history that's older than the limit may be over it, and then keeps all that it has.
+    has_room = changed.all(
+      (id, _) => after.history_size(id) <= max(max_history_size, before.history_size(id))
+    )
+    tx.guard_rule("no history grows to over its limit", has_room)
 
     // Time that was forgotten would be counted again, if its log were sent again.
     history_stays = segments.all_changes(

@@ -2,6 +2,7 @@
 // would notice if a rule were weakened or removed.
 import ./alerts { AlertKey }
 import ./fixtures { minute, minutes, samples, three_states }
+import ./replay { Position, Sample }
 import ./throttle { ThrottleState }
 
 fn add_model(edit state: State, manager: Str, id: Str) {
@@ -127,6 +128,31 @@ test "a segment is saved under the time of its first sample" {
   expect not is_allowed("ann", state => {
     state.segments.put(("h", minute(0)), Segment(three_states(), samples([(1, 95), (2, 95)])))
   })
+}
+
+// Ann's fleet, in which her host's history has this size, all in one segment before minute 0.
+fn with_history(size: Size) -> State {
+  kept = List.filled_by(size - 10, i => Sample { time: minute(i - size), celsius: 95.0 })
+  segment = Segment { start: Position { sample: kept[0], level: 0 }, samples: kept }
+  var fleet = anns_fleet()
+  fleet.segments.put(("h", minute(-size)), segment)
+  fleet
+}
+
+test "a history may grow to 3,000,000, and no further" {
+  (size, fits) = each((2_999_988, true), (2_999_989, false), (3_000_001, false))
+  expect is_allowed_from(with_history(size), "ann", state => add_segment(edit state, 0, 1)) == fits
+}
+
+test "a history that's over its limit can still be replayed or deleted" {
+  var fleet = with_history(3_000_001)
+  add_segment(edit fleet, 0, 1)
+  expect is_allowed_from(fleet, "ann", state => {
+    expect state.segments.update(("h", minute(0)), segment => { segment.start.level = 2 })
+  })
+
+  fleet.hosts.remove("h")
+  expect is_allowed_from(fleet, "", state => state.segments.remove(("h", minute(0))))
 }
 
 fn day() -> (Text, Date) { ("h", time.date(minute(0))) }
