@@ -1,12 +1,7 @@
 # Notes
 
 ## Open questions
-- **How long is history kept, and how late may a log be?** The spec doesn't say, so it's kept for as long as its host, in memory, and a log may be any age. That leaves three harms:
-  - No quota covers history, and deleting a log doesn't free it. One host that changes state at every sample filled a server of 256 MB with 9 million samples. Every manager's uploads then got 507 until it was deleted.
-  - A late log can change the state in all that follows it, and other writers wait for that. With a full quota of logs they wait up to 1.5 s. A key that's misused can make it 5 s for each upload.
-  - If that's too much for one change, a valid log is refused (see Other rules).
-
-  The alternative is a window, such as 90 days, past which samples are dropped, totals are final and logs are refused, along with a limit on the samples that a host has in it. That would refuse some logs that count today.
+- **Should a host that keeps exactly 100,000 logs be able to send one that fills their gaps?** Its history has room for that. But the quota of files is unchanged, so the log gets 507 `too_many_files` until one of the others is deleted.
 
 ## What must always hold
 1. A host enters a state only when it reaches that state's entry temperature, and leaves it only when it falls below the exit temperature. In between, it stays put.
@@ -37,6 +32,8 @@
 - If the relay goes silent just as a mail is handed over, or the server stops before it can save the relay's answer, the period shows the mail as `unconfirmed`, and it's never sent again.
 - One bad line refuses a whole log. So does a sample from before 1970 or over ten minutes in the future, a temperature outside -273.15 to 1000, or a span of over 366 days.
 - A log gets 422 or 413, and counts for nothing, if it would take over 5 s of CPU time or rewrite over 64 MiB of its host's history. That takes one that bears on several hundred thousand earlier logs, or changes the state at about four million samples that each cross a threshold.
+- History is kept for as long as its host, and a log may be any age.
+- A log that would raise its host's `history_size` to over 3,000,000 gets 507 `history_full`, and none of it is kept, even if a part would fit. One that adds nothing is never refused for that, so a host that was over the limit before there was one keeps all that it has, and can send it again.
 - Deleting a log frees its file, and leaves its time counted. Deleting a host deletes its history and cancels its waiting mail.
 - A manager may have 1,000 models and 10,000 hosts, and a host may keep 100,000 logs or 1 GiB of them. Past those, a new log gets 507 or 403, and counts for nothing.
 - From ten minutes after logging in, making a key or deleting the account needs `password` in the body.

@@ -1,6 +1,7 @@
 // The routes for temperature logs. A host uploads them, and its manager can get them back.
 import error
 import json { Json }
+import settings
 import streams
 import server/attachments
 import server/http { Request, Response, SignedIn }
@@ -12,12 +13,15 @@ import ./log_file
 import ./paging { Listing, Wanted }
 import ./replay { Sample, Span }
 import ./state { Host, Log, State, database }
-import ./totals
+import ./totals { HistoryFull }
 
 const max_log_bytes = 16 << 20
 
 // What one host may keep.
 pub const quota = attachments.Options { max_files_per_owner: 100_000, max_bytes_per_owner: 1 << 30 }
+
+// The size that an upload may take its host's history to.
+pub data HistoryLimit { max_size: Size }
 
 pub fn add_routes(edit router: http.Router<Text>) {
   // A log that fills the gaps between 20,000 earlier ones takes most of a second.
@@ -53,6 +57,7 @@ fn upload(caller: SignedIn<Text>, request: Request, body: http.Body) -> Response
   now = Clock.now()
   samples = request.compute(() => Frozen.of(log_file.read(body.bytes, now)))
   span = Span { start: samples[0].time, end: samples[samples.size - 1].time }
+  max_size = settings.Given<HistoryLimit>.get().max_size
 
   var position: Size = 0
   attachments.create(
@@ -70,20 +75,38 @@ fn upload(caller: SignedIn<Text>, request: Request, body: http.Body) -> Response
 
       log = Log { file, uploaded_at: tx.now, sample_count: samples.size, span }
       state.logs.insert((host_id, file.sha256), log)
-      count_log(edit state, tx.now, host_id, host, samples)
+      count_log(edit state, tx.now, host_id, host, samples, max_size) catch HistoryFull(_) {
+        fail history_full(host_id)
+      }
+
       http.json_of(201, view(log))
     },
   )
 }
 
-fn count_log(edit state: State, now: Moment, host_id: Str, host: Host, samples: [Sample]) {
+fn count_log(
+  edit state: State,
+  now: Moment,
+  host_id: Str,
+  host: Host,
+  samples: [Sample],
+  max_size: Size,
+) {
   claim if identical(state.hosts.row(host_id), some(host))
       and history.is_right(old state, host_id) {
     history.is_right(state, host_id)
   }
 
-  periods = totals.add_log(edit state, host_id, host, samples)
+  periods = totals.add_log(edit state, host_id, host, samples, max_size)
   alerts.save_periods(edit state, now, host_id, host, periods)
+}
+
+fn history_full(host_id: Str) -> error.Error {
+  refusal = error.new(507, "its history is full", code: "history_full")
+  error.with_client_message(
+    error.with_context(refusal, "host {host_id}"),  // so that the server's log says which
+    "this log would take the host's history_size over the limit of 3,000,000",
+  )
 }
 
 fn list(caller: SignedIn<Text>, request: Request, id: Str, wanted: Wanted) -> Listing<LogView> {

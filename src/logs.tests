@@ -1,6 +1,8 @@
 import tasks
-import server/scenarios { Reply, anonymous, kill, start }
-import ./scenes { Rig, add_rig, log_text, new_key, sign_up, with_server, with_small_quota }
+import server/scenarios { Reply, anonymous, checkpoint, count_files_containing, kill, start, wait }
+import ./scenes {
+  Rig, add_rig, log_text, new_key, sign_up, with_server, with_small_histories, with_small_quota,
+}
 
 with scenarios
 
@@ -93,5 +95,60 @@ test "uploads that race can't pass the quota" {
       simulate(only: [], () => tasks.map_index(5, hour => upload_sized(rig, hour, 100).status()))
     expect statuses.sorted() == [201, 201, 201, 507, 507]
     expect rig.throttled() == 3m
+  })
+}
+
+// A piece of this many samples, which begins in this hour and is throttled at every other minute.
+fn flapping(hour: Int, count: Size) -> List<(Int, Int)> {
+  List.filled_by(count, i => (hour * 60 + i, if i % 2 == 0 { 95 } else { 20 }))
+}
+
+fn is_history_full(reply: Reply) -> Bool {
+  reply.status() == 507 and reply.text_at("error") == "history_full"
+}
+
+test "a log that a history has no room for leaves no file, total, alert or mail" {
+  with_small_histories(() => {
+    ann = sign_up("ann")
+    (rig, other) = (add_rig(ann), add_rig(ann))
+    _ = rig.upload(flapping(0, 10))
+    (shown, since) = (["", "/logs", "/periods"].map(path => rig.get(path).body), checkpoint())
+
+    // This is one sample too many, and would pass the budget.
+    expect is_history_full(rig.upload([(60, 95), (90, 20)] + flapping(2, 9)))
+    wait(1m)
+    expect ["", "/logs", "/periods"].map(path => rig.get(path).body) == shown
+    expect count_files_containing("time,celsius") == 1 and since.outgoing_calls("MAIL").is_empty()
+    expect since.log_lines()
+      .any(line => line.contains("history is full") and line.contains(rig.get("").text_at("id")))
+
+    // Each host has its own limit, and may reach it exactly.
+    expect other.upload(flapping(1, 30)).status() == 201 and other.history_size() == 40
+    expect rig.upload(flapping(1, 10)).status() == 201 and rig.history_size() == 40
+  })
+}
+
+test "a full history takes only logs that add nothing, and deleting logs frees none of it" {
+  with_small_histories(() => {
+    rig = add_rig(sign_up("ann"))
+    log_id = rig.upload(flapping(0, 30)).text_at("id")
+    expect rig.upload(flapping(0, 30)).status() == 200
+    expect rig.upload(flapping(0, 2)).status() == 201
+    expect is_history_full(rig.upload(flapping(1, 2)))
+
+    expect rig.manager.delete("{rig.path}/logs/{log_id}").status() == 204
+    kill()
+    start([])
+    expect is_history_full(rig.upload(flapping(1, 2))) and rig.history_size() == 40
+  })
+}
+
+test "uploads that race can't take a history over its limit" {
+  with_small_histories(() => {
+    rig = add_rig(sign_up("ann"))
+    replies = simulate(only: [], () => tasks.map_index(5, hour => rig.upload(flapping(hour, 2))))
+    expect replies.count(reply => reply.status() == 201) == 3
+    expect replies.count(is_history_full) == 2
+    expect rig.history_size() == 36 and rig.throttled() == 3m
   })
 }

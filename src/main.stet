@@ -13,12 +13,12 @@ import server/saved_state
 import ./accounts { JoinCode }
 import ./hosts
 import ./keys
-import ./logs
+import ./logs { HistoryLimit }
 import ./mailer { Mailer }
 import ./models
 import ./periods
 import ./removal
-import ./state { database }
+import ./state { database, max_history_size }
 
 fn add_routes(edit router: http.Router<Text>, alert_mailer: Mailer) {
   from alert_mailer
@@ -38,10 +38,12 @@ fn sign_in(request: http.SignInRequest) -> auth.SignIn<Text> {
   members.identify_caller(request, database.members())
 }
 
-fn main() { serve(logs.quota) }
+fn main() {
+  serve(logs.quota, HistoryLimit { max_size: max_history_size })
+}
 
-// The quota is a parameter so that tests can reach it.
-pub fn serve(quota: attachments.Options) {
+// The limits are parameters so that tests can reach them.
+pub fn serve(quota: attachments.Options, history_limit: HistoryLimit) {
   system.private_file_modes()  // so that this machine's other users can't read what it saves
   host = settings.host("HOST") else "127.0.0.1"
   port = settings.port("PORT") else 8080
@@ -56,6 +58,7 @@ pub fn serve(quota: attachments.Options) {
   _ = mailer.from_settings()
   join_code = JoinCode.from_settings()
   with settings.Given = settings.give(join_code),
+      settings.Given = settings.give(history_limit),
       saved_state.Store = database.open(saved_state.Options { files: quota }) {
     // Up to four cores serve requests. They share what's provided above, and each has its own
     // copy of anything that's created inside this call.

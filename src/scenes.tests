@@ -3,7 +3,9 @@ import json
 import server/attachments
 import server/scenarios { Reply, TestClient, anonymous, as_user, mail_relay_address }
 import ./fixtures
+import ./logs { HistoryLimit }
 import ./main
+import ./state { max_history_size }
 
 fn test_settings() -> List<Text> {
   ["SMTP={mail_relay_address("smtp")}", "MAIL_FROM=throttle@example.com", "JOIN_CODE=lab-join-code"]
@@ -14,12 +16,22 @@ pub fn with_server(scene: fn()) { scenarios.run(main.main, settings: test_settin
 const small_quota = attachments.Options { max_files_per_owner: 3, max_bytes_per_owner: 1_000 }
 
 fn serve_with_small_quota() -> u8 {
-  main.serve(small_quota) catch _ { return 1 }
+  main.serve(small_quota, HistoryLimit { max_size: max_history_size }) catch _ { return 1 }
   0
 }
 
 pub fn with_small_quota(scene: fn()) {
   scenarios.run(serve_with_small_quota, settings: test_settings(), scene)
+}
+
+fn serve_with_small_histories() -> u8 {
+  main.serve(logs.quota, HistoryLimit { max_size: 40 }) catch _ { return 1 }
+  0
+}
+
+// A history's size may be 40.
+pub fn with_small_histories(scene: fn()) {
+  scenarios.run(serve_with_small_histories, settings: test_settings(), scene)
 }
 
 pub fn sign_up(name: Str) -> TestClient {

@@ -14,14 +14,19 @@ import ./state { Host, Period, State }
 import ./throttle { Table }
 import ./timeline { covered_near, segments_near, stored }
 
+pub data HistoryFull {}
+
 // Returns the periods that the log had a bearing on, with their new totals, for the caller to save.
+// Fails if it would raise the history's size to over `max_size`.
 pub fn add_log(
   edit state: State,
   host_id: Str,
   host: Host,
   samples: [Sample],
+  max_size: Size,
 ) -> List<(Date, Period)> {
   require samples.size >= 2, replay.is_in_time_order(samples)
+  claim if fails { identical(state, old state) }
   claim identical(state, State { ..old state, segments: state.segments })
   claim keeps_samples((old state).segments, state.segments, host_id)
 
@@ -29,14 +34,14 @@ pub fn add_log(
   spec states = (old state).table_of(host)
 
   // The history gains the log's intervals that overlap nothing in it, and nothing else.
-  claim if is_sound(before, host_id, states) {
+  claim if succeeds and is_sound(before, host_id, states) {
     is_sound(state.segments, host_id, states)
       and keeps_new_intervals(before, state.segments, host_id, samples)
       and adds_only_parts_of(before, state.segments, host_id, states, samples)
   }
 
   // Each period's total moves by as much as the history's throttled time in it does.
-  claim if is_sound(before, host_id, states) {
+  claim if succeeds and is_sound(before, host_id, states) {
     every day: Date {
       if host.period.begins_on(day) and not result.any(listed => listed.0 == day) {
         total_micros(state.segments, host_id, states, host.period.span(day))
@@ -45,17 +50,21 @@ pub fn add_log(
     }
   }
 
-  claim every (day, period) in result {
-    host.period.begins_on(day)
-      and if is_sound(before, host_id, states) {
-        period.throttled.micros() - saved_micros(state, host_id, day)
-          == total_micros(state.segments, host_id, states, host.period.span(day))
-            - total_micros(before, host_id, states, host.period.span(day))
-      }
+  claim if succeeds {
+    every (day, period) in result {
+      host.period.begins_on(day)
+        and if is_sound(before, host_id, states) {
+          period.throttled.micros() - saved_micros(state, host_id, day)
+            == total_micros(state.segments, host_id, states, host.period.span(day))
+              - total_micros(before, host_id, states, host.period.span(day))
+        }
+    }
   }
 
+  // A history that's older than the limit may be over it.
+  room = max(max_size - state.history_size(host_id), 0)
   var tally = Tally { states: state.table_of(host), kind: host.period }
-  add_new_parts(edit state.segments, host_id, samples, edit tally)
+  add_new_parts(edit state.segments, host_id, samples, room, edit tally)
   proof if is_sound(before, host_id, states) {
     stays_joined_outside(before, state.segments, host_id, states, span_of(samples))
   }
@@ -140,10 +149,17 @@ fn save(edit segments: Segments, key: (Text, Moment), take saved: Segment, edit 
   proof history.total_after_edit(old segments, segments, key.0, tally.states, key.1)
 }
 
-fn add_new_parts(edit segments: Segments, host_id: Str, samples: [Sample], edit tally: Tally) {
+fn add_new_parts(
+  edit segments: Segments,
+  host_id: Str,
+  samples: [Sample],
+  room: Size,
+  edit tally: Tally,
+) {
   proved require samples.size >= 2, is_rising(samples)
+  claim if fails { identical(segments, old segments) }
   claim only_adds(old segments, segments, host_id, span_of(samples))
-  claim if is_laid_out(old segments, host_id) {
+  claim if succeeds and is_laid_out(old segments, host_id) {
     is_laid_out(segments, host_id)
       and tally.follows(old tally, old segments, segments, host_id)
       and adds_only_parts_of(old segments, segments, host_id, tally.states, samples)
@@ -151,6 +167,11 @@ fn add_new_parts(edit segments: Segments, host_id: Str, samples: [Sample], edit 
   }
 
   parts = segment.new_parts(samples, covered_near(segments, host_id, span_of(samples)))
+  new_segments = parts.map(((first, last)) => Segment(tally.states, samples[first..=last]))
+
+  // Saving is the slow part, so a log that's refused doesn't keep other writers waiting for it.
+  if new_segments.sum(added => added.size()) > room { fail HistoryFull {} }
+
   for done, (first, last) in parts {
     // The parts come in order of time, so none runs into one that was added before it.
     invariant every start: Moment {
@@ -170,7 +191,7 @@ fn add_new_parts(edit segments: Segments, host_id: Str, samples: [Sample], edit 
       tally.follows(old tally, old segments, segments, host_id)
     }
 
-    added = Segment(tally.states, samples[first..=last])
+    added = new_segments[done]
     key = (host_id, added.span().start)
     if segments.has(key) { panic("a new part overlaps no segment") }
     prove added.span().start == samples[first].time and added.span().end == samples[last].time

@@ -2,7 +2,7 @@
 // same readings. The one in plain_history.tests takes any table, and logs that disagree.
 import ./fixtures { Reading, minute, minutes, samples, three_states }
 import ./plain_history { PlainHistory }
-import ./state { Model }
+import ./state { Model, max_history_size }
 import ./throttle { ThrottleState }
 
 fn rig() -> Host {
@@ -22,8 +22,8 @@ fn with_model(states: Table = three_states()) -> State {
   state
 }
 
-fn upload(edit state: State, host: Host, log: [Sample]) {
-  for (first_day, period) in add_log(edit state, "h", host, log) {
+fn upload(edit state: State, host: Host, log: [Sample], max_size: Size = max_history_size) {
+  for (first_day, period) in add_log(edit state, "h", host, log, max_size) {
     state.periods.put(("h", first_day), period)
   }
 }
@@ -188,6 +188,34 @@ test "any table, kind of period and logs give the plain history's totals and str
   for log in reverse logs { upload(edit state, host, log) }
 
   expect_same(state, host, plain)
+}
+
+// How far the limit is above the size that a log would leave. It may be below what's kept already.
+type Slack = Int where -40 <= it <= 2
+
+test "a log is refused exactly if it would raise the size to over the limit, and changes nothing" (
+  drawn_table: DrawnTable,
+  tick: Tick,
+  drawn_logs: [(DrawnLog, Slack); 6],
+) {
+  var state = with_model(table_from(drawn_table))
+  for (drawn, slack) in drawn_logs {
+    log = log_from(drawn, :new_year, tick)
+    var unlimited = copy state
+    upload(edit unlimited, rig(), log)
+    (was, size) = (state.segments.all().to_list(), counted_size(unlimited))
+    limit = max(size + slack, 0)
+    if size > limit and size > counted_size(state) {
+      expect upload(edit state, rig(), log, limit) fails HistoryFull {}
+      expect state.segments.all().to_list() == was
+      upload(edit state, rig(), log, max_size: size)
+    } else {
+      upload(edit state, rig(), log, limit)
+    }
+
+    expect state.segments.all().to_list() == unlimited.segments.all().to_list()
+    expect state.history_size("h") == size
+  }
 }
 
 test "a host is throttled or not by its hottest state, which may have the lowest exit" {
