@@ -130,6 +130,12 @@ pub spec fn keeps_samples(before: Segments, after: Segments, host_id: Str) -> Bo
   }
 }
 
+pub spec fn has_new_interval(segments: Segments, host_id: Str, samples: [Sample]) -> Bool {
+  any end in 1..samples.size {
+    is_free(segments, host_id, samples[end - 1].time, samples[end].time)
+  }
+}
+
 // Whether each of the log's intervals that overlapped no segment is now inside one.
 pub spec fn keeps_new_intervals(
   before: Segments,

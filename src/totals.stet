@@ -4,9 +4,9 @@ part proofs/totals
 import time { Date }
 import ./calendar { PeriodKind }
 import ./history {
-  Segments, adds_only_parts_of, begins_normally, is_free, is_joined, is_joined_up, is_laid_out,
-  is_part_of, is_sound, is_well_formed, keeps_new_intervals, keeps_samples, micros_of, saved_micros,
-  total_micros,
+  Segments, adds_only_parts_of, begins_normally, has_new_interval, is_free, is_joined, is_joined_up,
+  is_laid_out, is_part_of, is_sound, is_well_formed, keeps_new_intervals, keeps_samples, micros_of,
+  saved_micros, total_micros,
 }
 import ./replay { Position, Sample, Span, Stretch, is_rising, level_after, throttled_micros }
 import ./segment { Segment, stands_for }
@@ -32,6 +32,11 @@ pub fn add_log(
 
   spec before = old state.segments
   spec states = (old state).table_of(host)
+
+  // However full the history is, a log that would add nothing to it isn't refused.
+  claim if fails and is_sound(before, host_id, states) {
+    has_new_interval(before, host_id, samples)
+  }
 
   // The history gains the log's intervals that overlap nothing in it, and nothing else.
   claim if succeeds and is_sound(before, host_id, states) {
@@ -158,6 +163,10 @@ fn add_new_parts(
 ) {
   proved require samples.size >= 2, is_rising(samples)
   claim if fails { identical(segments, old segments) }
+  claim if fails and is_laid_out(old segments, host_id) {
+    has_new_interval(old segments, host_id, samples)
+  }
+
   claim only_adds(old segments, segments, host_id, span_of(samples))
   claim if succeeds and is_laid_out(old segments, host_id) {
     is_laid_out(segments, host_id)
