@@ -1,6 +1,6 @@
 #!/usr/bin/env python3
 """Fills a host's real quota of logs in the built server, by bytes and then by files, and sends
-late logs that bear on a whole quota of earlier ones.
+late logs that bear on a whole quota of earlier ones, and on the largest histories.
 
 The gate doesn't run this, since it takes minutes and about 2 GB of disk:
 
@@ -10,6 +10,7 @@ import http.client
 import json
 import os
 import socket
+import statistics
 import subprocess
 import sys
 import tempfile
@@ -18,6 +19,7 @@ from concurrent.futures import ThreadPoolExecutor
 
 MAX_LOG_BYTES = 16 << 20
 MAX_LOGS = 100_000
+MAX_HISTORY = 3_000_000
 SENDERS = 8
 MAX_WAIT_SECONDS = 2.5  # half of the CPU time at which an upload is refused
 
@@ -30,7 +32,7 @@ class Client:
     def call(self, method, path, body=None, content_type="application/json"):
         self.connection.request(method, path, body, {**self.auth, "Content-Type": content_type})
         reply = self.connection.getresponse()
-        return reply.status, json.loads(reply.read())
+        return reply.status, json.loads(reply.read() or "null")
 
     def post(self, path, **fields):
         return self.call("POST", path, json.dumps(fields))[1]
@@ -67,6 +69,14 @@ class Rig:
         with ThreadPoolExecutor(senders) as pool:
             assert set().union(*pool.map(send_share, range(senders))) == {201}
 
+    def delete_logs(self, count):
+        manager = Client(self.port, self.token)
+        for log in manager.call("GET", f"{self.path}/logs?limit={count}")[1]["items"]:
+            assert manager.call("DELETE", f"{self.path}/logs/{log['id']}")[0] == 204
+
+    def history_size(self):
+        return Client(self.port, self.token).call("GET", self.path)[1]["history_size"]
+
     def throttled_seconds(self):
         _, periods = Client(self.port, self.token).call("GET", f"{self.path}/periods")
         return sum(period["throttled_seconds"] for period in periods["items"])
@@ -97,9 +107,10 @@ def longest_wait(other, upload):
 
 def send_late_logs(rig, other):
     # The host sends a log a minute, and stays between its thresholds.
-    count = MAX_LOGS - 10
+    count = MAX_LOGS
     rig.upload_all([[(60 * n, 85), (60 * n + 30, 85)] for n in range(1, count + 1)])
     end = 60 * count + 30
+    rig.delete_logs(200)  # This makes room for more files, and leaves the history as it is.
 
     # These are all the ways for one log to bear on the whole history, with the total after each.
     for name, log, total in [
@@ -112,6 +123,36 @@ def send_late_logs(rig, other):
         print(f"a log that {name} kept others waiting for {wait:.1f} s")
         assert wait < MAX_WAIT_SECONDS
         assert rig.throttled_seconds() == total
+
+    # There's a piece for each log and each gap, and two for the logs that came before them all.
+    assert rig.history_size() == 12 * (count + count - 1 + 2)
+
+
+def send_ordinary_logs(rig, new):
+    """Compares a host that has a long history with a new one, taking turns so that noise is shared."""
+    seconds = {rig: [], new: []}
+    for n in range(100):
+        for host, taken in seconds.items():
+            began = time.monotonic()
+            assert host.upload([(10**7 + 300 * n + s, 60) for s in range(0, 300, 10)]) == 201
+            taken.append(time.monotonic() - began)
+
+    slow, quick = statistics.median(seconds[rig]), statistics.median(seconds[new])
+    print(f"an ordinary log took {slow * 1000:.1f} ms, and {quick * 1000:.1f} ms for a new host")
+    assert slow < 1.5 * quick
+
+
+def send_to_most_pieces(rig, other):
+    # Each log has a piece in every gap of those before it, until there's room for just one more.
+    for n in range(1, 19):
+        step = 1 << (22 - n)
+        starts = range(step // 2, 1 << 21, step)[: (MAX_HISTORY - rig.history_size()) // 12 - 1]
+        assert rig.upload([(start + s, 85) for start in starts for s in (0, 1)]) == 201
+
+    wait = longest_wait(other, lambda: rig.upload([(0, 95), (1, 95)]))
+    print(f"a log that changes the state in the most pieces kept others waiting for {wait:.1f} s")
+    assert wait < MAX_WAIT_SECONDS
+    assert rig.history_size() == MAX_HISTORY
 
 
 def main():
@@ -131,7 +172,10 @@ def main():
             token = Client(port).post("/join", **login)["token"]
             fill(Rig(port, token), (1 << 30) // MAX_LOG_BYTES, MAX_LOG_BYTES, senders=1, refusal=403)
             fill(Rig(port, token), MAX_LOGS, 0, senders=SENDERS, refusal=507)
-            send_late_logs(Rig(port, token), Rig(port, token))
+            busy = Rig(port, token)
+            send_late_logs(busy, Rig(port, token))
+            send_ordinary_logs(busy, Rig(port, token))
+            send_to_most_pieces(Rig(port, token), Rig(port, token))
         finally:
             server.kill()
             server.wait()
