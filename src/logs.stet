@@ -92,6 +92,7 @@ fn count_log(
   samples: [Sample],
   max_size: Size,
 ) {
+  claim if fails { identical(state, old state) }
   claim if identical(state.hosts.row(host_id), some(host))
       and history.is_right(old state, host_id) {
     history.is_right(state, host_id)
