@@ -18,7 +18,7 @@ An HTTP service for labs that run fleets of test hosts. A manager describes each
 | `HOST`, `PORT`, `DATA` | Where it listens and keeps its data: 127.0.0.1, 8080 and data/ by default |
 | `HOSTS` | The host names that it answers to |
 
-Histories are kept in memory for as long as their hosts. Allow about 700 bytes for each log, and 20 for each sample that crosses a threshold. Once three quarters of `STET_MEMORY`, or of the machine's memory, is in use, every upload gets 507.
+Histories are kept in memory for as long as their hosts. Allow about 700 bytes for each log, and 20 for each sample that crosses a threshold. That's about 60 MB for a history that's [at its limit](#the-limit-on-history), besides its list of logs. The limit is for each host, so several can still fill a small server. Once three quarters of `STET_MEMORY`, or of the machine's memory, is in use, every upload gets 507.
 
 In another shell, this sets up a host with a budget of ten minutes a day, and uploads a log with 15 throttled minutes. The server then prints the mail.
 
@@ -66,11 +66,28 @@ A host sends its key as a bearer token, and a manager sends the token from joini
 
 A log is CSV of up to 16 MiB, with the columns `time` (RFC 3339) and `celsius`, and at least two samples in rising order of time. Logs may overlap, and may arrive in any order.
 
+## The limit on history
+
+A host's `history_size` is the number of samples that it keeps, plus 10 for each piece. A piece is an unbroken run of up to 4,096 intervals from one log. Samples that make no difference to a total or a stretch are dropped, and don't count. A log that would raise the size to over **3,000,000** gets 507 with the error `history_full`, and counts for nothing. Deleting logs frees none of it.
+
+A log from a steady host adds about 13, however often it samples, and each crossing of a threshold adds one or two more.
+
+| A host that | Reaches the limit in about |
+|-|-|
+| Sends a log every hour | 26 years |
+| Sends a log every five minutes | 2 years |
+| Crosses a threshold every second, as with a faulty sensor | 5 weeks |
+
+A host may also keep only 100,000 files, which is 11 years of hourly logs or 11 months of five-minute ones, so delete the old files before then.
+
+When a host reaches the limit, add the machine again as a new host, and give it that host's key. The old host's totals stay until you delete it. The new one's begin at zero, so its owner can be mailed again about the current period.
+
 ## What's proved and what's tested
 
 **Proved, about totals:**
 - At each sample, a host enters a state exactly when it reaches the entry threshold, and leaves one exactly when it falls below the exit threshold.
-- Adding a log to a host's history keeps each interval that overlaps nothing there, and no other. The samples that it drops to save room change no total, nor the state that the log ends in. That an upload hands over the samples that its file has is only tested.
+- Adding a log to a host's history, unless it's refused, keeps each interval that overlaps nothing there, and no other. The samples that it drops to save room change no total, nor the state that the log ends in. That an upload hands over the samples that its file has is only tested.
+- A log that's refused for the size of a history changes no history, total or alert, and one that would add nothing isn't refused for it. That every other log that fits is taken is only tested.
 - After any route or job, each period's saved total is exactly the sum of the intervals in that history that were spent throttled in that period. The state carries over from log to log, and a gap of up to five minutes counts. Showing a total in a reply or a mail is only tested.
 - No time is in a history twice, and no total is longer than its period.
 - Days, weeks from Monday and months each cover the years 1970 to 9999, with no gap and no overlap.
@@ -94,6 +111,7 @@ All of these take the libraries' word for what the store saves, and for what the
 
 **Checked at every change:**
 - The time that it adds to a history overlaps nothing there, even in data that the proofs don't cover.
+- No history grows to a size of over 3,000,000.
 - Only a host's manager and its own key change its logs, history, totals and alerts, apart from the mailer's changes to alerts.
 - When an alert is set to `waiting`, its manager has a mail queued. The queue doesn't say which, so that it's this alert's mail is only tested.
 - A manager has at most 1,000 models and 10,000 hosts.
@@ -106,5 +124,8 @@ All of these take the libraries' word for what the store saves, and for what the
 - Which periods a new budget applies to.
 - A manager can't see another's fleet or touch its keys, and a key can only upload logs.
 - The limits on the logs that a host keeps. The gate tries small ones, and `slow/quota.py` fills the real ones. It also times late logs that bear on a full quota of earlier ones.
-- Reading a log, and the mail's words.
+- `history_size` is the size of what's kept. The store adds that up, and the check on the limit takes its word.
+- A log is refused exactly when it doesn't fit, even if uploads race, and then leaves no file and brings no mail. A host that fills its history leaves room for another's uploads on a server of 256 MB.
+- An ordinary upload is no slower for a long history. Only `slow/quota.py` times that.
+- Reading a log, the mail's words, and which state a refused table names.
 - The built server takes the largest log and no larger, and keeps its totals through a kill.
