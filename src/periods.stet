@@ -22,6 +22,7 @@ data PeriodView is Json {
   start: Moment,
   end: Moment,
   throttled_seconds: time.Seconds,
+  observed_seconds: time.Seconds,
   budget_seconds: Int,
   alert: AlertView?,
   worst_stretches: List<StretchView>? = none,
@@ -43,6 +44,7 @@ fn view(state: State, host_id: Str, host: Host, first_day: Date, period: Period)
     start: span.start,
     end: span.end,
     throttled_seconds: period.throttled,
+    observed_seconds: state.observed(host_id, span),
     budget_seconds: period.budget_seconds,
     alert: state.alerts.read((host_id, first_day), alert => AlertView {
       raised_at: alert.raised_at,

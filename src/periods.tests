@@ -16,6 +16,33 @@ test "a period shows its total and its worst stretches" {
   })
 }
 
+test "a period shows all the time in it that counts, and one with none isn't shown" {
+  with_server(() => {
+    ann = sign_up("ann")
+    (daily, weekly) = (add_rig(ann), add_rig(ann, "week"))
+    for rig in [daily, weekly] {
+      _ = rig.upload([(0, 95), (1, 20), (1438, 20)])
+      _ = rig.upload([(1443, 20), (1444, 20)])
+      _ = rig.upload([(4319, 20), (4320, 20)])
+    }
+
+    periods = daily.get("/periods")
+    expect periods.int_at("items.size") == 3
+    expect [0, 1, 2].map(i => periods.int_at("items.{i}.observed_seconds")) == [60, 240, 86_400]
+    expect daily.get("/periods/2027-02-04").status() == 404
+    expect weekly.times("2027-02-04") == (60, 86_700)
+  })
+}
+
+test "the first week of 1970, which began in 1969, has its observed time" {
+  with_server(() => {
+    rig = add_rig(sign_up("ann"), "week")
+    log = "time,celsius\n1970-01-01T00:00:00Z,95\n1970-01-01T00:01:00Z,95"
+    expect rig.host.post("/logs", log, :text).status() == 201
+    expect rig.times("1970-01-01") == (60, 60)
+  })
+}
+
 test "a week and a month each have one total" {
   with_server(() => {
     ann = sign_up("ann")

@@ -19,9 +19,17 @@ pub fn PlainHistory.add(edit self, log: [Sample]) {
   @intervals.sort_by(((start, _)) => start.time)
 }
 
+// Lists both ends of each interval, so the time before an end at an even index is between logs.
+fn PlainHistory.ends(self) -> List<Sample> { @intervals.flat_map(((start, end)) => [start, end]) }
+
+fn counts(ends: [Sample], i: Int) -> Bool {
+  is_gap = i % 2 == 0
+  not (is_gap and ends[i].time - ends[i - 1].time > 5m)
+}
+
 // Returns the throttled intervals. Each state has its own latch, and the hottest that's on decides.
 fn PlainHistory.throttled(self) -> List<Stretch> {
-  ends = @intervals.flat_map(((start, end)) => [start, end])
+  ends = @ends()
   var is_on = List.filled(@states.size, false), found = List<Stretch>()
   for i in 1..ends.size {
     (from, to) = (ends[i - 1], ends[i])
@@ -31,8 +39,7 @@ fn PlainHistory.throttled(self) -> List<Stretch> {
     }
 
     hottest = is_on.find_last_where(on => on) else continue
-    is_gap = i % 2 == 0
-    if @states[hottest].throttled and not (is_gap and to.time - from.time > 5m) {
+    if @states[hottest].throttled and counts(ends, i) {
       span = Span { start: from.time, end: to.time }
       found.push(Stretch { span, level: hottest + 1, peak_celsius: from.celsius })
     }
@@ -48,6 +55,22 @@ fn PlainHistory.period_of(self, moment: Moment) -> Date {
   }
 
   date
+}
+
+// Returns the microseconds that count in each period that has any, by its first day.
+pub fn PlainHistory.observed_micros(self) -> Map<Date, Int> {
+  ends = @ends()
+  var periods = Map<Date, Int>()
+  for i in 1..ends.size {
+    var start = ends[i - 1].time
+    while start < ends[i].time and counts(ends, i) {
+      end = min(ends[i].time, start.round_down(24h) + 24h)
+      periods.get_or_insert(@period_of(start), 0) += (end - start).micros()
+      start = end
+    }
+  }
+
+  periods
 }
 
 // Returns each period's unbroken stretches, in order of time, by its first day.

@@ -20,6 +20,12 @@ pub data Span { start: Moment, end: Moment }
 
 pub fn Span.length(self) -> Duration { @end - @start }
 
+// Returns the time that it has inside a window, if any.
+pub fn Span.cut_to(self, window: Span) -> Span? {
+  span = Span { start: max(@start, window.start), end: min(@end, window.end) }
+  if span.start < span.end { span } else { none }
+}
+
 // Where a replay has got to: its latest sample, and the state that this left the host in.
 pub data Position { sample: Sample, level: Level }
 
@@ -88,8 +94,7 @@ pub spec fn overlap(start: Moment, end: Moment, window: Span) -> Int {
 }
 
 fn Stretch.cut_to(self, window: Span) -> Stretch? {
-  span = Span { start: max(@span.start, window.start), end: min(@span.end, window.end) }
-  if span.start < span.end { Stretch { ..self, span } } else { none }
+  Stretch { ..self, span: try @span.cut_to(window) }
 }
 
 pub fn time_within(stretches: [Stretch], window: Span) -> Duration {

@@ -102,3 +102,9 @@ pub fn Rig.history_size(self) -> Int { @get("").int_at("history_size") }
 pub fn Rig.throttled(self) -> Duration {
   Duration.from_seconds(@get("/periods/2027-02-01").int_at("throttled_seconds"))
 }
+
+// Returns the throttled and observed seconds of the period that has this day.
+pub fn Rig.times(self, day: Str) -> (Int, Int) {
+  period = @get("/periods/{day}")
+  (period.int_at("throttled_seconds"), period.int_at("observed_seconds"))
+}

@@ -22,6 +22,9 @@ pub fn Segment.span(self) -> Span {
   Span { start: @samples[0].time, end: @samples[@samples.size - 1].time }
 }
 
+// The time that counts because of it, which includes a short gap before its first sample.
+pub fn Segment.observed(self) -> Span { Span { start: @start.sample.time, end: @span().end } }
+
 // Its share of the size of its host's history, where users know it as a piece.
 pub fn Segment.size(self) -> Size { @samples.size + 10 }
 

@@ -46,12 +46,18 @@ pub LogIndexes is store.Indexes<(Text, Text), Log> {
   fn add_keys(edit self, key: (Text, Text), log: Log) { @start.add((key.0, log.span.start)) }
 }
 
-// The store adds these amounts up as it starts and at each edit, so no size is saved.
-pub data SegmentIndexes { size: store.Index<Text> }
+// The store adds these amounts up as it starts and at each edit, so none of them is saved.
+pub data SegmentIndexes { size: store.Index<Text>, observed_micros: store.Index<(Text, Date)> }
 
 pub SegmentIndexes is store.Indexes<(Text, Moment), Segment> {
   fn add_keys(edit self, key: (Text, Moment), segment: Segment) {
     @size.add_amount(key.0, segment.size())
+
+    // A row doesn't know its host's kind of period, but every period is made of whole days.
+    for day in PeriodKind.day.periods_in(segment.observed()) {
+      part = segment.observed().cut_to(PeriodKind.day.span(day)) else panic("it has time that day")
+      @observed_micros.add_amount((key.0, day), part.length().micros())
+    }
   }
 }
 
@@ -127,6 +133,13 @@ pub fn State.table_of(self, host: Host) -> Table {
 }
 
 pub fn State.history_size(self, host_id: Str) -> Size { @segments.sum_by(it => it.size, host_id) }
+
+// All the time that counts in one of a host's periods, throttled or not.
+pub fn State.observed(self, host_id: Str, period: Span) -> Duration {
+  days = time.date(period.start).through(time.date(period.end - 24h))
+  micros = days.sum(day => @segments.sum_by(it => it.observed_micros, (host_id, day)))
+  Duration.checked_from_micros(micros) else panic("observed time fits in its period")
+}
 
 pub const max_history_size = 3_000_000
 const max_models = 1_000

@@ -96,7 +96,7 @@ fn Tally.count(edit self, counted: Segment, sign: Sign) {
   }
 
   stretches = counted.replay(@states).stretches
-  span = Span { start: counted.start.sample.time, end: counted.span().end }
+  span = counted.observed()
   first_days = @kind.periods_in(span)
   for done, first_day in first_days {
     invariant every day: Date {

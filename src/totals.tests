@@ -160,7 +160,10 @@ fn expect_same(state: State, host: Host, plain: PlainHistory) {
   expect state.history_size("h") == counted_size(state)
   expected = plain.stretches()
   expect expected.all((first_day, _) => state.periods.has(("h", first_day)))
+  observed = plain.observed_micros()
+  expect observed.keys().sorted() == state.periods.all().keys().map(key => key.1)
   for ((_, first_day), period) in state.periods.all().to_list() {
+    expect state.observed("h", host.period.span(first_day)).micros() == observed.get(first_day)
     runs = expected.get(first_day) else []
     expect period.throttled.micros() == runs.sum(run => (run.span.end - run.span.start).micros())
     expect worst_stretches(state, "h", host, first_day)
@@ -168,7 +171,7 @@ fn expect_same(state: State, host: Host, plain: PlainHistory) {
   }
 }
 
-test "any table, kind of period and logs give the plain history's totals and stretches" (
+test "any table, kind of period and logs give the plain history's figures" (
   drawn_table: DrawnTable,
   kind: PeriodKind,
   origin: Origin,
