@@ -260,6 +260,16 @@ pub State is saved_state.Stored {
       tx.keeps_rule("samples and totals last as long as their host", history_stays)
     proved require kept_history_stays
 
+    // The prover doesn't follow an index's sums, so this is checked for the figures that are shown.
+    times_fit = periods.all_changes(before.periods, ((host_id, first_day), _, now) => {
+      period = now else return true
+      span = (hosts.get(host_id) else return true).period.span(first_day)
+      observed = after.observed(host_id, span)
+      0s < observed <= span.length() and period.throttled <= observed
+    })
+
+    tx.guard_rule("a period has observed time, which its total fits in", times_fit)
+
     none_missed = periods.all_changes(
       before.periods,
       (key, _, now) => now is not some(period) or not period.is_over_budget() or alerts.has(key),

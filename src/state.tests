@@ -157,7 +157,9 @@ test "a history that's over its limit can still be replayed or deleted" {
 
 fn day() -> (Text, Date) { ("h", time.date(minute(0))) }
 
+// Gives the day this total, out of ten minutes that were observed.
 fn set_total(edit state: State, throttled: Total, has_alert: Bool) {
+  add_segment(edit state, 0, 10)
   period = Period { throttled, budget_seconds: 60 }
   state.periods.put(day(), period)
   if has_alert {
@@ -169,10 +171,12 @@ test "only a host's manager and its own key change its history" {
   file = attachments.fake_file()
   log = Log { file, uploaded_at: minute(9), sample_count: 2, span: minutes(0, 9) }
   user_id = each("ann", "bo", "", "key:another")
+  var observed = anns_fleet()
+  add_segment(edit observed, 0, 10)
   for is_kept in [
     is_allowed(user_id, state => state.logs.put(("h", file.sha256), log)),
     is_allowed(user_id, state => add_segment(edit state, 0, 9)),
-    is_allowed(user_id, state => set_total(edit state, 1s, has_alert: false)),
+    is_allowed_from(observed, user_id, state => set_total(edit state, 1s, has_alert: false)),
     is_allowed_from(alerted(:failed), user_id, set_waiting),
   ] {
     expect is_kept == (user_id == "ann")
@@ -181,7 +185,6 @@ test "only a host's manager and its own key change its history" {
 
 test "samples and totals last as long as their host" {
   var fleet = anns_fleet()
-  add_segment(edit fleet, 0, 10)
   set_total(edit fleet, 1s, has_alert: false)
   expect not is_allowed_from(fleet, "ann", state => state.segments.remove(("h", minute(0))))
   expect not is_allowed_from(fleet, "ann", state => add_segment(edit state, 0, 5))
@@ -190,6 +193,23 @@ test "samples and totals last as long as their host" {
   expect is_allowed_from(fleet, "", state => {
     state.segments.remove(("h", minute(0)))
     state.periods.remove(day())
+  })
+}
+
+test "a period has observed time, which its total fits in" {
+  expect is_allowed("ann", state => set_total(edit state, 10m, has_alert: true))
+  expect not is_allowed("ann", state => set_total(edit state, 10m + 1us, has_alert: true))
+  expect not is_allowed("ann", state => state.periods.put(day(), Period { budget_seconds: 60 }))
+}
+
+test "a period's observed time fits in it" {
+  (lead, fits) = each((0, true), (1, false))
+  expect fits == is_allowed("ann", state => {
+    set_total(edit state, 1s, has_alert: false)
+    add_segment(edit state, 10, 1440)
+    expect state.segments.update(("h", minute(10)), segment => {
+      segment.start.sample.time = minute(10 - lead)
+    })
   })
 }
 
