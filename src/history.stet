@@ -3,6 +3,7 @@ part proofs/history
 
 import time { Date }
 import server/store
+import ./gaps { MaxGap }
 import ./replay { Position, Sample, Span, is_rising, level_after, throttled_micros }
 import ./segment { Segment, stands_for }
 import ./state { SegmentIndexes, State }
@@ -21,7 +22,7 @@ pub spec fn is_right(state: State, host_id: Str) -> Bool {
   opaque
   host = state.hosts.row(host_id) else return true
   model = state.models.row((host.manager, host.model_id)) else return false
-  is_sound(state.segments, host_id, model.states) and every day: Date {
+  is_sound(state.segments, host_id, model.states, host.max_gap_seconds) and every day: Date {
     if host.period.begins_on(day) {
       saved_micros(state, host_id, day)
         == total_micros(state.segments, host_id, model.states, host.period.span(day))
@@ -33,8 +34,8 @@ pub spec fn is_right(state: State, host_id: Str) -> Bool {
 
 pub proof fn a_new_server_is_right() { claim all_are_right(State {}) }
 
-pub spec fn is_sound(segments: Segments, host_id: Str, states: Table) -> Bool {
-  is_laid_out(segments, host_id) and is_joined_up(segments, host_id, states)
+pub spec fn is_sound(segments: Segments, host_id: Str, states: Table, max_gap: MaxGap?) -> Bool {
+  is_laid_out(segments, host_id) and is_joined_up(segments, host_id, states, max_gap)
 }
 
 pub spec fn saved_micros(state: State, host_id: Str, first_day: Date) -> Int {
@@ -73,9 +74,16 @@ pub spec fn is_well_formed(segment: Segment) -> Bool {
 
 // The first segment begins with the host running normally, and each other one carries on from the
 // one before it. So replaying them one by one is replaying the whole history.
-pub spec fn is_joined_up(segments: Segments, host_id: Str, states: Table) -> Bool {
+pub spec fn is_joined_up(
+  segments: Segments,
+  host_id: Str,
+  states: Table,
+  max_gap: MaxGap?,
+) -> Bool {
   begins_normally(segments, host_id) and every earlier: Moment {
-    every later: Moment { is_joined(segments, host_id, states, earlier, later) }
+    every later: Moment {
+      is_joined(segments, host_id, states, max_gap, earlier, later)
+    }
   }
 }
 
@@ -87,11 +95,12 @@ pub spec fn begins_normally(segments: Segments, host_id: Str) -> Bool {
   }
 }
 
-// If these two are neighbors, the state carries over, and so does a gap of up to five minutes.
+// If these two are neighbors, the state carries over, and a short enough gap counts.
 pub spec fn is_joined(
   segments: Segments,
   host_id: Str,
   states: Table,
+  max_gap: MaxGap?,
   earlier: Moment,
   later: Moment,
 ) -> Bool {
@@ -100,8 +109,9 @@ pub spec fn is_joined(
   if earlier >= later or not has_none_between(segments, host_id, earlier, later) { return true }
 
   end = previous.span().end
+  is_short = (later - end).micros() <= (max_gap else 300) * 1_000_000
   next.start.level == level_after(states, previous.start.level, previous.samples)
-    and next.start.sample.time == if later - end <= 5m { end } else { later }
+    and next.start.sample.time == if is_short { end } else { later }
 }
 
 pub spec fn has_none_before(segments: Segments, host_id: Str, end: Moment) -> Bool {
@@ -205,11 +215,17 @@ pub spec fn micros_of(row: Segment?, states: Table, window: Span) -> Int {
 }
 
 // However logs overlap or repeat, a host is never charged for more time than there was.
-pub proof fn total_fits_its_window(segments: Segments, host_id: Str, states: Table, window: Span) {
-  require is_sound(segments, host_id, states), window.start <= window.end
+pub proof fn total_fits_its_window(
+  segments: Segments,
+  host_id: Str,
+  states: Table,
+  max_gap: MaxGap?,
+  window: Span,
+) {
+  require is_sound(segments, host_id, states, max_gap), window.start <= window.end
   claim 0
     <= total_micros(segments, host_id, states, window)
     <= window.end.micros() - window.start.micros()
 
-  sum_fits(segments, host_id, states, window, -last_micro, -last_micro)
+  sum_fits(segments, host_id, states, max_gap, window, -last_micro, -last_micro)
 }

@@ -7,6 +7,7 @@ import server/verbs { Verbs }
 import ./access
 import ./alerts
 import ./calendar { PeriodKind }
+import ./gaps { MaxGap }
 import ./paging { Listing, Wanted }
 import ./removal
 import ./state { BudgetSeconds, Email, Host, Period, State, database }
@@ -26,6 +27,7 @@ data NewHost is Json {
   owner_email: Email,
   period: PeriodKind,
   budget_seconds: BudgetSeconds,
+  max_gap_seconds: MaxGap?,
 }
 
 data HostView is Json {
@@ -35,18 +37,28 @@ data HostView is Json {
   owner_email: Text,
   period: PeriodKind,
   budget_seconds: Int,
+  max_gap_seconds: Int?,
   history_size: Int,
 }
 
 fn view(state: State, id: Str, host: Host) -> HostView {
-  Host { name, model_id, owner_email, period, budget_seconds, .. } = host
+  Host { name, model_id, owner_email, period, budget_seconds, max_gap_seconds, .. } = host
   history_size = state.history_size(id)
-  HostView { id, name, model_id, owner_email, period, budget_seconds, history_size }
+  HostView {
+    id,
+    name,
+    model_id,
+    owner_email,
+    period,
+    budget_seconds,
+    max_gap_seconds,
+    history_size,
+  }
 }
 
 fn create(caller: SignedIn<Text>, request: Request, new: NewHost) -> Response {
   database.write(request, caller, (state, tx) => {
-    NewHost { name, model_id, owner_email, period, budget_seconds } = new
+    NewHost { name, model_id, owner_email, period, budget_seconds, max_gap_seconds } = new
     if not state.models.has((tx.user_id, model_id)) {
       fail error.bad_request("you have no model with that id", code: "unknown_model")
     }
@@ -56,7 +68,16 @@ fn create(caller: SignedIn<Text>, request: Request, new: NewHost) -> Response {
       panic("a new id has no history")
     }
 
-    host = Host { manager: tx.user_id, name, model_id, owner_email, period, budget_seconds }
+    host = Host {
+      manager: tx.user_id,
+      name,
+      model_id,
+      owner_email,
+      period,
+      budget_seconds,
+      max_gap_seconds,
+    }
+
     state.hosts.insert(id, host)
     Created(view(state, id, host)).respond()
   })

@@ -1,5 +1,5 @@
 import server/scenarios { kill, start }
-import ./scenes { add_host, add_model, add_rig, host_json, sign_up, with_server }
+import ./scenes { add_host, add_hot_rig, add_model, add_rig, host_json, sign_up, with_server }
 
 with scenarios
 
@@ -53,5 +53,31 @@ test "a host needs its manager's model, an address, a known period and a budget"
     }
 
     expect ann.post("/hosts", host).status() == 201
+  })
+}
+
+test "a host may be given a gap of a second to a day, which can't change" {
+  with_server(() => {
+    ann = sign_up("ann")
+    host = host_json("ann", add_model(ann).text_at("id"))
+    for (gap, status) in [("1", 201), ("86400", 201), ("0", 400), ("86401", 400), ("1.5", 400)] {
+      reply = ann.post("/hosts", host.replace("}", ",\"max_gap_seconds\":{gap}}"))
+      expect reply.status() == status
+      if status == 201 { expect reply.json_at("max_gap_seconds") == gap }
+    }
+
+    expect ann.get("/hosts").int_at("items.1.max_gap_seconds") == 86_400
+    (with_gap, without) = (add_hot_rig(ann, gap: 900), add_rig(ann))
+    for rig in [with_gap, without] {
+      shown = rig.get("").body
+      for gap in ["900", "60", "null"] {
+        expect ann.patch(rig.path, "\{\"name\":\"new\",\"max_gap_seconds\":{gap}}").status() == 400
+      }
+
+      expect rig.get("").body == shown
+    }
+
+    expect ann.patch(with_gap.path, `{"name":"new"}`).int_at("max_gap_seconds") == 900
+    expect not without.get("").contains("max_gap_seconds")
   })
 }

@@ -1,5 +1,6 @@
 // Helpers for the tests that run the real server on a simulated network, disk and clock.
 import json
+import time
 import server/attachments
 import server/scenarios { Reply, TestClient, anonymous, as_user, mail_relay_address }
 import ./fixtures
@@ -84,6 +85,38 @@ pub fn add_rig(manager: TestClient, period: Str = "day") -> Rig {
   Rig { manager, path, host: new_key(manager, path) }
 }
 
+// Adds a host whose model has the one state `hot`, from 90 to 80.
+pub fn add_hot_rig(
+  manager: TestClient,
+  gap: Int?,
+  name: Str = "rig",
+  period: Str = "day",
+  budget: Int = 600,
+) -> Rig {
+  model = `{"name":"rack","states":[{"name":"hot","enter_celsius":90,"exit_celsius":80}]}`
+  host = json.object()
+    .put("name", name)
+    .put("model_id", manager.post("/models", model).text_at("id"))
+    .put("owner_email", "owner@example.com")
+    .put("period", period)
+    .put("budget_seconds", budget)
+    .put("max_gap_seconds", gap)
+  path = "/hosts/{manager.post("/hosts", host.finish()).text_at("id")}"
+  Rig { manager, path, host: new_key(manager, path) }
+}
+
+// Returns a time in December 2026, on Monday the 7th unless another day is given.
+pub fn at(clock: Str, day: Int = 7) -> Moment {
+  seconds = if clock.size == 5 { ":00" } else { "" }
+  time.parse("2026-12-{day.zero_pad(2)}T{clock}{seconds}Z") else panic("that's a time")
+}
+
+// Uploads a log with these times and temperatures, which has to be taken.
+pub fn Rig.send(self, readings: [(Moment, Int)], status: Int = 201) {
+  rows = readings.map(((taken_at, celsius)) => "{taken_at},{celsius}\n")
+  expect @host.post("/logs", "time,celsius\n{rows.join("")}", :text).status() == status
+}
+
 // Writes a log with these minutes since 2027-02-01 and temperatures.
 pub fn log_text(readings: [(Int, Int)]) -> Text {
   rows = fixtures.samples(readings).map(sample => "{sample.time},{sample.celsius}\n")
@@ -107,4 +140,11 @@ pub fn Rig.throttled(self) -> Duration {
 pub fn Rig.times(self, day: Str) -> (Int, Int) {
   period = @get("/periods/{day}")
   (period.int_at("throttled_seconds"), period.int_at("observed_seconds"))
+}
+
+// Returns the seconds of each of that period's worst stretches.
+pub fn Rig.stretches(self, day: Str) -> List<Int> {
+  period = @get("/periods/{day}")
+  count = period.int_at("worst_stretches.size")
+  List.filled_by(count, i => period.int_at("worst_stretches.{i}.seconds"))
 }

@@ -3,6 +3,7 @@
 // in.
 part proofs/segment
 
+import ./gaps { MaxGap }
 import ./log_file { Samples }
 import ./replay {
   Position, Replay, Sample, Span, is_rising, level_after, overlap, throttled_micros,
@@ -30,14 +31,13 @@ pub fn Segment.size(self) -> Size { @samples.size + 10 }
 
 pub fn Segment.replay(self, states: Table) -> Replay { replay.replay(states, @start, @samples) }
 
-// A gap between logs that's this short is a sample interval. In a longer one, the host may have
-// been off.
-pub const max_gap = 5m
-
 // Returns where its replay should begin, given where the segment before it ended.
-pub fn Segment.start_after(self, previous_end: Position) -> Position {
+pub fn Segment.start_after(self, previous_end: Position, max_gap: MaxGap?) -> Position {
   first = @samples[0]
-  if first.time - previous_end.sample.time <= max_gap { return previous_end }
+  if first.time - previous_end.sample.time <= gaps.longest_between_logs(max_gap) {
+    return previous_end
+  }
+
   Position { sample: first, level: previous_end.level }
 }
 

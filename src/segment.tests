@@ -15,12 +15,13 @@ test "a steady log keeps only a few samples" {
   expect Segment(three_states(), steady(1_000)).samples.size == 3
 }
 
-test "a segment begins at the sample before it only if that's at most five minutes earlier" {
+test "a segment begins at the sample before it only if that's within the gap, or five minutes" {
+  (max_gap, near_minute): (MaxGap?, Int) = each((none, 5), (60, 9), (86_400, -1430))
   segment = Segment(three_states(), samples([(10, 85), (11, 85)]))
-  (near, far) = (samples([(5, 95)])[0], samples([(4, 95)])[0])
-  expect segment.start_after(Position { sample: near, level: 2 })
+  (near, far) = (samples([(near_minute, 95)])[0], samples([(near_minute - 1, 95)])[0])
+  expect segment.start_after(Position { sample: near, level: 2 }, max_gap)
     == Position { sample: near, level: 2 }
-  expect segment.start_after(Position { sample: far, level: 2 })
+  expect segment.start_after(Position { sample: far, level: 2 }, max_gap)
     == Position { sample: segment.samples[0], level: 2 }
 }
 

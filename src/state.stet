@@ -8,6 +8,7 @@ import server/saved_state { Tx }
 import server/store
 import ./alerts { Mails, queue_mails }
 import ./calendar { PeriodKind }
+import ./gaps { MaxGap }
 import ./history
 import ./replay { Span, Stretch }
 import ./segment { Segment }
@@ -27,6 +28,7 @@ pub data Host {
   owner_email: Email,
   period: PeriodKind,
   budget_seconds: BudgetSeconds,
+  max_gap_seconds: MaxGap? = none,
 }
 
 pub data HostIndexes { manager: store.Index<Text>, model: store.Index<(Text, Text)> }
@@ -216,12 +218,14 @@ pub State is saved_state.Stored {
 
     // Every saved total depends on these.
     same_basis = hosts.all_changes(before.hosts, (_, was, now) => match (was, now) {
-      (some(earlier), some(host)) =>
-        host.model_id == earlier.model_id and host.period == earlier.period
+      (some(earlier), some(host)) => host.model_id == earlier.model_id
+        and host.period == earlier.period
+        and host.max_gap_seconds == earlier.max_gap_seconds
       else => true
     })
 
-    kept_same_basis = tx.keeps_rule("a host keeps its model and its kind of period", same_basis)
+    kept_same_basis =
+      tx.keeps_rule("a host keeps its model, its kind of period and its gap", same_basis)
     proved require kept_same_basis
 
     has_model = hosts.all_new_values(

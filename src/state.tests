@@ -71,7 +71,7 @@ test "a host's model stays as it is" {
 
 fn change_host(edit state: State, change: fn(edit Host)) { expect state.hosts.update("h", change) }
 
-test "a host keeps its model and its kind of period" {
+test "a host keeps its model, its kind of period and its gap" {
   var fleet = anns_fleet()
   add_model(edit fleet, "ann", "other")
   expect is_allowed_from(fleet, "ann", state => change_host(edit state, host => {
@@ -84,6 +84,10 @@ test "a host keeps its model and its kind of period" {
 
   expect not is_allowed_from(fleet, "ann", state => change_host(edit state, host => {
     host.period = :week
+  }))
+
+  expect not is_allowed_from(fleet, "ann", state => change_host(edit state, host => {
+    host.max_gap_seconds = 300
   }))
 }
 

@@ -3,6 +3,7 @@ part proofs/totals
 
 import time { Date }
 import ./calendar { PeriodKind }
+import ./gaps { MaxGap }
 import ./history {
   Segments, adds_only_parts_of, begins_normally, has_new_interval, is_free, is_joined, is_joined_up,
   is_laid_out, is_part_of, is_sound, is_well_formed, keeps_new_intervals, keeps_samples, micros_of,
@@ -32,21 +33,22 @@ pub fn add_log(
 
   spec before = old state.segments
   spec states = (old state).table_of(host)
+  spec max_gap = host.max_gap_seconds
 
   // However full the history is, a log that would add nothing to it isn't refused.
-  claim if fails and is_sound(before, host_id, states) {
+  claim if fails and is_sound(before, host_id, states, max_gap) {
     has_new_interval(before, host_id, samples)
   }
 
   // The history gains the log's intervals that overlap nothing in it, and nothing else.
-  claim if succeeds and is_sound(before, host_id, states) {
-    is_sound(state.segments, host_id, states)
+  claim if succeeds and is_sound(before, host_id, states, max_gap) {
+    is_sound(state.segments, host_id, states, max_gap)
       and keeps_new_intervals(before, state.segments, host_id, samples)
       and adds_only_parts_of(before, state.segments, host_id, states, samples)
   }
 
   // Each period's total moves by as much as the history's throttled time in it does.
-  claim if succeeds and is_sound(before, host_id, states) {
+  claim if succeeds and is_sound(before, host_id, states, max_gap) {
     every day: Date {
       if host.period.begins_on(day) and not result.any(listed => listed.0 == day) {
         total_micros(state.segments, host_id, states, host.period.span(day))
@@ -58,7 +60,7 @@ pub fn add_log(
   claim if succeeds {
     every (day, period) in result {
       host.period.begins_on(day)
-        and if is_sound(before, host_id, states) {
+        and if is_sound(before, host_id, states, max_gap) {
           period.throttled.micros() - saved_micros(state, host_id, day)
             == total_micros(state.segments, host_id, states, host.period.span(day))
               - total_micros(before, host_id, states, host.period.span(day))
@@ -68,10 +70,15 @@ pub fn add_log(
 
   // A history that's older than the limit may be over it.
   room = max(max_size - state.history_size(host_id), 0)
-  var tally = Tally { states: state.table_of(host), kind: host.period }
+  var tally = Tally {
+    states: state.table_of(host),
+    max_gap: host.max_gap_seconds,
+    kind: host.period,
+  }
+
   add_new_parts(edit state.segments, host_id, samples, room, edit tally)
-  proof if is_sound(before, host_id, states) {
-    stays_joined_outside(before, state.segments, host_id, states, span_of(samples))
+  proof if is_sound(before, host_id, states, max_gap) {
+    stays_joined_outside(before, state.segments, host_id, states, max_gap, span_of(samples))
   }
 
   join_up(edit state.segments, host_id, span_of(samples), edit tally)
@@ -80,7 +87,7 @@ pub fn add_log(
 
 // How many microseconds an upload adds to each period's total. This is saved only once it's
 // complete, since a total may overshoot on the way.
-type Tally { states: Table, kind: PeriodKind, changes: Map<Date, Int> = Map() }
+type Tally { states: Table, max_gap: MaxGap?, kind: PeriodKind, changes: Map<Date, Int> = Map() }
   claim every first_day, _ in @changes { @kind.begins_on(first_day) }
 
 type Sign = Int where it == 1 or it == -1
@@ -232,8 +239,8 @@ fn join_up(edit segments: Segments, host_id: Str, changed: Span, edit tally: Tal
   }
 
   claim if is_laid_out(old segments, host_id)
-      and is_joined_outside(old segments, host_id, tally.states, changed) {
-    is_joined_up(segments, host_id, tally.states)
+      and is_joined_outside(old segments, host_id, tally.states, tally.max_gap, changed) {
+    is_joined_up(segments, host_id, tally.states, tally.max_gap)
   }
 
   var key = segments_near(segments, host_id, changed)[0]
@@ -259,8 +266,8 @@ fn join_up(edit segments: Segments, host_id: Str, changed: Span, edit tally: Tal
     invariant if is_laid_out(old segments, host_id) { is_laid_out(segments, host_id) }
 
     invariant if is_laid_out(old segments, host_id)
-        and is_joined_outside(old segments, host_id, tally.states, changed) {
-      is_joined_through(segments, host_id, tally.states, key.1)
+        and is_joined_outside(old segments, host_id, tally.states, tally.max_gap, changed) {
+      is_joined_through(segments, host_id, tally.states, tally.max_gap, key.1)
     }
 
     spec before = segments
@@ -270,7 +277,7 @@ fn join_up(edit segments: Segments, host_id: Str, changed: Span, edit tally: Tal
     prove key.0 == host_id and key.1 > previous_key.1
     prove history.has_none_between(segments, host_id, previous_key.1, key.1)
     prove identical(segments.row(key), some(next))
-    start = next.start_after(previous_end)
+    start = next.start_after(previous_end, tally.max_gap)
     if start != next.start {
       next.start = start
       save(edit segments, key, next, edit tally)
@@ -279,8 +286,8 @@ fn join_up(edit segments: Segments, host_id: Str, changed: Span, edit tally: Tal
     }
 
     proof if is_laid_out(old segments, host_id)
-        and is_joined_outside(old segments, host_id, tally.states, changed) {
-      joins_one_more(before, segments, host_id, tally.states, previous_key.1, key.1)
+        and is_joined_outside(old segments, host_id, tally.states, tally.max_gap, changed) {
+      joins_one_more(before, segments, host_id, tally.states, tally.max_gap, previous_key.1, key.1)
     }
 
     previous_end = next.replay(tally.states).end
@@ -292,7 +299,8 @@ pub fn worst_stretches(state: State, host_id: Str, host: Host, first_day: Date) 
   window = host.period.span(first_day)
 
   // A segment's replay may begin shortly before its first sample.
-  reach = Span { start: window.start, end: window.end + segment.max_gap }
+  lead = gaps.longest_between_logs(host.max_gap_seconds)
+  reach = Span { start: window.start, end: window.end + lead }
   var ranking = replay.Ranking { window }
   for key in segments_near(state.segments, host_id, reach) {
     ranking.add(stored(state.segments, key).replay(states).stretches)

@@ -58,6 +58,7 @@ pub spec fn is_untouched(before: State, after: State, host_id: Str) -> Bool {
   model_key = (host.manager, host.model_id)
   (was.manager, was.model_id) == model_key
     and was.period == host.period
+    and was.max_gap_seconds == host.max_gap_seconds
     and (before.models.row(model_key) is none
       or identical(after.models.row(model_key), before.models.row(model_key)))
     and (every start: Moment {
@@ -106,11 +107,12 @@ proof fn sum_fits(
   segments: Segments,
   host_id: Str,
   states: Table,
+  max_gap: MaxGap?,
   window: Span,
   micro: Int,
   since: Int,
 ) {
-  require is_sound(segments, host_id, states), micro >= -last_micro
+  require is_sound(segments, host_id, states, max_gap), micro >= -last_micro
   require every start: Moment {
     if start.micros() >= micro
         and segments.row((host_id, start)) is some(next)
@@ -129,9 +131,9 @@ proof fn sum_fits(
   if micro <= last_micro and Moment.checked_from_micros(micro) is some(start) {
     if segments.row((host_id, start)) is some(segment) {
       replay_fits(states, segment.start, segment.samples, window)
-      sum_fits(segments, host_id, states, window, micro + 1, segment.span().end.micros())
+      sum_fits(segments, host_id, states, max_gap, window, micro + 1, segment.span().end.micros())
     } else {
-      sum_fits(segments, host_id, states, window, micro + 1, since)
+      sum_fits(segments, host_id, states, max_gap, window, micro + 1, since)
     }
   }
 }

@@ -36,20 +36,32 @@ spec fn only_moves_starts(before: Segments, after: Segments, host_id: Str) -> Bo
   }
 }
 
-spec fn is_joined_outside(segments: Segments, host_id: Str, states: Table, span: Span) -> Bool {
+spec fn is_joined_outside(
+  segments: Segments,
+  host_id: Str,
+  states: Table,
+  max_gap: MaxGap?,
+  span: Span,
+) -> Bool {
   begins_normally(segments, host_id) and every earlier: Moment {
     every later: Moment {
       if later < span.start or earlier >= span.end {
-        is_joined(segments, host_id, states, earlier, later)
+        is_joined(segments, host_id, states, max_gap, earlier, later)
       }
     }
   }
 }
 
-spec fn is_joined_through(segments: Segments, host_id: Str, states: Table, last: Moment) -> Bool {
+spec fn is_joined_through(
+  segments: Segments,
+  host_id: Str,
+  states: Table,
+  max_gap: MaxGap?,
+  last: Moment,
+) -> Bool {
   begins_normally(segments, host_id) and every earlier: Moment {
     every later: Moment {
-      later > last or is_joined(segments, host_id, states, earlier, later)
+      later > last or is_joined(segments, host_id, states, max_gap, earlier, later)
     }
   }
 }
@@ -59,18 +71,19 @@ proof fn joins_one_more(
   after: Segments,
   host_id: Str,
   states: Table,
+  max_gap: MaxGap?,
   last: Moment,
   next: Moment,
 ) {
-  require is_joined_through(before, host_id, states, last)
+  require is_joined_through(before, host_id, states, max_gap, last)
   require last < next, history.has_none_between(before, host_id, last, next)
   require before.row((host_id, last)) is not none, after.row((host_id, next)) is not none
   require every start: Moment {
     start == next or identical(after.row((host_id, start)), before.row((host_id, start)))
   }
 
-  require is_joined(after, host_id, states, last, next)
-  claim is_joined_through(after, host_id, states, next)
+  require is_joined(after, host_id, states, max_gap, last, next)
+  claim is_joined_through(after, host_id, states, max_gap, next)
 }
 
 // A run of intervals is free if each of them is.
@@ -91,8 +104,9 @@ proof fn stays_joined_outside(
   after: Segments,
   host_id: Str,
   states: Table,
+  max_gap: MaxGap?,
   span: Span,
 ) {
-  require is_joined_up(before, host_id, states), only_adds(before, after, host_id, span)
-  claim is_joined_outside(after, host_id, states, span)
+  require is_joined_up(before, host_id, states, max_gap), only_adds(before, after, host_id, span)
+  claim is_joined_outside(after, host_id, states, max_gap, span)
 }
