@@ -50,3 +50,85 @@ test "a period's stretch runs to its end, if the next log is within the gap" {
     expect rig.times(monday) == (7_200, 7_200) and rig.stretches(monday) == [7_200]
   })
 }
+
+test "a host that's shut down hot inside one log is charged for that only if it has no gap" {
+  with_server(() => {
+    ann = sign_up("ann")
+    (with_gap, without) = (add_hot_rig(ann, gap: 900), add_hot_rig(ann, gap: none))
+    log = [(at("09:00"), 95), (at("09:05"), 95), (at("09:00", 10), 60), (at("09:10", 10), 60)]
+    expect mails_sent(() => with_gap.send(log)) == 0
+    expect with_gap.times(monday) == (300, 300) and with_gap.times("2026-12-10") == (0, 600)
+    expect with_gap.get("/periods").int_at("items.size") == 2
+    for day in ["08", "09"] {
+      expect with_gap.get("/periods/2026-12-{day}").status() == 404
+    }
+
+    expect mails_sent(() => without.send(log)) == 4
+    expect ["07", "08", "09", "10"].map(day => without.times("2026-12-{day}"))
+      == [(54_000, 54_000), (86_400, 86_400), (86_400, 86_400), (32_400, 33_000)]
+  })
+}
+
+test "a silence is longer than the gap, and ends a stretch but not the state" {
+  with_server(() => {
+    rig = add_hot_rig(sign_up("ann"), gap: 900)
+    rig.send([(at("09:00"), 95), (at("09:15"), 95), (at("09:30:01"), 85), (at("09:31:01"), 85)])
+    expect rig.times(monday) == (960, 960) and rig.stretches(monday) == [900, 60]
+  })
+}
+
+test "a lone sample moves the state, and a later log can join up with it" {
+  with_server(() => {
+    rig = add_hot_rig(sign_up("ann"), gap: 300)
+    first = [
+      (at("09:00"), 95),
+      (at("09:05"), 95),
+      (at("12:00"), 60),
+      (at("15:00"), 85),
+      (at("15:05"), 85),
+    ]
+    second = [(at("12:04"), 95), (at("12:06"), 95)]
+    expect mails_sent(() => rig.send(first)) == 0
+    expect rig.times(monday) == (300, 600) and rig.history_size() == 35
+    expect mails_sent(() => rig.send(second)) == 1
+    expect rig.times(monday) == (720, 960) and rig.history_size() == 47
+
+    shown = rig.get("/periods/{monday}").body
+    expect 0 == mails_sent(() => {
+      for log in [first[..], second[..]] { rig.send(log, status: 200) }
+
+      // Once their files are gone, they're compared with the history itself.
+      for _ in 0..2 {
+        _ = rig.manager.delete("{rig.path}/logs/{rig.get("/logs").text_at("items.0.id")}")
+      }
+
+      for log in [first[..], second[..]] { rig.send(log) }
+    })
+
+    expect rig.get("/periods/{monday}").body == shown and rig.history_size() == 47
+  })
+}
+
+test "a log of lone samples is kept, and has no period" {
+  with_server(() => {
+    rig = add_hot_rig(sign_up("ann"), gap: 300)
+    rig.send([(at("09:00"), 95), (at("10:00"), 95)])
+    expect rig.history_size() == 22 and rig.get("/periods").int_at("items.size") == 0
+    expect rig.get("/periods/{monday}").status() == 404
+  })
+}
+
+test "a lone sample stands against a later log that has its moment, or passes over it" {
+  with_server(() => {
+    rig = add_hot_rig(sign_up("ann"), gap: 300)
+    rig.send([(at("09:00"), 95), (at("10:00"), 95)])
+    rig.send([(at("09:00"), 60), (at("09:04"), 60)])
+    expect rig.times(monday) == (240, 240) and rig.history_size() == 12 + 11
+    rig.send([(at("09:58"), 60), (at("10:01"), 60)])
+    expect rig.times(monday) == (300, 420) and rig.history_size() == 12 + 12 + 12
+
+    // Those logs cover that time now.
+    rig.send([(at("09:01"), 60), (at("09:02"), 60), (at("09:59"), 95)])
+    expect rig.times(monday) == (300, 420) and rig.history_size() == 36
+  })
+}

@@ -1,17 +1,19 @@
-// A host's history is a row of segments that never overlap. Each is a part of one log, and is kept
-// so that it can be replayed again, since a log that arrives late may change the state it begins
-// in.
+// A host's history is a row of segments that never overlap. Each is a part of one log with no
+// silence in it, and is kept so that it can be replayed again, since a log that arrives late may
+// change the state it begins in.
 part proofs/segment
 
-import ./gaps { MaxGap }
-import ./log_file { Samples }
+import ./gaps { MaxGap, is_lone, is_silence }
 import ./replay {
   Position, Replay, Sample, Span, is_rising, level_after, overlap, throttled_micros,
 }
 import ./throttle { Celsius, Level, Table, next_level }
 
+// Only a lone sample is in a segment by itself.
+pub type KeptSamples = List<Sample> where it.size >= 1
+
 // `start` is where the replay begins, which is at the first sample or shortly before it.
-pub data Segment { start: Position, samples: Samples }
+pub data Segment { start: Position, samples: KeptSamples }
 
 // Makes a segment that has nothing before it.
 pub fn Segment.new(states: Table, samples: [Sample]) -> Segment {
@@ -25,6 +27,11 @@ pub fn Segment.span(self) -> Span {
 
 // The time that counts because of it, which includes a short gap before its first sample.
 pub fn Segment.observed(self) -> Span { Span { start: @start.sample.time, end: @span().end } }
+
+// Whether it has all the samples of the segment that was under its key. A lone sample's may grow.
+pub fn Segment.keeps(self, earlier: Segment) -> Bool {
+  @samples == earlier.samples or (earlier.samples.size == 1 and @samples[0] == earlier.samples[0])
+}
 
 // Its share of the size of its host's history, where users know it as a piece.
 pub fn Segment.size(self) -> Size { @samples.size + 10 }
@@ -44,43 +51,102 @@ pub fn Segment.start_after(self, previous_end: Position, max_gap: MaxGap?) -> Po
 // This keeps a segment quick to replay.
 const max_intervals = 4_096
 
-// Returns the parts of a log that cover only new time, as the indexes of their first and last
-// samples. `covered` is in order of time.
-pub fn new_parts(samples: [Sample], covered: [Span]) -> List<(Size, Size)> {
-  claim every (first, last) in result { first < last < samples.size }
+// Returns the parts of a log that count and are new, as the indexes of their first and last
+// samples. Those are the same for a lone sample. `covered` is in order of time.
+pub fn new_parts(samples: [Sample], covered: [Span], max_gap: MaxGap?) -> List<(Size, Size)> {
+  claim every (first, last) in result { first <= last < samples.size }
   claim every j in 0..result.size {
-    every i in 0..j { result[i].1 <= result[j].0 }
+    every i in 0..j { result[i].1 <= result[j].0 and result[i].0 < result[j].0 }
   }
 
-  // An interval is in a part exactly if it overlaps nothing that's covered.
+  // An interval is in a part exactly if it's no silence, and overlaps nothing that's covered.
   claim if is_rising(samples) and is_in_order(covered) {
     every end in 1..samples.size {
-      is_in_a_part(result, end) == is_new(samples[end - 1], samples[end], covered)
+      is_in_a_part(result, end)
+        == (not is_silence(max_gap, samples[end - 1], samples[end])
+          and is_new(samples[end - 1], samples[end], covered))
     }
+  }
+
+  // A sample is a part by itself exactly if it's lone, and nothing that's covered has its moment.
+  claim if is_rising(samples) and is_in_order(covered) {
+    every at in 0..samples.size {
+      result.has((at, at))
+        == (is_lone(max_gap, samples, at) and is_new_moment(samples[at], covered))
+    }
+  }
+
+  // No part runs through a lone sample that was kept.
+  claim if is_rising(samples) and is_in_order(covered) {
+    every (first, last) in result { is_new(samples[first], samples[last], covered) }
   }
 
   var parts = List<(Size, Size)>(), next_covered = 0
-  for last in 1..samples.size {
-    // The spans that it has passed are over before this interval begins.
+  for at, sample in samples {
+    // The spans that it has passed are over by the sample before this one.
     invariant 0 <= next_covered <= covered.size
     invariant if is_rising(samples) {
-      every i in 0..next_covered { covered[i].end <= samples[last - 1].time }
+      every i in 0..next_covered { at > 0 and covered[i].end <= samples[at - 1].time }
     }
 
-    first = last - 1
-    while covered.get(next_covered) is some(span) and span.end <= samples[first].time {
+    var touches_earlier = false
+    while covered.get(next_covered) is some(span) and span.end <= sample.time {
+      if span.end == sample.time { touches_earlier = true }
       next_covered += 1
     }
 
-    if covered.get(next_covered) is some(span) and span.start < samples[last].time { continue }
-    if edit parts.last() is some(part) and part.1 == first and last - part.0 <= max_intervals {
-      part.1 = last
+    ahead = covered.get(next_covered)
+    if is_lone(max_gap, samples, at) {
+      is_covered = touches_earlier or (ahead is some(span) and span.start <= sample.time)
+      if not is_covered { parts.push((at, at)) }
+      continue
+    }
+
+    next = samples.get(at + 1) else continue
+    if is_silence(max_gap, sample, next) { continue }
+    if ahead is some(span) and span.start < next.time { continue }
+    if edit parts.last() is some(part)
+        and part.1 == at
+        and at - part.0 < max_intervals
+        and not touches_earlier {
+      part.1 = at + 1
     } else {
-      parts.push((first, last))
+      parts.push((at, at + 1))
     }
   }
 
   parts
+}
+
+// Returns a log with the lone samples that it meets. Each takes the place of the log's reading for
+// that moment, or splits an interval that would be kept. `covered` has the other segments' spans.
+pub fn with_lone_samples(
+  samples: [Sample],
+  lone: [Sample],
+  covered: [Span],
+  max_gap: MaxGap?,
+) -> List<Sample> {
+  var merged = List<Sample>(), next_lone = 0
+  for at, sample in samples {
+    while lone.get(next_lone) is some(earlier) and earlier.time < sample.time {
+      if at > 0 and would_keep(samples[at - 1], sample, covered, max_gap) { merged.push(earlier) }
+      next_lone += 1
+    }
+
+    if lone.get(next_lone) is some(same) and same.time == sample.time {
+      merged.push(same)
+      next_lone += 1
+    } else {
+      merged.push(sample)
+    }
+  }
+
+  merged
+}
+
+fn would_keep(from: Sample, to: Sample, covered: [Span], max_gap: MaxGap?) -> Bool {
+  ahead = covered.get(covered.partition_point(span => span.end <= from.time))
+  not is_silence(max_gap, from, to) and not (ahead is some(span) and span.start < to.time)
 }
 
 pub spec fn is_in_order(spans: [Span]) -> Bool {
@@ -96,6 +162,10 @@ pub spec fn is_in_a_part(parts: [(Size, Size)], end: Int) -> Bool {
 
 pub spec fn is_new(from: Sample, to: Sample, covered: [Span]) -> Bool {
   every span in covered { span.end <= from.time or to.time <= span.start }
+}
+
+pub spec fn is_new_moment(sample: Sample, covered: [Span]) -> Bool {
+  every span in covered { span.end < sample.time or sample.time < span.start }
 }
 
 // Drops the samples that make no difference to a replay, whatever state it begins in. That leaves

@@ -4,12 +4,21 @@ import ./replay { time_within }
 // Makes a sample for each minute from 0 through `last`.
 fn steady(last: Int) -> List<Sample> { samples(List.filled_by(last + 1, n => (n, 95))) }
 
-expect new_parts(steady(9), []) == [(0, 9)]
-expect new_parts(steady(9), [minutes(0, 9)]) == []
-expect new_parts(steady(9), [minutes(-5, 0), minutes(9, 12)]) == [(0, 9)]
-expect new_parts(steady(9), [minutes(-5, 2), minutes(4, 5), minutes(5, 6)]) == [(2, 4), (6, 9)]
-expect new_parts(samples([(0, 95), (4, 95), (8, 95)]), [minutes(1, 2)]) == [(1, 2)]
-expect new_parts(steady(5_000), []) == [(0, 4_096), (4_096, 5_000)]
+expect new_parts(steady(9), [], none) == [(0, 9)]
+expect new_parts(steady(9), [minutes(0, 9)], none) == []
+expect new_parts(steady(9), [minutes(-5, 0), minutes(9, 12)], none) == [(0, 9)]
+
+expect new_parts(steady(9), [minutes(-5, 2), minutes(4, 5), minutes(5, 6)], none)
+  == [(2, 4), (6, 9)]
+
+expect new_parts(samples([(0, 95), (4, 95), (8, 95)]), [minutes(1, 2)], none) == [(1, 2)]
+expect new_parts(steady(5_000), [], none) == [(0, 4_096), (4_096, 5_000)]
+
+fn with_silences() -> List<Sample> { samples([(0, 95), (2, 95), (3, 95), (9, 95), (11, 95)]) }
+
+expect new_parts(with_silences(), [], 60) == [(0, 0), (1, 2), (3, 3), (4, 4)]
+expect new_parts(with_silences(), [minutes(-1, 0), minutes(8, 10), minutes(11, 11)], 60) == [(1, 2)]
+expect new_parts(steady(9), [minutes(4, 4)], 60) == [(0, 4), (4, 9)]
 
 test "a steady log keeps only a few samples" {
   expect Segment(three_states(), steady(1_000)).samples.size == 3

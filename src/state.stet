@@ -254,7 +254,7 @@ pub State is saved_state.Stored {
       before.segments,
       ((host_id, _), was, now) => was is none
         or not hosts.has(host_id)
-        or now?.samples == was?.samples,
+        or (was is some(earlier) and now is some(later) and later.keeps(earlier)),
     )
       and periods.all_changes(
         before.periods,

@@ -200,6 +200,16 @@ test "samples and totals last as long as their host" {
   })
 }
 
+test "a lone sample lasts too, but may become the first of a longer segment" {
+  var fleet = anns_fleet()
+  fleet.segments.put(("h", minute(0)), Segment(three_states(), samples([(0, 95)])))
+  expect is_allowed_from(fleet, "ann", state => add_segment(edit state, 0, 5))
+  expect not is_allowed_from(fleet, "ann", state => state.segments.remove(("h", minute(0))))
+  expect not is_allowed_from(fleet, "ann", state => {
+    state.segments.put(("h", minute(0)), Segment(three_states(), samples([(0, 60), (5, 95)])))
+  })
+}
+
 test "a period has observed time, which its total fits in" {
   expect is_allowed("ann", state => set_total(edit state, 10m, has_alert: true))
   expect not is_allowed("ann", state => set_total(edit state, 10m + 1us, has_alert: true))

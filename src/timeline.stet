@@ -1,4 +1,5 @@
 // Finds a host's segments by time.
+import ./gaps { MaxGap }
 import ./history { Segments, has_none_before, has_none_between, is_free, is_laid_out }
 import ./replay { Sample, Span }
 import ./segment { Segment }
@@ -60,7 +61,7 @@ pub fn covered_near(segments: Segments, host_id: Str, span: Span) -> List<Span> 
   claim if is_laid_out(segments, host_id) {
     every from: Sample {
       every to: Sample {
-        if span.start <= from.time < to.time <= span.end {
+        if span.start <= from.time <= to.time < span.end {
           segment.is_new(from, to, result) == is_free(segments, host_id, from.time, to.time)
         }
       }
@@ -68,4 +69,27 @@ pub fn covered_near(segments: Segments, host_id: Str, span: Span) -> List<Span> 
   }
 
   segments_near(segments, host_id, span).map(key => stored(segments, key).span())
+}
+
+// The time from a log's first sample to just past its last, where a segment may also begin.
+pub fn span_of(samples: [Sample]) -> Span {
+  Span { start: samples[0].time, end: samples[samples.size - 1].time + 1us }
+}
+
+// Returns a log with those of the host's lone samples that it meets, since they came first.
+pub fn joined_with_lone(
+  segments: Segments,
+  host_id: Str,
+  samples: [Sample],
+  max_gap: MaxGap?,
+) -> List<Sample> {
+  if max_gap is none { return copy samples }
+
+  var lone = List<Sample>(), covered = List<Span>()
+  for key in segments_near(segments, host_id, span_of(samples)) {
+    near = stored(segments, key)
+    if near.samples.size == 1 { lone.push(near.samples[0]) } else { covered.push(near.span()) }
+  }
+
+  segment.with_lone_samples(samples, lone, covered, max_gap)
 }

@@ -13,7 +13,7 @@ import ./replay { Position, Sample, Span, Stretch, is_rising, level_after, throt
 import ./segment { Segment, stands_for }
 import ./state { Host, Period, State }
 import ./throttle { Table }
-import ./timeline { covered_near, segments_near, stored }
+import ./timeline { covered_near, segments_near, span_of, stored }
 
 pub data HistoryFull {}
 
@@ -76,12 +76,13 @@ pub fn add_log(
     kind: host.period,
   }
 
-  add_new_parts(edit state.segments, host_id, samples, room, edit tally)
+  log = timeline.joined_with_lone(state.segments, host_id, samples, host.max_gap_seconds)
+  add_new_parts(edit state.segments, host_id, log, room, edit tally)
   proof if is_sound(before, host_id, states, max_gap) {
-    stays_joined_outside(before, state.segments, host_id, states, max_gap, span_of(samples))
+    stays_joined_outside(before, state.segments, host_id, states, max_gap, span_of(log))
   }
 
-  join_up(edit state.segments, host_id, span_of(samples), edit tally)
+  join_up(edit state.segments, host_id, span_of(log), edit tally)
   tally.new_totals(state, host_id, host)
 }
 
@@ -182,11 +183,12 @@ fn add_new_parts(
       and keeps_new_intervals(old segments, segments, host_id, samples)
   }
 
-  parts = segment.new_parts(samples, covered_near(segments, host_id, span_of(samples)))
+  parts =
+    segment.new_parts(samples, covered_near(segments, host_id, span_of(samples)), tally.max_gap)
   new_segments = parts.map(((first, last)) => Segment(tally.states, samples[first..=last]))
 
   // Saving is the slow part, so a log that's refused doesn't keep other writers waiting for it.
-  if new_segments.sum(added => added.size()) > room { fail HistoryFull {} }
+  if new_segments.sum(added => growth(segments, host_id, added)) > room { fail HistoryFull {} }
 
   for done, (first, last) in parts {
     // The parts come in order of time, so none runs into one that was added before it.
@@ -209,7 +211,10 @@ fn add_new_parts(
 
     added = new_segments[done]
     key = (host_id, added.span().start)
-    if segments.has(key) { panic("a new part overlaps no segment") }
+    if segments.get(key) is some(was) and not (was.samples.size == 1 and added.keeps(was)) {
+      panic("a new part replaces only the lone sample that it begins with")
+    }
+
     prove added.span().start == samples[first].time and added.span().end == samples[last].time
     prove if is_laid_out(old segments, host_id) {
       is_free(old segments, host_id, samples[first].time, samples[last].time)
@@ -226,8 +231,9 @@ fn add_new_parts(
   }
 }
 
-fn span_of(samples: [Sample]) -> Span {
-  Span { start: samples[0].time, end: samples[samples.size - 1].time }
+// What a new segment adds to its history's size. It may take the place of a lone sample.
+fn growth(segments: Segments, host_id: Str, added: Segment) -> Int {
+  added.size() - (segments.read((host_id, added.span().start), lone => lone.size()) else 0)
 }
 
 // Has each segment begin where the one before it ended. That starts with those that are new in
