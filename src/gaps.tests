@@ -1,3 +1,4 @@
+import tasks
 import server/scenarios { checkpoint, wait }
 import ./scenes { add_hot_rig, at, sign_up, with_server }
 
@@ -130,5 +131,33 @@ test "a lone sample stands against a later log that has its moment, or passes ov
     // Those logs cover that time now.
     rig.send([(at("09:01"), 60), (at("09:02"), 60), (at("09:59"), 95)])
     expect rig.times(monday) == (300, 420) and rig.history_size() == 36
+  })
+}
+
+fn overnight() -> List<(Moment, Int)> {
+  [(at("23:50"), 95), (at("23:54"), 95), (at("23:58"), 95), (at("00:02", 8), 95)]
+    + [(at("06:00", 8), 85), (at("06:05", 8), 70), (at("06:10", 8), 70)]
+}
+
+test "a series gives the same figures wherever it's cut, and in either order" {
+  with_server(() => {
+    (ann, series) = (sign_up("ann"), overnight())
+    var uploads: List<List<(Int, Int)>> = [[(0, 7)]]
+    for count in 3..=5 { uploads.extend([[(0, count), (3, 7)], [(3, 7), (0, count)]]) }
+
+    for runs in uploads {
+      rig = add_hot_rig(ann, gap: 300)
+      expect mails_sent(() => for (first, end) in runs { rig.send(series[first..end]) }) == 0
+      expect rig.times(monday) == (600, 600) and rig.times("2026-12-08") == (420, 720)
+    }
+  })
+}
+
+test "runs of a series that race give the same figures too" {
+  with_server(() => {
+    (rig, series) = (add_hot_rig(sign_up("ann"), gap: 300), overnight())
+    runs = [(0, 5), (3, 7), (3, 5), (4, 6)]
+    _ = simulate(only: [], () => tasks.map_index(4, i => rig.send(series[runs[i].0..runs[i].1])))
+    expect rig.times(monday) == (600, 600) and rig.times("2026-12-08") == (420, 720)
   })
 }

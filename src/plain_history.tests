@@ -5,26 +5,60 @@ import ./calendar { PeriodKind }
 import ./replay { Sample, Span, Stretch }
 import ./throttle { Table }
 
-// `intervals` has each pair of neighboring samples that was kept, in order of time.
-pub data PlainHistory { states: Table, kind: PeriodKind, intervals: List<(Sample, Sample)> = [] }
+// `intervals` has each pair of neighboring samples that was kept.
+pub data PlainHistory {
+  states: Table,
+  kind: PeriodKind,
+  max_gap: Duration? = none,
+  intervals: List<(Sample, Sample)> = [],
+  lone: List<Sample> = [],
+}
 
 pub fn PlainHistory.add(edit self, log: [Sample]) {
   for i in 1..log.size {
     (from, to) = (log[i - 1], log[i])
-    if @intervals.all(((start, end)) => end.time <= from.time or to.time <= start.time) {
-      @intervals.push((from, to))
+    if @is_near(from, to)
+        and @intervals.all(((start, end)) => end.time <= from.time or to.time <= start.time) {
+      @keep(from, to)
     }
   }
 
-  @intervals.sort_by(((start, _)) => start.time)
+  for sample in log {
+    if log.all(other => other.time == sample.time or not @is_near(sample, other))
+        and @lone.all(other => other.time != sample.time)
+        and @intervals.all(((start, end)) => end.time < sample.time or sample.time < start.time) {
+      @lone.push(sample)
+    }
+  }
 }
 
-// Lists both ends of each interval, so the time before an end at an even index is between logs.
-fn PlainHistory.ends(self) -> List<Sample> { @intervals.flat_map(((start, end)) => [start, end]) }
+fn PlainHistory.is_near(self, a: Sample, b: Sample) -> Bool {
+  max(a.time, b.time) - min(a.time, b.time) <= (@max_gap else return true)
+}
 
-fn counts(ends: [Sample], i: Int) -> Bool {
+// The lone samples in an interval, or at its ends, stand.
+fn PlainHistory.keep(edit self, from: Sample, to: Sample) {
+  var run = @lone.filter(sample => from.time <= sample.time <= to.time)
+  for end in [from, to] {
+    if run.all(sample => sample.time != end.time) { run.push(end) }
+  }
+
+  run.sort_by(sample => sample.time)
+  for i in 1..run.size { @intervals.push((run[i - 1], run[i])) }
+
+  @lone.retain(sample => not (from.time <= sample.time < to.time))
+}
+
+// Lists both ends of each interval in order of time, and each lone sample twice. So the time before
+// an end at an even index is a gap.
+fn PlainHistory.ends(self) -> List<Sample> {
+  pairs = @intervals + @lone.map(sample => (sample, sample))
+  pairs.sorted_by(((start, end)) => (start.time, end.time)).flat_map(((start, end)) => [start, end])
+}
+
+fn PlainHistory.counts(self, ends: [Sample], i: Int) -> Bool {
   is_gap = i % 2 == 0
-  not (is_gap and ends[i].time - ends[i - 1].time > 5m)
+  not (is_gap and ends[i].time - ends[i - 1].time > (@max_gap else 5m))
 }
 
 // Returns the throttled intervals. Each state has its own latch, and the hottest that's on decides.
@@ -39,7 +73,7 @@ fn PlainHistory.throttled(self) -> List<Stretch> {
     }
 
     hottest = is_on.find_last_where(on => on) else continue
-    if @states[hottest].throttled and counts(ends, i) {
+    if @states[hottest].throttled and @counts(ends, i) {
       span = Span { start: from.time, end: to.time }
       found.push(Stretch { span, level: hottest + 1, peak_celsius: from.celsius })
     }
@@ -63,7 +97,7 @@ pub fn PlainHistory.observed_micros(self) -> Map<Date, Int> {
   var periods = Map<Date, Int>()
   for i in 1..ends.size {
     var start = ends[i - 1].time
-    while start < ends[i].time and counts(ends, i) {
+    while start < ends[i].time and @counts(ends, i) {
       end = min(ends[i].time, start.round_down(24h) + 24h)
       periods.get_or_insert(@period_of(start), 0) += (end - start).micros()
       start = end

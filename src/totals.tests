@@ -178,9 +178,33 @@ test "any table, kind of period and logs give the plain history's figures" (
   ticks: [Tick; 2],
   drawn_logs: [DrawnLog; 6],
 ) {
-  (states, host) = (table_from(drawn_table), Host { ..rig(), period: kind })
   logs = List.filled_by(drawn_logs.size, i => log_from(drawn_logs[i], origin, ticks[i % 2]))
-  var state = with_model(states), plain = PlainHistory { states, kind }
+  compare_with_plain(table_from(drawn_table), Host { ..rig(), period: kind }, logs)
+}
+
+// A host's gap is a whole number of ticks, so an interval may be just over or under it.
+type GapTicks = Int where 1 <= it <= 2
+type ShortTick = Tick where it is not :days
+
+fn gapped(kind: PeriodKind, tick: ShortTick, gap: GapTicks) -> Host {
+  Host { ..rig(), period: kind, max_gap_seconds: tick.length.seconds() * gap }
+}
+
+test "so do the logs of a host that has a gap" (
+  drawn_table: DrawnTable,
+  kind: PeriodKind,
+  origin: Origin,
+  tick: ShortTick,
+  gap: GapTicks,
+  drawn_logs: [DrawnLog; 6],
+) {
+  logs = drawn_logs.map(drawn => log_from(drawn, origin, tick))
+  compare_with_plain(table_from(drawn_table), gapped(kind, tick, gap), logs)
+}
+
+fn compare_with_plain(states: Table, host: Host, logs: [List<Sample>]) {
+  max_gap = host.max_gap_seconds.map(seconds => Duration.from_seconds(seconds))
+  var state = with_model(states), plain = PlainHistory { states, kind: host.period, max_gap }
   for log in logs {
     upload(edit state, host, log)
     plain.add(log)
@@ -188,9 +212,42 @@ test "any table, kind of period and logs give the plain history's figures" (
   }
 
   // Sending them all again changes nothing.
-  for log in reverse logs { upload(edit state, host, log) }
+  for log in reverse logs { upload(edit state, host, log, max_size: 0) }
 
   expect_same(state, host, plain)
+}
+
+// Each period's first day, total, observed time and worst stretches.
+fn figures(state: State, host: Host) -> List<(Date, Duration, Duration, List<Stretch>)> {
+  state.periods.all().to_list().map((((_, first_day), period)) => {
+    observed = state.observed("h", host.period.span(first_day))
+    (first_day, period.throttled, observed, worst_stretches(state, "h", host, first_day))
+  })
+}
+
+type Cut = Int where 0 <= it < 10
+
+test "runs of one series give what one log would, however they're cut, repeated or ordered" (
+  drawn_table: DrawnTable,
+  kind: PeriodKind,
+  tick: ShortTick,
+  gap: GapTicks,
+  drawn: DrawnLog,
+  cuts: [(Cut, Cut); 8],
+) {
+  (states, host) = (table_from(drawn_table), gapped(kind, tick, gap))
+  series = log_from(DrawnLog { ..drawn, size: 10 }, :every_kind_begins, tick)
+  var state = with_model(states), sent = Set<Int>()
+  for (a, b) in cuts {
+    (first, last) = (min(a, b), max(a, b))
+    if first == last { continue }
+    upload(edit state, host, series[first..=last])
+    for i in first..=last { sent.add(i) }
+
+    var whole = with_model(states)
+    upload(edit whole, host, sent.keys().sorted().map(i => series[i]))
+    expect figures(state, host) == figures(whole, host)
+  }
 }
 
 // How far the limit is above the size that a log would leave. It may be below what's kept already.
@@ -201,19 +258,20 @@ test "a log is refused exactly if it would raise the size to over the limit, and
   tick: Tick,
   drawn_logs: [(DrawnLog, Slack); 6],
 ) {
+  host = Host { ..rig(), max_gap_seconds: each(none, some(300), some(57_600)) }
   var state = with_model(table_from(drawn_table))
   for (drawn, slack) in drawn_logs {
     log = log_from(drawn, :new_year, tick)
     var unlimited = copy state
-    upload(edit unlimited, rig(), log)
+    upload(edit unlimited, host, log)
     (was, size) = (state.segments.all().to_list(), counted_size(unlimited))
     limit = max(size + slack, 0)
     if size > limit and size > counted_size(state) {
-      expect upload(edit state, rig(), log, limit) fails HistoryFull {}
+      expect upload(edit state, host, log, limit) fails HistoryFull {}
       expect state.segments.all().to_list() == was
-      upload(edit state, rig(), log, max_size: size)
+      upload(edit state, host, log, max_size: size)
     } else {
-      upload(edit state, rig(), log, limit)
+      upload(edit state, host, log, limit)
     }
 
     expect state.segments.all().to_list() == unlimited.segments.all().to_list()
