@@ -11,6 +11,7 @@ import server/http
 import server/members
 import server/saved_state
 import ./accounts { JoinCode }
+import ./fleet
 import ./hosts
 import ./keys
 import ./logs { HistoryLimit }
@@ -29,6 +30,7 @@ fn add_routes(edit router: http.Router<Text>, alert_mailer: Mailer) {
   keys.add_routes(edit router)
   logs.add_routes(edit router)
   periods.add_routes(edit router)
+  fleet.add_routes(edit router)
   removal.add_work(edit router)
   database.background(edit router, operator => alert_mailer.run(operator))
   router.health("/healthz", () => true)

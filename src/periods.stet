@@ -18,7 +18,7 @@ pub fn add_routes(edit router: http.Router<Text>) {
   router.write("POST /hosts/:id/periods/:day/retry-mail", retry_mail)
 }
 
-data PeriodView is Json {
+pub data PeriodView is Json {
   start: Moment,
   end: Moment,
   throttled_seconds: time.Seconds,
@@ -28,9 +28,9 @@ data PeriodView is Json {
   worst_stretches: List<StretchView>? = none,
 }
 
-data AlertView is Json { raised_at: Moment, mail: Delivery }
+pub data AlertView is Json { raised_at: Moment, mail: Delivery }
 
-data StretchView is Json {
+pub data StretchView is Json {
   start: Moment,
   end: Moment,
   seconds: time.Seconds,
@@ -38,7 +38,7 @@ data StretchView is Json {
   peak_celsius: F64,
 }
 
-fn view(state: State, host_id: Str, host: Host, first_day: Date, period: Period) -> PeriodView {
+pub fn view(state: State, host_id: Str, host: Host, first_day: Date, period: Period) -> PeriodView {
   span = host.period.span(first_day)
   PeriodView {
     start: span.start,

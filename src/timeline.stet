@@ -8,6 +8,10 @@ pub fn stored(segments: Segments, key: (Text, Moment)) -> Segment {
   segments.get(key) else panic("the key was just read from this table")
 }
 
+pub fn last_sample(segments: Segments, host_id: Str) -> Moment? {
+  segments.all().under(host_id).reversed().limit(1).values().first()?.span().end
+}
+
 fn key_before(segments: Segments, key: (Text, Moment)) -> (Text, Moment)? {
   claim match result {
     some(last) => last.0 == key.0
