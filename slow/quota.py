@@ -1,6 +1,7 @@
 #!/usr/bin/env python3
 """Fills a host's real quota of logs in the built server, by bytes and then by files, and sends
-late logs that bear on a whole quota of earlier ones, and on the largest histories.
+late logs that bear on a whole quota of earlier ones, and on the largest histories. It also sends
+logs whose silences cut them into a whole history's worth of pieces.
 
 The gate doesn't run this, since it takes minutes and about 2 GB of disk:
 
@@ -47,14 +48,14 @@ class Client:
 class Rig:
     """A new host, which is throttled from 90 degrees until it falls below 80."""
 
-    def __init__(self, port, token):
+    def __init__(self, port, token, max_gap_seconds=None):
         self.port, self.token = port, token
         manager = Client(port, token)
         hot = {"name": "hot", "enter_celsius": 90, "exit_celsius": 80}
         model_id = manager.post("/models", name="rack", states=[hot])["id"]
         self.path = "/hosts/" + manager.post(
             "/hosts", name="rig", model_id=model_id, owner_email="owner@example.com",
-            period="month", budget_seconds=10**6,
+            period="month", budget_seconds=10**6, max_gap_seconds=max_gap_seconds,
         )["id"]
         self.key = manager.post(f"{self.path}/key")["key"]
 
@@ -155,6 +156,18 @@ def send_to_most_pieces(rig, other):
     assert rig.history_size() == MAX_HISTORY
 
 
+def send_most_silences(port, token):
+    other = Rig(port, token)
+    for name, run, piece_size in [("lone samples", (0,), 11), ("pairs of samples", (0, 1), 12)]:
+        rig, pieces = Rig(port, token, max_gap_seconds=1), MAX_HISTORY // piece_size
+        log = [(10 * n + s, 95) for n in range(pieces) for s in run]
+        wait = longest_wait(other, lambda: rig.upload(log))
+        print(f"a log of {pieces} {name} kept others waiting for {wait:.1f} s")
+        assert wait < MAX_WAIT_SECONDS
+        assert rig.history_size() == pieces * piece_size
+        assert rig.throttled_seconds() == pieces * run[-1]
+
+
 def main():
     with socket.socket() as probe:
         probe.bind(("127.0.0.1", 0))
@@ -176,6 +189,10 @@ def main():
             send_late_logs(busy, Rig(port, token))
             send_ordinary_logs(busy, Rig(port, token))
             send_to_most_pieces(Rig(port, token), Rig(port, token))
+            send_most_silences(port, token)
+            sparse = Rig(port, token, max_gap_seconds=10)
+            assert sparse.upload([(20 * n, 85) for n in range(MAX_LOGS)]) == 201
+            send_ordinary_logs(sparse, Rig(port, token, max_gap_seconds=10))
         finally:
             server.kill()
             server.wait()

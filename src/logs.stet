@@ -24,8 +24,15 @@ pub const quota = attachments.Options { max_files_per_owner: 100_000, max_bytes_
 pub data HistoryLimit { max_size: Size }
 
 pub fn add_routes(edit router: http.Router<Text>) {
-  // A log that fills the gaps between 20,000 earlier ones takes most of a second.
-  from_host = http.Options { caller_kinds: ["team_key"], max_body: max_log_bytes, cpu: 5s }
+  // A log that fills the gaps between 20,000 earlier ones takes most of a second, and one that
+  // its silences cut into 250,000 pieces takes about 300 MB.
+  from_host = http.Options {
+    caller_kinds: ["team_key"],
+    max_body: max_log_bytes,
+    cpu: 5s,
+    memory: 512 << 20,
+  }
+
   router.with(from_host, group => group.write("POST /logs", upload))
   router.read("GET /hosts/:id/logs", list)
   router.stream("GET /hosts/:id/logs/:log_id", download)

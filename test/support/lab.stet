@@ -47,15 +47,37 @@ pub data Rig { id: Text, manager: web.Client, host: web.Client }
 data Made is Json { id: Text }
 data NewKey is Json { key: Text }
 
-// Adds a host that's throttled from 90 degrees until it falls below 80.
-pub fn add_rig(manager: web.Client, period: Str = "month", budget_seconds: Int = 200_000) -> Rig {
+// Adds a model that's throttled from 90 degrees until it falls below 80.
+pub fn add_model(manager: web.Client) -> Text {
   states = `{"name":"rack","states":[{"name":"hot","enter_celsius":90,"exit_celsius":80}]}`
+  manager.post_json<Made>("/models", states).id
+}
+
+// Adds a host with a model of its own.
+pub fn add_rig(
+  manager: web.Client,
+  period: Str = "month",
+  budget_seconds: Int = 200_000,
+  max_gap_seconds: Int? = none,
+) -> Rig {
+  add_host(manager, add_model(manager), "rig-7", period, budget_seconds, max_gap_seconds)
+}
+
+pub fn add_host(
+  manager: web.Client,
+  model_id: Str,
+  name: Str,
+  period: Str = "month",
+  budget_seconds: Int = 200_000,
+  max_gap_seconds: Int? = none,
+) -> Rig {
   host = json.object()
-    .put("name", "rig-7")
-    .put("model_id", manager.post_json<Made>("/models", states).id)
+    .put("name", name)
+    .put("model_id", model_id)
     .put("owner_email", "owner@example.com")
     .put("period", period)
     .put("budget_seconds", budget_seconds)
+    .put("max_gap_seconds", max_gap_seconds)
   id = manager.post_json<Made>("/hosts", host.finish()).id
   Rig { id, manager, host: client(manager.post_json<NewKey>("/hosts/{id}/key", `{}`).key) }
 }
