@@ -41,6 +41,11 @@ pub fn join(name: Str) -> web.Client {
   client(client().post_json<Joined>("/join", json.encode(login)).token)
 }
 
+pub fn log_in(name: Str, password: Str) -> web.Client {
+  login = json.object().put("name", name).put("password", password)
+  client(client().post_json<Joined>("/login", login.finish()).token)
+}
+
 // A host, with its manager's client and its own.
 pub data Rig { id: Text, manager: web.Client, host: web.Client }
 
@@ -78,7 +83,10 @@ pub fn add_host(
     .put("period", period)
     .put("budget_seconds", budget_seconds)
     .put("max_gap_seconds", max_gap_seconds)
-  id = manager.post_json<Made>("/hosts", host.finish()).id
+  with_new_key(manager, manager.post_json<Made>("/hosts", host.finish()).id)
+}
+
+pub fn with_new_key(manager: web.Client, id: Str) -> Rig {
   Rig { id, manager, host: client(manager.post_json<NewKey>("/hosts/{id}/key", `{}`).key) }
 }
 
