@@ -20,6 +20,19 @@ pub fn is_silence(max_gap: MaxGap?, from: Sample, to: Sample) -> Bool {
 
 // Whether a log's sample has no neighbor there that's near enough to count the time to.
 pub fn is_lone(max_gap: MaxGap?, samples: [Sample], at: Size) -> Bool {
+  claim result == stands_alone(max_gap, samples, at)
+
   (at == 0 or is_silence(max_gap, samples[at - 1], samples[at]))
     and (at == samples.size - 1 or is_silence(max_gap, samples[at], samples[at + 1]))
+}
+
+pub spec fn stands_alone(max_gap: MaxGap?, samples: [Sample], at: Int) -> Bool {
+  (at <= 0 or is_silence(max_gap, samples[at - 1], samples[at]))
+    and (at + 1 >= samples.size or is_silence(max_gap, samples[at], samples[at + 1]))
+}
+
+// Whether these of a log's samples have no silence between them, or are just one that's lone.
+pub spec fn is_run(max_gap: MaxGap?, samples: [Sample], first: Int, last: Int) -> Bool {
+  if first == last { return stands_alone(max_gap, samples, first) }
+  every end in first + 1..=last { not is_silence(max_gap, samples[end - 1], samples[end]) }
 }

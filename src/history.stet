@@ -3,7 +3,7 @@ part proofs/history
 
 import time { Date }
 import server/store
-import ./gaps { MaxGap }
+import ./gaps { MaxGap, is_run, is_silence, stands_alone }
 import ./replay { Position, Sample, Span, is_rising, level_after, throttled_micros }
 import ./segment { Segment, stands_for }
 import ./state { SegmentIndexes, State }
@@ -65,6 +65,15 @@ pub spec fn is_laid_out(segments: Segments, host_id: Str) -> Bool {
 pub spec fn is_free(segments: Segments, host_id: Str, from: Moment, to: Moment) -> Bool {
   every start: Moment {
     if segments.row((host_id, start)) is some(segment) { segment.span().end <= from or to <= start }
+  }
+}
+
+// Whether this moment is in none of a host's segments, and at neither end of one.
+pub spec fn is_free_moment(segments: Segments, host_id: Str, moment: Moment) -> Bool {
+  every start: Moment {
+    if segments.row((host_id, start)) is some(segment) {
+      segment.span().end < moment or moment < start
+    }
   }
 }
 
@@ -136,51 +145,94 @@ pub spec fn keeps_samples(before: Segments, after: Segments, host_id: Str) -> Bo
     identical(after.row(key), before.row(key))
       or (key.0 == host_id
         and after.row(key) is some(now)
-        and (before.row(key) is not some(was) or identical(now.samples, was.samples)))
+        and (before.row(key) is not some(was)
+          or identical(now.samples, was.samples)
+          or grew_from_lone(was, now)))
   }
 }
 
-pub spec fn has_new_interval(segments: Segments, host_id: Str, samples: [Sample]) -> Bool {
-  any end in 1..samples.size {
-    is_free(segments, host_id, samples[end - 1].time, samples[end].time)
-  }
+pub spec fn grew_from_lone(was: Segment, now: Segment) -> Bool {
+  was.samples.size == 1 and now.samples[0] == was.samples[0]
 }
 
-// Whether each of the log's intervals that overlapped no segment is now inside one.
-pub spec fn keeps_new_intervals(
+// Whether the interval that ends at this sample of a log counts, and overlaps no segment.
+pub spec fn is_new_interval(
+  segments: Segments,
+  host_id: Str,
+  max_gap: MaxGap?,
+  samples: [Sample],
+  end: Int,
+) -> Bool {
+  not is_silence(max_gap, samples[end - 1], samples[end])
+    and is_free(segments, host_id, samples[end - 1].time, samples[end].time)
+}
+
+pub spec fn is_new_lone(
+  segments: Segments,
+  host_id: Str,
+  max_gap: MaxGap?,
+  samples: [Sample],
+  at: Int,
+) -> Bool {
+  stands_alone(max_gap, samples, at) and is_free_moment(segments, host_id, samples[at].time)
+}
+
+pub spec fn has_anything_new(
+  segments: Segments,
+  host_id: Str,
+  max_gap: MaxGap?,
+  samples: [Sample],
+) -> Bool {
+  (any end in 1..samples.size { is_new_interval(segments, host_id, max_gap, samples, end) })
+    or any at in 0..samples.size { is_new_lone(segments, host_id, max_gap, samples, at) }
+}
+
+// Whether each of the log's new intervals is now inside a segment, and each new lone sample is one.
+pub spec fn keeps_all_new(
   before: Segments,
   after: Segments,
   host_id: Str,
+  max_gap: MaxGap?,
   samples: [Sample],
 ) -> Bool {
-  every end in 1..samples.size {
-    if is_free(before, host_id, samples[end - 1].time, samples[end].time) {
+  (every end in 1..samples.size {
+    if is_new_interval(before, host_id, max_gap, samples, end) {
       any first in 0..end {
         after.row((host_id, samples[first].time)) is some(kept)
           and samples[end].time <= kept.span().end
       }
     }
-  }
+  })
+    and every at in 0..samples.size {
+      if is_new_lone(before, host_id, max_gap, samples, at) {
+        after.row((host_id, samples[at].time)) is not none
+      }
+    }
 }
 
-// Whether each new segment stands for a run of the log's samples.
+// Whether each segment that's new, or has grown, stands for a run of the log's samples.
 pub spec fn adds_only_parts_of(
   before: Segments,
   after: Segments,
   host_id: Str,
   states: Table,
+  max_gap: MaxGap?,
   samples: [Sample],
 ) -> Bool {
   every start: Moment {
-    if before.row((host_id, start)) is none and after.row((host_id, start)) is some(added) {
-      is_part_of(states, added, samples)
+    if after.row((host_id, start)) is some(added)
+        and not (before.row((host_id, start)) is some(was)
+          and identical(was.samples, added.samples)) {
+      is_part_of(states, max_gap, added.samples, samples)
     }
   }
 }
 
-pub spec fn is_part_of(states: Table, part: Segment, samples: [Sample]) -> Bool {
+pub spec fn is_part_of(states: Table, max_gap: MaxGap?, part: [Sample], samples: [Sample]) -> Bool {
   any last in 0..samples.size {
-    any first in 0..last { stands_for(states, part.samples, samples[first..=last]) }
+    any first in 0..=last {
+      is_run(max_gap, samples, first, last) and stands_for(states, part, samples[first..=last])
+    }
   }
 }
 

@@ -3,7 +3,7 @@
 // change the state it begins in.
 part proofs/segment
 
-import ./gaps { MaxGap, is_lone, is_silence }
+import ./gaps { MaxGap, is_lone, is_run, is_silence, stands_alone }
 import ./replay {
   Position, Replay, Sample, Span, is_rising, level_after, overlap, throttled_micros,
 }
@@ -54,7 +54,10 @@ const max_intervals = 4_096
 // Returns the parts of a log that count and are new, as the indexes of their first and last
 // samples. Those are the same for a lone sample. `covered` is in order of time.
 pub fn new_parts(samples: [Sample], covered: [Span], max_gap: MaxGap?) -> List<(Size, Size)> {
-  claim every (first, last) in result { first <= last < samples.size }
+  claim every (first, last) in result {
+    first <= last < samples.size and is_run(max_gap, samples, first, last)
+  }
+
   claim every j in 0..result.size {
     every i in 0..j { result[i].1 <= result[j].0 and result[i].0 < result[j].0 }
   }
@@ -72,7 +75,7 @@ pub fn new_parts(samples: [Sample], covered: [Span], max_gap: MaxGap?) -> List<(
   claim if is_rising(samples) and is_in_order(covered) {
     every at in 0..samples.size {
       result.has((at, at))
-        == (is_lone(max_gap, samples, at) and is_new_moment(samples[at], covered))
+        == (stands_alone(max_gap, samples, at) and is_new_moment(samples[at], covered))
     }
   }
 
@@ -89,8 +92,34 @@ pub fn new_parts(samples: [Sample], covered: [Span], max_gap: MaxGap?) -> List<(
       every i in 0..next_covered { at > 0 and covered[i].end <= samples[at - 1].time }
     }
 
+    invariant every (first, last) in parts { first < at and first <= last <= at }
+    invariant if is_rising(samples) and is_in_order(covered) {
+      every end in 1..min(at + 1, samples.size) {
+        is_in_a_part(parts, end)
+          == (not is_silence(max_gap, samples[end - 1], samples[end])
+            and is_new(samples[end - 1], samples[end], covered))
+      }
+    }
+
+    invariant if is_rising(samples) and is_in_order(covered) {
+      every i in 0..at {
+        parts.has((i, i))
+          == (stands_alone(max_gap, samples, i) and is_new_moment(samples[i], covered))
+      }
+    }
+
+    invariant if is_rising(samples) and is_in_order(covered) {
+      every (first, last) in parts { is_new(samples[first], samples[last], covered) }
+    }
+
     var touches_earlier = false
     while covered.get(next_covered) is some(span) and span.end <= sample.time {
+      invariant 0 <= next_covered <= covered.size
+      invariant if is_rising(samples) {
+        (every i in 0..next_covered { covered[i].end <= sample.time })
+          and touches_earlier == any i in 0..next_covered { covered[i].end == sample.time }
+      }
+
       if span.end == sample.time { touches_earlier = true }
       next_covered += 1
     }
@@ -126,9 +155,43 @@ pub fn with_lone_samples(
   covered: [Span],
   max_gap: MaxGap?,
 ) -> List<Sample> {
+  require replay.is_in_time_order(lone)
+  claim result.size >= samples.size
+  claim if is_rising(samples) { is_rising(result) }
+  claim if lone.is_empty() { identical(result, samples) }
+
+  // It makes no sample up, and loses only those that give way to a lone one.
+  claim every sample in result { samples.has(sample) or lone.has(sample) }
+  claim every sample in samples {
+    result.has(sample)
+      or any earlier in lone { earlier.time == sample.time and result.has(earlier) }
+  }
+
+  claim if is_rising(samples) { lets_stand(lone, result) }
+
   var merged = List<Sample>(), next_lone = 0
   for at, sample in samples {
+    invariant 0 <= next_lone <= lone.size
+    invariant if is_rising(samples) {
+      is_rising(merged)
+        and (every kept in merged { at > 0 and kept.time <= samples[at - 1].time })
+        and (at == 0 or next_lone == lone.size or lone[next_lone].time > samples[at - 1].time)
+        and (every i in 0..next_lone { at > 0 and lone[i].time <= samples[at - 1].time })
+        and lets_stand(lone, merged)
+    }
+
     while lone.get(next_lone) is some(earlier) and earlier.time < sample.time {
+      invariant 0 <= next_lone <= lone.size
+      invariant if is_rising(samples) {
+        lets_stand(lone, merged) and every i in 0..next_lone { lone[i].time < sample.time }
+      }
+
+      invariant if is_rising(samples) {
+        is_rising(merged) and every kept in merged {
+          kept.time < sample.time and (next_lone == lone.size or kept.time < lone[next_lone].time)
+        }
+      }
+
       if at > 0 and would_keep(samples[at - 1], sample, covered, max_gap) { merged.push(earlier) }
       next_lone += 1
     }
@@ -144,6 +207,13 @@ pub fn with_lone_samples(
   merged
 }
 
+// Whether a log has no other reading for the moment of any of these lone samples.
+spec fn lets_stand(lone: [Sample], samples: [Sample]) -> Bool {
+  every sample in samples {
+    every earlier in lone { earlier.time != sample.time or identical(earlier, sample) }
+  }
+}
+
 fn would_keep(from: Sample, to: Sample, covered: [Span], max_gap: MaxGap?) -> Bool {
   ahead = covered.get(covered.partition_point(span => span.end <= from.time))
   not is_silence(max_gap, from, to) and not (ahead is some(span) and span.start < to.time)
@@ -151,7 +221,7 @@ fn would_keep(from: Sample, to: Sample, covered: [Span], max_gap: MaxGap?) -> Bo
 
 pub spec fn is_in_order(spans: [Span]) -> Bool {
   every j in 0..spans.size {
-    every i in 0..j { spans[i].start <= spans[j].start }
+    spans[j].start <= spans[j].end and every i in 0..j { spans[i].start <= spans[j].start }
   }
 }
 

@@ -1,7 +1,9 @@
 // Finds a host's segments by time.
 import ./gaps { MaxGap }
-import ./history { Segments, has_none_before, has_none_between, is_free, is_laid_out }
-import ./replay { Sample, Span }
+import ./history {
+  Segments, has_none_before, has_none_between, is_free, is_free_moment, is_laid_out,
+}
+import ./replay { Sample, Span, is_rising }
 import ./segment { Segment }
 
 pub fn stored(segments: Segments, key: (Text, Moment)) -> Segment {
@@ -27,17 +29,18 @@ fn key_before(segments: Segments, key: (Text, Moment)) -> (Text, Moment)? {
 fn keys_within(segments: Segments, host_id: Str, span: Span) -> List<(Text, Moment)> {
   claim every key: (Text, Moment) {
     result.has(key)
-      == (key.0 == host_id and span.start <= key.1 < span.end and segments.row(key) is not none)
+      == (key.0 == host_id and span.start <= key.1 <= span.end and segments.row(key) is not none)
   }
 
   claim every j in 0..result.size {
     every i in 0..j { result[i].1 < result[j].1 }
   }
 
-  segments.all().under(host_id).from((host_id, span.start)).before((host_id, span.end)).keys()
+  segments.all().under(host_id).from((host_id, span.start)).through((host_id, span.end)).keys()
 }
 
-// Returns the keys of the segments that begin in `span`, and of the last one to begin before it.
+// Returns the keys of the segments that begin in `span` or just as it ends, as a lone sample's may,
+// and of the last one to begin before it.
 pub fn segments_near(segments: Segments, host_id: Str, span: Span) -> List<(Text, Moment)> {
   claim every key in result { key.0 == host_id and segments.row(key) is not none }
   claim every j in 0..result.size {
@@ -45,7 +48,7 @@ pub fn segments_near(segments: Segments, host_id: Str, span: Span) -> List<(Text
   }
 
   claim every start: Moment {
-    if segments.row((host_id, start)) is not none and span.start <= start < span.end {
+    if segments.row((host_id, start)) is not none and span.start <= start <= span.end {
       result.has((host_id, start))
     }
   }
@@ -65,9 +68,17 @@ pub fn covered_near(segments: Segments, host_id: Str, span: Span) -> List<Span> 
   claim if is_laid_out(segments, host_id) {
     every from: Sample {
       every to: Sample {
-        if span.start <= from.time <= to.time < span.end {
+        if span.start <= from.time <= to.time <= span.end {
           segment.is_new(from, to, result) == is_free(segments, host_id, from.time, to.time)
         }
+      }
+    }
+  }
+
+  claim if is_laid_out(segments, host_id) {
+    every sample: Sample {
+      if span.start <= sample.time <= span.end {
+        segment.is_new_moment(sample, result) == is_free_moment(segments, host_id, sample.time)
       }
     }
   }
@@ -75,9 +86,8 @@ pub fn covered_near(segments: Segments, host_id: Str, span: Span) -> List<Span> 
   segments_near(segments, host_id, span).map(key => stored(segments, key).span())
 }
 
-// The time from a log's first sample to just past its last, where a segment may also begin.
 pub fn span_of(samples: [Sample]) -> Span {
-  Span { start: samples[0].time, end: samples[samples.size - 1].time + 1us }
+  Span { start: samples[0].time, end: samples[samples.size - 1].time }
 }
 
 // Returns a log with those of the host's lone samples that it meets, since they came first.
@@ -87,6 +97,10 @@ pub fn joined_with_lone(
   samples: [Sample],
   max_gap: MaxGap?,
 ) -> List<Sample> {
+  claim result.size >= samples.size
+  claim if is_rising(samples) { is_rising(result) }
+  claim if max_gap is none { identical(result, samples) }
+
   if max_gap is none { return copy samples }
 
   var lone = List<Sample>(), covered = List<Span>()

@@ -5,9 +5,9 @@ import time { Date }
 import ./calendar { PeriodKind }
 import ./gaps { MaxGap }
 import ./history {
-  Segments, adds_only_parts_of, begins_normally, has_new_interval, is_free, is_joined, is_joined_up,
-  is_laid_out, is_part_of, is_sound, is_well_formed, keeps_new_intervals, keeps_samples, micros_of,
-  saved_micros, total_micros,
+  Segments, adds_only_parts_of, begins_normally, grew_from_lone, has_anything_new, is_free,
+  is_joined, is_joined_up, is_new_interval, is_new_lone, is_laid_out, is_part_of, is_sound,
+  is_well_formed, keeps_all_new, keeps_samples, micros_of, saved_micros, total_micros,
 }
 import ./replay { Position, Sample, Span, Stretch, is_rising, level_after, throttled_micros }
 import ./segment { Segment, stands_for }
@@ -34,17 +34,19 @@ pub fn add_log(
   spec before = old state.segments
   spec states = (old state).table_of(host)
   spec max_gap = host.max_gap_seconds
+  spec joined = timeline.joined_with_lone(before, host_id, samples, max_gap)
 
   // However full the history is, a log that would add nothing to it isn't refused.
   claim if fails and is_sound(before, host_id, states, max_gap) {
-    has_new_interval(before, host_id, samples)
+    has_anything_new(before, host_id, max_gap, joined)
   }
 
-  // The history gains the log's intervals that overlap nothing in it, and nothing else.
+  // The history gains the log's intervals that count and overlap nothing in it, and its new lone
+  // samples, and nothing else.
   claim if succeeds and is_sound(before, host_id, states, max_gap) {
     is_sound(state.segments, host_id, states, max_gap)
-      and keeps_new_intervals(before, state.segments, host_id, samples)
-      and adds_only_parts_of(before, state.segments, host_id, states, samples)
+      and keeps_all_new(before, state.segments, host_id, max_gap, joined)
+      and adds_only_parts_of(before, state.segments, host_id, states, max_gap, joined)
   }
 
   // Each period's total moves by as much as the history's throttled time in it does.
@@ -172,68 +174,132 @@ fn add_new_parts(
   proved require samples.size >= 2, is_rising(samples)
   claim if fails { identical(segments, old segments) }
   claim if fails and is_laid_out(old segments, host_id) {
-    has_new_interval(old segments, host_id, samples)
+    has_anything_new(old segments, host_id, tally.max_gap, samples)
   }
 
   claim only_adds(old segments, segments, host_id, span_of(samples))
   claim if succeeds and is_laid_out(old segments, host_id) {
     is_laid_out(segments, host_id)
       and tally.follows(old tally, old segments, segments, host_id)
-      and adds_only_parts_of(old segments, segments, host_id, tally.states, samples)
-      and keeps_new_intervals(old segments, segments, host_id, samples)
+      and adds_only_parts_of(old segments, segments, host_id, tally.states, tally.max_gap, samples)
+      and keeps_all_new(old segments, segments, host_id, tally.max_gap, samples)
   }
 
-  parts =
-    segment.new_parts(samples, covered_near(segments, host_id, span_of(samples)), tally.max_gap)
-  new_segments = parts.map(((first, last)) => Segment(tally.states, samples[first..=last]))
+  new = new_segments(segments, host_id, tally.states, tally.max_gap, samples)
 
   // Saving is the slow part, so a log that's refused doesn't keep other writers waiting for it.
-  if new_segments.sum(added => growth(segments, host_id, added)) > room { fail HistoryFull {} }
+  if growth(segments, host_id, new) > room { fail HistoryFull {} }
 
-  for done, (first, last) in parts {
-    // The parts come in order of time, so none runs into one that was added before it.
-    invariant every start: Moment {
-      identical(segments.row((host_id, start)), (old segments).row((host_id, start)))
-        or (done > 0
-          and segments.row((host_id, start)) is some(added)
-          and added.span().end <= samples[parts[done - 1].1].time)
+  for done, added in new {
+    // They come in order of time, so none runs into one that was added before it.
+    invariant every key: (Text, Moment) {
+      identical(segments.row(key), (old segments).row(key)) or any i in 0..done {
+        key == (host_id, new[i].span().start) and identical(segments.row(key), some(new[i]))
+      }
     }
 
     invariant every i in 0..done {
-      segments.row((host_id, samples[parts[i].0].time)) is some(added)
-        and added.span().end == samples[parts[i].1].time
+      identical(segments.row((host_id, new[i].span().start)), some(new[i]))
     }
 
+    invariant only_adds(old segments, segments, host_id, span_of(samples))
     invariant if is_laid_out(old segments, host_id) { is_laid_out(segments, host_id) }
     invariant if is_laid_out(old segments, host_id) {
       tally.follows(old tally, old segments, segments, host_id)
     }
 
-    added = new_segments[done]
     key = (host_id, added.span().start)
     if segments.get(key) is some(was) and not (was.samples.size == 1 and added.keeps(was)) {
       panic("a new part replaces only the lone sample that it begins with")
     }
 
-    prove added.span().start == samples[first].time and added.span().end == samples[last].time
+    prove identical(segments.row(key), (old segments).row(key))
     prove if is_laid_out(old segments, host_id) {
-      is_free(old segments, host_id, samples[first].time, samples[last].time)
-    } by {
-      prove every end in first + 1..=last { segment.is_in_a_part(parts, end) }
-      run_is_free(old segments, host_id, samples, first, last)
-    }
-
-    prove if is_laid_out(old segments, host_id) {
-      is_free(segments, host_id, samples[first].time, samples[last].time)
+      is_free(segments, host_id, added.span().start, added.span().end)
     }
 
     save(edit segments, key, added, edit tally)
   }
 }
 
-// What a new segment adds to its history's size. It may take the place of a lone sample.
-fn growth(segments: Segments, host_id: Str, added: Segment) -> Int {
-  added.size() - (segments.read((host_id, added.span().start), lone => lone.size()) else 0)
+// Makes a segment of each part of a log that the history doesn't have yet.
+fn new_segments(
+  segments: Segments,
+  host_id: Str,
+  states: Table,
+  max_gap: MaxGap?,
+  samples: [Sample],
+) -> List<Segment> {
+  proved require samples.size >= 2, is_rising(samples)
+  claim every added in result {
+    is_well_formed(added)
+      and added.start.level == 0
+      and added.start.sample.time == added.span().start
+      and span_of(samples).start <= added.span().start <= span_of(samples).end
+  }
+
+  claim every added in result { is_part_of(states, max_gap, added.samples, samples) }
+  claim every j in 0..result.size {
+    every i in 0..j {
+      result[i].span().end <= result[j].span().start
+        and result[i].span().start < result[j].span().start
+    }
+  }
+
+  claim if is_laid_out(segments, host_id) {
+    every added in result {
+      is_free(segments, host_id, added.span().start, added.span().end)
+    }
+  }
+
+  claim if is_laid_out(segments, host_id) and result.size > 0 {
+    has_anything_new(segments, host_id, max_gap, samples)
+  }
+
+  claim if is_laid_out(segments, host_id) {
+    every end in 1..samples.size {
+      if is_new_interval(segments, host_id, max_gap, samples, end) {
+        any added in result {
+          samples[end].time <= added.span().end
+            and any first in 0..end { added.span().start == samples[first].time }
+        }
+      }
+    }
+  }
+
+  claim if is_laid_out(segments, host_id) {
+    every at in 0..samples.size {
+      if is_new_lone(segments, host_id, max_gap, samples, at) {
+        any added in result { added.span().start == samples[at].time }
+      }
+    }
+  }
+
+  parts = segment.new_parts(samples, covered_near(segments, host_id, span_of(samples)), max_gap)
+  made = parts.map(((first, last)) => Segment(states, samples[first..=last]))
+  prove every i in 0..parts.size {
+    made[i].span().start == samples[parts[i].0].time
+      and made[i].span().end == samples[parts[i].1].time
+  }
+
+  prove if is_laid_out(segments, host_id) and parts.size > 0 {
+    if parts[0].0 == parts[0].1 {
+      parts.has((parts[0].0, parts[0].0))
+        and is_new_lone(segments, host_id, max_gap, samples, parts[0].0)
+    } else {
+      segment.is_in_a_part(parts, parts[0].1)
+        and is_new_interval(segments, host_id, max_gap, samples, parts[0].1)
+    }
+  }
+
+  made
+}
+
+// What new segments add to their history's size. Each may take the place of a lone sample.
+fn growth(segments: Segments, host_id: Str, new: [Segment]) -> Int {
+  claim if new.is_empty() { result == 0 }
+
+  new.sum(added => added.size() - (segments.get((host_id, added.span().start))?.size() else 0))
 }
 
 // Has each segment begin where the one before it ended. That starts with those that are new in
@@ -287,7 +353,7 @@ fn join_up(edit segments: Segments, host_id: Str, changed: Span, edit tally: Tal
     if start != next.start {
       next.start = start
       save(edit segments, key, next, edit tally)
-    } else if next.span().start >= changed.end {
+    } else if next.span().start > changed.end {
       return
     }
 

@@ -13,14 +13,14 @@ spec fn Tally.follows(self, was: Tally, before: Segments, after: Segments, host_
 }
 
 // Whether the only changes are new segments of this host, which begin in `span` with nothing before
-// them.
+// them. One may take the place of the lone sample that it begins with.
 spec fn only_adds(before: Segments, after: Segments, host_id: Str, span: Span) -> Bool {
   every key: (Text, Moment) {
     identical(after.row(key), before.row(key))
       or (key.0 == host_id
-        and span.start <= key.1 < span.end
-        and before.row(key) is none
+        and span.start <= key.1 <= span.end
         and after.row(key) is some(added)
+        and (before.row(key) is not some(was) or grew_from_lone(was, added))
         and added.start.level == 0
         and added.start.sample.time == key.1)
   }
@@ -45,7 +45,7 @@ spec fn is_joined_outside(
 ) -> Bool {
   begins_normally(segments, host_id) and every earlier: Moment {
     every later: Moment {
-      if later < span.start or earlier >= span.end {
+      if later < span.start or earlier > span.end {
         is_joined(segments, host_id, states, max_gap, earlier, later)
       }
     }
@@ -84,19 +84,6 @@ proof fn joins_one_more(
 
   require is_joined(after, host_id, states, max_gap, last, next)
   claim is_joined_through(after, host_id, states, max_gap, next)
-}
-
-// A run of intervals is free if each of them is.
-proof fn run_is_free(segments: Segments, host_id: Str, samples: [Sample], first: Int, last: Int) {
-  require is_laid_out(segments, host_id), is_rising(samples), 0 <= first < last < samples.size
-  require every end in first + 1..=last {
-    is_free(segments, host_id, samples[end - 1].time, samples[end].time)
-  }
-
-  decreases last
-  claim is_free(segments, host_id, samples[first].time, samples[last].time)
-
-  if last > first + 1 { run_is_free(segments, host_id, samples, first, last - 1) }
 }
 
 proof fn stays_joined_outside(
