@@ -266,7 +266,25 @@ pub spec fn micros_of(row: Segment?, states: Table, window: Span) -> Int {
   throttled_micros(states, segment.start, segment.samples, window)
 }
 
-// However logs overlap or repeat, a host is never charged for more time than there was.
+// The time that all of a host's segments count inside a window, throttled or not.
+spec fn observed_micros(segments: Segments, host_id: Str, window: Span) -> Int {
+  observed_from(segments, host_id, window, -last_micro)
+}
+
+spec fn observed_from(segments: Segments, host_id: Str, window: Span, micro: Int) -> Int {
+  opaque
+
+  decreases last_micro + 1 - micro
+
+  if micro < -last_micro or micro > last_micro { return 0 }
+  start = Moment.checked_from_micros(micro) else return 0
+  later = observed_from(segments, host_id, window, micro + 1)
+  segment = segments.row((host_id, start)) else return later
+  replay.overlap(segment.observed().start, segment.observed().end, window) + later
+}
+
+// However logs overlap or repeat, a host is never charged for more time than was observed, nor
+// observed for more than there was.
 pub proof fn total_fits_its_window(
   segments: Segments,
   host_id: Str,
@@ -277,6 +295,7 @@ pub proof fn total_fits_its_window(
   require is_sound(segments, host_id, states, max_gap), window.start <= window.end
   claim 0
     <= total_micros(segments, host_id, states, window)
+    <= observed_micros(segments, host_id, window)
     <= window.end.micros() - window.start.micros()
 
   sum_fits(segments, host_id, states, max_gap, window, -last_micro, -last_micro)

@@ -126,6 +126,7 @@ proof fn sum_fits(
   decreases last_micro + 1 - micro
   claim 0
     <= micros_from(segments, host_id, states, window, micro)
+    <= observed_from(segments, host_id, window, micro)
     <= max(0, window.end.micros() - max(since, window.start.micros()))
 
   if micro <= last_micro and Moment.checked_from_micros(micro) is some(start) {
