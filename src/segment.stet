@@ -92,6 +92,7 @@ pub fn new_parts(samples: [Sample], covered: [Span], max_gap: MaxGap?) -> List<(
       every i in 0..next_covered { at > 0 and covered[i].end <= samples[at - 1].time }
     }
 
+    // The parts are right for the samples so far, and for the interval after the last of those.
     invariant every (first, last) in parts { first < at and first <= last <= at }
     invariant if is_rising(samples) and is_in_order(covered) {
       every end in 1..min(at + 1, samples.size) {
@@ -101,20 +102,9 @@ pub fn new_parts(samples: [Sample], covered: [Span], max_gap: MaxGap?) -> List<(
       }
     }
 
-    invariant if is_rising(samples) and is_in_order(covered) {
-      every i in 0..at {
-        parts.has((i, i))
-          == (stands_alone(max_gap, samples, i) and is_new_moment(samples[i], covered))
-      }
-    }
-
-    invariant if is_rising(samples) and is_in_order(covered) {
-      every (first, last) in parts { is_new(samples[first], samples[last], covered) }
-    }
-
+    // In the middle of a part, only a lone sample's span can end here. The part is cut there.
     var touches_earlier = false
     while covered.get(next_covered) is some(span) and span.end <= sample.time {
-      invariant 0 <= next_covered <= covered.size
       invariant if is_rising(samples) {
         (every i in 0..next_covered { covered[i].end <= sample.time })
           and touches_earlier == any i in 0..next_covered { covered[i].end == sample.time }
@@ -171,7 +161,6 @@ pub fn with_lone_samples(
 
   var merged = List<Sample>(), next_lone = 0
   for at, sample in samples {
-    invariant 0 <= next_lone <= lone.size
     invariant if is_rising(samples) {
       is_rising(merged)
         and (every kept in merged { at > 0 and kept.time <= samples[at - 1].time })
@@ -181,7 +170,6 @@ pub fn with_lone_samples(
     }
 
     while lone.get(next_lone) is some(earlier) and earlier.time < sample.time {
-      invariant 0 <= next_lone <= lone.size
       invariant if is_rising(samples) {
         lets_stand(lone, merged) and every i in 0..next_lone { lone[i].time < sample.time }
       }

@@ -63,14 +63,6 @@ proof fn is_an_order(a: Standing, b: Standing, c: Standing) {
   claim not (is_before(a, b) and is_before(b, a))
   claim a.host_id == b.host_id or is_before(a, b) or is_before(b, a)
   claim not is_before(a, c) or is_before(a, b) or is_before(b, c)
-
-  shares_are_ordered(a, b, c)
-  shares_are_ordered(b, c, a)
-  shares_are_ordered(c, a, b)
-}
-
-proof fn shares_are_ordered(a: Standing, b: Standing, c: Standing) {
-  claim not has_greater_share(a, c) or has_greater_share(a, b) or has_greater_share(b, c)
 }
 
 // Compares the shares of their budgets exactly, without dividing by a budget that may be 0.

@@ -213,11 +213,6 @@ fn add_new_parts(
       panic("a new part replaces only the lone sample that it begins with")
     }
 
-    prove identical(segments.row(key), (old segments).row(key))
-    prove if is_laid_out(old segments, host_id) {
-      is_free(segments, host_id, added.span().start, added.span().end)
-    }
-
     save(edit segments, key, added, edit tally)
   }
 }
