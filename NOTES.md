@@ -38,7 +38,7 @@
 - A mail goes to whoever is the owner when the relay is given its last line. It's `failed` if the relay refuses it for good, or if it still can't be sent 30 days after it was queued.
 - If the relay goes silent just as a mail is handed over, or the server stops before it can save the relay's answer, the period shows the mail as `unconfirmed`, and it's never sent again.
 - One bad line refuses a whole log. So does a sample from before 1970 or over ten minutes in the future, a temperature outside -273.15 to 1000, or a span of over 366 days.
-- A log gets 422 or 413, and counts for nothing, if it would take over 5 s of CPU time or rewrite over 64 MiB of its host's history. Within the limit on history, that takes a slow machine. On a small server, one that changes the state in millions of samples may get 503 for lack of memory.
+- A log gets 422 or 413, and counts for nothing, if it would take over 5 s of CPU time or rewrite over 64 MiB of its host's history. Within the limit on history, that takes a slow machine. On a small server, one that changes the state in millions of samples, or that its silences cut into hundreds of thousands of pieces, may get 500, 503 or 507 for lack of memory.
 - History is kept for as long as its host, and a log may be any age.
 - A log that would raise its host's `history_size` to over 3,000,000 gets 507 `history_full`, and none of it is kept, even if a part would fit. One that adds nothing is never refused for that, so a host that was over the limit before there was one keeps all that it has, and can send it again.
 - Deleting a log frees its file, and leaves its time counted. Deleting a host deletes its history and cancels its waiting mail.

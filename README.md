@@ -1,6 +1,6 @@
 # Throttle Residency Mailer
 
-An HTTP service for labs that run fleets of test hosts. A manager describes each host model's throttle table, and each host uploads temperature logs under its own key. The service replays the logs through the table, totals each host's throttled time for every day, week or month, and mails the host's owner once when a total passes its budget.
+An HTTP service for labs that run fleets of test hosts. A manager describes each host model's throttle table, and each host uploads temperature logs under its own key. The service replays the logs through the table, totals each host's throttled time for every day, week or month, and mails the host's owner once when a total passes its budget. It also shows how much of each period was observed, and ranks the whole fleet.
 
 ## Running it
 
@@ -18,9 +18,9 @@ An HTTP service for labs that run fleets of test hosts. A manager describes each
 | `HOST`, `PORT`, `DATA` | Where it listens and keeps its data: 127.0.0.1, 8080 and data/ by default |
 | `HOSTS` | The host names that it answers to |
 
-Histories are kept in memory for as long as their hosts. Allow about 700 bytes for each log, and 20 for each sample that crosses a threshold. That's about 60 MB for a history that's [at its limit](#the-limit-on-history), besides its list of logs. The limit is for each host, so several can still fill a small server. Once three quarters of `STET_MEMORY`, or of the machine's memory, is in use, every upload gets 507.
+Histories are kept in memory for as long as their hosts. Allow about 750 bytes for each log, 300 for each silence inside one, and 20 for each sample that crosses a threshold. That's 60 to 75 MB for a history that's [at its limit](#the-limit-on-history), besides its list of logs. The limit is for each host, so several can still fill a small server. Once three quarters of `STET_MEMORY`, or of the machine's memory, is in use, every upload gets 507.
 
-In another shell, this sets up a host with a budget of ten minutes a day, and uploads a log with 15 throttled minutes. The server then prints the mail.
+In another shell, this sets up a host with a budget of ten minutes a day, whose samples may be up to 15 minutes apart. Its log has 15 throttled minutes out of 30 observed, and a silence that counts for nothing. The server prints the mail, and the fleet shows the host as `over`.
 
 ```sh
 post() { curl -s "127.0.0.1:8080$1" -H "Authorization: Bearer $TOKEN" --json "$2"; }
@@ -32,15 +32,18 @@ MODEL=$(post /models '{"name": "Rack 2U", "states": [
   {"name": "warm", "enter_celsius": 70, "exit_celsius": 65, "throttled": false},
   {"name": "hot", "enter_celsius": 90, "exit_celsius": 80}]}' | field id)
 RIG=$(post /hosts '{"name": "rig-7", "model_id": "'$MODEL'", "owner_email": "bo@example.com",
-  "period": "day", "budget_seconds": 600}' | field id)
+  "period": "day", "budget_seconds": 600, "max_gap_seconds": 900}' | field id)
 KEY=$(post /hosts/$RIG/key '{}' | field key)
 
 curl -s 127.0.0.1:8080/logs -H "Authorization: Bearer $KEY" --data-binary 'time,celsius
 2027-01-04T09:00:00Z,85
 2027-01-04T09:05:00Z,92.5
 2027-01-04T09:10:00Z,84
-2027-01-04T09:20:00Z,79'
+2027-01-04T09:20:00Z,79
+2027-01-04T09:30:00Z,93
+2027-01-04T17:00:00Z,40'
 curl -s 127.0.0.1:8080/hosts/$RIG/periods/2027-01-04 -H "Authorization: Bearer $TOKEN"
+curl -s '127.0.0.1:8080/fleet?day=2027-01-04' -H "Authorization: Bearer $TOKEN"
 ```
 
 ## Routes
@@ -53,24 +56,50 @@ A host sends its key as a bearer token, and a manager sends the token from joini
 | `DELETE /me` | Deletes the manager and their fleet |
 | `POST /models` | Adds a model. Its 1 to 16 states go in rising order of `enter_celsius`, and each is `throttled` unless it says otherwise |
 | `GET /models`, `GET` or `DELETE /models/:id` | List, show or delete models. One that a host has can't be deleted |
-| `POST /hosts` | Adds a host. Its `period` is `day`, `week` or `month` |
+| `POST /hosts` | Adds a host. Its `period` is `day`, `week` or `month`. It should have a [`max_gap_seconds`](#choosing-max_gap_seconds) |
 | `GET /hosts`, `GET` or `DELETE /hosts/:id` | List, show or delete hosts. Each shows its `history_size` |
 | `PATCH /hosts/:id` | Changes `name`, `owner_email` or `budget_seconds` |
 | `POST` or `DELETE /hosts/:id/key` | Replace or revoke the host's key. A key is shown only once |
 | `POST /logs` | Takes a log from the host whose key is sent: 201, or 200 if it already has that file |
 | `GET /hosts/:id/logs`, `GET` or `DELETE /hosts/:id/logs/:log_id` | List, download or delete the files |
-| `GET /hosts/:id/periods` | Lists the totals, latest first. One that passed its budget has an `alert`, whose `mail` is `waiting`, `sent`, `failed` or `unconfirmed` |
+| `GET /hosts/:id/periods` | Lists the periods that have any observed time, latest first, with `throttled_seconds` and `observed_seconds`. One that passed its budget has an `alert`, whose `mail` is `waiting`, `sent`, `failed` or `unconfirmed` |
 | `GET /hosts/:id/periods/:day` | Shows the period that has that day, with its five longest stretches |
 | `POST /hosts/:id/periods/:day/retry-mail` | Tries a `failed` mail again |
+| `GET /fleet?day=2027-01-04` | Lists [every host](#the-fleet) with its period that has that day, worst first |
 | `GET /healthz` | Says whether the server is ready |
 
 A log is CSV of up to 16 MiB, with the columns `time` (RFC 3339) and `celsius`, and at least two samples in rising order of time. Logs may overlap, and may arrive in any order.
 
+## Choosing `max_gap_seconds`
+
+It's the longest time from one sample to the next that counts, from 1 to 86,400. A longer one is a silence, which is neither throttled nor observed. It makes no difference where the host's logs are cut.
+
+**Choose two or three times the host's sampling interval,** such as 180 for a sample a minute. That allows for a late or missed sample. If the host pauses while it rotates a log, allow for that too.
+
+- **Too short,** and real time is lost, so `observed_seconds` is less than the time that the host was on. Below the sampling interval nothing counts, and each sample adds 11 to `history_size`. A sample every ten seconds then fills the history in a month.
+- **Too long,** and a host that's switched off while hot is charged for the whole time, if it's back within the gap.
+
+It can't be changed, so check `observed_seconds` after the first log. To choose another, add the machine again as a new host.
+
+Without it, every interval inside a log counts however long it is, and the time between two logs counts if it's at most five minutes.
+
+## The fleet
+
+`GET /fleet` has a row for each of the manager's hosts. `day` is today in UTC by default, and may be from 1970 through tomorrow. A row has `host_id`, `name`, and its period's `start`, `end`, `throttled_seconds`, `observed_seconds`, `budget_seconds` and any `alert`. If the host has any history, `last_sample` is the time of its latest sample, whatever `day` is. The rows come in this order of `status`:
+
+| `status` | Meaning |
+|-|-|
+| `over` | The total is now over the period's budget |
+| `silent` | Nothing was observed in the period. Both times are 0, and the budget is the host's present one |
+| `within` | Anything else, even if it has an alert from earlier |
+
+Within a status, the greatest share of its budget comes first, and any throttled time against a budget of 0 is the greatest. Ties keep the order of `GET /hosts`.
+
 ## The limit on history
 
-A host's `history_size` is the number of samples that it keeps, plus 10 for each piece. A piece is an unbroken run of up to 4,096 intervals from one log. Samples that make no difference to a total or a stretch are dropped, and don't count. A log that would raise the size to over **3,000,000** gets 507 with the error `history_full`, and counts for nothing. Deleting logs frees none of it.
+A host's `history_size` is the number of samples that it keeps, plus 10 for each piece. A piece is an unbroken run of up to 4,096 intervals from one log, or a sample with no neighbor near enough to count. Samples that make no difference to a total or a stretch are dropped, and don't count. A log that would raise the size to over **3,000,000** gets 507 with the error `history_full`, and counts for nothing. Deleting logs frees none of it.
 
-A log from a steady host adds about 13, however often it samples, and each crossing of a threshold adds one or two more.
+A log from a steady host adds about 13, however often it samples, and each crossing of a threshold adds one or two more. Each silence inside a log begins another piece.
 
 | A host that | Reaches the limit in about |
 |-|-|
@@ -86,12 +115,13 @@ When a host reaches the limit, add the machine again as a new host, and give it 
 
 **Proved, about totals:**
 - At each sample, a host enters a state exactly when it reaches the entry threshold, and leaves one exactly when it falls below the exit threshold.
-- Adding a log to a host's history, unless it's refused, keeps each interval that overlaps nothing there, and no other. The samples that it drops to save room change no total, nor the state that the log ends in. That an upload hands over the samples that its file has is only tested.
+- Adding a log to a host's history, unless it's refused, keeps each interval that isn't a silence and overlaps nothing there, and no other. It also keeps each lone sample whose moment is new. The samples that it drops to save room change no total, nor the state that the log ends in. That an upload hands over the samples that its file has is only tested.
+- For a host with `max_gap_seconds`, that's said of the log once the host's earlier lone samples have been merged into it. Merging makes no sample up, and drops only a reading for a lone sample's moment. Finding the lone samples to merge is only tested.
 - A log that's refused for the size of a history changes no history, total or alert, and one that would add nothing isn't refused for it. That every other log that fits is taken is only tested.
-- After any route or job, each period's saved total is exactly the sum of the intervals in that history that were spent throttled in that period. The state carries over from log to log, and a gap of up to five minutes counts. Showing a total in a reply or a mail is only tested.
-- No time is in a history twice, and no total is longer than its period.
+- After any route or job, each period's saved total is exactly the sum of the intervals in that history that were spent throttled in that period. The state carries over from log to log, and a gap between pieces counts if it's at most `max_gap_seconds`, or five minutes for a host without one. Showing a total in a reply or a mail is only tested.
+- No time is in a history twice, and a history's throttled time in a period is at most its observed time, which is at most the period's length. That `observed_seconds` shows that observed time is only tested.
 - Days, weeks from Monday and months each cover the years 1970 to 9999, with no gap and no overlap.
-- While a host exists, no route or job can change its model, that model's table or its kind of period, or remove its samples or totals.
+- While a host exists, no route or job can change its model, that model's table, its kind of period or its `max_gap_seconds`, or remove its samples or totals.
 
 The proofs about histories and totals start from a new server, and show that each change keeps them right. Nothing adds the totals up again as it runs, so they say nothing of data that was edited by hand or saved by a faulty build.
 
@@ -103,6 +133,12 @@ The proofs about histories and totals start from a new server, and show that eac
 
 That these add up to one mail through crashes, that it's delivered at all, and that the relay is given the very mail that was checked, are only tested.
 
+**Proved, about the fleet:**
+- The ranking has each of a manager's hosts once, and nobody else's. From a given place on, it has just the hosts that come after that place.
+- Each host is ranked by its own period's total and budget, has the status that those give, and is in the order above.
+
+Ties are proved to go by id. That `GET /hosts` does too, cutting the ranking into pages, and the fields that a row shows are only tested.
+
 **Proved, about access:**
 - No route or job can change a model or a host, except for the manager whose it is.
 - Looking a host up gives a manager the same answer, or the same refusal, whether or not another manager's host exists. That every route looks its host up this way is only tested.
@@ -111,19 +147,23 @@ All of these take the libraries' word for what the store saves, and for what the
 
 **Checked at every change:**
 - The time that it adds to a history overlaps nothing there, even in data that the proofs don't cover.
+- A period that's new, or whose total or budget changes, has some observed time, which is at least its total and at most its length.
 - No history grows to a size of over 3,000,000.
 - Only a host's manager and its own key change its logs, history, totals and alerts, apart from the mailer's changes to alerts.
 - When an alert is set to `waiting`, its manager has a mail queued. The queue doesn't say which, so that it's this alert's mail is only tested.
 - A manager has at most 1,000 models and 10,000 hosts.
 
 **Only tested:**
-- The worst stretches and their peaks. These and the totals match a plain model, for generated tables, kinds of period and logs that overlap, disagree and arrive in any order.
+- The worst stretches and their peaks. These, the totals, observed time and which periods are listed match a plain model, for generated tables, gaps, kinds of period and logs that overlap, disagree and arrive in any order.
+- For a host with `max_gap_seconds`, runs of one series give the figures that one log would, however they're cut, repeated or ordered.
+- Data that was saved before observed time opens with the right figures, and raises no alert again.
+- A page of the fleet takes under a second for 10,000 hosts.
 - An owner gets at most one mail for a period, and a log is counted once, through crashes, power failures, a full disk, a failing relay and uploads that race.
 - A mail that the relay answered for isn't left `unconfirmed` by a full or failing disk, as long as the server keeps running.
 - A mail becomes `failed` after 30 days, and isn't left `waiting` whatever fails at its last try.
 - Which periods a new budget applies to.
 - A manager can't see another's fleet or touch its keys, and a key can only upload logs.
-- The limits on the logs that a host keeps. The gate tries small ones, and `slow/quota.py` fills the real ones. It also times late logs that bear on a full quota of earlier ones.
+- The limits on the logs that a host keeps. The gate tries small ones, and `slow/quota.py` fills the real ones. It also times late logs that bear on a full quota of earlier ones, and logs whose silences make a whole history's worth of pieces.
 - `history_size` is the size of what's kept. The store adds that up, and the check on the limit takes its word.
 - A log is refused exactly when it doesn't fit, even if uploads race, and then leaves no file and brings no mail. A host that fills its history leaves room for another's uploads on a server of 256 MB.
 - An ordinary upload is no slower for a long history. Only `slow/quota.py` times that.
