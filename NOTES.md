@@ -5,7 +5,7 @@
 2. A period's total is the sum of the sample intervals that count, and that the host spent throttled in that period.
 3. No time is counted twice, however often a log is uploaded, and however logs overlap.
 4. When a period's total passes its budget, the owner is mailed. A period that never passed it brings no mail.
-5. An owner is never mailed twice about one host's period.
+5. An owner is never mailed twice about one host's period, not even by a copy.
 6. A key uploads only its own host's logs, and a manager sees and changes only their own fleet.
 7. A host's model, that model's table, its kind of period and its `max_gap_seconds` never change, since every total depends on them.
 8. An alert keeps the figures that it was raised with. While it's `waiting` it has a mail queued, and only the mailer moves it on from `waiting` or `unconfirmed`.
@@ -15,6 +15,8 @@
 12. When the logs of a host with `max_gap_seconds` are unbroken runs of one series, its totals, observed time and stretches are what one log of all those samples would give, however they were cut, repeated or ordered.
 13. In every period, throttled time is at most observed time, which is at most the period's length.
 14. The fleet shows all of a manager's hosts and nobody else's, and agrees with each host's own periods.
+15. A copy goes only to the address that the host's own manager set, and only about that host.
+16. A host with no `copy_email` is mailed about exactly as if there were no copies.
 
 ## Other rules
 - The interval between two samples is spent in the state that the earlier one left the host in. It's split between the periods that it crosses.
@@ -37,11 +39,16 @@
 - The worst stretches are the five longest unbroken ones, cut to the period. A tie goes to the earlier.
 - A mail goes to whoever is the owner when the relay is given its last line. It's `failed` if the relay refuses it for good, or if it still can't be sent 30 days after it was queued.
 - If the relay goes silent just as a mail is handed over, or the server stops before it can save the relay's answer, the period shows the mail as `unconfirmed`, and it's never sent again.
+- A copy is a mail of its own, with the subject and text that the owner got, even if the host has been renamed since. It follows once the owner's mail is `sent` or `unconfirmed`. A `failed` mail brings none, until it's tried again and goes out.
+- A mail brings a copy only if the host has a `copy_email` when the relay is given that mail's last line. The copy goes to the `copy_email` that the host has at the copy's own last line, and is dropped if there's none by then.
+- No copy goes to the address that the owner's mail went to, because of rule 5. Such a `copy_email` is still taken and shown. Addresses that differ only in case, or in whether the domain is in punycode, count as the same.
+- A copy is sent at most once. It's dropped, with a line in the log, if the relay refuses it for good, may already have it, or still hasn't taken it after 30 days. It never holds up an owner's mail or changes an alert.
+- A `copy_email` of `null` in `POST /hosts` is the same as leaving it out.
 - One bad line refuses a whole log. So does a sample from before 1970 or over ten minutes in the future, a temperature outside -273.15 to 1000, or a span of over 366 days.
 - A log gets 422 or 413, and counts for nothing, if it would take over 5 s of CPU time or rewrite over 64 MiB of its host's history. Within the limit on history, that takes a slow machine. On a small server, one that changes the state in millions of samples, or that its silences cut into hundreds of thousands of pieces, may get 500, 503 or 507 for lack of memory.
 - History is kept for as long as its host, and a log may be any age.
 - A log that would raise its host's `history_size` to over 3,000,000 gets 507 `history_full`, and none of it is kept, even if a part would fit. One that adds nothing is never refused for that, so a host that was over the limit before there was one keeps all that it has, and can send it again.
-- Deleting a log frees its file, and leaves its time counted. Deleting a host deletes its history and cancels its waiting mail.
+- Deleting a log frees its file, and leaves its time counted. Deleting a host deletes its history and cancels its waiting mail and copies.
 - A table with a state whose exit isn't below its entry gets 400, and its `field` and message give the index of the first such state, from 0. One that's out of order, or has too few or too many states, is refused for that first, with the `field` `states`.
 - A manager may have 1,000 models and 10,000 hosts, and a host may keep 100,000 logs or 1 GiB of them. Past those, a new log gets 507 or 403, and counts for nothing. No log is exempt, even one that only fills the gaps between the others.
 - The fleet's `day` may be from 1970 through tomorrow, in UTC. An empty one is malformed.
