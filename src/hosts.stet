@@ -25,6 +25,7 @@ data NewHost is Json {
   name: Name,
   model_id: Text,
   owner_email: Email,
+  copy_email: Email?,
   period: PeriodKind,
   budget_seconds: BudgetSeconds,
   max_gap_seconds: MaxGap?,
@@ -35,6 +36,7 @@ data HostView is Json {
   name: Text,
   model_id: Text,
   owner_email: Text,
+  copy_email: Text?,
   period: PeriodKind,
   budget_seconds: Int,
   max_gap_seconds: Int?,
@@ -42,13 +44,15 @@ data HostView is Json {
 }
 
 fn view(state: State, id: Str, host: Host) -> HostView {
-  Host { name, model_id, owner_email, period, budget_seconds, max_gap_seconds, .. } = host
+  Host { name, model_id, owner_email, copy_email, period, budget_seconds, max_gap_seconds, .. } =
+    host
   history_size = state.history_size(id)
   HostView {
     id,
     name,
     model_id,
     owner_email,
+    copy_email,
     period,
     budget_seconds,
     max_gap_seconds,
@@ -58,7 +62,8 @@ fn view(state: State, id: Str, host: Host) -> HostView {
 
 fn create(caller: SignedIn<Text>, request: Request, new: NewHost) -> Response {
   database.write(request, caller, (state, tx) => {
-    NewHost { name, model_id, owner_email, period, budget_seconds, max_gap_seconds } = new
+    NewHost { name, model_id, owner_email, copy_email, period, budget_seconds, max_gap_seconds } =
+      new
     if not state.models.has((tx.user_id, model_id)) {
       fail error.bad_request("you have no model with that id", code: "unknown_model")
     }
@@ -73,6 +78,7 @@ fn create(caller: SignedIn<Text>, request: Request, new: NewHost) -> Response {
       name,
       model_id,
       owner_email,
+      copy_email,
       period,
       budget_seconds,
       max_gap_seconds,
@@ -94,7 +100,12 @@ fn show(caller: SignedIn<Text>, request: Request, id: Str) -> HostView {
   database.read(request, state => view(state, id, access.managed_host(state, caller.id, id)))
 }
 
-data Editable is Json { name: Name, owner_email: Email, budget_seconds: BudgetSeconds }
+data Editable is Json {
+  name: Name,
+  owner_email: Email,
+  copy_email: Email?,
+  budget_seconds: BudgetSeconds,
+}
 
 fn change(
   caller: SignedIn<Text>,
@@ -104,13 +115,14 @@ fn change(
 ) -> Response {
   database.write(request, caller, (state, tx) => {
     was = access.managed_host(state, tx.user_id, id)
-    Editable { name, owner_email, budget_seconds } = patch.applied_to(Editable {
+    Editable { name, owner_email, copy_email, budget_seconds } = patch.applied_to(Editable {
       name: was.name,
       owner_email: was.owner_email,
+      copy_email: was.copy_email,
       budget_seconds: was.budget_seconds,
     })
 
-    host = Host { ..was, name, owner_email, budget_seconds }
+    host = Host { ..was, name, owner_email, copy_email, budget_seconds }
     state.hosts.put(id, host)
     alerts.save_periods(edit state, tx.now, id, host, rebudgeted(state, id, host, tx.now))
     http.json_of(200, view(state, id, host))

@@ -1,5 +1,7 @@
 import server/scenarios { kill, start }
-import ./scenes { add_host, add_hot_rig, add_model, add_rig, host_json, sign_up, with_server }
+import ./scenes {
+  add_host, add_hot_rig, add_model, add_rig, add_rig_7, host_json, rig_7_json, sign_up, with_server,
+}
 
 with scenarios
 
@@ -79,5 +81,66 @@ test "a host may be given a gap of a second to a day, which can't change" {
 
     expect ann.patch(with_gap.path, `{"name":"new"}`).int_at("max_gap_seconds") == 900
     expect not without.get("").contains("max_gap_seconds")
+  })
+}
+
+test "a host is shown with its copy address, if it has one" {
+  with_server(() => {
+    ann = sign_up("ann")
+    added = ann.post("/hosts", rig_7_json(ann))
+    expect added.status() == 201 and added.text_at("copy_email") == "lab@example.com"
+    expect ann.get("/hosts/{added.text_at("id")}").body == added.body
+
+    left_out = add_host(ann)
+    given_null = ann.post("/hosts", rig_7_json(ann).replace(`"lab@example.com"`, "null"))
+    for reply in [left_out, given_null] {
+      expect reply.status() == 201 and not reply.contains("copy_email")
+    }
+
+    expect ann.get("/hosts").json_at("items") == "[{added.body},{left_out.body},{given_null.body}]"
+  })
+}
+
+test "a copy address stays until a change gives another, or null" {
+  with_server(() => {
+    ann = sign_up("ann")
+    rig = add_rig_7(ann)
+    expect ann.patch(rig.path, `{"name":"rig-8"}`).status() == 200
+    kill()
+    start([])
+    expect rig.get("").text_at("copy_email") == "lab@example.com"
+
+    removed = ann.patch(rig.path, `{"copy_email":null}`)
+    expect removed.status() == 200 and not removed.contains("copy_email")
+    expect rig.get("").body == removed.body
+
+    for address in ["cy@example.com", "zoë@example.com"] {
+      expect ann.patch(rig.path, "\{\"copy_email\":\"{address}\"}").status() == 200
+      expect rig.get("").text_at("copy_email") == address
+    }
+  })
+}
+
+test "a copy address is one email address, which only the host's manager can set" {
+  with_server(() => {
+    ann = sign_up("ann")
+    (rig, host) = (add_rig_7(ann), rig_7_json(ann))
+    shown = ann.get("/hosts").body
+    for bad in [
+      `""`,
+      `"lab"`,
+      `"lab@example.com, cy@example.com"`,
+      `["lab@example.com"]`,
+      `"lab@example.com\r\nBcc: cy@example.com"`,
+      `{}`,
+      `false`,
+    ] {
+      expect ann.post("/hosts", host.replace(`"lab@example.com"`, bad)).status() == 400
+      expect ann.patch(rig.path, "\{\"name\":\"rig-8\",\"copy_email\":{bad}}").status() == 400
+    }
+
+    expect sign_up("cy").patch(rig.path, `{"copy_email":"cy@example.com"}`).status() == 404
+    expect rig.host.patch(rig.path, `{"copy_email":"cy@example.com"}`).status() == 401
+    expect ann.get("/hosts").body == shown
   })
 }

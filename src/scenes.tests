@@ -85,6 +85,8 @@ pub fn add_rig(manager: TestClient, period: Str = "day") -> Rig {
   Rig { manager, path, host: new_key(manager, path) }
 }
 
+const hot_model = `{"name":"rack","states":[{"name":"hot","enter_celsius":90,"exit_celsius":80}]}`
+
 // Adds a host whose model has the one state `hot`, from 90 to 80.
 pub fn add_hot_rig(
   manager: TestClient,
@@ -93,15 +95,31 @@ pub fn add_hot_rig(
   period: Str = "day",
   budget: Int = 600,
 ) -> Rig {
-  model = `{"name":"rack","states":[{"name":"hot","enter_celsius":90,"exit_celsius":80}]}`
   host = json.object()
     .put("name", name)
-    .put("model_id", manager.post("/models", model).text_at("id"))
+    .put("model_id", manager.post("/models", hot_model).text_at("id"))
     .put("owner_email", "owner@example.com")
     .put("period", period)
     .put("budget_seconds", budget)
     .put("max_gap_seconds", gap)
   path = "/hosts/{manager.post("/hosts", host.finish()).text_at("id")}"
+  Rig { manager, path, host: new_key(manager, path) }
+}
+
+// Adds a model with the one state `hot`, and writes the body that adds Bo's host rig-7 with it.
+pub fn rig_7_json(manager: TestClient, copy_email: Str? = "lab@example.com") -> Text {
+  json.object()
+    .put("name", "rig-7")
+    .put("model_id", manager.post("/models", hot_model).text_at("id"))
+    .put("owner_email", "bo@example.com")
+    .put("copy_email", copy_email)
+    .put("period", "day")
+    .put("budget_seconds", 600)
+    .finish()
+}
+
+pub fn add_rig_7(manager: TestClient, copy_email: Str? = "lab@example.com") -> Rig {
+  path = "/hosts/{manager.post("/hosts", rig_7_json(manager, copy_email)).text_at("id")}"
   Rig { manager, path, host: new_key(manager, path) }
 }
 

@@ -29,6 +29,7 @@ pub data Host {
   period: PeriodKind,
   budget_seconds: BudgetSeconds,
   max_gap_seconds: MaxGap? = none,
+  copy_email: Email? = none,
 }
 
 pub data HostIndexes { manager: store.Index<Text>, model: store.Index<(Text, Text)> }
