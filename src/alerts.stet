@@ -2,6 +2,7 @@
 // it from being noticed again.
 import error
 import json { Json }
+import system
 import time { Date }
 import server/jobs
 import server/saved_state { Tx }
@@ -17,6 +18,26 @@ pub data Mails {}
 pub Mails is jobs.Queue {
   name = "mails"
   Value = AlertKey
+}
+
+// The copies that are still to be mailed. They have their own queue, so that they never hold up an
+// owner's mail.
+pub data Copies {}
+
+pub Copies is jobs.Queue {
+  name = "copies"
+  Value = AlertKey
+
+  // A limit would refuse the change that saves what became of the owner's mail.
+  max_backlog_from_jobs = system.no_limit
+}
+
+// The mailer calls this as it finishes with the owner's mail.
+pub inline fn queue_any_copy(state: State, edit tx: Tx, key: AlertKey) {
+  if state.copies.has((key.host_id, key.first_day)) and state.hosts.get(key.host_id) is some(host) {
+    tx.allow_when_full()
+    Copies {}.add(edit tx, host.manager, key)
+  }
 }
 
 // This runs at the end of every change, so a route can't forget it. An alert that goes back to

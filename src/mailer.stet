@@ -3,6 +3,8 @@
 // Just before the relay is given a mail's last line, the alert is saved as `:unconfirmed`, and only
 // a `:waiting` alert is ever sent. So a crash or a lost reply can't lead to a second copy. The mark
 // is taken back only when it's certain that the relay didn't accept the mail.
+part copies
+
 import backoff
 import error
 import logging
@@ -10,12 +12,13 @@ import settings
 import smtp
 import system
 import time { Date }
+import unicode
 import server/jobs { Queue }
 import server/mail
 import server/rules
 import server/saved_state { Operator, Tx }
-import ./alerts { AlertKey, Mails }
-import ./state { Delivery, State, database, mailer_id }
+import ./alerts { AlertKey, Copies, Mails }
+import ./state { Delivery, Email, Host, MailCopy, State, database, mailer_id }
 import ./summary
 
 pub unique type Mailer { relay: mail.Relay, sender: smtp.Address }
@@ -111,8 +114,14 @@ fn Mailer.waiting_mail(self, state: State, key: AlertKey) -> smtp.Mail? {
   alert = try state.alerts.get((key.host_id, key.first_day))
   if alert.delivery is not :waiting { return none }
 
-  address = smtp.Address.parse_international(host.owner_email) else panic("an Email is an address")
   summary.Summary { subject, text } = summary.of(host, state.table_of(host), key.first_day, alert)
+  @write(host.owner_email, subject, text)
+}
+
+fn Mailer.write(self, to: Email, subject: Str, text: Str) -> smtp.Mail {
+  claim is_only_for(result, to) and result.subject == subject and result.text == text
+
+  address = smtp.Address.parse_international(to) else panic("an Email is an address")
   smtp.Mail {
     sender: smtp.Mailbox { name: "Throttle Residency Mailer", address: @sender },
     to: [smtp.Mailbox { name: "", address }],
@@ -132,14 +141,23 @@ fn mark(operator: Operator, key: AlertKey, message: smtp.Mail) -> Bool {
     }
 
     // The owner may have changed since the mail was written. The next try writes to the new one.
-    is_for_owner(state, key.host_id, message)
+    is_marked = is_for_owner(state, key.host_id, message)
       and move_delivery(edit state, edit tx, operator, key, :waiting, :unconfirmed)
+    if is_marked { keep_any_copy(edit state, key, message) }
+    is_marked
   })
 }
 
 fn is_for_owner(state: State, host_id: Str, message: smtp.Mail) -> Bool {
   host = state.hosts.get(host_id) else return false
-  message.to.size == 1 and message.to[0].address.as_str() == host.owner_email
+  is_only_for(message, host.owner_email)
+}
+
+fn is_only_for(message: smtp.Mail, email: Str) -> Bool {
+  message.to.size == 1
+    and message.to[0].address.as_str() == email
+    and message.cc.is_empty()
+    and message.bcc.is_empty()
 }
 
 // Only this try knows that the mail wasn't sent, so it goes on until that's saved.
@@ -173,6 +191,7 @@ inline fn move_delivery(
   if alert.delivery != from { return false }
   alert.delivery = to
   state.alerts.put((key.host_id, key.first_day), alert)
+  if to is :waiting | :failed { state.copies.remove((key.host_id, key.first_day)) }
   true
 }
 
@@ -191,7 +210,7 @@ fn save_outcome(
   // The job ends with this change, so nothing would send a mail that was left waiting.
   claim if succeeds { not is_waiting(state, key) }
 
-  // It saves nothing but the outcome.
+  // It changes no alert but by saving the outcome.
   claim every other: (Text, Date) {
     identical(state.alerts.row(other), (old state).alerts.row(other))
       or (other == (key.host_id, key.first_day)
@@ -201,9 +220,15 @@ fn save_outcome(
   }
 
   if outcome is none and is_waiting(state, key) { fail error.other("the mail is waiting again") }
-  delivery = outcome else return
-  tx.act_for(operator, mailer_id)
-  _ = state.alerts.update((key.host_id, key.first_day), alert => {
-    if alert.delivery is :waiting | :unconfirmed { alert.delivery = delivery }
-  })
+  if outcome is some(delivery) {
+    tx.act_for(operator, mailer_id)
+    _ = state.alerts.update((key.host_id, key.first_day), alert => {
+      if alert.delivery is :waiting | :unconfirmed { alert.delivery = delivery }
+    })
+
+    if delivery is :failed { state.copies.remove((key.host_id, key.first_day)) }
+  }
+
+  // A crash leaves no outcome, but the owner may have been mailed.
+  alerts.queue_any_copy(state, edit tx, key)
 }

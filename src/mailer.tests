@@ -335,3 +335,7 @@ test "whatever fails, logs are counted once and the owner is mailed at most once
       or (mail_status(rig) == "unconfirmed" and mails <= 1)
   })
 }
+
+expect mailbox_of("Zoë@Example.com") == mailbox_of("ZOË@example.COM")
+expect mailbox_of("bo@müller.de") == mailbox_of("bo@xn--mller-kva.de")
+expect mailbox_of("bo+lab@example.com") != mailbox_of("bo@example.com")

@@ -33,6 +33,7 @@ fn add_routes(edit router: http.Router<Text>, alert_mailer: Mailer) {
   fleet.add_routes(edit router)
   removal.add_work(edit router)
   database.background(edit router, operator => alert_mailer.run(operator))
+  database.background(edit router, operator => alert_mailer.run_copies(operator))
   router.health("/healthz", () => true)
 }
 

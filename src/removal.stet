@@ -51,12 +51,22 @@ fn purge(edit state: State, edit tx: Tx, id: Str) {
   if state.hosts.has(id) { panic("a removed host's id is never used again") }
 
   // A new table won't compile until it's listed here.
-  State { models: _, hosts: _, logs: _, segments: _, periods: _, alerts: _, removed_hosts: _ } =
-    state
+  State {
+    models: _,
+    hosts: _,
+    logs: _,
+    segments: _,
+    periods: _,
+    alerts: _,
+    copies: _,
+    removed_hosts: _,
+  } = state
+
   removed = state.logs.remove_range(:under(id), batch).size
     + state.segments.remove_range(:under(id), batch).size
     + state.periods.remove_range(:under(id), batch).size
     + state.alerts.remove_range(:under(id), batch).size
+    + state.copies.remove_range(:under(id), batch).size
   if removed < batch {
     state.removed_hosts.remove(id)
   } else {

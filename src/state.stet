@@ -101,6 +101,10 @@ pub data Alert {
   delivery: Delivery = :waiting,
 }
 
+// What an owner was mailed, kept until its copy has been sent or dropped. The words can't be
+// written again, since the host may have been renamed.
+pub data MailCopy { owner_email: Text, subject: Text, text: Text, may_be_sent: Bool = false }
+
 pub data RemovalIndexes { due: store.Due }
 
 pub RemovalIndexes is store.Indexes<Text, Moment> {
@@ -118,9 +122,10 @@ pub type State {
   pub segments: store.Table<(Text, Moment), Segment, store.InMemory, SegmentIndexes> =
     store.Table(),
 
-  // Both by host and the period's first day.
+  // All three by host and the period's first day.
   pub periods: store.Table<(Text, Date), Period> = store.Table(),
   pub alerts: store.Table<(Text, Date), Alert> = store.Table(),
+  pub copies: store.Table<(Text, Date), MailCopy> = store.Table(),
 
   // The hosts whose history is still to be deleted, and when the next batch is due.
   pub removed_hosts: store.Table<Text, Moment, store.InMemory, RemovalIndexes> = store.Table(),
@@ -196,7 +201,7 @@ pub State is saved_state.Stored {
 
   fn rules(before: State, after: State, edit tx: Tx) {
     // A new table won't compile until it's listed here.
-    State { models, hosts, logs, segments, periods, alerts, removed_hosts: _ } = after
+    State { models, hosts, logs, segments, periods, alerts, copies, removed_hosts: _ } = after
 
     own_models = models.all_changes(before.models, ((manager, _), _, _) => manager == tx.user_id)
     kept_own_models = tx.keeps_rule("a manager changes only their own models", own_models)
@@ -320,6 +325,36 @@ pub State is saved_state.Stored {
         or Mails {}.count_for(tx, host.manager) > 0,
     )
     tx.guard_rule("a waiting alert has a mail queued", has_mail)
+
+    own_copies = copies.all_changes(
+      before.copies,
+      ((host_id, _), _, now) => tx.user_id == mailer_id or (now is none and not hosts.has(host_id)),
+    )
+    kept_own_copies = tx.keeps_rule("only the mailer changes a host's copies", own_copies)
+    proved require kept_own_copies
+
+    // So an address that's set later brings no copy of a mail that has gone out.
+    copies_begin = copies.all_changes(before.copies, (key, was, now) => {
+      kept = now else return true
+      (was is some(earlier) and MailCopy { ..kept, may_be_sent: earlier.may_be_sent } == earlier)
+        or (before.alerts.get(key)?.delivery == :waiting
+          and alerts.get(key)?.delivery == :unconfirmed
+          and hosts.get(key.0) is some(host)
+          and host.copy_email is not none)
+    })
+
+    kept_copies_begin =
+      tx.keeps_rule("a copy is written only as its mail goes to the owner", copies_begin)
+    proved require kept_copies_begin
+
+    copies_end = alerts.all_changes(
+      before.alerts,
+      (key, was, now) => was?.delivery != :unconfirmed
+        or now?.delivery is not some(:waiting | :failed)
+        or not copies.has(key),
+    )
+    kept_copies_end = tx.keeps_rule("a mail that wasn't sent keeps no copy", copies_end)
+    proved require kept_copies_end
 
     tx.guard_rule(
       "a manager has at most 1,000 models",

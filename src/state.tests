@@ -335,6 +335,54 @@ test "a waiting alert has a mail queued" {
     is not none
 }
 
+fn keep_copy(edit state: State) {
+  state.copies.put(day(), MailCopy { owner_email: "owner@example.com", subject: "hot", text: "" })
+}
+
+fn with_copy_email(delivery: Delivery, has_copy: Bool) -> State {
+  var state = alerted(delivery)
+  change_host(edit state, host => { host.copy_email = "lab@example.com" })
+  if has_copy { keep_copy(edit state) }
+  state
+}
+
+test "only the mailer changes a host's copies" {
+  (fleet, user_id) = (with_copy_email(:sent, has_copy: true), each("ann", "", mailer_id))
+  expect is_allowed_from(fleet, user_id, state => state.copies.remove(day()))
+    == (user_id == mailer_id)
+  expect is_allowed_from(fleet, user_id, state => {
+    expect state.copies.update(day(), kept => { kept.may_be_sent = true })
+  }) == (user_id == mailer_id)
+
+  expect is_allowed_from(fleet, "ann", state => {
+    state.hosts.remove("h")
+    state.copies.remove(day())
+  })
+}
+
+test "a copy is written only as its mail goes to the owner" {
+  (from, to, has_address) = (each(Delivery.all), each(Delivery.all), each(false, true))
+  fleet = if has_address { with_copy_email(from, has_copy: false) } else { alerted(from) }
+  expect is_allowed_from(fleet, mailer_id, state => {
+    change_alert(edit state, alert => { alert.delivery = to })
+    keep_copy(edit state)
+  }) == (has_address and from is :waiting and to is :unconfirmed)
+}
+
+test "a copy keeps its words" {
+  expect not is_allowed_from(with_copy_email(:sent, has_copy: true), mailer_id, state => {
+    expect state.copies.update(day(), kept => { kept.subject = "cold" })
+  })
+}
+
+test "a mail that wasn't sent keeps no copy" {
+  (to, is_removed) = (each(Delivery.all), each(false, true))
+  expect is_allowed_from(with_copy_email(:unconfirmed, has_copy: true), mailer_id, state => {
+    change_alert(edit state, alert => { alert.delivery = to })
+    if is_removed { state.copies.remove(day()) }
+  }) == (is_removed or to is :unconfirmed | :sent)
+}
+
 test "a manager has at most 10,000 hosts" {
   expect is_allowed("ann", state => for i in 1..10_000 { add_host(edit state, "ann", "{i}") })
   expect not is_allowed("ann", state => for i in 0..10_000 { add_host(edit state, "ann", "{i}") })

@@ -1,0 +1,113 @@
+// Sends a copy of each owner's mail to its host's `copy_email`, at most once.
+//
+// The copy is saved with the mark on the owner's mail, and is queued once that mail is done with.
+// It then gets a mark of its own, just before its last line. Nothing here changes an alert.
+part of mailer
+
+// Saves a copy of the mail that the host's owner is about to be given, if anyone is to get one.
+inline fn keep_any_copy(edit state: State, key: AlertKey, message: smtp.Mail) {
+  host = state.hosts.get(key.host_id) else panic("the mail is for its owner")
+  if copy_address(host, host.owner_email) is none { return }
+  kept = MailCopy { owner_email: host.owner_email, subject: message.subject, text: message.text }
+  state.copies.put((key.host_id, key.first_day), kept)
+}
+
+// An owner is never mailed twice, so the one who was mailed gets no copy.
+fn copy_address(host: Host, mailed_owner: Str) -> Email? {
+  address = try host.copy_email
+  if mailbox_of(address) == mailbox_of(mailed_owner) { none } else { address }
+}
+
+// Returns the same text for addresses that differ only in case, or in how the domain is encoded.
+fn mailbox_of(email: Str) -> Text {
+  address = smtp.Address.parse_international(email) else panic("an Email is an address")
+  unicode.fold_simple(address.with_ascii_domain().as_str())
+}
+
+// Runs until the server stops.
+pub fn Mailer.run_copies(self, operator: Operator) {
+  // `deliver_copy` decides when to give up. If the queue did, the copy's row would stay for good.
+  options = jobs.Options { try_timeout: mail.try_timeout, give_up: :not_ever }
+  Copies {}.run(
+    database,
+    :one_peer,
+    job => @deliver_copy(operator, job),
+    (state, tx, key, _) => {
+      tx.act_for(operator, mailer_id)
+      state.copies.remove((key.host_id, key.first_day))
+    },
+    options,
+  )
+}
+
+// Returns once the copy has been sent or dropped. It fails to be tried again.
+fn Mailer.deliver_copy(self, operator: Operator, job: jobs.Job<AlertKey>) {
+  // It offers the relay one mail, which can be sent again only if the relay certainly didn't accept
+  // it.
+  claim never uses network except [mail.try_send_smtp_if]
+  claim mail.try_send_smtp_if.calls.size <= 1
+  claim never uses saved_state.Store except [saved_state.Database.state, mark_copy, unmark_copy]
+  claim before unmark_copy(_, _) { last mail.try_send_smtp_if returned :retry(_) | :busy(_) }
+
+  key = job.value
+  if database.state().copies.get((key.host_id, key.first_day))?.may_be_sent == true {
+    return log_drop(key, "an earlier try may have sent it")
+  }
+
+  message = @waiting_copy(database.state(), key) else return
+  var may_have_marked = false
+  verdict = mail.try_send_smtp_if(@relay, job.idempotency_key, copy message, confirm: () => {
+    // The relay gets the last line only if this very try has saved the mark.
+    claim if succeeds and result { mark_copy(key: job.value) returned true }
+
+    may_have_marked = true  // A change that fails may still have been saved.
+    may_have_marked = mark_copy(operator, job.value, message)
+    may_have_marked
+  })
+
+  match verdict {
+    :done(_) => return
+    :outcome_unknown(e) | :give_up(e, _) => return log_drop(key, e.detail())
+    :retry(e) | :busy(e) => if Clock.now() - job.added_at >= max_wait {
+      return log_drop(key, e.detail())
+    }
+  }
+
+  if may_have_marked { unmark_copy(operator, key) }
+  jobs.require_sent(verdict)
+}
+
+fn log_drop(key: AlertKey, reason: LogLine) {
+  logging.warn("copy dropped", [("host", "{key.host_id}"), ("reason", reason)])
+}
+
+fn Mailer.waiting_copy(self, state: State, key: AlertKey) -> smtp.Mail? {
+  host = try state.hosts.get(key.host_id)
+  kept = try state.copies.get((key.host_id, key.first_day))
+  @write(try copy_address(host, kept.owner_email), kept.subject, kept.text)
+}
+
+// Saves that this copy may have been sent. Returns false, and changes nothing, if it mustn't be.
+fn mark_copy(operator: Operator, key: AlertKey, message: smtp.Mail) -> Bool {
+  database.change(rules.no_caller(), (state, tx) => {
+    tx.act_for(operator, mailer_id)
+    tx.allow_when_full()
+    host = state.hosts.get(key.host_id) else return false
+    kept = state.copies.get((key.host_id, key.first_day)) else return false
+
+    // The address may have changed since the copy was written. The next try writes to the new one.
+    address = copy_address(host, kept.owner_email) else return false
+    if kept.may_be_sent or not is_only_for(message, address) { return false }
+    state.copies.put((key.host_id, key.first_day), MailCopy { ..kept, may_be_sent: true })
+    true
+  })
+}
+
+// If this can't be saved, the next try drops the copy.
+fn unmark_copy(operator: Operator, key: AlertKey) {
+  database.change(rules.no_caller(), (state, tx) => {
+    tx.act_for(operator, mailer_id)
+    tx.allow_when_full()
+    _ = state.copies.update((key.host_id, key.first_day), kept => { kept.may_be_sent = false })
+  })
+}
