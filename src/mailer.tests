@@ -3,6 +3,7 @@ import server/scenarios {
   DiskFault, becomes_true, checkpoint, close, day, kill, last_as_reply, listen_at, move_clock,
   send_sigterm, set_disk_fault, set_peer, start, wait, write,
 }
+import ./relay { answer_with, greet, greeting, take_text }
 import ./scenes { Rig, add_rig, log_in, sign_up, with_server }
 
 with scenarios
@@ -131,30 +132,6 @@ fn alerted_rig() -> Rig {
   rig = add_rig(sign_up("ann"))
   _ = rig.upload([(0, 95), (20, 20)])
   rig
-}
-
-const greeting: List<Text> = ["220 ready", "250 hello", "250 sender ok", "250 recipient ok"]
-
-// Plays the relay until the server asks to send the mail's text, and returns what the server said.
-fn greet() -> Text {
-  listen_at("relay", 2525)
-  var heard = ""
-  for line in greeting {
-    for sent in write("relay", "{line}\r\n", 10m) { heard.add(sent.body) }
-  }
-
-  heard
-}
-
-// Asks for the mail's text, and returns whether its last line came too.
-fn take_text() -> Bool {
-  write("relay", "354 go on\r\n", 5s)
-    .any(sent => sent.contains("over its throttle budget") and sent.body.ends_with("\r\n.\r\n"))
-}
-
-fn answer_with(answer: Str) {
-  _ = write("relay", "{answer}\r\n", 1s)
-  close("relay")
 }
 
 // Plays a relay that takes a whole mail, and then gives this answer.
