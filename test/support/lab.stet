@@ -7,7 +7,7 @@ import time { Timestamp }
 import web
 
 // Starts the server, and waits until it says that it's ready.
-pub fn start(memory: Setting? = none) -> exec.Child {
+pub fn start(memory: Setting? = none, take log: exec.Stdio = :inherit) -> exec.Child {
   program = settings.program("PROGRAM") else panic("PROGRAM isn't set")
   var variables: List<exec.EnvVar> = [
     exec.EnvVar { name: "SMTP", value: "log" },
@@ -19,7 +19,7 @@ pub fn start(memory: Setting? = none) -> exec.Child {
   options = exec.Start {
     settings: variables,
     output: :pipe,
-    error: :inherit,
+    error: log,
     overrides: exec.any_environment(),
   }
 

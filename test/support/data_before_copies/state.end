@@ -1,0 +1,2 @@
+
+630193294 9260 16 2 5511
