@@ -14,13 +14,15 @@ inline fn keep_any_copy(edit state: State, key: AlertKey, message: smtp.Mail) {
 
 // An owner is never mailed twice, so the one who was mailed gets no copy.
 fn copy_address(host: Host, mailed_owner: Str) -> Email? {
+  claim if result is some(address) { host.copy_email == address and address != mailed_owner }
+
   address = try host.copy_email
   if mailbox_of(address) == mailbox_of(mailed_owner) { none } else { address }
 }
 
 // Returns the same text for addresses that differ only in case, or in how the domain is encoded.
 fn mailbox_of(email: Str) -> Text {
-  address = smtp.Address.parse_international(email) else panic("an Email is an address")
+  address = smtp.Address.parse_international(email) else panic("it came from an Email")
   unicode.fold_simple(address.with_ascii_domain().as_str())
 }
 
@@ -32,12 +34,20 @@ pub fn Mailer.run_copies(self, operator: Operator) {
     database,
     :one_peer,
     job => @deliver_copy(operator, job),
-    (state, tx, key, _) => {
-      tx.act_for(operator, mailer_id)
-      state.copies.remove((key.host_id, key.first_day))
-    },
+    (state, tx, key, _) => remove_copy(edit state, edit tx, operator, key),
     options,
   )
+}
+
+fn remove_copy(edit state: State, edit tx: Tx, operator: Operator, key: AlertKey) {
+  claim changes_only_copies(old state, state)
+
+  tx.act_for(operator, mailer_id)
+  state.copies.remove((key.host_id, key.first_day))
+}
+
+spec fn changes_only_copies(before: State, after: State) -> Bool {
+  identical(after, State { ..before, copies: after.copies })
 }
 
 // Returns once the copy has been sent or dropped. It fails to be tried again.
@@ -82,14 +92,34 @@ fn log_drop(key: AlertKey, reason: LogLine) {
 }
 
 fn Mailer.waiting_copy(self, state: State, key: AlertKey) -> smtp.Mail? {
+  claim if result is some(message) {
+    state.copies.row((key.host_id, key.first_day)) is some(kept) and has_words_of(kept, message)
+  }
+
   host = try state.hosts.get(key.host_id)
   kept = try state.copies.get((key.host_id, key.first_day))
   @write(try copy_address(host, kept.owner_email), kept.subject, kept.text)
 }
 
+spec fn has_words_of(kept: MailCopy, message: smtp.Mail) -> Bool {
+  kept.subject == message.subject and kept.text == message.text
+}
+
 // Saves that this copy may have been sent. Returns false, and changes nothing, if it mustn't be.
 fn mark_copy(operator: Operator, key: AlertKey, message: smtp.Mail) -> Bool {
   database.change(rules.no_caller(), (state, tx) => {
+    claim changes_only_copies(old state, state)
+    claim if succeeds and not result { identical(state, old state) }
+    claim if succeeds and result {
+      (old state).copies.row((key.host_id, key.first_day)) is some(kept)
+        and not kept.may_be_sent
+        and state.copies.row((key.host_id, key.first_day))?.may_be_sent == true
+        and state.hosts.row(key.host_id) is some(host)
+        and host.copy_email is some(address)
+        and is_only_for(message, address)
+        and not is_only_for(message, kept.owner_email)
+    }
+
     tx.act_for(operator, mailer_id)
     tx.allow_when_full()
     host = state.hosts.get(key.host_id) else return false
@@ -106,6 +136,8 @@ fn mark_copy(operator: Operator, key: AlertKey, message: smtp.Mail) -> Bool {
 // If this can't be saved, the next try drops the copy.
 fn unmark_copy(operator: Operator, key: AlertKey) {
   database.change(rules.no_caller(), (state, tx) => {
+    claim changes_only_copies(old state, state)
+
     tx.act_for(operator, mailer_id)
     tx.allow_when_full()
     _ = state.copies.update((key.host_id, key.first_day), kept => { kept.may_be_sent = false })

@@ -140,6 +140,15 @@ fn mark(operator: Operator, key: AlertKey, message: smtp.Mail) -> Bool {
         and state.alerts.row((key.host_id, key.first_day))?.delivery == :unconfirmed
     }
 
+    // Any copy that it saves is of this mail, and names the owner who gets that.
+    claim every other: (Text, Date) {
+      identical(state.copies.row(other), (old state).copies.row(other))
+        or (other == (key.host_id, key.first_day)
+          and state.copies.row(other) is some(kept)
+          and has_words_of(kept, message)
+          and is_only_for(message, kept.owner_email))
+    }
+
     // The owner may have changed since the mail was written. The next try writes to the new one.
     is_marked = is_for_owner(state, key.host_id, message)
       and move_delivery(edit state, edit tx, operator, key, :waiting, :unconfirmed)
