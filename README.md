@@ -1,6 +1,6 @@
 # Throttle Residency Mailer
 
-An HTTP service for labs that run fleets of test hosts. A manager describes each host model's throttle table, and each host uploads temperature logs under its own key. The service replays the logs through the table, totals each host's throttled time for every day, week or month, and mails the host's owner once when a total passes its budget. It also shows how much of each period was observed, and ranks the whole fleet.
+An HTTP service for labs that run fleets of test hosts. A manager describes each host model's throttle table, and each host uploads temperature logs under its own key. The service replays the logs through the table, totals each host's throttled time for every day, week or month, and mails the host's owner once when a total passes its budget, with a copy to a second address if the host has one. It also shows how much of each period was observed, and ranks the whole fleet.
 
 ## Running it
 
@@ -56,9 +56,9 @@ A host sends its key as a bearer token, and a manager sends the token from joini
 | `DELETE /me` | Deletes the manager and their fleet |
 | `POST /models` | Adds a model. Its 1 to 16 states go in rising order of `enter_celsius`, and each is `throttled` unless it says otherwise |
 | `GET /models`, `GET` or `DELETE /models/:id` | List, show or delete models. One that a host has can't be deleted |
-| `POST /hosts` | Adds a host. Its `period` is `day`, `week` or `month`. It should have a [`max_gap_seconds`](#choosing-max_gap_seconds) |
+| `POST /hosts` | Adds a host. Its `period` is `day`, `week` or `month`. It should have a [`max_gap_seconds`](#choosing-max_gap_seconds), and may have a [`copy_email`](#copies-of-the-mail) |
 | `GET /hosts`, `GET` or `DELETE /hosts/:id` | List, show or delete hosts. Each shows its `history_size` |
-| `PATCH /hosts/:id` | Changes `name`, `owner_email` or `budget_seconds` |
+| `PATCH /hosts/:id` | Changes `name`, `owner_email`, `copy_email` or `budget_seconds` |
 | `POST` or `DELETE /hosts/:id/key` | Replace or revoke the host's key. A key is shown only once |
 | `POST /logs` | Takes a log from the host whose key is sent: 201, or 200 if it already has that file |
 | `GET /hosts/:id/logs`, `GET` or `DELETE /hosts/:id/logs/:log_id` | List, download or delete the files |
@@ -82,6 +82,14 @@ It's the longest time from one sample to the next that counts, from 1 to 86,400.
 It can't be changed, so check `observed_seconds` after the first log. To choose another, add the machine again as a new host.
 
 Without it, every interval inside a log counts however long it is, and the time between two logs counts if it's at most five minutes.
+
+## Copies of the mail
+
+A host's `copy_email` is one more address, such as that of the team that looks after the rack. It's checked as `owner_email` is, and is shown with the host if there's one. A `PATCH` sets or changes it, and `null` removes it.
+
+After the owner has been mailed about a period, that address gets a separate mail with the same subject and text. It goes to the address that the host has when the copy is sent. Setting or changing the address brings no copy of an earlier mail, and deleting the host cancels a copy that's waiting. If it's the address that the owner's mail went to, there's no copy, since an owner is never mailed twice.
+
+A copy is a courtesy, and no route shows what became of it. It's tried for up to 30 days, and is sent at most once. If the relay refuses it, or may not have got it, the server's log has a `copy dropped` line with the host's id and the reason.
 
 ## The fleet
 
@@ -133,6 +141,13 @@ The proofs about histories and totals start from a new server, and show that eac
 
 That these add up to one mail through crashes, that it's delivered at all, and that the relay is given the very mail that was checked, are only tested.
 
+**Proved, about copies:**
+- Only the mailer can save a copy, and only as a mail goes from `waiting` to `unconfirmed` for a host that has a `copy_email`. It has that mail's subject and text, and keeps them. It's removed if that mail goes back to `waiting`, or fails.
+- The mailer lets a copy's last line go only after it has saved that the copy may have been sent. It does that only for a copy that isn't marked so already, and whose one recipient is the host's `copy_email` just then, and isn't spelled as the owner who was mailed. It takes the mark back only if the relay didn't accept the copy.
+- Sending or dropping a copy changes no host, total or alert.
+
+That a copy is sent at all, that these add up to at most one through crashes, that the relay is given the very copy that was checked, and that other spellings of the owner's address get none, are only tested.
+
 **Proved, about the fleet:**
 - The ranking has each of a manager's hosts once, and nobody else's. From a given place on, it has just the hosts that come after that place.
 - Each host is ranked by its own period's total and budget, has the status that those give, and is in the order above.
@@ -161,6 +176,7 @@ All of these take the libraries' word for what the store saves, and for what the
 - An owner gets at most one mail for a period, and a log is counted once, through crashes, power failures, a full disk, a failing relay and uploads that race.
 - A mail that the relay answered for isn't left `unconfirmed` by a full or failing disk, as long as the server keeps running.
 - A mail becomes `failed` after 30 days, and isn't left `waiting` whatever fails at its last try.
+- A copy that's lost is logged, and copies that are stuck hold up no owner's mail. A host with no `copy_email` brings only its owner's mail, and data that was saved before copies opens with none.
 - Which periods a new budget applies to.
 - A manager can't see another's fleet or touch its keys, and a key can only upload logs.
 - The limits on the logs that a host keeps. The gate tries small ones, and `slow/quota.py` fills the real ones. It also times late logs that bear on a full quota of earlier ones, and logs whose silences make a whole history's worth of pieces.
