@@ -123,39 +123,46 @@ When a host reaches the limit, add the machine again as a new host, and give it 
 
 **Proved, about totals:**
 - At each sample, a host enters a state exactly when it reaches the entry threshold, and leaves one exactly when it falls below the exit threshold.
-- Adding a log to a host's history, unless it's refused, keeps each interval that isn't a silence and overlaps nothing there, and no other. It also keeps each lone sample whose moment is new. The samples that it drops to save room change no total, nor the state that the log ends in. That an upload hands over the samples that its file has is only tested.
-- For a host with `max_gap_seconds`, that's said of the log once the host's earlier lone samples have been merged into it. Merging makes no sample up, and drops only a reading for a lone sample's moment. Finding the lone samples to merge is only tested.
+- When a log is taken, its host's history gains each interval that isn't a silence and overlaps nothing there, and no other. It also gains each *lone sample*, one with no neighbor near enough to count, unless it already has that moment.
+- A lone sample that's in the history is first merged into a later log that meets it. That makes no sample up, and drops only the log's own reading for that moment.
+- The samples that are dropped to save room change no total, nor the state that a log ends in.
 - A log that's refused for the size of a history changes no history, total or alert, and one that would add nothing isn't refused for it. That every other log that fits is taken is only tested.
-- After any route or job, each period's saved total is exactly the sum of the intervals in that history that were spent throttled in that period. The state carries over from log to log, and a gap between pieces counts if it's at most `max_gap_seconds`, or five minutes for a host without one. Showing a total in a reply or a mail is only tested.
-- No time is in a history twice, and a history's throttled time in a period is at most its observed time, which is at most the period's length. That `observed_seconds` shows that observed time is only tested.
+- Each period's saved total is always exactly the time in its host's history that was spent throttled in that period. The state carries over from log to log, and a gap in the history counts if it's at most `max_gap_seconds`, or five minutes for a host without one.
+- No time is in a history twice, and a history's throttled time in a period is at most its observed time, which is at most the period's length.
 - Days, weeks from Monday and months each cover the years 1970 to 9999, with no gap and no overlap.
 - While a host exists, no route or job can change its model, that model's table, its kind of period or its `max_gap_seconds`, or remove its samples or totals.
+
+Getting a log's samples from the uploaded file, finding the lone samples to merge, and showing a total or `observed_seconds` in a reply or a mail are only tested.
 
 The proofs about histories and totals start from a new server, and show that each change keeps them right. Nothing adds the totals up again as it runs, so they say nothing of data that was edited by hand or saved by a faulty build.
 
 **Proved, about mail:**
-- No route or job can leave a period's total over its budget without an alert, or raise one for a period that's within it. An alert keeps its figures, and isn't raised again or removed while its host exists.
+- No route or job can leave a period's total over its budget without an alert, or raise one for a period that's within it. That a period has the budget that the manager set for it is only tested.
+- An alert keeps its figures, and isn't raised again or removed while its host exists.
 - Only the mailer can change a mail's status, except that a `failed` one can be set to `waiting` again. A `sent` one stays sent.
-- The mailer lets a mail's last line go only after it has moved that mail from `waiting` to `unconfirmed`, and it does that only for a mail that's addressed to whoever is the host's owner just then. If the relay then accepts it or doesn't answer, that try ends as `sent` or `unconfirmed`, and never as `waiting` or `failed`.
-- The mailer doesn't finish a job while its alert is still `waiting`.
-
-That these add up to one mail through crashes, that it's delivered at all, and that the relay is given the very mail that was checked, are only tested.
+- The relay can't deliver a mail until it has the last line. That line is sent only after the mail has been moved from `waiting` to `unconfirmed`, and checked to be for the host's owner at that moment.
+- If the relay then accepts the mail or doesn't answer, it ends as `sent` or `unconfirmed`, and never as `waiting` or `failed`.
+- The mailer never takes a mail off its queue while it's still `waiting`.
 
 **Proved, about copies:**
-- Only the mailer can save a copy, and only as a mail goes from `waiting` to `unconfirmed` for a host that has a `copy_email`. It has that mail's subject and text, and keeps them. It's removed if that mail goes back to `waiting`, or fails.
-- The mailer lets a copy's last line go only after it has saved that the copy may have been sent. It does that only for a copy that isn't marked so already, and whose one recipient is the host's `copy_email` just then, and isn't spelled as the owner who was mailed. It takes the mark back only if the relay didn't accept the copy.
+- A copy is made only as the owner's mail goes out, and only if the host has a `copy_email` then. It keeps that mail's subject and text. It's discarded if that mail goes back to `waiting`, or fails.
+- A copy's last line is sent only after it has been checked to be for the host's `copy_email` at that moment, and not for the exact address that the owner's mail went to.
+- Before that line, the copy is marked as possibly sent, and a marked copy isn't sent again. A try takes its mark back only if the relay didn't accept the copy.
 - Sending or dropping a copy changes no host, total or alert.
 
-That a copy is sent at all, that these add up to at most one through crashes, that the relay is given the very copy that was checked, and that other spellings of the owner's address get none, are only tested.
+For both mails and copies, these are only tested:
+- That they're sent at all, and at most once through crashes.
+- That the check of the recipient is itself right, and that the relay is given the very mail that was checked.
+- That no copy goes to an address that differs from the owner's only by capitals or punycode. An alias, or any other spelling, may get one.
 
 **Proved, about the fleet:**
 - The ranking has each of a manager's hosts once, and nobody else's. From a given place on, it has just the hosts that come after that place.
 - Each host is ranked by its own period's total and budget, has the status that those give, and is in the order above.
 
-Ties are proved to go by id. That `GET /hosts` does too, cutting the ranking into pages, and the fields that a row shows are only tested.
+A host is proved to be `silent` exactly when it has no saved total for the period, and ties are proved to go by id. That a total is saved exactly when some time was observed, that `GET /hosts` goes by id too, the paging, and the fields of a row are only tested.
 
 **Proved, about access:**
-- No route or job can change a model or a host, except for the manager whose it is.
+- Only its own manager can change a model or a host.
 - Looking a host up gives a manager the same answer, or the same refusal, whether or not another manager's host exists. That every route looks its host up this way is only tested.
 
 All of these take the libraries' word for what the store saves, and for what the relay answered.
@@ -177,7 +184,7 @@ All of these take the libraries' word for what the store saves, and for what the
 - A mail that the relay answered for isn't left `unconfirmed` by a full or failing disk, as long as the server keeps running.
 - A mail becomes `failed` after 30 days, and isn't left `waiting` whatever fails at its last try.
 - A copy that's lost is logged, and copies that are stuck hold up no owner's mail. A host with no `copy_email` brings only its owner's mail, and data that was saved before copies opens with none.
-- Which periods a new budget applies to.
+- Which budget a period gets, and which periods a new one applies to.
 - A manager can't see another's fleet or touch its keys, and a key can only upload logs.
 - The limits on the logs that a host keeps. The gate tries small ones, and `slow/quota.py` fills the real ones. It also times late logs that bear on a full quota of earlier ones, and logs whose silences make a whole history's worth of pieces.
 - `history_size` is the size of what's kept. The store adds that up, and the check on the limit takes its word.
