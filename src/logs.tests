@@ -1,7 +1,9 @@
 import tasks
+import time { Timestamp }
 import server/scenarios { Reply, anonymous, checkpoint, count_files_containing, kill, start, wait }
 import ./scenes {
-  Rig, add_rig, log_text, new_key, sign_up, with_server, with_small_histories, with_small_quota,
+  Rig, add_hot_rig, add_rig, at, log_text, new_key, sign_up, with_server, with_small_histories,
+  with_small_quota,
 }
 
 with scenarios
@@ -31,6 +33,45 @@ test "a bad log is refused, and isn't kept" {
     reply = rig.upload([(0, 95), (4, 50), (3, 50)])
     expect reply.status() == 400 and reply.contains("line 4: time must be later")
     expect rig.get("/logs").int_at("items.size") == 0
+  })
+}
+
+// A host is throttled from 09:00 to 10:00, and logs that in 62 lines.
+fn hot_hour() -> Text {
+  rows = List.filled_by(61, n => {
+    "{Timestamp.of(at("09:00") + 1m * n)},{if n == 0 { 95 } else { 85 }}\n"
+  })
+
+  "time,celsius\n{rows.join("")}"
+}
+
+fn expect_missing_break(reply: Reply, line: Int) {
+  expect reply.status() == 400 and reply.text_at("error") == "bad_log"
+  expect reply.text_at("message").starts_with("line {line}: the line break at its end is missing")
+}
+
+test "a log that's cut off inside a number is refused, and the whole file then counts" {
+  with_server(() => {
+    (rig, since) = (add_hot_rig(sign_up("ann"), gap: 900), checkpoint())
+    cut_off = "{hot_hour().cut_text("09:01:00Z,8").0}09:01:00Z,8"
+    expect_missing_break(rig.host.post("/logs", cut_off, :text), line: 3)
+    expect rig.get("/logs").int_at("items.size") == 0 and rig.history_size() == 0
+
+    expect rig.host.post("/logs", hot_hour(), :text).status() == 201
+    wait(1m)
+    expect rig.times("2026-12-07") == (3_600, 3_600) and since.outgoing_calls("MAIL").size == 1
+  })
+}
+
+test "a log's last line needs all of its line break, which is LF or CRLF" {
+  with_server(() => {
+    rig = add_hot_rig(sign_up("ann"), gap: 900)
+    log = hot_hour().replace("\n", each("\n", "\r\n"))
+    for cut_off in [log.trim_end(), log.trim_suffix("\n")] {
+      expect_missing_break(rig.host.post("/logs", cut_off, :text), line: 62)
+    }
+
+    expect rig.host.post("/logs", log, :text).status() == 201
   })
 }
 
