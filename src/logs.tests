@@ -75,6 +75,25 @@ test "a log's last line needs all of its line break, which is LF or CRLF" {
   })
 }
 
+test "wherever a log is cut, the whole file then gives its total and one mail" {
+  set_time_limit(2m)
+  with_server(() => {
+    (ann, gap, log) = (sign_up("ann"), each(none, some(900)), hot_hour())
+    var rig = add_hot_rig(ann, gap), since = checkpoint()
+    for size in 0..=log.size {
+      // A refused log changes nothing, so its host can try the next cut.
+      if rig.host.post("/logs", log[..size], :text).status() == 400 { continue }
+
+      expect rig.host.post("/logs", log, :text).status() == if size < log.size { 201 } else { 200 }
+      wait(2s)
+      expect rig.times("2026-12-07") == (3_600, 3_600)
+      expect since.outgoing_calls("MAIL").size == 1
+      rig = add_hot_rig(ann, gap)
+      since = checkpoint()
+    }
+  })
+}
+
 test "only a host's key uploads, and it does nothing else" {
   with_server(() => {
     rig = add_rig(sign_up("ann"))

@@ -1,6 +1,7 @@
 // Compares the totals with two plain models. The one here goes minute by minute, for logs of the
 // same readings. The one in plain_history.tests takes any table, and logs that disagree.
 import ./fixtures { Reading, minute, minutes, samples, three_states }
+import ./log_file
 import ./plain_history { PlainHistory }
 import ./state { Model, max_history_size }
 import ./throttle { ThrottleState }
@@ -246,6 +247,45 @@ test "runs of one series give what one log would, however they're cut, repeated 
 
     var whole = with_model(states)
     upload(edit whole, host, sent.keys().sorted().map(i => series[i]))
+    expect figures(state, host) == figures(whole, host)
+  }
+}
+
+// The last layout has a line break and a character of two bytes inside a quoted cell.
+type Layout = celsius_last | time_last | note_last
+
+fn file_of(log: [Sample], layout: Layout, line_break: Str) -> Text {
+  cells = log.map(sample => ("{time.Timestamp.of(sample.time)}", "{sample.celsius}"))
+  lines = ([("time", "celsius")] + cells).map(((taken_at, celsius)) => match layout {
+    :celsius_last => "{taken_at},{celsius}{line_break}"
+    :time_last => "{celsius},{taken_at}{line_break}"
+    :note_last => "{taken_at},{celsius},\"fan{line_break}20°\"{line_break}"
+  })
+
+  lines.join("")
+}
+
+test "the beginning of a file, cut at any byte, and then all of it give what the whole would" (
+  drawn_table: DrawnTable,
+  kind: PeriodKind,
+  tick: ShortTick,
+  gap: GapTicks?,
+  drawn: DrawnLog,
+  layout: Layout,
+  is_crlf: Bool,
+) {
+  host = if gap is some(ticks) { gapped(kind, tick, ticks) } else { Host { ..rig(), period: kind } }
+  log = log_from(drawn, :new_year, tick)
+  file = file_of(log, layout, if is_crlf { "\r\n" } else { "\n" })
+  expect log_file.read(file, minute(0)) == log
+  var whole = with_model(table_from(drawn_table))
+  upload(edit whole, host, log)
+
+  for size in 0..file.size {
+    beginning = log_file.read(file.bytes[..size], minute(0)) catch _ { continue }
+    var state = with_model(table_from(drawn_table))
+    upload(edit state, host, beginning)
+    upload(edit state, host, log)
     expect figures(state, host) == figures(whole, host)
   }
 }
