@@ -1,5 +1,8 @@
 # Notes
 
+## Open questions
+- **Should a sample be kept when the only interval that it's an end of is left out?** Today it isn't, and that makes one exception to rule 17, where a log overlaps an earlier one that was sampled at other times. Say that a host with a `max_gap_seconds` of 900 has 60 at 10:00 and 10:10, and the next log has 60 at 08:00, and 95 at 09:55 and 10:05. Sent whole, that log adds no throttled time. If its first two samples come first, the one at 09:55 is lone, so it's kept, and adds 300 s. Keeping it both times would change what overlapping logs count.
+
 ## What must always hold
 1. A host enters a state only when it reaches that state's entry temperature, and leaves it only when it falls below the exit temperature. In between, it stays put.
 2. A period's total is the sum of the sample intervals that count, and that the host spent throttled in that period.
@@ -17,6 +20,7 @@
 14. The fleet shows all of a manager's hosts and nobody else's, and agrees with each host's own periods.
 15. A copy goes only to the address that the host's own manager set, and only about that host.
 16. A host with no `copy_email` is mailed about exactly as if there were no copies.
+17. Sending the beginning of a log, cut anywhere, and then the whole of it gives the totals that the whole alone would.
 
 ## Other rules
 - The interval between two samples is spent in the state that the earlier one left the host in. It's split between the periods that it crosses.
@@ -44,6 +48,7 @@
 - No copy goes to the address that the owner's mail went to, because of rule 5. Such a `copy_email` is still taken and shown. Addresses that differ only in case, or in whether the domain is in punycode, count as the same.
 - A copy is sent at most once. It's dropped, with a line in the log, if the relay refuses it for good, may already have it, or still hasn't taken it after 30 days. It never holds up an owner's mail or changes an alert.
 - A `copy_email` of `null` in `POST /hosts` is the same as leaving it out.
+- A log with no line break at its end is refused for that, whatever else is wrong with it, unless it's empty. What such a log counted before it had to have one stays counted.
 - One bad line refuses a whole log. So does a sample from before 1970 or over ten minutes in the future, a temperature outside -273.15 to 1000, or a span of over 366 days.
 - A log gets 422 or 413, and counts for nothing, if it would take over 5 s of CPU time or rewrite over 64 MiB of its host's history. Within the limit on history, that takes a slow machine. On a small server, one that changes the state in millions of samples, or that its silences cut into hundreds of thousands of pieces, may get 500, 503 or 507 for lack of memory.
 - History is kept for as long as its host, and a log may be any age.

@@ -41,7 +41,8 @@ curl -s 127.0.0.1:8080/logs -H "Authorization: Bearer $KEY" --data-binary 'time,
 2027-01-04T09:10:00Z,84
 2027-01-04T09:20:00Z,79
 2027-01-04T09:30:00Z,93
-2027-01-04T17:00:00Z,40'
+2027-01-04T17:00:00Z,40
+'
 curl -s 127.0.0.1:8080/hosts/$RIG/periods/2027-01-04 -H "Authorization: Bearer $TOKEN"
 curl -s '127.0.0.1:8080/fleet?day=2027-01-04' -H "Authorization: Bearer $TOKEN"
 ```
@@ -69,6 +70,8 @@ A host sends its key as a bearer token, and a manager sends the token from joini
 | `GET /healthz` | Says whether the server is ready |
 
 A log is CSV of up to 16 MiB, with the columns `time` (RFC 3339) and `celsius`, and at least two samples in rising order of time. Logs may overlap, and may arrive in any order.
+
+**A log has to end in a line break,** LF or CRLF, or it gets 400 `bad_log`, even if that file was taken before. A file that's sent while it's being written may end in `8` where the reading was `85`. Nothing could tell that from a whole number, and it would stand against the whole file, since the first reading to arrive does.
 
 ## Choosing `max_gap_seconds`
 
@@ -178,6 +181,7 @@ All of these take the libraries' word for what the store saves, and for what the
 **Only tested:**
 - The worst stretches and their peaks. These, the totals, observed time and which periods are listed match a plain model, for generated tables, gaps, kinds of period and logs that overlap, disagree and arrive in any order.
 - For a host with `max_gap_seconds`, runs of one series give the figures that one log would, however they're cut, repeated or ordered.
+- The beginning of a host's first log, cut at any byte, and then all of it give the figures that the whole would.
 - Data that was saved before observed time opens with the right figures, and raises no alert again.
 - A page of the fleet takes under a second for 10,000 hosts.
 - An owner gets at most one mail for a period, and a log is counted once, through crashes, power failures, a full disk, a failing relay and uploads that race.

@@ -329,7 +329,7 @@ test "whatever fails, nobody is mailed twice, and a copy that's lost is logged" 
   set_time_limit(5m)
   with_server(() => {
     (rig, since) = (add_rig_7(sign_up("ann")), checkpoint())
-    log = "time,celsius\n{at("09:00")},95\n{at("09:15")},60"
+    log = "time,celsius\n{at("09:00")},95\n{at("09:15")},60\n"
     simulate(() => {
       _ = rig.host.post("/logs", log, :text)
       wait(2s)

@@ -17,6 +17,12 @@ pub type Samples = List<Sample> where it.size >= 2
 pub fn read(bytes: [u8], now: Moment) -> Samples fails error.Error {
   claim if succeeds { is_rising(result) }
 
+  // A file that's still being written may end in half a number, which looks like a whole one.
+  if bytes.last() is some(last) and last != '\n' {
+    line = bytes.count(byte => byte == '\n') + 1
+    fail invalid("line {line}: the line break at its end is missing, so the log may be cut off")
+  }
+
   text = bytes.utf8() else fail invalid("the log isn't UTF-8 text")
   samples = read_rows(text, now) catch csv.ParseError(e) {
     fail invalid("line {e.line} isn't valid CSV")

@@ -10,7 +10,7 @@ fn refusal(log: Str) -> Text {
 fn refusal_of_row(row: Str) -> Text { refusal("time,celsius\n2027-02-01T00:00:00Z,20\n{row}\n") }
 
 test "columns are found by name, and offsets are applied" {
-  log = "\u{feff}celsius,fan,time\r\n85.0,on,2027-02-01T00:00:00Z\r\n\r\n -4,off,2027-02-01T02:05:00+02:00"
+  log = "\u{feff}celsius,fan,time\r\n85.0,on,2027-02-01T00:00:00Z\r\n\r\n -4,off,2027-02-01T02:05:00+02:00\n"
   expect read(log, minute(60)) == samples([(0, 85), (5, -4)])
 }
 
@@ -35,13 +35,12 @@ test "a bad row is refused by its line" {
 expect refusal("") == "the header has no time column"
 expect refusal("time,kelvin\n") == "the header has no celsius column"
 expect refusal_of_row("") == "a log needs at least two samples"
-expect refusal("time,celsius\n2026-01-31T00:00:00Z,20\n2027-02-01T00:00:00Z,20") == "accepted"
+expect refusal("time,celsius\n2026-01-31T00:00:00Z,20\n2027-02-01T00:00:00Z,20\n") == "accepted"
 
-expect refusal("time,celsius\n2026-01-31T00:00:00Z,20\n2027-02-01T00:00:01Z,20")
+expect refusal("time,celsius\n2026-01-31T00:00:00Z,20\n2027-02-01T00:00:01Z,20\n")
   == "a log may span at most 366 days"
 
 test "no bytes make the reader panic" (bytes: List<u8>) {
-  for header in ["", "time,celsius\n"] {
-    _ = read(concat([header, bytes]), minute(60)) catch _ {}
-  }
+  (header, ending) = (each("", "time,celsius\n"), each("", "\n"))
+  _ = read(concat([header, bytes, ending]), minute(60)) catch _ {}
 }

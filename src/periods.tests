@@ -37,7 +37,7 @@ test "a period shows all the time in it that counts, and one with none isn't sho
 test "the first week of 1970, which began in 1969, has its observed time" {
   with_server(() => {
     rig = add_rig(sign_up("ann"), "week")
-    log = "time,celsius\n1970-01-01T00:00:00Z,95\n1970-01-01T00:01:00Z,95"
+    log = "time,celsius\n1970-01-01T00:00:00Z,95\n1970-01-01T00:01:00Z,95\n"
     expect rig.host.post("/logs", log, :text).status() == 201
     expect rig.times("1970-01-01") == (60, 60)
   })

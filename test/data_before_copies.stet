@@ -38,7 +38,7 @@ fn main() {
   change = web.Request { method: "PATCH", body: :json(`{"copy_email":"lab@example.com"}`) }
   _ = manager.request("/hosts/{host.id}", change)
   rig = lab.with_new_key(manager, host.id)
-  rig.expect_upload("time,celsius\n2026-12-08T09:00:00Z,95\n2026-12-08T09:15:00Z,60", 201)
+  rig.expect_upload("time,celsius\n2026-12-08T09:00:00Z,95\n2026-12-08T09:15:00Z,60\n", 201)
   deadline = Clock.monotonic() + 30s
   while mails().size < 2 and Clock.monotonic() < deadline { _ = tasks.sleep(100ms) }
 

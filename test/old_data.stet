@@ -47,7 +47,7 @@ fn main() {
   rig.expect_size(78, 78)
 
   // It goes on counting as it did, with every interval of a log and five minutes between logs.
-  rig.expect_upload("time,celsius\n2026-12-07T05:55:00Z,60\n2026-12-07T12:00:00Z,60", 201)
+  rig.expect_upload("time,celsius\n2026-12-07T05:55:00Z,60\n2026-12-07T12:00:00Z,60\n", 201)
   _ = expect_times(rig, 18_300, 40_200)
   _ = exec.stop(server, :kill, 0s)
 }

@@ -31,7 +31,8 @@ fn main() {
   _ = exec.stop(server, :kill, 0s)
   server = lab.start()
   rig.expect_upload(log, 200)
-  rig.expect_upload(log.trim_end(), 201)
+  rig.expect_upload(log.trim_end(), 400)
+  rig.expect_upload("{log.trim_end()}\n", 201)
   expected = Period { throttled_seconds: 43_200, alert: Alert { mail: "sent" } }
   if rig.latest_periods() != List.filled(200, expected) { panic("a total is wrong") }
 
