@@ -1,6 +1,6 @@
-import time { Date }
 import server/scenarios { checkpoint, kill, move_clock, start, wait }
-import ./scenes { Rig, add_hot_rig, sign_up, with_server }
+import ./calendar { PeriodKind }
+import ./scenes { Rig, add_hot_rig, log_in, sign_up, with_server }
 
 with scenarios
 
@@ -79,5 +79,56 @@ test "until a host has history, a new budget replaces all of its earlier ones" {
     set_clock_to_noon(january(7))
     set_budget(rig, 7_200)
     expect send_hot_log(rig, Date { year: 2026, month: 12, day: 7 }) == (7_200, 0)
+  })
+}
+
+// A host is added five days before a month begins, and each of these steps comes some days later.
+type Days = Int where 0 <= it <= 9
+type Budget = Int where 0 <= it <= 3  // in units of ten minutes
+type Action = set(Budget) | rename | send(days_ago: Days)
+data Step { days_later: Days, action: Action }
+
+// Returns the last budget that was set before the period's end, or else the first.
+fn plain_budget(settings: [(Moment, Int)], period_end: Moment) -> Int {
+  (settings.last_where(((set_at, _)) => set_at < period_end) else settings[0]).1
+}
+
+test "however budgets change and logs arrive, each period has the budget that it ended with" (
+  kind: PeriodKind,
+  steps: [Step; 6],
+) {
+  set_time_limit(2m)
+  with_server(() => {
+    var today = Date { year: 2026, month: 12, day: 27 }
+    set_clock_to_noon(today)
+    var rig = add_hot_rig(sign_up("ann"), gap: 900, period: kind.name)
+    var settings: List<(Moment, Int)> = [(today.start_of_day(), 600)], logged = List<Date>()
+    var days = List<Date>()
+    for Step { days_later, action } in steps {
+      today = time.date(today.start_of_day() + 24h * days_later)
+      set_clock_to_noon(today)
+      rig.manager = log_in("ann")
+      match action {
+        :set(budget) => {
+          set_budget(rig, 600 * budget)
+          if logged.is_empty() { settings.clear() }
+          settings.push((today.start_of_day(), 600 * budget))
+        }
+        :rename => expect rig.manager.patch(rig.path, `{"name":"renamed"}`).status() == 200
+        :send(days_ago) => {
+          day = time.date(today.start_of_day() - 24h * days_ago)
+          if not logged.has(day) { send_log(rig, day, celsius: 95) }
+          logged.push(day)
+        }
+      }
+
+      for offset in [-24h, 0s, 24h] { days.push_unique(time.date(today.start_of_day() + offset)) }
+    }
+
+    for day in days + logged {
+      row = rig.manager.get("/fleet?day={day}")
+      end = time.parse(row.text_at("items.0.end")) else panic("that's a time")
+      expect row.int_at("items.0.budget_seconds") == plain_budget(settings, end)
+    }
   })
 }

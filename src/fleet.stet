@@ -9,7 +9,7 @@ import ./access
 import ./paging { Listing, Wanted }
 import ./periods { PeriodView }
 import ./standings { Standing, Status }
-import ./state { BudgetSeconds, Period, State, database }
+import ./state { BudgetSeconds, State, database }
 import ./timeline
 
 pub fn add_routes(edit router: http.Router<Text>) { router.read("GET /fleet", list) }
@@ -46,8 +46,7 @@ fn row(state: State, manager: Str, standing: Standing, day: Date) -> Row {
   Standing { host_id, status, .. } = standing
   host = access.managed_host(state, manager, host_id)
   first_day = host.period.first_day(day)
-  period = state.periods.get((host_id, first_day))
-    else Period { budget_seconds: host.budget_seconds }
+  period = state.period(host_id, host, first_day)
   Row {
     host_id,
     name: host.name,

@@ -7,6 +7,7 @@ import server/jobs { Queue }
 import server/saved_state { Tx }
 import server/store
 import ./alerts { Mails, queue_mails }
+import ./budgets
 import ./calendar { PeriodKind }
 import ./gaps { MaxGap }
 import ./history
@@ -138,6 +139,11 @@ pub const database = saved_state.Database<State>.new()
 pub fn State.table_of(self, host: Host) -> Table {
   model = @models.get((host.manager, host.model_id)) else panic("a host's model is never removed")
   model.states
+}
+
+// A period has its budget even while it has no total.
+pub fn State.period(self, host_id: Str, host: Host, first_day: Date) -> Period {
+  @periods.get((host_id, first_day)) else Period { budget_seconds: host.budget_seconds }
 }
 
 pub fn State.history_size(self, host_id: Str) -> Size { @segments.sum_by(it => it.size, host_id) }
@@ -372,6 +378,10 @@ pub State is saved_state.Stored {
     if not tx.skips_proof {
       proof history.others_stay_right(before, after)
       proved require if history.all_are_right(before) { history.all_are_right(after) }
+
+      // These cover the periods that have no total too, so there's no end of them to check.
+      proved require budgets.keeps_past(before, after, tx.now)
+      proved require budgets.applies_at_once(before, after, tx.now)
     }
   }
 }

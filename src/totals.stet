@@ -70,6 +70,12 @@ pub fn add_log(
     }
   }
 
+  claim if succeeds {
+    every (day, period) in result {
+      period.budget_seconds == state.period(host_id, host, day).budget_seconds
+    }
+  }
+
   // A history that's older than the limit may be over it.
   room = max(max_size - state.history_size(host_id), 0)
   var tally = Tally {
@@ -138,11 +144,11 @@ fn Tally.new_totals(self, state: State, host_id: Str, host: Host) -> List<(Date,
   claim every (day, period) in result {
     @changes.get(day) is some(change)
       and period.throttled.micros() == saved_micros(state, host_id, day) + change
+      and period.budget_seconds == state.period(host_id, host, day).budget_seconds
   }
 
   @changes.map((first_day, change) => {
-    was = state.periods.get((host_id, first_day))
-      else Period { budget_seconds: host.budget_seconds }
+    was = state.period(host_id, host, first_day)
     throttled = Duration.checked_from_micros(was.throttled.micros() + change)
       else panic("a total fits in its period")
     (first_day, Period { ..was, throttled })
