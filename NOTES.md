@@ -21,6 +21,7 @@
 15. A copy goes only to the address that the host's own manager set, and only about that host.
 16. A host with no `copy_email` is mailed about exactly as if there were no copies.
 17. Sending the beginning of a log, cut anywhere, and then the whole of it gives the totals that the whole alone would.
+18. Once a host has history, changing its budget never changes the budget of a period that's over, whenever that period's logs arrive.
 
 ## Other rules
 - The interval between two samples is spent in the state that the earlier one left the host in. It's split between the periods that it crosses.
@@ -39,7 +40,7 @@
 - A late log can lower a total, by showing that the host had cooled down. An alert that was raised stays, and its mail has the figures from when it was raised.
 - A total that equals its budget hasn't passed it.
 - A period that's over can still pass its budget, by a late log, and it then brings its one mail, however long ago it was. So without `max_gap_seconds`, two hot samples a year apart can bring a mail for every day between them.
-- A new budget applies to the current period, at once, and to periods that have no total yet. The others keep theirs.
+- A host that was saved before its earlier budgets were kept has the budgets that its periods with totals had. For the others, it counts as having always had the one that it was saved with.
 - The worst stretches are the five longest unbroken ones, cut to the period. A tie goes to the earlier.
 - A mail goes to whoever is the owner when the relay is given its last line. It's `failed` if the relay refuses it for good, or if it still can't be sent 30 days after it was queued.
 - If the relay goes silent just as a mail is handed over, or the server stops before it can save the relay's answer, the period shows the mail as `unconfirmed`, and it's never sent again.

@@ -59,7 +59,7 @@ A host sends its key as a bearer token, and a manager sends the token from joini
 | `GET /models`, `GET` or `DELETE /models/:id` | List, show or delete models. One that a host has can't be deleted |
 | `POST /hosts` | Adds a host. Its `period` is `day`, `week` or `month`. It should have a [`max_gap_seconds`](#choosing-max_gap_seconds), and may have a [`copy_email`](#copies-of-the-mail) |
 | `GET /hosts`, `GET` or `DELETE /hosts/:id` | List, show or delete hosts. Each shows its `history_size` |
-| `PATCH /hosts/:id` | Changes `name`, `owner_email`, `copy_email` or `budget_seconds` |
+| `PATCH /hosts/:id` | Changes `name`, `owner_email`, `copy_email` or [`budget_seconds`](#changing-a-budget) |
 | `POST` or `DELETE /hosts/:id/key` | Replace or revoke the host's key. A key is shown only once |
 | `POST /logs` | Takes a log from the host whose key is sent: 201, or 200 if it already has that file |
 | `GET /hosts/:id/logs`, `GET` or `DELETE /hosts/:id/logs/:log_id` | List, download or delete the files |
@@ -86,6 +86,12 @@ It can't be changed, so check `observed_seconds` after the first log. To choose 
 
 Without it, every interval inside a log counts however long it is, and the time between two logs counts if it's at most five minutes.
 
+## Changing a budget
+
+A new budget applies to the current period, at once, and to later ones. A period that's over keeps the budget that the host had as it ended, even if its logs arrive later. Periods from before the host was added get its first budget.
+
+While a host's `history_size` is 0, a new budget replaces all of its earlier ones, so put a slip right before you send old logs.
+
 ## Copies of the mail
 
 A host's `copy_email` is one more address, such as that of the team that looks after the rack. It's checked as `owner_email` is, and is shown with the host if there's one. A `PATCH` sets or changes it, and `null` removes it.
@@ -101,7 +107,7 @@ A copy is a courtesy, and no route shows what became of it. It's tried for up to
 | `status` | Meaning |
 |-|-|
 | `over` | The total is now over the period's budget |
-| `silent` | Nothing was observed in the period. Both times are 0, and the budget is the host's present one |
+| `silent` | Nothing was observed in the period. Both times are 0, and the budget is [the one that a log would get](#changing-a-budget) |
 | `within` | Anything else, even if it has an alert from earlier |
 
 Within a status, the greatest share of its budget comes first, and any throttled time against a budget of 0 is the greatest. Ties keep the order of `GET /hosts`.
@@ -139,8 +145,14 @@ Getting a log's samples from the uploaded file, finding the lone samples to merg
 
 The proofs about histories and totals start from a new server, and show that each change keeps them right. Nothing adds the totals up again as it runs, so they say nothing of data that was edited by hand or saved by a faulty build.
 
+**Proved, about budgets:**
+- Once a host has history, no route or job changes the budget of a period that's over, whether or not it has a total. Nor does the log that gives it one.
+- When a host's budget changes, the current period and all later ones have the new one.
+
+That a host has the budget that its manager sent, and that until it has history all of its periods have that one, are only tested.
+
 **Proved, about mail:**
-- No route or job can leave a period's total over its budget without an alert, or raise one for a period that's within it. That a period has the budget that the manager set for it is only tested.
+- No route or job can leave a period's total over its budget without an alert, or raise one for a period that's within it.
 - An alert keeps its figures, and isn't raised again or removed while its host exists.
 - Only the mailer can change a mail's status, except that a `failed` one can be set to `waiting` again. A `sent` one stays sent.
 - The relay can't deliver a mail until it has the last line. That line is sent only after the mail has been moved from `waiting` to `unconfirmed`, and checked to be for the host's owner at that moment.
@@ -188,7 +200,6 @@ All of these take the libraries' word for what the store saves, and for what the
 - A mail that the relay answered for isn't left `unconfirmed` by a full or failing disk, as long as the server keeps running.
 - A mail becomes `failed` after 30 days, and isn't left `waiting` whatever fails at its last try.
 - A copy that's lost is logged, and copies that are stuck hold up no owner's mail. A host with no `copy_email` brings only its owner's mail, and data that was saved before copies opens with none.
-- Which budget a period gets, and which periods a new one applies to.
 - A manager can't see another's fleet or touch its keys, and a key can only upload logs.
 - The limits on the logs that a host keeps. The gate tries small ones, and `slow/quota.py` fills the real ones. It also times late logs that bear on a full quota of earlier ones, and logs whose silences make a whole history's worth of pieces.
 - `history_size` is the size of what's kept. The store adds that up, and the check on the limit takes its word.

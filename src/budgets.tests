@@ -82,6 +82,18 @@ test "until a host has history, a new budget replaces all of its earlier ones" {
   })
 }
 
+test "a new budget applies at once even if the clock has been set back" {
+  with_server(() => {
+    set_clock_to_noon(january(9))
+    rig = add_hot_rig(sign_up("ann"), gap: 900)
+    send_log(rig, january(5), celsius: 60)
+    set_budget(rig, 300)
+    set_clock_to_noon(january(7))
+    set_budget(rig, 7_200)
+    expect [6, 7].map(day => send_hot_log(rig, january(day))) == [(600, 1), (7_200, 0)]
+  })
+}
+
 // A host is added five days before a month begins, and each of these steps comes some days later.
 type Days = Int where 0 <= it <= 9
 type Budget = Int where 0 <= it <= 3  // in units of ten minutes

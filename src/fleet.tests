@@ -83,7 +83,7 @@ test "the fleet comes a page at a time, and a change to one host doesn't disturb
   })
 }
 
-test "a period that's over keeps its row, and a silent one has the host's present budget" {
+test "a period that's over keeps its budget in the fleet, even if it's silent" {
   with_server(() => {
     ann = sign_up("ann")
     tight = add_fleet(ann).get("tight") else panic("that's one of the hosts")
@@ -98,7 +98,8 @@ test "a period that's over keeps its row, and a silent one has the host's presen
     tuesday = ann.get("/fleet?day=2026-12-08")
     expect column(tuesday, "name") == "weekly idle roomy even tight zero"
     expect column(tuesday, "status") == "over silent silent silent silent silent"
-    expect tuesday.int_at("items.4.budget_seconds") == 5_000
+    expect tuesday.int_at("items.4.budget_seconds") == 300
+    expect ann.get("/fleet").int_at("items.4.budget_seconds") == 5_000
     expect tuesday.text_at("items.4.last_sample") == "{at("10:00")}"
   })
 }

@@ -1,16 +1,15 @@
 // The routes by which a manager keeps their hosts.
 import error
 import json { Json }
-import time { Date }
 import server/http { Created, Reply, Request, Response, SignedIn }
 import server/verbs { Verbs }
 import ./access
-import ./alerts
+import ./budgets
 import ./calendar { PeriodKind }
 import ./gaps { MaxGap }
 import ./paging { Listing, Wanted }
 import ./removal
-import ./state { BudgetSeconds, Email, Host, Period, State, database }
+import ./state { BudgetSeconds, Email, Host, State, database }
 import ./throttle { Name }
 
 pub fn add_routes(edit router: http.Router<Text>) {
@@ -122,27 +121,14 @@ fn change(
       budget_seconds: was.budget_seconds,
     })
 
-    host = Host { ..was, name, owner_email, copy_email, budget_seconds }
+    var host = Host { ..was, name, owner_email, copy_email }
+    if budget_seconds != was.budget_seconds {
+      budgets.change(edit state, tx.now, id, edit host, budget_seconds)
+    }
+
     state.hosts.put(id, host)
-    alerts.save_periods(edit state, tx.now, id, host, rebudgeted(state, id, host, tx.now))
     http.json_of(200, view(state, id, host))
   })
-}
-
-// Periods that are over keep their budgets, or a lower one would bring a mail about each.
-fn rebudgeted(state: State, id: Str, host: Host, now: Moment) -> List<(Date, Period)> {
-  claim every (first_day, period) in result {
-    state.periods.row((id, first_day))?.throttled == period.throttled
-  }
-
-  current = host.period.first_day(time.date(now))
-  open = state.periods.all().under(id).from((id, current)).to_list()
-  open.map(
-    (((_, first_day), period)) => (
-      first_day,
-      Period { ..period, budget_seconds: host.budget_seconds },
-    )
-  )
 }
 
 fn delete(caller: SignedIn<Text>, request: Request, id: Str) -> Response {

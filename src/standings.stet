@@ -17,10 +17,11 @@ pub data Standing {
 fn standing(state: State, host_id: Str, host: Host, day: Date) -> Standing {
   claim result.host_id == host_id and agrees(state, result, host, day)
 
-  period = state.periods.get((host_id, host.period.first_day(day))) else return Standing {
+  first_day = host.period.first_day(day)
+  period = state.periods.get((host_id, first_day)) else return Standing {
     status: :silent,
     throttled_micros: 0,
-    budget_seconds: host.budget_seconds,
+    budget_seconds: host.budget_for(first_day),
     host_id,
   }
 
@@ -35,10 +36,11 @@ fn standing(state: State, host_id: Str, host: Host, day: Date) -> Standing {
 // Whether a standing has the figures and the status of its host's own period.
 spec fn agrees(state: State, standing: Standing, host: Host, day: Date) -> Bool {
   Standing { status, throttled_micros, budget_seconds, host_id } = standing
-  period = state.periods.row((host_id, host.period.first_day(day)))
+  first_day = host.period.first_day(day)
+  period = state.periods.row((host_id, first_day))
     else return status is :silent
       and throttled_micros == 0
-      and budget_seconds == host.budget_seconds
+      and budget_seconds == host.budget_for(first_day)
   throttled_micros == period.throttled.micros()
     and budget_seconds == period.budget_seconds
     and status is not :silent

@@ -22,6 +22,9 @@ pub type Email = Text
 
 pub type BudgetSeconds = Int where it >= 0
 
+// A budget that a host had before a change, with the first day of the period that it changed in.
+pub data EarlierBudget { until: Date, seconds: BudgetSeconds }
+
 pub data Host {
   manager: Text,
   name: Name,
@@ -31,6 +34,12 @@ pub data Host {
   budget_seconds: BudgetSeconds,
   max_gap_seconds: MaxGap? = none,
   copy_email: Email? = none,
+  earlier_budgets: List<EarlierBudget> = [],  // oldest first
+}
+
+// The budget that it had as this period ended, or its present one if the period isn't over.
+pub fn Host.budget_for(self, first_day: Date) -> BudgetSeconds {
+  @earlier_budgets.first_where(earlier => first_day < earlier.until)?.seconds else @budget_seconds
 }
 
 pub data HostIndexes { manager: store.Index<Text>, model: store.Index<(Text, Text)> }
@@ -143,7 +152,7 @@ pub fn State.table_of(self, host: Host) -> Table {
 
 // A period has its budget even while it has no total.
 pub fn State.period(self, host_id: Str, host: Host, first_day: Date) -> Period {
-  @periods.get((host_id, first_day)) else Period { budget_seconds: host.budget_seconds }
+  @periods.get((host_id, first_day)) else Period { budget_seconds: host.budget_for(first_day) }
 }
 
 pub fn State.history_size(self, host_id: Str) -> Size { @segments.sum_by(it => it.size, host_id) }
