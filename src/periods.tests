@@ -1,6 +1,6 @@
 import tasks
-import server/scenarios
-import ./scenes { add_rig, log_text, sign_up, with_server }
+import server/scenarios { checkpoint, last_as_reply, wait }
+import ./scenes { Rig, add_critical_rig, add_rig, at, log_text, sign_up, with_server }
 
 with scenarios
 
@@ -13,6 +13,40 @@ test "a period shows its total and its worst stretches" {
     expect rig.get("/periods/2027-02-01").json_at("worst_stretches")
       == `[{"start":"2027-02-01T00:00:00.000Z","end":"2027-02-01T00:05:00.000Z","seconds":300,"hottest_state":"critical","peak_celsius":101}]`
     expect rig.get("/periods/2027-02-03").status() == 404
+  })
+}
+
+// Expects one stretch of 900 s on 2026-12-07, and returns its hottest state and its peak.
+fn only_stretch(rig: Rig) -> (Text, Int) {
+  expect rig.stretches("2026-12-07") == [900] and rig.times("2026-12-07") == (900, 900)
+  period = rig.get("/periods/2026-12-07")
+  (
+    period.text_at("worst_stretches.0.hottest_state"),
+    period.int_at("worst_stretches.0.peak_celsius"),
+  )
+}
+
+test "the period and the mail have the last reading of a host that goes off while it's throttled" {
+  with_server(() => {
+    (gap, later): (Int?, List<(Moment, Int)>) =
+      each((none, []), (900, []), (900, [(at("17:00"), 40)]))
+    (last, state, peak) = each((110, "critical", 110), (79, "hot", 92))
+    (rig, since) = (add_critical_rig(sign_up("ann"), gap), checkpoint())
+    rig.send([(at("09:00"), 91), (at("09:10"), 92), (at("09:15"), last)] + later)
+    expect only_stretch(rig) == (state, peak)
+
+    wait(1m)
+    expect last_as_reply(since.outgoing_calls("MAIL"))
+      .contains("Hottest state: {state}. Peak: {peak} C.")
+  })
+}
+
+test "a reading at a period's very end isn't part of it" {
+  with_server(() => {
+    rig = add_critical_rig(sign_up("ann"), gap: each(none, some(900)))
+    rig.send([(at("23:45"), 91), (at("00:00", 8), 110)])
+    expect only_stretch(rig) == ("hot", 91)
+    expect rig.get("/periods/2026-12-08").status() == 404
   })
 }
 

@@ -87,23 +87,30 @@ pub fn add_rig(manager: TestClient, period: Str = "day") -> Rig {
 
 const hot_model = `{"name":"rack","states":[{"name":"hot","enter_celsius":90,"exit_celsius":80}]}`
 
-// Adds a host whose model has the one state `hot`, from 90 to 80.
+// Adds a host whose model has the one state `hot`, from 90 to 80, unless another is given.
 pub fn add_hot_rig(
   manager: TestClient,
   gap: Int?,
   name: Str = "rig",
   period: Str = "day",
   budget: Int = 600,
+  model: Str = hot_model,
 ) -> Rig {
   host = json.object()
     .put("name", name)
-    .put("model_id", manager.post("/models", hot_model).text_at("id"))
+    .put("model_id", manager.post("/models", model).text_at("id"))
     .put("owner_email", "owner@example.com")
     .put("period", period)
     .put("budget_seconds", budget)
     .put("max_gap_seconds", gap)
   path = "/hosts/{manager.post("/hosts", host.finish()).text_at("id")}"
   Rig { manager, path, host: new_key(manager, path) }
+}
+
+// Adds a host that also has `critical`, from 100 to 95.
+pub fn add_critical_rig(manager: TestClient, gap: Int?) -> Rig {
+  model = hot_model.replace("]", `,{"name":"critical","enter_celsius":100,"exit_celsius":95}]`)
+  add_hot_rig(manager, gap, model: model)
 }
 
 // Adds a model with the one state `hot`, and writes the body that adds Bo's host rig-7 with it.
