@@ -61,25 +61,41 @@ fn PlainHistory.counts(self, ends: [Sample], i: Int) -> Bool {
   not (is_gap and ends[i].time - ends[i - 1].time > (@max_gap else 5m))
 }
 
-// Returns the throttled intervals. Each state has its own latch, and the hottest that's on decides.
-fn PlainHistory.throttled(self) -> List<Stretch> {
-  ends = @ends()
-  var is_on = List.filled(@states.size, false), found = List<Stretch>()
-  for i in 1..ends.size {
-    (from, to) = (ends[i - 1], ends[i])
+// Returns the state that each reading leaves the host in, if that's throttled. Each state has its
+// own latch, and the hottest that's on decides.
+fn PlainHistory.throttled_levels(self, ends: [Sample]) -> List<Int?> {
+  var is_on = List.filled(@states.size, false), levels = List<Int?>()
+  for reading in ends {
     for n, state in @states {
-      if from.celsius >= state.enter_celsius { is_on[n] = true }
-      if from.celsius < state.exit_celsius { is_on[n] = false }
+      if reading.celsius >= state.enter_celsius { is_on[n] = true }
+      if reading.celsius < state.exit_celsius { is_on[n] = false }
     }
 
-    hottest = is_on.find_last_where(on => on) else continue
-    if @states[hottest].throttled and @counts(ends, i) {
+    hottest = is_on.find_last_where(on => on)
+    levels.push(if hottest is some(n) and @states[n].throttled { n + 1 } else { none })
+  }
+
+  levels
+}
+
+// Returns the throttled intervals.
+fn PlainHistory.throttled(self) -> List<Stretch> {
+  ends = @ends()
+  levels = @throttled_levels(ends)
+  var found = List<Stretch>()
+  for i in 1..ends.size {
+    (from, to) = (ends[i - 1], ends[i])
+    if levels[i - 1] is some(level) and @counts(ends, i) {
       span = Span { start: from.time, end: to.time }
-      found.push(Stretch { span, level: hottest + 1, peak_celsius: from.celsius })
+      found.push(Stretch { span, level, peak_celsius: from.celsius })
     }
   }
 
   found
+}
+
+fn PlainHistory.counts_after(self, ends: [Sample], moment: Moment) -> Bool {
+  any i in 1..ends.size { @counts(ends, i) and ends[i - 1].time <= moment < ends[i].time }
 }
 
 fn PlainHistory.period_of(self, moment: Moment) -> Date {
@@ -124,6 +140,20 @@ pub fn PlainHistory.stretches(self) -> Map<Date, List<Stretch>> {
       }
 
       start = end
+    }
+  }
+
+  // A stretch also has the reading that ends it, if that's in its period, leaves the host throttled
+  // and has no time that counts after it.
+  ends = @ends()
+  for i, throttled_level in @throttled_levels(ends) {
+    level = throttled_level else continue
+    edit runs = periods.get(@period_of(ends[i].time)) else continue
+    for edit run in runs {
+      if run.span.end == ends[i].time and not @counts_after(ends, ends[i].time) {
+        run.level = max(run.level, level)
+        if ends[i].celsius > run.peak_celsius { run.peak_celsius = ends[i].celsius }
+      }
     }
   }
 

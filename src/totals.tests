@@ -38,20 +38,24 @@ type Place = Int where 0 <= it < 24
 type Intervals = Int where 1 <= it <= 6
 data Upload { first: Place, intervals: Intervals }
 
-// Returns the state and the temperature in each throttled minute. Each state has its own latch.
+// Returns the state and the temperature in each throttled minute. Each state has its own latch. A
+// throttled reading with no watched time after it goes with the minute before, if that's in its
+// day.
 fn throttled_minutes(readings: [(Int, Int)], logs: [(Int, Int)]) -> Map<Int, (Int, Int)> {
   known = readings.filter(((at, _)) => logs.any(((first, last)) => first <= at <= last))
   var is_hot = false, is_critical = false, found = Map<Int, (Int, Int)>()
-  for i in 1..known.size {
-    (start, celsius) = known[i - 1]
-    end = known[i].0
+  for i, (start, celsius) in known {
+    end = if i + 1 < known.size { known[i + 1].0 } else { 24 * 60 }
     is_hot = celsius >= 90 or (is_hot and celsius >= 80)
     is_critical = celsius >= 100 or (is_critical and celsius >= 95)
     is_watched = end - start <= 5 or logs.any(((first, last)) => first <= start and end <= last)
-    if is_watched and (is_hot or is_critical) {
-      for at in start..end {
-        found[at] = (if is_critical { 3 } else { 2 }, celsius)
-      }
+    if not (is_hot or is_critical) { continue }
+
+    level = if is_critical { 3 } else { 2 }
+    if is_watched {
+      for at in start..end { found[at] = (level, celsius) }
+    } else if start != 0 and found.get(start - 1) is some(before) {
+      found[start - 1] = (max(before.0, level), max(before.1, celsius))
     }
   }
 
