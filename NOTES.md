@@ -42,6 +42,7 @@
 - A period that's over can still pass its budget, by a late log, and it then brings its one mail, however long ago it was. So without `max_gap_seconds`, two hot samples a year apart can bring a mail for every day between them.
 - A host that was saved before its earlier budgets were kept has the budgets that its periods with totals had. For the others, it counts as having always had the one that it was saved with.
 - The worst stretches are the five longest unbroken ones, cut to the period. A tie goes to the earlier.
+- A stretch's peak and hottest state come from the readings that begin its intervals. The reading that ends it counts too, if that leaves the host throttled, no time counts after it, and it isn't at the period's very end. Time does count after a log's last reading if another log begins at that moment.
 - A mail goes to whoever is the owner when the relay is given its last line. It's `failed` if the relay refuses it for good, or if it still can't be sent 30 days after it was queued.
 - If the relay goes silent just as a mail is handed over, or the server stops before it can save the relay's answer, the period shows the mail as `unconfirmed`, and it's never sent again.
 - A copy is a mail of its own, with the subject and text that the owner got, even if the host has been renamed since. It follows once the owner's mail is `sent` or `unconfirmed`. A `failed` mail brings none, until it's tried again and goes out.

@@ -95,7 +95,9 @@ fn PlainHistory.throttled(self) -> List<Stretch> {
 }
 
 fn PlainHistory.counts_after(self, ends: [Sample], moment: Moment) -> Bool {
-  any i in 1..ends.size { @counts(ends, i) and ends[i - 1].time <= moment < ends[i].time }
+  any i in 1..ends.size {
+    @counts(ends, i) and ends[i - 1].time <= moment < ends[i].time
+  }
 }
 
 fn PlainHistory.period_of(self, moment: Moment) -> Date {

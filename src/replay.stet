@@ -97,6 +97,11 @@ fn Stretch.cut_to(self, window: Span) -> Stretch? {
   Stretch { ..self, span: try @span.cut_to(window) }
 }
 
+fn Stretch.include(edit self, level: Level, celsius: Celsius) {
+  @level = max(@level, level)
+  if celsius > @peak_celsius { @peak_celsius = celsius }
+}
+
 pub fn time_within(stretches: [Stretch], window: Span) -> Duration {
   claim result.micros() == micros_within(stretches, window)
 
@@ -120,12 +125,20 @@ pub fn Ranking.add(edit self, stretches: [Stretch]) {
     part = stretch.cut_to(@window) else continue
     if edit @latest is some(latest) and latest.span.end == part.span.start {
       latest.span.end = part.span.end
-      latest.level = max(latest.level, part.level)
-      if part.peak_celsius > latest.peak_celsius { latest.peak_celsius = part.peak_celsius }
+      latest.include(part.level, part.peak_celsius)
     } else {
       @rank_latest()
       @latest = part
     }
+  }
+}
+
+// Adds a reading that has no time that counts after it. It begins no interval, but it's part of any
+// stretch that runs up to it, if it leaves the host throttled.
+pub fn Ranking.add_last_reading(edit self, states: Table, last: Position) {
+  if not is_throttled(states, last.level) or last.sample.time >= @window.end { return }
+  if edit @latest is some(latest) and latest.span.end == last.sample.time {
+    latest.include(last.level, last.sample.celsius)
   }
 }
 

@@ -374,10 +374,19 @@ pub fn worst_stretches(state: State, host_id: Str, host: Host, first_day: Date) 
   // A segment's replay may begin shortly before its first sample.
   lead = gaps.longest_between_logs(host.max_gap_seconds)
   reach = Span { start: window.start, end: window.end + lead }
-  var ranking = replay.Ranking { window }
+  var ranking = replay.Ranking { window }, previous_end: Position? = none
   for key in segments_near(state.segments, host_id, reach) {
-    ranking.add(stored(state.segments, key).replay(states).stretches)
+    next = stored(state.segments, key)
+    if previous_end is some(end) and end.sample.time < next.observed().start {
+      ranking.add_last_reading(states, end)
+    }
+
+    replayed = next.replay(states)
+    ranking.add(replayed.stretches)
+    previous_end = replayed.end
   }
 
+  // Any later segment is too far off for the time up to it to count inside the window.
+  if previous_end is some(end) { ranking.add_last_reading(states, end) }
   ranking.worst()
 }
