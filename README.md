@@ -195,6 +195,7 @@ All of these take the libraries' word for what the store saves, and for what the
 - For a host with `max_gap_seconds`, runs of one series give the figures that one log would, however they're cut, repeated or ordered.
 - The beginning of a host's first log, cut at any byte, and then all of it give the figures that the whole would.
 - Data that was saved before observed time opens with the right figures, and raises no alert again.
+- Data that was saved before earlier budgets were kept opens with the same totals, budgets and alerts, and a log there that has no last line break can still be downloaded.
 - A page of the fleet takes under a second for 10,000 hosts.
 - An owner gets at most one mail for a period, and a log is counted once, through crashes, power failures, a full disk, a failing relay and uploads that race.
 - A mail that the relay answered for isn't left `unconfirmed` by a full or failing disk, as long as the server keeps running.

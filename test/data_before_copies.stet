@@ -15,11 +15,7 @@ data Hosts is Json { items: List<Host> }
 data Alert is Json { raised_at: Text, mail: Text }
 data Period is Json { alert: Alert }
 
-// Returns the address and the subject of each mail, as `SMTP=log` prints them.
-fn mails() -> List<Text> {
-  log = io.read_text("server.log")
-  log.lines().filter_map(line => line.cut_text("mail: not sent, to ").1.map(rest => "{rest}"))
-}
+fn mails() -> List<Text> { lab.mails_in("server.log") }
 
 fn main() {
   io.make_folders("data")

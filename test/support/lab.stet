@@ -1,5 +1,6 @@
 // What the scripts share: the built server, and its managers and hosts.
 import exec
+import io
 import json { Json }
 import settings
 import tasks
@@ -26,6 +27,12 @@ pub fn start(memory: Setting? = none, take log: exec.Stdio = :inherit) -> exec.C
   :started(server) = exec.start(program, options) else panic("the server didn't start")
   if Exec.stream(server, :output)?.next() is none { panic("the server didn't start") }
   server
+}
+
+// Returns the address and the subject of each mail, as `SMTP=log` prints them.
+pub fn mails_in(server_log: Path) -> List<Text> {
+  log = io.read_text(server_log)
+  log.lines().filter_map(line => line.cut_text("mail: not sent, to ").1.map(rest => "{rest}"))
 }
 
 fn client(token: Str? = none) -> web.Client {
