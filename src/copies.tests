@@ -189,7 +189,6 @@ test "a copy is withheld if its address, its host or its manager goes before the
       some(path) => expect rig.manager.delete(path).status() == 204
     }
 
-    wait(1s)
     expect not take_text()
     close("relay")
     expect mailed_after_restart() == []

@@ -16,7 +16,6 @@ test "a key ends when it's replaced or revoked, or its manager leaves" {
     expect can_upload(other) and not can_upload(rekeyed)
 
     expect ann.delete("/me").status() == 204
-    wait(5s)
     expect not can_upload(other)
   })
 }

@@ -245,7 +245,6 @@ test "a mail is withheld if its host or its manager goes before the relay has it
     rig = alerted_rig()
     _ = greet()
     expect rig.manager.delete(each(rig.path, "/me")).status() == 204
-    wait(1s)
     expect not take_text()
   })
 }
