@@ -1,5 +1,9 @@
-import server/scenarios { checkpoint, count_files_containing, set_peer, stored_rows, wait }
-import ./scenes { add_rig, sign_up, with_server }
+import sim
+import tasks
+import server/scenarios {
+  checkpoint, count_files_containing, set_disk_fault, set_peer, stored_rows, wait,
+}
+import ./scenes { add_rig, add_rig_7, log_text, sign_up, with_server }
 
 with scenarios
 
@@ -40,5 +44,44 @@ test "a manager who leaves takes their fleet with them, and nobody else's" {
       name => stored_rows(name).size == 1
     )
     expect bos.throttled() == 20m
+  })
+}
+
+// In tenths of a second. A slow disk leaves time for a request between any two changes, and an
+// upload, its mail and its copy all happen within the longest delay.
+type Delay = Int where 0 <= it <= 30
+type SyncTime = Int where 0 <= it <= 2
+
+test "whatever a deletion races with, nothing of its host's is taken or mailed after its answer" (
+  is_account: Bool,
+  delay: Delay,
+  sync_time: SyncTime,
+) {
+  set_time_limit(2m)
+  with_server(() => {
+    rig = add_rig_7(sign_up("ann"))
+    logs = List.filled_by(4, day => log_text([(1440 * day, 95), (1440 * day + 20, 20)]))
+    set_disk_fault(:slow(100ms * sync_time))
+
+    // With delays in transit, a mail that left in time could be heard of after the answer.
+    sim.set_max_delay(0s)
+    (statuses, answered) = simulate(
+      only: [],
+      () => tasks.all(
+        () => logs[..3].map(log => rig.host.post("/logs", log, :text).status()),
+        () => {
+          _ = tasks.sleep(100ms * delay)
+          expect rig.manager.delete(if is_account { "/me" } else { rig.path }).status() == 204
+          since = checkpoint()
+          late = tasks.map([logs[3], logs[0], "no log"], log => rig.host.post("/logs", log, :text))
+          expect late.map(reply => reply.status()) == [401, 401, 401]
+          since
+        },
+      ),
+    )
+
+    wait(1m)
+    expect statuses.is_sorted() and statuses.all(status => status is 201 | 401)
+    expect answered.outgoing_calls("MAIL").is_empty()
   })
 }
