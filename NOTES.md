@@ -22,6 +22,7 @@
 16. A host with no `copy_email` is mailed about exactly as if there were no copies.
 17. Sending the beginning of a log, cut anywhere, and then the whole of it gives the totals that the whole alone would.
 18. Once a host has history, changing its budget never changes the budget of a period that's over, whenever that period's logs arrive.
+19. Once a manager's account is deleted, none of their hosts uploads a log or brings a mail.
 
 ## Other rules
 - The interval between two samples is spent in the state that the earlier one left the host in. It's split between the periods that it crosses.
@@ -62,4 +63,5 @@
 - Each page of the fleet is ranked as things stand when it's asked for, and goes on from where the last page's last row stood. So a host whose rank passes that place in between is shown twice or not at all, and every other host is shown once.
 - As in the other lists, a `from` that isn't one of the list's own gets the first page. For the fleet, that includes one from another day.
 - `last_sample` is the latest sample that was kept, whatever `day` is. It's left out if there's none, as `alert` and `max_gap_seconds` are.
+- A deleted manager's rows and files are removed just after the 204. Until then, a body of over 16 MiB from one of their keys gets 413 rather than 401.
 - From ten minutes after logging in, making a key or deleting the account needs `password` in the body.

@@ -54,7 +54,7 @@ A host sends its key as a bearer token, and a manager sends the token from joini
 | Route | What it does |
 |-|-|
 | `POST /join`, `/login`, `/logout` | Start or end a manager's session |
-| `DELETE /me` | Deletes the manager and their fleet |
+| `DELETE /me` | Deletes the manager and their fleet. From its 204 on, their hosts' keys get 401, and no more mail about those hosts is sent |
 | `POST /models` | Adds a model. Its 1 to 16 states go in rising order of `enter_celsius`, and each is `throttled` unless it says otherwise |
 | `GET /models`, `GET` or `DELETE /models/:id` | List, show or delete models. One that a host has can't be deleted |
 | `POST /hosts` | Adds a host. Its `period` is `day`, `week` or `month`. It should have a [`max_gap_seconds`](#choosing-max_gap_seconds), and may have a [`copy_email`](#copies-of-the-mail) |
@@ -156,6 +156,7 @@ That a host has the budget that its manager sent, and that until it has history 
 - An alert keeps its figures, and isn't raised again or removed while its host exists.
 - Only the mailer can change a mail's status, except that a `failed` one can be set to `waiting` again. A `sent` one stays sent.
 - The relay can't deliver a mail until it has the last line. That line is sent only after the mail has been moved from `waiting` to `unconfirmed`, and checked to be for the host's owner at that moment.
+- Once that move is saved, or a copy's mark, the last line is sent only if a check then finds that the host and its manager still exist.
 - If the relay then accepts the mail or doesn't answer, it ends as `sent` or `unconfirmed`, and never as `waiting` or `failed`.
 - The mailer never takes a mail off its queue while it's still `waiting`.
 
@@ -167,7 +168,7 @@ That a host has the budget that its manager sent, and that until it has history 
 
 For both mails and copies, these are only tested:
 - That they're sent at all, and at most once through crashes.
-- That the check of the recipient is itself right, and that the relay is given the very mail that was checked.
+- That the checks of the recipient and of the host are themselves right, and that the relay is given the very mail that was checked.
 - That no copy goes to an address that differs from the owner's only by capitals or punycode. An alias, or any other spelling, may get one.
 
 **Proved, about the fleet:**
@@ -201,6 +202,7 @@ All of these take the libraries' word for what the store saves, and for what the
 - A mail that the relay answered for isn't left `unconfirmed` by a full or failing disk, as long as the server keeps running.
 - A mail becomes `failed` after 30 days, and isn't left `waiting` whatever fails at its last try.
 - A copy that's lost is logged, and copies that are stuck hold up no owner's mail. A host with no `copy_email` brings only its owner's mail, and data that was saved before copies opens with none.
+- Once a manager's deletion is answered, their hosts' logs get 401, even if they were already on their way, or if the fleet has 10,000 hosts.
 - A manager can't see another's fleet or touch its keys, and a key can only upload logs.
 - The limits on the logs that a host keeps. The gate tries small ones, and `slow/quota.py` fills the real ones. It also times late logs that bear on a full quota of earlier ones, and logs whose silences make a whole history's worth of pieces.
 - `history_size` is the size of what's kept. The store adds that up, and the check on the limit takes its word.

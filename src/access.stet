@@ -37,7 +37,14 @@ fn answer(state: State, manager: Str, id: Str) -> Answer {
   :found(managed_host(state, manager, id) catch e { return :refused(e) })
 }
 
+// A host's row and key outlast its manager's account until src/removal.stet gets to them. So
+// whatever a host does without its manager has to ask this.
+pub fn is_in_service(state: State, all: members.Members, host_id: Str) -> Bool {
+  state.hosts.read(host_id, host => all.get(host.manager) is not none) else false
+}
+
 // Returns the id of the host whose key the caller sent. Nothing else in a request can name it.
-pub fn uploading_host(all: members.Members, caller: http.SignedIn<Text>) -> Text {
-  api_keys.team_of(all, caller) else fail error.new(401, code: "key_revoked")
+pub fn uploading_host(state: State, all: members.Members, caller: http.SignedIn<Text>) -> Text {
+  if api_keys.team_of(all, caller) is some(id) and is_in_service(state, all, id) { return id }
+  fail error.new(401, code: "key_revoked")
 }

@@ -56,7 +56,12 @@ fn Mailer.deliver_copy(self, operator: Operator, job: jobs.Job<AlertKey>) {
   // it.
   claim never uses network except [mail.try_send_smtp_if]
   claim mail.try_send_smtp_if.calls.size <= 1
-  claim never uses saved_state.Store except [saved_state.Database.state, mark_copy, unmark_copy]
+  claim never uses saved_state.Store except [
+    saved_state.Database.state,
+    saved_state.Database.members,
+    mark_copy,
+    unmark_copy,
+  ]
   claim before unmark_copy(_, _) { last mail.try_send_smtp_if returned :retry(_) | :busy(_) }
 
   key = job.value
@@ -67,12 +72,16 @@ fn Mailer.deliver_copy(self, operator: Operator, job: jobs.Job<AlertKey>) {
   message = @waiting_copy(database.state(), key) else return
   var may_have_marked = false
   verdict = mail.try_send_smtp_if(@relay, job.idempotency_key, copy message, confirm: () => {
-    // The relay gets the last line only if this very try has saved the mark.
+    // The relay gets the last line only if this very try has saved the mark, and the host was still
+    // in service after that.
     claim if succeeds and result { mark_copy(key: job.value) returned true }
+    claim if succeeds and result {
+      after mark_copy(_, _, _) returned _ { is_still_wanted(key: job.value) returned true }
+    }
 
     may_have_marked = true  // A change that fails may still have been saved.
     may_have_marked = mark_copy(operator, job.value, message)
-    may_have_marked
+    may_have_marked and is_still_wanted(job.value)
   })
 
   match verdict {

@@ -60,7 +60,7 @@ fn view(log: Log) -> LogView {
 }
 
 fn upload(caller: SignedIn<Text>, request: Request, body: http.Body) -> Response {
-  host_id = access.uploading_host(database.members(), caller)
+  host_id = access.uploading_host(database.state(), database.members(), caller)
   now = Clock.now()
   samples = request.compute(() => Frozen.of(log_file.read(body.bytes, now)))
   span = Span { start: samples[0].time, end: samples[samples.size - 1].time }
@@ -75,6 +75,8 @@ fn upload(caller: SignedIn<Text>, request: Request, body: http.Body) -> Response
     () => streams.next_from(body.bytes, edit position),
     database,
     (state, tx, file) => {
+      // Its manager may have left while the file was being read and saved.
+      _ = access.uploading_host(state, tx.members, caller)
       host = error.found(state.hosts.get(host_id))
       if state.logs.get((host_id, file.sha256)) is some(earlier) {
         return http.json_of(200, view(earlier))

@@ -17,6 +17,7 @@ import server/jobs { Queue }
 import server/mail
 import server/rules
 import server/saved_state { Operator, Tx }
+import ./access
 import ./alerts { AlertKey, Copies, Mails }
 import ./state { Delivery, Email, Host, MailCopy, State, database, mailer_id }
 import ./summary
@@ -66,7 +67,12 @@ fn Mailer.deliver(self, operator: Operator, job: jobs.Job<AlertKey>) -> Outcome?
   // certainly didn't accept it.
   claim never uses network except [mail.try_send_smtp_if]
   claim mail.try_send_smtp_if.calls.size <= 1
-  claim never uses saved_state.Store except [saved_state.Database.state, mark, take_back_mark]
+  claim never uses saved_state.Store except [
+    saved_state.Database.state,
+    saved_state.Database.members,
+    mark,
+    take_back_mark,
+  ]
   claim before take_back_mark(_, _) { last mail.try_send_smtp_if returned :retry(_) | :busy(_) }
 
   claim if mail.try_send_smtp_if returned :done(_) { succeeds and result == :sent }
@@ -79,12 +85,16 @@ fn Mailer.deliver(self, operator: Operator, job: jobs.Job<AlertKey>) -> Outcome?
   message = try @waiting_mail(database.state(), job.value)
   var may_have_marked = false
   verdict = mail.try_send_smtp_if(@relay, job.idempotency_key, copy message, confirm: () => {
-    // The relay gets the last line only if this very try has saved the mark.
+    // The relay gets the last line only if this very try has saved the mark, and the host was still
+    // in service after that.
     claim if succeeds and result { mark(key: job.value) returned true }
+    claim if succeeds and result {
+      after mark(_, _, _) returned _ { is_still_wanted(key: job.value) returned true }
+    }
 
     may_have_marked = true  // A change that fails may still have been saved.
     may_have_marked = mark(operator, job.value, message)
-    may_have_marked
+    may_have_marked and is_still_wanted(job.value)
   })
 
   match verdict {
@@ -99,6 +109,12 @@ fn Mailer.deliver(self, operator: Operator, job: jobs.Job<AlertKey>) -> Outcome?
   if may_have_marked { take_back_mark(operator, job.value) }
   jobs.require_sent(verdict)
   panic("a mail that wasn't sent fails its job")
+}
+
+// Saving a mark takes a wait, in which the host or its manager may be deleted. So this has to come
+// last before a mail's last line.
+fn is_still_wanted(key: AlertKey) -> Bool {
+  access.is_in_service(database.state(), database.members(), key.host_id)
 }
 
 fn give_up(key: AlertKey, reason: error.Error) -> Outcome {

@@ -47,9 +47,9 @@ test "a manager who leaves takes their fleet with them, and nobody else's" {
   })
 }
 
-// In tenths of a second. A slow disk leaves time for a request between any two changes, and an
-// upload, its mail and its copy all happen within the longest delay.
-type Delay = Int where 0 <= it <= 30
+// A slow disk leaves time for a request between any two changes. An upload, its mail and its copy
+// all happen within the longest delay.
+type Delay = Int where 0 <= it <= 60
 type SyncTime = Int where 0 <= it <= 2
 
 test "whatever a deletion races with, nothing of its host's is taken or mailed after its answer" (
@@ -65,12 +65,12 @@ test "whatever a deletion races with, nothing of its host's is taken or mailed a
 
     // With delays in transit, a mail that left in time could be heard of after the answer.
     sim.set_max_delay(0s)
-    (statuses, answered) = simulate(
+    (replies, answered) = simulate(
       only: [],
       () => tasks.all(
-        () => logs[..3].map(log => rig.host.post("/logs", log, :text).status()),
+        () => logs[..3].map(log => (rig.host.post("/logs", log, :text).status(), checkpoint().at)),
         () => {
-          _ = tasks.sleep(100ms * delay)
+          _ = tasks.sleep(50ms * delay)
           expect rig.manager.delete(if is_account { "/me" } else { rig.path }).status() == 204
           since = checkpoint()
           late = tasks.map([logs[3], logs[0], "no log"], log => rig.host.post("/logs", log, :text))
@@ -81,7 +81,7 @@ test "whatever a deletion races with, nothing of its host's is taken or mailed a
     )
 
     wait(1m)
-    expect statuses.is_sorted() and statuses.all(status => status is 201 | 401)
+    expect replies.all(((status, at)) => status == 401 or (status == 201 and at <= answered.at))
     expect answered.outgoing_calls("MAIL").is_empty()
   })
 }

@@ -1,4 +1,5 @@
-// Pages through the largest fleet, in which the first hosts have long histories.
+// Pages through the largest fleet, in which the first hosts have long histories, and then deletes
+// its manager.
 import exec
 import json { Json }
 import tasks
@@ -10,6 +11,8 @@ const senders = 20
 
 data Row is Json { name: Text, throttled_seconds: Int, observed_seconds: Int }
 data Page is Json { items: List<Row>, next: Text? }
+data Host is Json { id: Text }
+data Hosts is Json { items: List<Host> }
 
 // Host n is throttled for n seconds of June, and is observed for all of it.
 fn add_host(manager: web.Client, model_id: Str, n: Int) {
@@ -44,5 +47,9 @@ fn main() {
   if rows != expected { panic("the fleet's rows are wrong") }
   if slowest >= 1s { panic("a page took {slowest}") }
   Log.line("the slowest page took {slowest}")
+
+  rig = lab.with_new_key(manager, manager.get_json<Hosts>("/hosts?limit=1").items[0].id)
+  _ = manager.request("/me", web.Request { method: "DELETE" })
+  rig.expect_upload(lab.log_text([(0, 95), (1, 60)]), 401)
   _ = exec.stop(server, :kill, 0s)
 }
