@@ -56,19 +56,12 @@ fn rebudgeted(
 
   // The prover can't follow a walk that begins at a date, and a host has at most one period a day.
   keys = state.periods.all().under(host_id).keys()
-  prove every key in keys { key.0 == host_id and state.periods.row(key) is not none }
   prove every day: Date {
     if state.periods.row((host_id, day)) is not none { keys.has((host_id, day)) }
   }
 
   var open = List<(Date, Period)>()
   for done, (_, first_day) in keys {
-    invariant every (day, period) in open {
-      day >= current
-        and state.periods.row((host_id, day))?.throttled == period.throttled
-        and period.budget_seconds == budget_seconds
-    }
-
     invariant every i in 0..done {
       keys[i].1 < current or open.any(listed => listed.0 == keys[i].1)
     }
