@@ -149,7 +149,7 @@ The proofs about histories and totals start from a new server, and show that eac
 - Once a host has history, no route or job changes the budget of a period that's over, whether or not it has a total. Nor does the log that gives it one.
 - When a host's budget changes, the current period and all later ones have the new one.
 
-That a host has the budget that its manager sent, and that until it has history all of its periods have that one, are only tested.
+That a host has the budget that its manager sent, that until it has history all of its periods have that one, and showing a budget in a reply or a mail are only tested.
 
 **Proved, about mail:**
 - No route or job can leave a period's total over its budget without an alert, or raise one for a period that's within it.

@@ -1,5 +1,7 @@
 # Reviews
 
+The owner has settled all the questions below. The first review's question 1, and the second's 1, 4 and 6, were faults, and are fixed. The other rules stay as they are.
+
 ## 2027-01-07, at 2a21c9a
 
 **No bug was found.** All of this was tried on the built server, with a scripted relay.
