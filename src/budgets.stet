@@ -1,4 +1,4 @@
-// Changes a host's budget, and says what every route and job has to prove about its periods'.
+// Changes a host's budget, and has the rules on budgets that every route and job has to prove.
 import time { Date }
 import ./alerts
 import ./state { BudgetSeconds, EarlierBudget, Host, Period, State }
