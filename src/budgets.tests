@@ -1,6 +1,6 @@
 import server/scenarios { checkpoint, kill, move_clock, start, wait }
 import ./calendar { PeriodKind }
-import ./scenes { Rig, add_hot_rig, log_in, sign_up, with_server }
+import ./scenes { Rig, Setup, add_rig, log_in, sign_up, with_server }
 
 with scenarios
 
@@ -33,7 +33,7 @@ test "a new budget isn't applied to yesterday, even if its log arrives afterward
     set_clock_to_noon(january(7))
     (was, now, yesterday, today) =
       each((600, 7_200, (600, 1), (7_200, 0)), (7_200, 600, (7_200, 0), (600, 1)))
-    rig = add_hot_rig(sign_up("ann"), gap: 900, budget: was)
+    rig = add_rig(sign_up("ann"), Setup { max_gap_seconds: 900, budget_seconds: was })
     send_log(rig, january(5), celsius: 60)
     set_budget(rig, now)
     expect send_hot_log(rig, january(6)) == yesterday
@@ -44,7 +44,7 @@ test "a new budget isn't applied to yesterday, even if its log arrives afterward
 test "a new budget applies to all of this week, and not to the last" {
   with_server(() => {
     set_clock_to_noon(january(7))
-    rig = add_hot_rig(sign_up("ann"), gap: 900, period: "week")
+    rig = add_rig(sign_up("ann"), Setup { max_gap_seconds: 900, period: "week" })
     send_log(rig, january(5), celsius: 60)
     set_budget(rig, 7_200)
     expect rig.get("/periods/2027-01-04").int_at("budget_seconds") == 7_200
@@ -55,7 +55,7 @@ test "a new budget applies to all of this week, and not to the last" {
 test "a period has the budget that it ended with, or the first if it's older than its host" {
   with_server(() => {
     set_clock_to_noon(january(4))
-    rig = add_hot_rig(sign_up("ann"), gap: 900, budget: 7_200)
+    rig = add_rig(sign_up("ann"), Setup { max_gap_seconds: 900, budget_seconds: 7_200 })
     send_log(rig, january(4), celsius: 60)
     for (day, seconds) in [(5, 300), (5, 1_000), (7, 600)] {
       set_clock_to_noon(january(day))
@@ -75,7 +75,7 @@ test "a period has the budget that it ended with, or the first if it's older tha
 test "until a host has history, a new budget replaces all of its earlier ones" {
   with_server(() => {
     set_clock_to_noon(january(each(5, 7)))
-    rig = add_hot_rig(sign_up("ann"), gap: 900, budget: 60)
+    rig = add_rig(sign_up("ann"), Setup { max_gap_seconds: 900, budget_seconds: 60 })
     set_clock_to_noon(january(7))
     set_budget(rig, 7_200)
     expect send_hot_log(rig, Date { year: 2026, month: 12, day: 7 }) == (7_200, 0)
@@ -85,7 +85,7 @@ test "until a host has history, a new budget replaces all of its earlier ones" {
 test "a new budget applies at once even if the clock has been set back" {
   with_server(() => {
     set_clock_to_noon(january(9))
-    rig = add_hot_rig(sign_up("ann"), gap: 900)
+    rig = add_rig(sign_up("ann"), Setup { max_gap_seconds: 900 })
     send_log(rig, january(5), celsius: 60)
     set_budget(rig, 300)
     set_clock_to_noon(january(7))
@@ -113,7 +113,7 @@ test "however budgets change and logs arrive, each period has the budget that it
   with_server(() => {
     var today = Date { year: 2026, month: 12, day: 27 }
     set_clock_to_noon(today)
-    var rig = add_hot_rig(sign_up("ann"), gap: 900, period: kind.name)
+    var rig = add_rig(sign_up("ann"), Setup { max_gap_seconds: 900, period: kind.name })
     var settings: List<(Moment, Int)> = [(today.start_of_day(), 600)], logged = List<Date>()
     var days = List<Date>()
     for Step { days_later, action } in steps {

@@ -4,9 +4,11 @@ import server/scenarios {
   wait,
 }
 import ./relay { answer_with, greet, take_text }
-import ./scenes { Rig, add_rig_7, at, log_in, sign_up, with_server }
+import ./scenes { Rig, Setup, add_rig, at, log_in, sign_up, with_server }
 
 with scenarios
+
+const copied = Setup { copy_email: "lab@example.com" }
 
 // That's 900 s throttled, on a day in December 2026.
 fn send_hot_log(rig: Rig, day: Int = 7) {
@@ -45,7 +47,7 @@ fn expect_mail_and_copy(since: Checkpoint, day: Str) -> Text {
 
 test "the copy address gets what the owner does" {
   with_server(() => {
-    (rig, since) = (add_rig_7(sign_up("ann")), checkpoint())
+    (rig, since) = (add_rig(sign_up("ann"), copied), checkpoint())
     send_hot_log(rig)
     expect expect_mail_and_copy(since, "2026-12-07").contains("throttled for 15m0s")
     expect mail_status(rig) == "sent"
@@ -54,7 +56,7 @@ test "the copy address gets what the owner does" {
 
 test "each period that passes its budget brings one copy" {
   with_server(() => {
-    (rig, since) = (add_rig_7(sign_up("ann")), checkpoint())
+    (rig, since) = (add_rig(sign_up("ann"), copied), checkpoint())
     rig.send([(at("09:00"), 95), (at("09:10"), 60)])
     expect mailed(since) == []
     rig.send([(at("12:00"), 95), (at("12:01"), 60)])
@@ -69,7 +71,7 @@ test "each period that passes its budget brings one copy" {
 
 test "an address that's set or changed later brings no copy of a mail that has gone out" {
   with_server(() => {
-    (rig, since) = (add_rig_7(sign_up("ann"), copy_email: none), checkpoint())
+    (rig, since) = (add_rig(sign_up("ann")), checkpoint())
     send_hot_log(rig)
     expect becomes_true(10s, () => mail_status(rig) == "sent")
     set(rig, "copy_email", "lab@example.com")
@@ -85,7 +87,7 @@ test "an address that's set or changed later brings no copy of a mail that has g
 
 test "an address that was removed gets no copy" {
   with_server(() => {
-    (rig, since) = (add_rig_7(sign_up("ann")), checkpoint())
+    (rig, since) = (add_rig(sign_up("ann"), copied), checkpoint())
     set(rig, "copy_email", none)
     send_hot_log(rig)
     expect mailed(since) == ["bo@example.com"]
@@ -94,7 +96,7 @@ test "an address that was removed gets no copy" {
 
 test "a copy that waits for the relay follows the address, and goes with its host" {
   with_server(() => {
-    (rig, since) = (add_rig_7(sign_up("ann")), checkpoint())
+    (rig, since) = (add_rig(sign_up("ann"), copied), checkpoint())
     set_peer("smtp", :down)
     send_hot_log(rig)
     wait(1m)
@@ -109,7 +111,7 @@ test "a copy that waits for the relay follows the address, and goes with its hos
 
 test "an owner who is the copy address too is mailed once" {
   with_server(() => {
-    rig = add_rig_7(sign_up("ann"), copy_email: each("bo@example.com", "Bo@EXAMPLE.com"))
+    rig = add_rig(sign_up("ann"), Setup { copy_email: each("bo@example.com", "Bo@EXAMPLE.com") })
     since = checkpoint()
     send_hot_log(rig)
     expect mailed(since) == ["bo@example.com"]
@@ -117,9 +119,9 @@ test "an owner who is the copy address too is mailed once" {
 }
 
 // Has the server use a relay that the test plays, and gives it a mail to send.
-fn rig_with_mail(copy_email: Str? = "lab@example.com") -> Rig {
+fn rig_with_mail(copy_email: Text? = "lab@example.com") -> Rig {
   start(["LOCAL_SMTP=127.0.0.1:2525"])
-  rig = add_rig_7(sign_up("ann"), copy_email)
+  rig = add_rig(sign_up("ann"), Setup { copy_email })
   send_hot_log(rig)
   rig
 }
@@ -146,7 +148,7 @@ fn mailed_after_restart() -> List<Text> {
 
 test "a copy has the owner's words, even if the host is renamed or its total grows" {
   with_server(() => {
-    (rig, since) = (add_rig_7(sign_up("ann")), checkpoint())
+    (rig, since) = (add_rig(sign_up("ann"), copied), checkpoint())
     set_peer("smtp", :slow(5s))
     send_hot_log(rig)
     expect becomes_true(2s, () => mail_status(rig) == "unconfirmed")
@@ -298,7 +300,7 @@ test "copies that are stuck hold up no owner's mail" {
       if n < 8 { send_hot_log(rig, day: 7 + n) }
     }
 
-    other = add_rig_7(rig.manager, copy_email: none)
+    other = add_rig(rig.manager)
     uploaded_at = checkpoint().at
     send_hot_log(other)
     take_mail_for("bo@example.com")
@@ -311,7 +313,8 @@ test "hosts that pass their budgets together have only their own copies sent to 
   with_server(() => {
     (managers, since) = ([sign_up("ann"), sign_up("cy")], checkpoint())
     _ = tasks.map_index(6, i => {
-      rig = add_rig_7(managers[i % 2], copy_email: if i < 4 { "lab{i}@example.com" } else { none })
+      copy_email: Text? = if i < 4 { "lab{i}@example.com" } else { none }
+      rig = add_rig(managers[i % 2], Setup { copy_email })
       set(rig, "name", "rig-{i}")
       send_hot_log(rig)
     })
@@ -327,7 +330,7 @@ test "hosts that pass their budgets together have only their own copies sent to 
 test "whatever fails, nobody is mailed twice, and a copy that's lost is logged" {
   set_time_limit(5m)
   with_server(() => {
-    (rig, since) = (add_rig_7(sign_up("ann")), checkpoint())
+    (rig, since) = (add_rig(sign_up("ann"), copied), checkpoint())
     log = "time,celsius\n{at("09:00")},95\n{at("09:15")},60\n"
     simulate(() => {
       _ = rig.host.post("/logs", log, :text)

@@ -1,12 +1,12 @@
 import server/scenarios { Reply, TestClient, kill, start, wait }
-import ./scenes { Rig, add_hot_rig, at, sign_up, with_server }
+import ./scenes { Rig, Setup, add_rig, at, sign_up, with_server }
 
 with scenarios
 
 // Adds six hosts, of which all but the first are throttled for 900 s of the 3,600 that they report.
 fn add_fleet(manager: TestClient) -> Map<Text, Rig> {
   var rigs = Map<Text, Rig>()
-  for (name, period, budget) in [
+  for (name, period, budget_seconds) in [
     ("idle", "day", 600),
     ("roomy", "day", 9_000),
     ("even", "day", 900),
@@ -14,7 +14,7 @@ fn add_fleet(manager: TestClient) -> Map<Text, Rig> {
     ("tight", "day", 300),
     ("zero", "day", 0),
   ] {
-    rig = add_hot_rig(manager, gap: 3_600, name, period, budget)
+    rig = add_rig(manager, Setup { name, period, budget_seconds, max_gap_seconds: 3_600 })
     if name != "idle" {
       rig.send([(at("09:00"), 95), (at("09:15"), 60), (at("10:00"), 60)])
     }
@@ -107,7 +107,8 @@ test "a period that's over keeps its budget in the fleet, even if it's silent" {
 test "a host whose total fell back is within its budget, and one with a lone sample is silent" {
   with_server(() => {
     ann = sign_up("ann")
-    (cooled, sparse) = (add_hot_rig(ann, gap: 900), add_hot_rig(ann, gap: 900))
+    (cooled, sparse) =
+      (add_rig(ann, Setup { max_gap_seconds: 900 }), add_rig(ann, Setup { max_gap_seconds: 900 }))
     cooled.send([(at("09:00"), 95), (at("09:01"), 95), (at("12:00"), 85), (at("12:15"), 85)])
     cooled.send([(at("10:00"), 60), (at("10:01"), 60)])
     sparse.send([(at("09:00"), 95), (at("09:00", 9), 95)])
@@ -122,8 +123,8 @@ test "a host whose total fell back is within its budget, and one with a lone sam
 test "a fleet is its own manager's, on a day from 1970 through tomorrow" {
   with_server(() => {
     (ann, bo) = (sign_up("ann"), sign_up("bo"))
-    rig = add_hot_rig(ann, gap: none)
-    _ = add_hot_rig(ann, gap: none, period: "week")
+    rig = add_rig(ann)
+    _ = add_rig(ann, Setup { period: "week" })
     expect bo.get(monday).body == `{"items":[],"next":null}`
     expect rig.host.get(monday).status() == 401
 

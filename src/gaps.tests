@@ -1,6 +1,6 @@
 import tasks
 import server/scenarios { checkpoint, wait }
-import ./scenes { add_hot_rig, at, sign_up, with_server }
+import ./scenes { Setup, add_rig, at, sign_up, with_server }
 
 with scenarios
 
@@ -16,7 +16,7 @@ fn mails_sent(scene: fn()) -> Int {
 test "the time between logs counts if it's within the host's gap" {
   with_server(() => {
     ann = sign_up("ann")
-    (with_gap, without) = (add_hot_rig(ann, gap: 900), add_hot_rig(ann, gap: none))
+    (with_gap, without) = (add_rig(ann, Setup { max_gap_seconds: 900 }), add_rig(ann))
     for rig in [with_gap, without] {
       expect 1 == mails_sent(
         () => for hour in reverse 0..6 {
@@ -36,7 +36,7 @@ test "the time between logs counts if it's within the host's gap" {
 
 test "a gap of under five minutes replaces the five minutes too" {
   with_server(() => {
-    rig = add_hot_rig(sign_up("ann"), gap: 60)
+    rig = add_rig(sign_up("ann"), Setup { max_gap_seconds: 60 })
     rig.send([(at("09:00"), 95), (at("09:01"), 95)])
     rig.send([(at("09:03"), 95), (at("09:04"), 95)])
     expect rig.times(monday) == (120, 120)
@@ -45,7 +45,7 @@ test "a gap of under five minutes replaces the five minutes too" {
 
 test "a period's stretch runs to its end, if the next log is within the gap" {
   with_server(() => {
-    rig = add_hot_rig(sign_up("ann"), gap: 86_400)
+    rig = add_rig(sign_up("ann"), Setup { max_gap_seconds: 86_400 })
     rig.send([(at("22:00"), 95), (at("23:00"), 95)])
     rig.send([(at("23:00", day: 8), 60), (at("23:30", day: 8), 60)])
     expect rig.times(monday) == (7_200, 7_200) and rig.stretches(monday) == [7_200]
@@ -55,7 +55,7 @@ test "a period's stretch runs to its end, if the next log is within the gap" {
 test "a host that's shut down hot inside one log is charged for that only if it has no gap" {
   with_server(() => {
     ann = sign_up("ann")
-    (with_gap, without) = (add_hot_rig(ann, gap: 900), add_hot_rig(ann, gap: none))
+    (with_gap, without) = (add_rig(ann, Setup { max_gap_seconds: 900 }), add_rig(ann))
     log = [(at("09:00"), 95), (at("09:05"), 95), (at("09:00", 10), 60), (at("09:10", 10), 60)]
     expect mails_sent(() => with_gap.send(log)) == 0
     expect with_gap.times(monday) == (300, 300) and with_gap.times("2026-12-10") == (0, 600)
@@ -72,7 +72,7 @@ test "a host that's shut down hot inside one log is charged for that only if it 
 
 test "a silence is longer than the gap, and ends a stretch but not the state" {
   with_server(() => {
-    rig = add_hot_rig(sign_up("ann"), gap: 900)
+    rig = add_rig(sign_up("ann"), Setup { max_gap_seconds: 900 })
     rig.send([(at("09:00"), 95), (at("09:15"), 95), (at("09:30:01"), 85), (at("09:31:01"), 85)])
     expect rig.times(monday) == (960, 960) and rig.stretches(monday) == [900, 60]
   })
@@ -80,7 +80,7 @@ test "a silence is longer than the gap, and ends a stretch but not the state" {
 
 test "a lone sample moves the state, and a later log can join up with it" {
   with_server(() => {
-    rig = add_hot_rig(sign_up("ann"), gap: 300)
+    rig = add_rig(sign_up("ann"), Setup { max_gap_seconds: 300 })
     first = [
       (at("09:00"), 95),
       (at("09:05"), 95),
@@ -112,7 +112,7 @@ test "a lone sample moves the state, and a later log can join up with it" {
 
 test "a log of lone samples is kept, and has no period" {
   with_server(() => {
-    rig = add_hot_rig(sign_up("ann"), gap: 300)
+    rig = add_rig(sign_up("ann"), Setup { max_gap_seconds: 300 })
     rig.send([(at("09:00"), 95), (at("10:00"), 95)])
     expect rig.history_size() == 22 and rig.get("/periods").int_at("items.size") == 0
     expect rig.get("/periods/{monday}").status() == 404
@@ -121,7 +121,7 @@ test "a log of lone samples is kept, and has no period" {
 
 test "a lone sample stands against a later log that has its moment, or passes over it" {
   with_server(() => {
-    rig = add_hot_rig(sign_up("ann"), gap: 300)
+    rig = add_rig(sign_up("ann"), Setup { max_gap_seconds: 300 })
     rig.send([(at("09:00"), 95), (at("10:00"), 95)])
     rig.send([(at("09:00"), 60), (at("09:04"), 60)])
     expect rig.times(monday) == (240, 240) and rig.history_size() == 12 + 11
@@ -146,7 +146,7 @@ test "a series gives the same figures wherever it's cut, and in either order" {
     for count in 3..=5 { uploads.extend([[(0, count), (3, 7)], [(3, 7), (0, count)]]) }
 
     for runs in uploads {
-      rig = add_hot_rig(ann, gap: 300)
+      rig = add_rig(ann, Setup { max_gap_seconds: 300 })
       expect mails_sent(() => for (first, end) in runs { rig.send(series[first..end]) }) == 0
       expect rig.times(monday) == (600, 600) and rig.times("2026-12-08") == (420, 720)
     }
@@ -155,7 +155,7 @@ test "a series gives the same figures wherever it's cut, and in either order" {
 
 test "runs of a series that race give the same figures too" {
   with_server(() => {
-    (rig, series) = (add_hot_rig(sign_up("ann"), gap: 300), overnight())
+    (rig, series) = (add_rig(sign_up("ann"), Setup { max_gap_seconds: 300 }), overnight())
     runs = [(0, 5), (3, 7), (3, 5), (4, 6)]
     _ = simulate(only: [], () => tasks.map_index(4, i => rig.send(series[runs[i].0..runs[i].1])))
     expect rig.times(monday) == (600, 600) and rig.times("2026-12-08") == (420, 720)

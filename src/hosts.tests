@@ -1,14 +1,15 @@
 import server/scenarios { kill, start }
-import ./scenes {
-  add_host, add_hot_rig, add_model, add_rig, add_rig_7, host_json, rig_7_json, sign_up, with_server,
-}
+import ./scenes { Setup, add_rig, host_json, sign_up, with_server }
 
 with scenarios
 
 test "hosts are listed a page at a time" {
   with_server(() => {
     ann = sign_up("ann")
-    (first, second) = (add_host(ann), add_host(ann, "week"))
+    (first, second) = (
+      ann.post("/hosts", host_json(ann)),
+      ann.post("/hosts", host_json(ann, Setup { period: "week" })),
+    )
     page = ann.get("/hosts?limit=1")
     expect page.json_at("items") == "[{first.body}]"
     expect ann.get("/hosts?from={page.text_at("next")}").json_at("items") == "[{second.body}]"
@@ -25,7 +26,7 @@ test "wherever a host is shown, it has the size of its own history" {
     // The first piece has three samples, and the second keeps three of its five.
     log_id = rig.upload([(0, 95), (1, 20), (2, 95)]).text_at("id")
     _ = rig.upload([(10, 20), (11, 20), (12, 20), (13, 20), (14, 20)])
-    expect add_host(ann).int_at("history_size") == 0
+    expect ann.post("/hosts", host_json(ann)).int_at("history_size") == 0
     expect rig.history_size() == 26
     expect ann.patch(rig.path, `{"name":"renamed"}`).int_at("history_size") == 26
     listed = ann.get("/hosts")
@@ -42,13 +43,13 @@ test "wherever a host is shown, it has the size of its own history" {
 test "a host needs its manager's model, an address, a known period and a budget" {
   with_server(() => {
     (ann, bo) = (sign_up("ann"), sign_up("bo"))
-    host = host_json("ann", add_model(ann).text_at("id"))
+    host = host_json(ann)
     expect bo.post("/hosts", host).status() == 400
     for (good, bad) in [
       ("@", " at "),
       (".com", `.com\r\nBcc: a@b.c`),
       ("day", "year"),
-      (" rig", `\nrig`),
+      ("rig-7", `rig\n7`),
       (":600", ":-1"),
     ] {
       expect ann.post("/hosts", host.replace(good, bad)).status() == 400
@@ -61,15 +62,18 @@ test "a host needs its manager's model, an address, a known period and a budget"
 test "a host may be given a gap of a second to a day, which can't change" {
   with_server(() => {
     ann = sign_up("ann")
-    host = host_json("ann", add_model(ann).text_at("id"))
+    host = host_json(ann)
     for (gap, status) in [("1", 201), ("86400", 201), ("0", 400), ("86401", 400), ("1.5", 400)] {
       reply = ann.post("/hosts", host.replace("}", ",\"max_gap_seconds\":{gap}}"))
       expect reply.status() == status
       if status == 201 { expect reply.json_at("max_gap_seconds") == gap }
     }
 
+    given_null = ann.post("/hosts", host.replace("}", `,"max_gap_seconds":null}`))
+    expect given_null.status() == 201 and not given_null.contains("max_gap_seconds")
+
     expect ann.get("/hosts").int_at("items.1.max_gap_seconds") == 86_400
-    (with_gap, without) = (add_hot_rig(ann, gap: 900), add_rig(ann))
+    (with_gap, without) = (add_rig(ann, Setup { max_gap_seconds: 900 }), add_rig(ann))
     for rig in [with_gap, without] {
       shown = rig.get("").body
       for gap in ["900", "60", "null"] {
@@ -84,15 +88,17 @@ test "a host may be given a gap of a second to a day, which can't change" {
   })
 }
 
+const copied = Setup { copy_email: "lab@example.com" }
+
 test "a host is shown with its copy address, if it has one" {
   with_server(() => {
     ann = sign_up("ann")
-    added = ann.post("/hosts", rig_7_json(ann))
+    added = ann.post("/hosts", host_json(ann, copied))
     expect added.status() == 201 and added.text_at("copy_email") == "lab@example.com"
     expect ann.get("/hosts/{added.text_at("id")}").body == added.body
 
-    left_out = add_host(ann)
-    given_null = ann.post("/hosts", rig_7_json(ann).replace(`"lab@example.com"`, "null"))
+    left_out = ann.post("/hosts", host_json(ann))
+    given_null = ann.post("/hosts", host_json(ann, copied).replace(`"lab@example.com"`, "null"))
     for reply in [left_out, given_null] {
       expect reply.status() == 201 and not reply.contains("copy_email")
     }
@@ -104,7 +110,7 @@ test "a host is shown with its copy address, if it has one" {
 test "a copy address stays until a change gives another, or null" {
   with_server(() => {
     ann = sign_up("ann")
-    rig = add_rig_7(ann)
+    rig = add_rig(ann, copied)
     expect ann.patch(rig.path, `{"name":"rig-8"}`).status() == 200
     kill()
     start([])
@@ -124,7 +130,7 @@ test "a copy address stays until a change gives another, or null" {
 test "a copy address is one email address, which only the host's manager can set" {
   with_server(() => {
     ann = sign_up("ann")
-    (rig, host) = (add_rig_7(ann), rig_7_json(ann))
+    (rig, host) = (add_rig(ann, copied), host_json(ann, copied))
     shown = ann.get("/hosts").body
     for bad in [
       `""`,

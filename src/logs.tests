@@ -2,7 +2,7 @@ import tasks
 import time { Timestamp }
 import server/scenarios { Reply, anonymous, checkpoint, count_files_containing, kill, start, wait }
 import ./scenes {
-  Rig, add_hot_rig, add_rig, at, log_text, new_key, sign_up, with_server, with_small_histories,
+  Rig, Setup, add_rig, at, log_text, new_key, sign_up, with_server, with_small_histories,
   with_small_quota,
 }
 
@@ -52,7 +52,7 @@ fn expect_missing_break(reply: Reply, line: Int) {
 
 test "a log that's cut off inside a number is refused, and the whole file then counts" {
   with_server(() => {
-    (rig, since) = (add_hot_rig(sign_up("ann"), gap: 900), checkpoint())
+    (rig, since) = (add_rig(sign_up("ann"), Setup { max_gap_seconds: 900 }), checkpoint())
     cut_off = "{hot_hour().cut_text("09:01:00Z,8").0}09:01:00Z,8"
     expect_missing_break(rig.host.post("/logs", cut_off, :text), line: 3)
     expect rig.get("/logs").int_at("items.size") == 0 and rig.history_size() == 0
@@ -65,7 +65,7 @@ test "a log that's cut off inside a number is refused, and the whole file then c
 
 test "a log's last line needs all of its line break, which is LF or CRLF" {
   with_server(() => {
-    rig = add_hot_rig(sign_up("ann"), gap: 900)
+    rig = add_rig(sign_up("ann"), Setup { max_gap_seconds: 900 })
     log = hot_hour().replace("\n", each("\n", "\r\n"))
     for cut_off in [log.trim_end(), log.trim_suffix("\n")] {
       expect_missing_break(rig.host.post("/logs", cut_off, :text), line: 62)
@@ -79,7 +79,7 @@ test "wherever a log is cut, the whole file then gives its total and one mail" {
   set_time_limit(2m)
   with_server(() => {
     (ann, gap, log) = (sign_up("ann"), each(none, some(900)), hot_hour())
-    var rig = add_hot_rig(ann, gap), since = checkpoint()
+    var rig = add_rig(ann, Setup { max_gap_seconds: gap }), since = checkpoint()
     for size in 0..=log.size {
       // A refused log changes nothing, so its host can try the next cut.
       if rig.host.post("/logs", log[..size], :text).status() == 400 { continue }
@@ -88,7 +88,7 @@ test "wherever a log is cut, the whole file then gives its total and one mail" {
       wait(2s)
       expect rig.times("2026-12-07") == (3_600, 3_600)
       expect since.outgoing_calls("MAIL").size == 1
-      rig = add_hot_rig(ann, gap)
+      rig = add_rig(ann, Setup { max_gap_seconds: gap })
       since = checkpoint()
     }
   })

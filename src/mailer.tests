@@ -24,8 +24,8 @@ test "the owner is mailed when a period passes its budget, and never again for t
 
     _ = rig.upload([(10, 101), (12, 20)])
     expect becomes_true(10s, () => mail_status(rig) == "sent")
-    mail = last_as_reply(since.outgoing_calls("MAIL ann@example.com"))
-    expect mail.header("subject") == "ann rig is over its throttle budget for 2027-02-01"
+    mail = last_as_reply(since.outgoing_calls("MAIL bo@example.com"))
+    expect mail.header("subject") == "rig-7 is over its throttle budget for 2027-02-01"
     expect mail.contains("1. 12m0s, from 2027-02-01T00:00:00Z to 2027-02-01T00:12:00Z")
 
     kill()
@@ -136,7 +136,7 @@ fn alerted_rig() -> Rig {
 
 // Plays a relay that takes a whole mail, and then gives this answer.
 fn take_mail(rig: Rig, answer: Str) {
-  expect greet().contains("RCPT TO:<ann@example.com>")
+  expect greet().contains("RCPT TO:<bo@example.com>")
   expect take_text() and mail_status(rig) == "unconfirmed"
   answer_with(answer)
 }
@@ -229,7 +229,7 @@ test "a mail is tried again if the relay goes silent before its last line" {
 test "a mail goes to the new owner, if that changes before the relay has it" {
   with_server(() => {
     rig = alerted_rig()
-    expect greet().contains("RCPT TO:<ann@example.com>")
+    expect greet().contains("RCPT TO:<bo@example.com>")
     expect rig.manager.patch(rig.path, `{"owner_email":"cy@example.com"}`).status() == 200
     expect not take_text()
     close("relay")

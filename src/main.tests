@@ -3,15 +3,20 @@ import server/access_test { Customer }
 import server/request_search
 import server/scenarios { anonymous, set_peer, wait }
 import server/two_worlds
-import ./scenes { add_model, add_rig, log_in, sign_up, with_server }
+import ./scenes { Setup, add_model, add_rig, log_in, sign_up, with_server }
 
 with scenarios
+
+// These tests notice a leak by its text, so no two managers' hosts have the same name or owner.
+fn setup_for(name: Str) -> Setup {
+  Setup { name: "{name} rig", owner_email: "{name}@example.com" }
+}
 
 // If one of these tests can't make a request to a route work, send that route one here.
 fn set_up_customer(name: Str) -> Customer {
   (manager, spare) = (sign_up(name), log_in(name))
   _ = add_model(manager)  // No host has this one, so it can be deleted.
-  rig = add_rig(manager)
+  rig = add_rig(manager, setup_for(name))
 
   // The relay refuses the mail both times, which leaves one that can still be tried again.
   set_peer("smtp", :status(550))
@@ -40,11 +45,11 @@ test "no sequence of requests breaks a rule" (seed: request_search.Seed) {
 test "nobody else can tell that Ann has a fleet" {
   two_worlds.run(with_server, worlds => {
     (ann, bo) = (sign_up("ann"), sign_up("bo"))
-    rig = add_rig(bo)
+    rig = add_rig(bo, setup_for("bo"))
     _ = bo.delete("{rig.path}/logs/{rig.upload([(0, 95), (20, 50)]).text_at("id")}")
     _ = bo.delete("/models/{add_model(bo).text_at("id")}")
     anns_host = worlds.secretly(owner: ann, outsiders: [bo, rig.host, anonymous()], () => {
-      anns = add_rig(ann)
+      anns = add_rig(ann, setup_for("ann"))
       _ = anns.upload([(0, 95), (20, 50)])
       anns.get("")
     })

@@ -1,5 +1,5 @@
 import server/scenarios { TestClient, kill, start }
-import ./scenes { add_host, add_model, sign_up, with_server }
+import ./scenes { add_model, add_rig, sign_up, with_server }
 
 with scenarios
 
@@ -75,7 +75,7 @@ test "a table is taken if every exit is below its entry, or else the first that 
 test "a model can be deleted only if no host has it" {
   with_server(() => {
     ann = sign_up("ann")
-    expect ann.delete("/models/{add_host(ann).text_at("model_id")}").status() == 409
+    expect ann.delete("/models/{add_rig(ann).get("").text_at("model_id")}").status() == 409
     expect ann.delete("/models/{add_model(ann).text_at("id")}").status() == 204
     expect ann.get("/models").int_at("items.size") == 1
   })

@@ -1,6 +1,6 @@
 import tasks
 import server/scenarios { checkpoint, last_as_reply, wait }
-import ./scenes { Rig, add_critical_rig, add_rig, at, log_text, sign_up, with_server }
+import ./scenes { Rig, Setup, add_rig, at, log_text, sign_up, with_server }
 
 with scenarios
 
@@ -31,7 +31,7 @@ test "the period and the mail have the last reading of a host that goes off whil
     (gap, later): (Int?, List<(Moment, Int)>) =
       each((none, []), (900, []), (900, [(at("17:00"), 40)]))
     (last, state, peak) = each((110, "critical", 110), (79, "hot", 92))
-    (rig, since) = (add_critical_rig(sign_up("ann"), gap), checkpoint())
+    (rig, since) = (add_rig(sign_up("ann"), Setup { max_gap_seconds: gap }), checkpoint())
     rig.send([(at("09:00"), 91), (at("09:10"), 92), (at("09:15"), last)] + later)
     expect only_stretch(rig) == (state, peak)
 
@@ -43,7 +43,7 @@ test "the period and the mail have the last reading of a host that goes off whil
 
 test "a reading at a period's very end isn't part of it" {
   with_server(() => {
-    rig = add_critical_rig(sign_up("ann"), gap: each(none, some(900)))
+    rig = add_rig(sign_up("ann"), Setup { max_gap_seconds: each(none, some(900)) })
     rig.send([(at("23:45"), 91), (at("00:00", 8), 110)])
     expect only_stretch(rig) == ("hot", 91)
     expect rig.get("/periods/2026-12-08").status() == 404
@@ -53,7 +53,7 @@ test "a reading at a period's very end isn't part of it" {
 test "a period shows all the time in it that counts, and one with none isn't shown" {
   with_server(() => {
     ann = sign_up("ann")
-    (daily, weekly) = (add_rig(ann), add_rig(ann, "week"))
+    (daily, weekly) = (add_rig(ann), add_rig(ann, Setup { period: "week" }))
     for rig in [daily, weekly] {
       _ = rig.upload([(0, 95), (1, 20), (1438, 20)])
       _ = rig.upload([(1443, 20), (1444, 20)])
@@ -70,7 +70,7 @@ test "a period shows all the time in it that counts, and one with none isn't sho
 
 test "the first week of 1970, which began in 1969, has its observed time" {
   with_server(() => {
-    rig = add_rig(sign_up("ann"), "week")
+    rig = add_rig(sign_up("ann"), Setup { period: "week" })
     log = "time,celsius\n1970-01-01T00:00:00Z,95\n1970-01-01T00:01:00Z,95\n"
     expect rig.host.post("/logs", log, :text).status() == 201
     expect rig.times("1970-01-01") == (60, 60)
@@ -81,7 +81,7 @@ test "a week and a month each have one total" {
   with_server(() => {
     ann = sign_up("ann")
     for (period, total) in [("week", 3m), ("month", 7m)] {
-      rig = add_rig(ann, period)
+      rig = add_rig(ann, Setup { period })
       _ = rig.upload([(0, 95), (1, 20), (10_078, 95), (10_084, 20)])
       expect rig.throttled() == total
       expect rig.get("/periods/2027-02-07").text_at("start") == "2027-02-01T00:00:00.000Z"

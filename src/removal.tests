@@ -3,7 +3,7 @@ import tasks
 import server/scenarios {
   checkpoint, count_files_containing, set_disk_fault, set_peer, stored_rows, wait,
 }
-import ./scenes { add_rig, add_rig_7, log_text, sign_up, with_server }
+import ./scenes { Setup, add_rig, log_text, sign_up, with_server }
 
 with scenarios
 
@@ -59,7 +59,7 @@ test "whatever a deletion races with, nothing of its host's is taken or mailed a
 ) {
   set_time_limit(2m)
   with_server(() => {
-    rig = add_rig_7(sign_up("ann"))
+    rig = add_rig(sign_up("ann"), Setup { copy_email: "lab@example.com" })
     logs = List.filled_by(4, day => log_text([(1440 * day, 95), (1440 * day + 20, 20)]))
     set_disk_fault(:slow(100ms * sync_time))
 

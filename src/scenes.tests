@@ -46,88 +46,54 @@ pub fn log_in(name: Str) -> TestClient {
     .with_login(anonymous().post("/login", "name={name}&password={name}+password", :form))
 }
 
-// Adds a model that's warm from 70 to 65, hot from 90 to 80 and critical from 100 to 95.
-// Warm isn't throttled.
-pub fn add_model(manager: TestClient) -> Reply {
-  states = [
-    `{"name":"warm","enter_celsius":70,"exit_celsius":65,"throttled":false}`,
-    `{"name":"hot","enter_celsius":90,"exit_celsius":80,"throttled":true}`,
-    `{"name":"critical","enter_celsius":100,"exit_celsius":95}`,
-  ].join(",")
-  manager.post("/models", "\{\"name\":\"{manager.name} rack\",\"states\":[{states}]}")
+// Warm is entered at 70 and left below 65, and isn't throttled. Hot is from 90 to 80, and critical
+// from 100 to 95.
+pub const three_states: List<Text> = [
+  `{"name":"warm","enter_celsius":70,"exit_celsius":65,"throttled":false}`,
+  `{"name":"hot","enter_celsius":90,"exit_celsius":80,"throttled":true}`,
+  `{"name":"critical","enter_celsius":100,"exit_celsius":95}`,
+]
+
+pub fn add_model(manager: TestClient, states: [Text] = three_states) -> Reply {
+  manager.post("/models", "\{\"name\":\"{manager.name} rack\",\"states\":[{states.join(",")}]}")
 }
 
-pub fn host_json(name: Str, model_id: Str, period: Str = "day") -> Text {
-  json.object()
-    .put("name", "{name} rig")
-    .put("model_id", model_id)
-    .put("owner_email", "{name}@example.com")
-    .put("period", period)
-    .put("budget_seconds", 600)
-    .finish()
+// How a host is set up. A test gives only the fields that it's about.
+pub data Setup {
+  name: Text = "rig-7",
+  states: List<Text> = three_states,
+  owner_email: Text = "bo@example.com",
+  copy_email: Text? = none,
+  period: Text = "day",
+  budget_seconds: Int = 600,
+  max_gap_seconds: Int? = none,
 }
 
-// Adds a model, and a host whose budget is ten minutes.
-pub fn add_host(manager: TestClient, period: Str = "day") -> Reply {
-  manager.post("/hosts", host_json(manager.name, add_model(manager).text_at("id"), period))
+// Adds a host's model, and returns the body that would add the host.
+pub fn host_json(manager: TestClient, setup: Setup = Setup {}) -> Text {
+  var body = json.object()
+    .put("name", setup.name)
+    .put("model_id", add_model(manager, setup.states).text_at("id"))
+    .put("owner_email", setup.owner_email)
+    .put("period", setup.period)
+    .put("budget_seconds", setup.budget_seconds)
+  if setup.copy_email is some(address) { body = body.put("copy_email", address) }
+  if setup.max_gap_seconds is some(seconds) { body = body.put("max_gap_seconds", seconds) }
+  body.finish()
 }
 
 // A host, with its manager's client and its own.
 pub data Rig { manager: TestClient, path: Text, host: TestClient }
 
+// Adds a host, with a model and a key of its own.
+pub fn add_rig(manager: TestClient, setup: Setup = Setup {}) -> Rig {
+  path = "/hosts/{manager.post("/hosts", host_json(manager, setup)).text_at("id")}"
+  Rig { manager, path, host: new_key(manager, path) }
+}
+
 pub fn new_key(manager: TestClient, host_path: Str) -> TestClient {
   key = manager.post("{host_path}/key", `{}`).text_at("key")
   as_user("{manager.name}'s host").with_header("authorization", "Bearer {key}")
-}
-
-pub fn add_rig(manager: TestClient, period: Str = "day") -> Rig {
-  path = "/hosts/{add_host(manager, period).text_at("id")}"
-  Rig { manager, path, host: new_key(manager, path) }
-}
-
-const hot_model = `{"name":"rack","states":[{"name":"hot","enter_celsius":90,"exit_celsius":80}]}`
-
-// Adds a host whose model has the one state `hot`, from 90 to 80, unless another is given.
-pub fn add_hot_rig(
-  manager: TestClient,
-  gap: Int?,
-  name: Str = "rig",
-  period: Str = "day",
-  budget: Int = 600,
-  model: Str = hot_model,
-) -> Rig {
-  host = json.object()
-    .put("name", name)
-    .put("model_id", manager.post("/models", model).text_at("id"))
-    .put("owner_email", "owner@example.com")
-    .put("period", period)
-    .put("budget_seconds", budget)
-    .put("max_gap_seconds", gap)
-  path = "/hosts/{manager.post("/hosts", host.finish()).text_at("id")}"
-  Rig { manager, path, host: new_key(manager, path) }
-}
-
-// Adds a host that also has `critical`, from 100 to 95.
-pub fn add_critical_rig(manager: TestClient, gap: Int?) -> Rig {
-  model = hot_model.replace("]", `,{"name":"critical","enter_celsius":100,"exit_celsius":95}]`)
-  add_hot_rig(manager, gap, model: model)
-}
-
-// Adds a model with the one state `hot`, and writes the body that adds Bo's host rig-7 with it.
-pub fn rig_7_json(manager: TestClient, copy_email: Str? = "lab@example.com") -> Text {
-  json.object()
-    .put("name", "rig-7")
-    .put("model_id", manager.post("/models", hot_model).text_at("id"))
-    .put("owner_email", "bo@example.com")
-    .put("copy_email", copy_email)
-    .put("period", "day")
-    .put("budget_seconds", 600)
-    .finish()
-}
-
-pub fn add_rig_7(manager: TestClient, copy_email: Str? = "lab@example.com") -> Rig {
-  path = "/hosts/{manager.post("/hosts", rig_7_json(manager, copy_email)).text_at("id")}"
-  Rig { manager, path, host: new_key(manager, path) }
 }
 
 // Returns a time in December 2026, on Monday the 7th unless another day is given.
