@@ -1,6 +1,6 @@
 import server/scenarios { checkpoint, kill, move_clock, start, wait }
 import ./calendar { PeriodKind }
-import ./scenes { Rig, Setup, add_rig, log_in, sign_up, with_server }
+import ./scenes { Rig, Setup, add_rig, at, december, log_in, sign_up, with_server }
 
 with scenarios
 
@@ -16,7 +16,7 @@ fn set_budget(rig: Rig, seconds: Int) {
 }
 
 fn send_log(rig: Rig, day: Date, celsius: Int) {
-  rig.send([(day.start_of_day() + 9h, celsius), (day.start_of_day() + 9h + 15m, 60)])
+  rig.upload([(at("09:00", day), celsius), (at("09:15", day), 60)])
 }
 
 // Sends a log with 900 s throttled. Returns the budget that its period gets, and how many mails
@@ -25,7 +25,7 @@ fn send_hot_log(rig: Rig, day: Date) -> (Int, Int) {
   since = checkpoint()
   send_log(rig, day, celsius: 95)
   wait(5s)
-  (rig.get("/periods/{day}").int_at("budget_seconds"), since.outgoing_calls("MAIL").size)
+  (rig.period(day).int_at("budget_seconds"), since.outgoing_calls("MAIL").size)
 }
 
 test "a new budget isn't applied to yesterday, even if its log arrives afterward" {
@@ -47,7 +47,7 @@ test "a new budget applies to all of this week, and not to the last" {
     rig = add_rig(sign_up("ann"), Setup { max_gap_seconds: 900, period: "week" })
     send_log(rig, january(5), celsius: 60)
     set_budget(rig, 7_200)
-    expect rig.get("/periods/2027-01-04").int_at("budget_seconds") == 7_200
+    expect rig.period(january(4)).int_at("budget_seconds") == 7_200
     expect send_hot_log(rig, january(3)) == (600, 1)
   })
 }
@@ -78,7 +78,7 @@ test "until a host has history, a new budget replaces all of its earlier ones" {
     rig = add_rig(sign_up("ann"), Setup { max_gap_seconds: 900, budget_seconds: 60 })
     set_clock_to_noon(january(7))
     set_budget(rig, 7_200)
-    expect send_hot_log(rig, Date { year: 2026, month: 12, day: 7 }) == (7_200, 0)
+    expect send_hot_log(rig, december(7)) == (7_200, 0)
   })
 }
 
@@ -111,7 +111,7 @@ test "however budgets change and logs arrive, each period has the budget that it
 ) {
   set_time_limit(2m)
   with_server(() => {
-    var today = Date { year: 2026, month: 12, day: 27 }
+    var today = december(27)
     set_clock_to_noon(today)
     var rig = add_rig(sign_up("ann"), Setup { max_gap_seconds: 900, period: kind.name })
     var settings: List<(Moment, Int)> = [(today.start_of_day(), 600)], logged = List<Date>()

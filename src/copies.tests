@@ -1,21 +1,22 @@
 import tasks
+import time { Date }
 import server/scenarios {
   Checkpoint, becomes_true, checkpoint, close, kill, set_disk_fault, set_peer, start, stored_rows,
   wait,
 }
 import ./relay { answer_with, greet, take_text }
-import ./scenes { Rig, Setup, add_rig, at, log_in, sign_up, with_server }
+import ./scenes { Rig, Setup, add_rig, at, december, log_in, monday, sign_up, with_server }
 
 with scenarios
 
 const copied = Setup { copy_email: "lab@example.com" }
 
-// That's 900 s throttled, on a day in December 2026.
-fn send_hot_log(rig: Rig, day: Int = 7) {
-  rig.send([(at("09:00", day), 95), (at("09:15", day), 60)])
+// That's 900 s throttled.
+fn send_hot_log(rig: Rig, day: Date = monday) {
+  rig.upload([(at("09:00", day), 95), (at("09:15", day), 60)])
 }
 
-fn mail_status(rig: Rig) -> Text { rig.get("/periods/2026-12-07").text_at("alert.mail") }
+fn mail_status(rig: Rig) -> Text { rig.period(monday).text_at("alert.mail") }
 
 fn set(rig: Rig, field: Str, value: Str?) {
   quoted = value.map(text => "\"{text}\"") else "null"
@@ -32,7 +33,7 @@ fn mailed(since: Checkpoint) -> List<Text> {
 const bo_and_lab: List<Text> = ["bo@example.com", "lab@example.com"]
 
 // Expects one mail about this day for Bo, and one for the lab that says the same. Returns its text.
-fn expect_mail_and_copy(since: Checkpoint, day: Str) -> Text {
+fn expect_mail_and_copy(since: Checkpoint, day: Date) -> Text {
   expect mailed(since) == bo_and_lab
   [owners, labs] = since.outgoing_calls("MAIL") else panic("there are two")
   expect owners.header("subject") == "rig-7 is over its throttle budget for {day}"
@@ -49,7 +50,7 @@ test "the copy address gets what the owner does" {
   with_server(() => {
     (rig, since) = (add_rig(sign_up("ann"), copied), checkpoint())
     send_hot_log(rig)
-    expect expect_mail_and_copy(since, "2026-12-07").contains("throttled for 15m0s")
+    expect expect_mail_and_copy(since, monday).contains("throttled for 15m0s")
     expect mail_status(rig) == "sent"
   })
 }
@@ -57,15 +58,15 @@ test "the copy address gets what the owner does" {
 test "each period that passes its budget brings one copy" {
   with_server(() => {
     (rig, since) = (add_rig(sign_up("ann"), copied), checkpoint())
-    rig.send([(at("09:00"), 95), (at("09:10"), 60)])
+    rig.upload([(at("09:00"), 95), (at("09:10"), 60)])
     expect mailed(since) == []
-    rig.send([(at("12:00"), 95), (at("12:01"), 60)])
-    expect expect_mail_and_copy(since, "2026-12-07").contains("11m0s")
+    rig.upload([(at("12:00"), 95), (at("12:01"), 60)])
+    expect expect_mail_and_copy(since, monday).contains("11m0s")
 
     later = checkpoint()
-    rig.send([(at("15:00"), 95), (at("15:30"), 60)])
-    send_hot_log(rig, day: 8)
-    _ = expect_mail_and_copy(later, "2026-12-08")
+    rig.upload([(at("15:00"), 95), (at("15:30"), 60)])
+    send_hot_log(rig, december(8))
+    _ = expect_mail_and_copy(later, december(8))
   })
 }
 
@@ -78,8 +79,8 @@ test "an address that's set or changed later brings no copy of a mail that has g
     expect mailed(since) == ["bo@example.com"]
 
     later = checkpoint()
-    send_hot_log(rig, day: 8)
-    _ = expect_mail_and_copy(later, "2026-12-08")
+    send_hot_log(rig, december(8))
+    _ = expect_mail_and_copy(later, december(8))
     set(rig, "copy_email", "cy@example.com")
     expect mailed(later) == bo_and_lab
   })
@@ -153,8 +154,8 @@ test "a copy has the owner's words, even if the host is renamed or its total gro
     send_hot_log(rig)
     expect becomes_true(2s, () => mail_status(rig) == "unconfirmed")
     set(rig, "name", "rig-8")
-    rig.send([(at("12:00"), 95), (at("13:00"), 60)])
-    expect expect_mail_and_copy(since, "2026-12-07").starts_with("rig-7 has been throttled for 15m")
+    rig.upload([(at("12:00"), 95), (at("13:00"), 60)])
+    expect expect_mail_and_copy(since, monday).starts_with("rig-7 has been throttled for 15m")
   })
 }
 
@@ -220,7 +221,7 @@ test "a mail that failed brings no copy until it's tried again, so a new owner i
     (owner, expected) =
       each(("bo@example.com", bo_and_lab), ("lab@example.com", ["lab@example.com"]))
     set(rig, "owner_email", owner)
-    expect rig.manager.post("{rig.path}/periods/2026-12-07/retry-mail", "").status() == 202
+    expect rig.manager.post("{rig.path}/periods/{monday}/retry-mail", "").status() == 202
     expect mailed(since) == expected
   })
 }
@@ -241,7 +242,7 @@ test "a mail that the relay may have taken brings its copy" {
 test "a copy is tried again if it's put off, and is dropped if it's refused or may have gone" {
   with_server(() => {
     (rig, since) = (rig_with_copy(), checkpoint())
-    shown = rig.get("/periods/2026-12-07").body
+    shown = rig.period(monday).body
     take_mail_for("lab@example.com")
     ending = each("put off", "refused", "hung up", "killed")
     match ending {
@@ -253,8 +254,8 @@ test "a copy is tried again if it's put off, and is dropped if it's refused or m
 
     expect mailed_after_restart() == if ending == "put off" { ["lab@example.com"] } else { [] }
     expect since.was_logged("copy dropped") == (ending != "put off")
-    expect mail_status(rig) == "sent" and rig.get("/periods/2026-12-07").body == shown
-    expect rig.manager.post("{rig.path}/periods/2026-12-07/retry-mail", "").status() == 409
+    expect mail_status(rig) == "sent" and rig.period(monday).body == shown
+    expect rig.manager.post("{rig.path}/periods/{monday}/retry-mail", "").status() == 409
   })
 }
 
@@ -297,7 +298,7 @@ test "copies that are stuck hold up no owner's mail" {
       take_mail_for("bo@example.com")
       answer_with("250 taken")
       expect greet("stuck {n}").contains("RCPT TO:<lab@example.com>")
-      if n < 8 { send_hot_log(rig, day: 7 + n) }
+      if n < 8 { send_hot_log(rig, december(7 + n)) }
     }
 
     other = add_rig(rig.manager)

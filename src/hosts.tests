@@ -1,5 +1,5 @@
 import server/scenarios { kill, start }
-import ./scenes { Setup, add_rig, host_json, sign_up, with_server }
+import ./scenes { Setup, add_rig, at, host_json, sign_up, with_server }
 
 with scenarios
 
@@ -24,8 +24,8 @@ test "wherever a host is shown, it has the size of its own history" {
     expect rig.history_size() == 0
 
     // The first piece has three samples, and the second keeps three of its five.
-    log_id = rig.upload([(0, 95), (1, 20), (2, 95)]).text_at("id")
-    _ = rig.upload([(10, 20), (11, 20), (12, 20), (13, 20), (14, 20)])
+    log_id = rig.try_upload([(at("00:00"), 95), (at("00:01"), 20), (at("00:02"), 95)]).text_at("id")
+    rig.upload(List.filled_by(5, i => (at("00:10") + 1m * i, 20)))
     expect ann.post("/hosts", host_json(ann)).int_at("history_size") == 0
     expect rig.history_size() == 26
     expect ann.patch(rig.path, `{"name":"renamed"}`).int_at("history_size") == 26

@@ -1,9 +1,11 @@
 import server/scenarios { wait }
-import ./scenes { Rig, add_rig, new_key, sign_up, with_server }
+import ./scenes { Rig, add_rig, at, new_key, sign_up, with_server }
 
 with scenarios
 
-fn can_upload(rig: Rig) -> Bool { rig.upload([(0, 50), (1, 50)]).status() != 401 }
+fn can_upload(rig: Rig) -> Bool {
+  rig.try_upload([(at("00:00"), 50), (at("00:01"), 50)]).status() != 401
+}
 
 test "a key ends when it's replaced or revoked, or its manager leaves" {
   with_server(() => {

@@ -2,19 +2,19 @@ import tasks
 import time { Timestamp }
 import server/scenarios { Reply, anonymous, checkpoint, count_files_containing, kill, start, wait }
 import ./scenes {
-  Rig, Setup, add_rig, at, log_text, new_key, sign_up, with_server, with_small_histories,
-  with_small_quota,
+  Readings, Rig, Setup, add_rig, at, log_text, monday, new_key, sign_up, with_server,
+  with_small_histories, with_small_quota,
 }
 
 with scenarios
 
-const hot_spell: List<(Int, Int)> = [(0, 95), (4, 50)]
+const hot_spell: Readings = [(at("00:00"), 95), (at("00:04"), 50)]
 
 test "a log is kept once, under its own host, and comes back as it was sent" {
   with_server(() => {
     ann = sign_up("ann")
     (rig, other) = (add_rig(ann), add_rig(ann))
-    (first, second) = (rig.upload(hot_spell), rig.upload(hot_spell))
+    (first, second) = (rig.try_upload(hot_spell), rig.try_upload(hot_spell))
     expect first.status() == 201 and second.status() == 200 and first.body == second.body
 
     kill()
@@ -23,14 +23,14 @@ test "a log is kept once, under its own host, and comes back as it was sent" {
     expect rig.get("/logs/{first.text_at("id")}").body == log_text(hot_spell)
     expect other.get("/logs").int_at("items.size") == 0
     expect other.get("/logs/{first.text_at("id")}").status() == 404
-    expect other.upload(hot_spell).status() == 201
+    expect other.try_upload(hot_spell).status() == 201
   })
 }
 
 test "a bad log is refused, and isn't kept" {
   with_server(() => {
     rig = add_rig(sign_up("ann"))
-    reply = rig.upload([(0, 95), (4, 50), (3, 50)])
+    reply = rig.try_upload([(at("00:00"), 95), (at("00:04"), 50), (at("00:03"), 50)])
     expect reply.status() == 400 and reply.contains("line 4: time must be later")
     expect rig.get("/logs").int_at("items.size") == 0
   })
@@ -59,7 +59,7 @@ test "a log that's cut off inside a number is refused, and the whole file then c
 
     expect rig.host.post("/logs", hot_hour(), :text).status() == 201
     wait(1m)
-    expect rig.times("2026-12-07") == (3_600, 3_600) and since.outgoing_calls("MAIL").size == 1
+    expect rig.times(monday) == (3_600, 3_600) and since.outgoing_calls("MAIL").size == 1
   })
 }
 
@@ -86,7 +86,7 @@ test "wherever a log is cut, the whole file then gives its total and one mail" {
 
       expect rig.host.post("/logs", log, :text).status() == if size < log.size { 201 } else { 200 }
       wait(2s)
-      expect rig.times("2026-12-07") == (3_600, 3_600)
+      expect rig.times(monday) == (3_600, 3_600)
       expect since.outgoing_calls("MAIL").size == 1
       rig = add_rig(ann, Setup { max_gap_seconds: gap })
       since = checkpoint()
@@ -111,7 +111,7 @@ expect quota.max_files_per_owner == 100_000 and quota.max_bytes_per_owner == 1_0
 
 // Uploads a log of this many bytes, with one throttled minute in this hour.
 fn upload_sized(rig: Rig, hour: Int, bytes: Size) -> Reply {
-  log = log_text([(hour * 60, 95), (hour * 60 + 1, 20)])
+  log = log_text([(at("00:00") + 1h * hour, 95), (at("00:01") + 1h * hour, 20)])
   rig.host.post("/logs", log.pad_end(bytes, '\n'), :text)
 }
 
@@ -122,7 +122,7 @@ test "a host keeps no more than its quota, and a log that's refused counts for n
     (sizes, refusal) = each(([100, 100, 100], 507), ([400, 500, 100], 403))
     ids = List.filled_by(3, hour => upload_sized(rig, hour, sizes[hour]).text_at("id"))
     expect upload_sized(rig, 3, 100).status() == refusal
-    expect rig.throttled() == 3m and rig.get("/logs").int_at("items.size") == 3
+    expect rig.throttled(monday) == 3m and rig.get("/logs").int_at("items.size") == 3
 
     // A log that it already has takes no room, and each host has its own.
     expect upload_sized(rig, 0, sizes[0]).status() == 200
@@ -135,7 +135,7 @@ test "a host keeps no more than its quota, and a log that's refused counts for n
     expect upload_sized(rekeyed, 3, 100).status() == refusal
     expect ann.delete("{rig.path}/logs/{ids[2]}").status() == 204
     expect upload_sized(rekeyed, 3, 100).status() == 201
-    expect rig.throttled() == 4m
+    expect rig.throttled(monday) == 4m
   })
 }
 
@@ -154,13 +154,13 @@ test "uploads that race can't pass the quota" {
     statuses =
       simulate(only: [], () => tasks.map_index(5, hour => upload_sized(rig, hour, 100).status()))
     expect statuses.sorted() == [201, 201, 201, 507, 507]
-    expect rig.throttled() == 3m
+    expect rig.throttled(monday) == 3m
   })
 }
 
 // A piece of this many samples, which begins in this hour and is throttled at every other minute.
-fn flapping(hour: Int, count: Size) -> List<(Int, Int)> {
-  List.filled_by(count, i => (hour * 60 + i, if i % 2 == 0 { 95 } else { 20 }))
+fn flapping(hour: Int, count: Size) -> Readings {
+  List.filled_by(count, i => (at("00:00") + 1h * hour + 1m * i, if i % 2 == 0 { 95 } else { 20 }))
 }
 
 fn is_history_full(reply: Reply) -> Bool {
@@ -171,11 +171,11 @@ test "a log that a history has no room for leaves no file, total, alert or mail"
   with_small_histories(() => {
     ann = sign_up("ann")
     (rig, other) = (add_rig(ann), add_rig(ann))
-    _ = rig.upload(flapping(0, 10))
+    rig.upload(flapping(0, 10))
     (shown, since) = (["", "/logs", "/periods"].map(path => rig.get(path).body), checkpoint())
 
     // This is one sample too many, and would pass the budget.
-    expect is_history_full(rig.upload([(60, 95), (90, 20)] + flapping(2, 9)))
+    expect is_history_full(rig.try_upload([(at("01:00"), 95), (at("01:30"), 20)] + flapping(2, 9)))
     wait(1m)
     expect ["", "/logs", "/periods"].map(path => rig.get(path).body) == shown
     expect count_files_containing("time,celsius") == 1 and since.outgoing_calls("MAIL").is_empty()
@@ -183,32 +183,33 @@ test "a log that a history has no room for leaves no file, total, alert or mail"
       .any(line => line.contains("history is full") and line.contains(rig.get("").text_at("id")))
 
     // Each host has its own limit, and may reach it exactly.
-    expect other.upload(flapping(1, 30)).status() == 201 and other.history_size() == 40
-    expect rig.upload(flapping(1, 10)).status() == 201 and rig.history_size() == 40
+    expect other.try_upload(flapping(1, 30)).status() == 201 and other.history_size() == 40
+    expect rig.try_upload(flapping(1, 10)).status() == 201 and rig.history_size() == 40
   })
 }
 
 test "a full history takes only logs that add nothing, and deleting logs frees none of it" {
   with_small_histories(() => {
     rig = add_rig(sign_up("ann"))
-    log_id = rig.upload(flapping(0, 30)).text_at("id")
-    expect rig.upload(flapping(0, 30)).status() == 200
-    expect rig.upload(flapping(0, 2)).status() == 201
-    expect is_history_full(rig.upload(flapping(1, 2)))
+    log_id = rig.try_upload(flapping(0, 30)).text_at("id")
+    expect rig.try_upload(flapping(0, 30)).status() == 200
+    expect rig.try_upload(flapping(0, 2)).status() == 201
+    expect is_history_full(rig.try_upload(flapping(1, 2)))
 
     expect rig.manager.delete("{rig.path}/logs/{log_id}").status() == 204
     kill()
     start([])
-    expect is_history_full(rig.upload(flapping(1, 2))) and rig.history_size() == 40
+    expect is_history_full(rig.try_upload(flapping(1, 2))) and rig.history_size() == 40
   })
 }
 
 test "uploads that race can't take a history over its limit" {
   with_small_histories(() => {
     rig = add_rig(sign_up("ann"))
-    replies = simulate(only: [], () => tasks.map_index(5, hour => rig.upload(flapping(hour, 2))))
+    replies =
+      simulate(only: [], () => tasks.map_index(5, hour => rig.try_upload(flapping(hour, 2))))
     expect replies.count(reply => reply.status() == 201) == 3
     expect replies.count(is_history_full) == 2
-    expect rig.history_size() == 36 and rig.throttled() == 3m
+    expect rig.history_size() == 36 and rig.throttled(monday) == 3m
   })
 }

@@ -4,38 +4,38 @@ import server/scenarios {
   send_sigterm, set_disk_fault, set_peer, start, wait, write,
 }
 import ./relay { answer_with, greet, greeting, take_text }
-import ./scenes { Rig, add_rig, log_in, sign_up, with_server }
+import ./scenes { Readings, Rig, add_rig, at, december, log_in, monday, sign_up, with_server }
 
 with scenarios
 
-fn mail_status(rig: Rig) -> Text { rig.get("/periods/2027-02-01").text_at("alert.mail") }
+fn mail_status(rig: Rig) -> Text { rig.period(monday).text_at("alert.mail") }
 
 fn retry_mail(rig: Rig) -> Int {
-  rig.manager.post("{rig.path}/periods/2027-02-01/retry-mail", "").status()
+  rig.manager.post("{rig.path}/periods/{monday}/retry-mail", "").status()
 }
 
 test "the owner is mailed when a period passes its budget, and never again for that period" {
   with_server(() => {
     rig = add_rig(sign_up("ann"))
     since = checkpoint()
-    _ = rig.upload([(0, 95), (10, 101)])
+    rig.upload([(at("00:00"), 95), (at("00:10"), 101)])
     wait(1m)
     expect since.outgoing_calls("MAIL").is_empty()
 
-    _ = rig.upload([(10, 101), (12, 20)])
+    rig.upload([(at("00:10"), 101), (at("00:12"), 20)])
     expect becomes_true(10s, () => mail_status(rig) == "sent")
     mail = last_as_reply(since.outgoing_calls("MAIL bo@example.com"))
-    expect mail.header("subject") == "rig-7 is over its throttle budget for 2027-02-01"
-    expect mail.contains("1. 12m0s, from 2027-02-01T00:00:00Z to 2027-02-01T00:12:00Z")
+    expect mail.header("subject") == "rig-7 is over its throttle budget for 2026-12-07"
+    expect mail.contains("1. 12m0s, from 2026-12-07T00:00:00Z to 2026-12-07T00:12:00Z")
 
     kill()
     start([])
-    _ = rig.upload([(10, 101), (12, 20)])
-    _ = rig.upload([(20, 95), (90, 20)])
+    expect rig.try_upload([(at("00:10"), 101), (at("00:12"), 20)]).status() == 200
+    rig.upload([(at("00:20"), 95), (at("01:30"), 20)])
     wait(1m)
     expect since.outgoing_calls("MAIL").size == 1
 
-    _ = rig.upload([(1440, 95), (1451, 20)])
+    rig.upload([(at("00:00", december(8)), 95), (at("00:11", december(8)), 20)])
     wait(1m)
     expect since.outgoing_calls("MAIL").size == 2
   })
@@ -45,11 +45,11 @@ test "a total that falls back and passes the budget again brings no second mail"
   with_server(() => {
     rig = add_rig(sign_up("ann"))
     since = checkpoint()
-    _ = rig.upload([(0, 95), (1, 95)])
-    _ = rig.upload([(100, 85), (120, 85)])
-    _ = rig.upload([(50, 20), (60, 20)])
-    expect rig.throttled() == 1m
-    _ = rig.upload([(200, 95), (220, 20)])
+    rig.upload([(at("00:00"), 95), (at("00:01"), 95)])
+    rig.upload([(at("01:40"), 85), (at("02:00"), 85)])
+    rig.upload([(at("00:50"), 20), (at("01:00"), 20)])
+    expect rig.throttled(monday) == 1m
+    rig.upload([(at("03:20"), 95), (at("03:40"), 20)])
     wait(1m)
     expect since.outgoing_calls("MAIL").size == 1
   })
@@ -59,7 +59,7 @@ test "a mail waits out a relay that's down or says to try later" {
   with_server(() => {
     rig = add_rig(sign_up("ann"))
     set_peer("smtp", each(:down, :status(451)))
-    _ = rig.upload([(0, 95), (20, 20)])
+    rig.upload([(at("00:00"), 95), (at("00:20"), 20)])
     wait(3m)
     expect mail_status(rig) == "waiting"
 
@@ -77,7 +77,7 @@ test "a mail fails after 30 days of tries, and can then be tried again" {
   with_server(() => {
     var rig = add_rig(sign_up("ann"))
     set_peer("smtp", each(:down, :status(451)))
-    _ = rig.upload([(0, 95), (20, 20)])
+    rig.upload([(at("00:00"), 95), (at("00:20"), 20)])
     wait(day * 30 - 1h, jumps: 10)
     rig.manager = log_in("ann")
     expect mail_status(rig) == "waiting"
@@ -101,7 +101,7 @@ fn expect_an_outcome(last_try: fn(fn())) {
   with_server(() => {
     var rig = add_rig(sign_up("ann"))
     set_peer("smtp", :status(451))
-    _ = rig.upload([(0, 95), (20, 20)])
+    rig.upload([(at("00:00"), 95), (at("00:20"), 20)])
     wait(5s)
     set_peer("smtp", :ok)
     since = checkpoint()
@@ -130,7 +130,7 @@ test "a mail whose last try is canceled isn't left waiting" {
 fn alerted_rig() -> Rig {
   start(["LOCAL_SMTP=127.0.0.1:2525"])
   rig = add_rig(sign_up("ann"))
-  _ = rig.upload([(0, 95), (20, 20)])
+  rig.upload([(at("00:00"), 95), (at("00:20"), 20)])
   rig
 }
 
@@ -255,7 +255,7 @@ test "a mail that the relay may have taken isn't sent again" {
     since = checkpoint()
     is_killed = each(false, true)
     set_peer("smtp", if is_killed { :slow(5s) } else { :drop })
-    _ = rig.upload([(0, 95), (20, 20)])
+    rig.upload([(at("00:00"), 95), (at("00:20"), 20)])
     wait(2s)
     if is_killed {
       kill()
@@ -273,7 +273,7 @@ test "a mail that was refused can be tried again at a corrected address, once" {
   with_server(() => {
     rig = add_rig(sign_up("ann"))
     set_peer("smtp", :status(550))
-    _ = rig.upload([(0, 95), (20, 20)])
+    rig.upload([(at("00:00"), 95), (at("00:20"), 20)])
     expect becomes_true(10s, () => mail_status(rig) == "failed")
 
     set_peer("smtp", :ok)
@@ -292,19 +292,22 @@ test "whatever fails, logs are counted once and the owner is mailed at most once
   with_server(() => {
     rig = add_rig(sign_up("ann"))
     since = checkpoint()
-    logs: List<List<(Int, Int)>> = [[(0, 95), (11, 85)], [(11, 85), (25, 20)]]
+    logs: List<Readings> = [
+      [(at("00:00"), 95), (at("00:11"), 85)],
+      [(at("00:11"), 85), (at("00:25"), 20)],
+    ]
     replies = simulate(() => {
-      sent = tasks.map_index(2, i => rig.upload(logs[i]))
+      sent = tasks.map_index(2, i => rig.try_upload(logs[i]))
       wait(2s)
       sent
     })
 
     for i, reply in replies {
-      status = rig.upload(logs[i]).status()
+      status = rig.try_upload(logs[i]).status()
       expect status == 200 or (status == 201 and reply.end is not :status(201))
     }
 
-    expect rig.throttled() == 25m
+    expect rig.throttled(monday) == 25m
     wait(30m, jumps: 10)
     mails = since.outgoing_calls("MAIL").size
     expect (mail_status(rig) == "sent" and mails == 1)

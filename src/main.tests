@@ -3,7 +3,7 @@ import server/access_test { Customer }
 import server/request_search
 import server/scenarios { anonymous, set_peer, wait }
 import server/two_worlds
-import ./scenes { Setup, add_model, add_rig, log_in, sign_up, with_server }
+import ./scenes { Setup, add_model, add_rig, at, log_in, monday, sign_up, with_server }
 
 with scenarios
 
@@ -20,13 +20,13 @@ fn set_up_customer(name: Str) -> Customer {
 
   // The relay refuses the mail both times, which leaves one that can still be tried again.
   set_peer("smtp", :status(550))
-  _ = rig.upload([(0, 95), (20, 50)])
+  rig.upload([(at("00:00"), 95), (at("00:20"), 50)])
   wait(1s)
-  _ = manager.post("{rig.path}/periods/2027-02-01/retry-mail", "")
+  _ = manager.post("{rig.path}/periods/{monday}/retry-mail", "")
   wait(1s)
   set_peer("smtp", :ok)
   _ = rig.get("/logs")
-  _ = rig.get("/periods/2027-02-01")
+  _ = rig.period(monday)
   Customer {
     people: [manager, rig.host],
     leavers: [(spare, spare.new_request("POST", "/logout", ""))],
@@ -46,16 +46,18 @@ test "nobody else can tell that Ann has a fleet" {
   two_worlds.run(with_server, worlds => {
     (ann, bo) = (sign_up("ann"), sign_up("bo"))
     rig = add_rig(bo, setup_for("bo"))
-    _ = bo.delete("{rig.path}/logs/{rig.upload([(0, 95), (20, 50)]).text_at("id")}")
+    _ = bo.delete(
+      "{rig.path}/logs/{rig.try_upload([(at("00:00"), 95), (at("00:20"), 50)]).text_at("id")}"
+    )
     _ = bo.delete("/models/{add_model(bo).text_at("id")}")
     anns_host = worlds.secretly(owner: ann, outsiders: [bo, rig.host, anonymous()], () => {
       anns = add_rig(ann, setup_for("ann"))
-      _ = anns.upload([(0, 95), (20, 50)])
+      anns.upload([(at("00:00"), 95), (at("00:20"), 50)])
       anns.get("")
     })
 
     // The test wouldn't guess the day that her host passed its budget.
-    period = "/hosts/{anns_host.text_at("id")}/periods/2027-02-01"
+    period = "/hosts/{anns_host.text_at("id")}/periods/{monday}"
     _ = bo.get(period)
     _ = bo.post("{period}/retry-mail", "")
   })

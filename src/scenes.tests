@@ -1,9 +1,8 @@
 // Helpers for the tests that run the real server on a simulated network, disk and clock.
 import json
-import time
+import time { Date }
 import server/attachments
 import server/scenarios { Reply, TestClient, anonymous, as_user, mail_relay_address }
-import ./fixtures
 import ./logs { HistoryLimit }
 import ./main
 import ./state { max_history_size }
@@ -96,25 +95,29 @@ pub fn new_key(manager: TestClient, host_path: Str) -> TestClient {
   as_user("{manager.name}'s host").with_header("authorization", "Bearer {key}")
 }
 
-// Returns a time in December 2026, on Monday the 7th unless another day is given.
-pub fn at(clock: Str, day: Int = 7) -> Moment {
+// A scene begins on Monday 2027-03-01, so the tests' logs are from December 2026.
+pub fn december(day: Int) -> Date { Date { year: 2026, month: 12, day } }
+
+pub const monday = december(7)
+
+// Takes a time in UTC, such as "09:30" or "09:30:01".
+pub fn at(clock: Str, day: Date = monday) -> Moment {
   seconds = if clock.size == 5 { ":00" } else { "" }
-  time.parse("2026-12-{day.zero_pad(2)}T{clock}{seconds}Z") else panic("that's a time")
+  time.parse("{day}T{clock}{seconds}Z") else panic("that's a time")
 }
 
-// Uploads a log with these times and temperatures, which has to be taken.
-pub fn Rig.send(self, readings: [(Moment, Int)], status: Int = 201) {
+// Each sample's time and temperature.
+pub type Readings = List<(Moment, Int)>
+
+pub fn log_text(readings: Readings) -> Text {
   rows = readings.map(((taken_at, celsius)) => "{taken_at},{celsius}\n")
-  expect @host.post("/logs", "time,celsius\n{rows.join("")}", :text).status() == status
-}
-
-// Writes a log with these minutes since 2027-02-01 and temperatures.
-pub fn log_text(readings: [(Int, Int)]) -> Text {
-  rows = fixtures.samples(readings).map(sample => "{sample.time},{sample.celsius}\n")
   "time,celsius\n{rows.join("")}"
 }
 
-pub fn Rig.upload(self, readings: [(Int, Int)]) -> Reply {
+// Uploads a new log, which has to be taken.
+pub fn Rig.upload(self, readings: Readings) { expect @try_upload(readings).status() == 201 }
+
+pub fn Rig.try_upload(self, readings: Readings) -> Reply {
   @host.post("/logs", log_text(readings), :text)
 }
 
@@ -122,20 +125,22 @@ pub fn Rig.get(self, path: Str) -> Reply { @manager.get("{@path}{path}") }
 
 pub fn Rig.history_size(self) -> Int { @get("").int_at("history_size") }
 
-// The total for 2027-02-01, or for the week or month that it begins.
-pub fn Rig.throttled(self) -> Duration {
-  Duration.from_seconds(@get("/periods/2027-02-01").int_at("throttled_seconds"))
+// Gets the period that has this day.
+pub fn Rig.period(self, day: Date) -> Reply { @get("/periods/{day}") }
+
+pub fn Rig.throttled(self, day: Date) -> Duration {
+  Duration.from_seconds(@period(day).int_at("throttled_seconds"))
 }
 
-// Returns the throttled and observed seconds of the period that has this day.
-pub fn Rig.times(self, day: Str) -> (Int, Int) {
-  period = @get("/periods/{day}")
+// Returns the period's throttled and observed seconds.
+pub fn Rig.times(self, day: Date) -> (Int, Int) {
+  period = @period(day)
   (period.int_at("throttled_seconds"), period.int_at("observed_seconds"))
 }
 
-// Returns the seconds of each of that period's worst stretches.
-pub fn Rig.stretches(self, day: Str) -> List<Int> {
-  period = @get("/periods/{day}")
+// Returns the seconds of each of the period's worst stretches.
+pub fn Rig.stretches(self, day: Date) -> List<Int> {
+  period = @period(day)
   count = period.int_at("worst_stretches.size")
   List.filled_by(count, i => period.int_at("worst_stretches.{i}.seconds"))
 }
