@@ -1,6 +1,9 @@
 import server/scenarios { checkpoint, kill, move_clock, start, wait }
 import ./calendar { PeriodKind }
-import ./scenes { Rig, Setup, add_rig, at, december, log_in, sign_up, with_server }
+import ./scenes {
+  Readings, Rig, Setup, add_rig, at, december, hot_log, log_in, mails_sent, monday, sign_up,
+  with_server,
+}
 
 with scenarios
 
@@ -15,17 +18,35 @@ fn set_budget(rig: Rig, seconds: Int) {
   expect rig.manager.patch(rig.path, "\{\"budget_seconds\":{seconds}}").status() == 200
 }
 
-fn send_log(rig: Rig, day: Date, celsius: Int) {
-  rig.upload([(at("09:00", day), celsius), (at("09:15", day), 60)])
+fn cool_log(day: Date) -> Readings { [(at("09:00", day), 60), (at("09:15", day), 60)] }
+
+// Uploads a hot log, and returns the budget that its period gets and how many mails it brings.
+fn budget_and_mails(rig: Rig, day: Date) -> (Int, Int) {
+  mails = mails_sent(() => rig.upload(hot_log(day)))
+  (rig.period(day).int_at("budget_seconds"), mails)
 }
 
-// Sends a log with 900 s throttled. Returns the budget that its period gets, and how many mails
-// it brings.
-fn send_hot_log(rig: Rig, day: Date) -> (Int, Int) {
-  since = checkpoint()
-  send_log(rig, day, celsius: 95)
-  wait(5s)
-  (rig.period(day).int_at("budget_seconds"), since.outgoing_calls("MAIL").size)
+test "a new budget applies to the current period, and can't bring a second mail" {
+  with_server(() => {
+    rig = add_rig(sign_up("ann"))
+    today = Date { year: 2027, month: 3, day: 1 }
+    rig.upload([
+      (at("00:00"), 95),
+      (at("00:05"), 20),
+      (at("00:00", today), 95),
+      (at("00:05", today), 20),
+    ])
+    since = checkpoint()
+    for budget in [60, 600, 0] {
+      set_budget(rig, budget)
+      wait(10s)
+      expect since.outgoing_calls("MAIL").size == 1
+      expect rig.period(today).int_at("budget_seconds") == budget
+    }
+
+    expect rig.period(monday).int_at("budget_seconds") == 600
+    expect rig.manager.patch(rig.path, `{"period":"week"}`).status() == 400
+  })
 }
 
 test "a new budget isn't applied to yesterday, even if its log arrives afterward" {
@@ -34,10 +55,10 @@ test "a new budget isn't applied to yesterday, even if its log arrives afterward
     (was, now, yesterday, today) =
       each((600, 7_200, (600, 1), (7_200, 0)), (7_200, 600, (7_200, 0), (600, 1)))
     rig = add_rig(sign_up("ann"), Setup { max_gap_seconds: 900, budget_seconds: was })
-    send_log(rig, january(5), celsius: 60)
+    rig.upload(cool_log(january(5)))
     set_budget(rig, now)
-    expect send_hot_log(rig, january(6)) == yesterday
-    expect send_hot_log(rig, january(7)) == today
+    expect budget_and_mails(rig, january(6)) == yesterday
+    expect budget_and_mails(rig, january(7)) == today
   })
 }
 
@@ -45,10 +66,10 @@ test "a new budget applies to all of this week, and not to the last" {
   with_server(() => {
     set_clock_to_noon(january(7))
     rig = add_rig(sign_up("ann"), Setup { max_gap_seconds: 900, period: "week" })
-    send_log(rig, january(5), celsius: 60)
+    rig.upload(cool_log(january(5)))
     set_budget(rig, 7_200)
     expect rig.period(january(4)).int_at("budget_seconds") == 7_200
-    expect send_hot_log(rig, january(3)) == (600, 1)
+    expect budget_and_mails(rig, january(3)) == (600, 1)
   })
 }
 
@@ -56,7 +77,7 @@ test "a period has the budget that it ended with, or the first if it's older tha
   with_server(() => {
     set_clock_to_noon(january(4))
     rig = add_rig(sign_up("ann"), Setup { max_gap_seconds: 900, budget_seconds: 7_200 })
-    send_log(rig, january(4), celsius: 60)
+    rig.upload(cool_log(january(4)))
     for (day, seconds) in [(5, 300), (5, 1_000), (7, 600)] {
       set_clock_to_noon(january(day))
       set_budget(rig, seconds)
@@ -67,7 +88,7 @@ test "a period has the budget that it ended with, or the first if it's older tha
     fleet = rig.manager.get("/fleet?day=2027-01-06")
     expect fleet.text_at("items.0.status") == "silent"
     expect fleet.int_at("items.0.budget_seconds") == 1_000
-    expect [3, 5, 6, 7].map(day => send_hot_log(rig, january(day)))
+    expect [3, 5, 6, 7].map(day => budget_and_mails(rig, january(day)))
       == [(7_200, 0), (1_000, 0), (1_000, 0), (600, 1)]
   })
 }
@@ -78,7 +99,7 @@ test "until a host has history, a new budget replaces all of its earlier ones" {
     rig = add_rig(sign_up("ann"), Setup { max_gap_seconds: 900, budget_seconds: 60 })
     set_clock_to_noon(january(7))
     set_budget(rig, 7_200)
-    expect send_hot_log(rig, december(7)) == (7_200, 0)
+    expect budget_and_mails(rig, december(7)) == (7_200, 0)
   })
 }
 
@@ -86,11 +107,11 @@ test "a new budget applies at once even if the clock has been set back" {
   with_server(() => {
     set_clock_to_noon(january(9))
     rig = add_rig(sign_up("ann"), Setup { max_gap_seconds: 900 })
-    send_log(rig, january(5), celsius: 60)
+    rig.upload(cool_log(january(5)))
     set_budget(rig, 300)
     set_clock_to_noon(january(7))
     set_budget(rig, 7_200)
-    expect [6, 7].map(day => send_hot_log(rig, january(day))) == [(600, 1), (7_200, 0)]
+    expect [6, 7].map(day => budget_and_mails(rig, january(day))) == [(600, 1), (7_200, 0)]
   })
 }
 
@@ -129,7 +150,7 @@ test "however budgets change and logs arrive, each period has the budget that it
         :rename => expect rig.manager.patch(rig.path, `{"name":"renamed"}`).status() == 200
         :send(days_ago) => {
           day = time.date(today.start_of_day() - 24h * days_ago)
-          if not logged.has(day) { send_log(rig, day, celsius: 95) }
+          if not logged.has(day) { rig.upload(hot_log(day)) }
           logged.push(day)
         }
       }

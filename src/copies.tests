@@ -4,19 +4,12 @@ import server/scenarios {
   Checkpoint, becomes_true, checkpoint, close, kill, set_disk_fault, set_peer, start, stored_rows,
   wait,
 }
-import ./relay { answer_with, greet, take_text }
-import ./scenes { Rig, Setup, add_rig, at, december, log_in, monday, sign_up, with_server }
+import ./relay { answer_with, greet, rig_with_mail, take_mail_for, take_text }
+import ./scenes { Rig, Setup, add_rig, at, december, hot_log, log_in, monday, sign_up, with_server }
 
 with scenarios
 
 const copied = Setup { copy_email: "lab@example.com" }
-
-// That's 900 s throttled.
-fn send_hot_log(rig: Rig, day: Date = monday) {
-  rig.upload([(at("09:00", day), 95), (at("09:15", day), 60)])
-}
-
-fn mail_status(rig: Rig) -> Text { rig.period(monday).text_at("alert.mail") }
 
 fn set(rig: Rig, field: Str, value: Str?) {
   quoted = value.map(text => "\"{text}\"") else "null"
@@ -49,9 +42,9 @@ fn expect_mail_and_copy(since: Checkpoint, day: Date) -> Text {
 test "the copy address gets what the owner does" {
   with_server(() => {
     (rig, since) = (add_rig(sign_up("ann"), copied), checkpoint())
-    send_hot_log(rig)
+    rig.upload(hot_log())
     expect expect_mail_and_copy(since, monday).contains("throttled for 15m0s")
-    expect mail_status(rig) == "sent"
+    expect rig.mail_status(monday) == "sent"
   })
 }
 
@@ -65,7 +58,7 @@ test "each period that passes its budget brings one copy" {
 
     later = checkpoint()
     rig.upload([(at("15:00"), 95), (at("15:30"), 60)])
-    send_hot_log(rig, december(8))
+    rig.upload(hot_log(december(8)))
     _ = expect_mail_and_copy(later, december(8))
   })
 }
@@ -73,13 +66,13 @@ test "each period that passes its budget brings one copy" {
 test "an address that's set or changed later brings no copy of a mail that has gone out" {
   with_server(() => {
     (rig, since) = (add_rig(sign_up("ann")), checkpoint())
-    send_hot_log(rig)
-    expect becomes_true(10s, () => mail_status(rig) == "sent")
+    rig.upload(hot_log())
+    expect becomes_true(10s, () => rig.mail_status(monday) == "sent")
     set(rig, "copy_email", "lab@example.com")
     expect mailed(since) == ["bo@example.com"]
 
     later = checkpoint()
-    send_hot_log(rig, december(8))
+    rig.upload(hot_log(december(8)))
     _ = expect_mail_and_copy(later, december(8))
     set(rig, "copy_email", "cy@example.com")
     expect mailed(later) == bo_and_lab
@@ -90,7 +83,7 @@ test "an address that was removed gets no copy" {
   with_server(() => {
     (rig, since) = (add_rig(sign_up("ann"), copied), checkpoint())
     set(rig, "copy_email", none)
-    send_hot_log(rig)
+    rig.upload(hot_log())
     expect mailed(since) == ["bo@example.com"]
   })
 }
@@ -99,7 +92,7 @@ test "a copy that waits for the relay follows the address, and goes with its hos
   with_server(() => {
     (rig, since) = (add_rig(sign_up("ann"), copied), checkpoint())
     set_peer("smtp", :down)
-    send_hot_log(rig)
+    rig.upload(hot_log())
     wait(1m)
     set(rig, "copy_email", "cy@example.com")
     is_deleted = each(false, true)
@@ -114,26 +107,14 @@ test "an owner who is the copy address too is mailed once" {
   with_server(() => {
     rig = add_rig(sign_up("ann"), Setup { copy_email: each("bo@example.com", "Bo@EXAMPLE.com") })
     since = checkpoint()
-    send_hot_log(rig)
+    rig.upload(hot_log())
     expect mailed(since) == ["bo@example.com"]
   })
 }
 
-// Has the server use a relay that the test plays, and gives it a mail to send.
-fn rig_with_mail(copy_email: Text? = "lab@example.com") -> Rig {
-  start(["LOCAL_SMTP=127.0.0.1:2525"])
-  rig = add_rig(sign_up("ann"), Setup { copy_email })
-  send_hot_log(rig)
-  rig
-}
-
-// Plays a relay that takes the next mail up to its last line. It has to be for this address.
-fn take_mail_for(address: Str) {
-  expect greet().contains("RCPT TO:<{address}>") and take_text()
-}
-
+// Has the relay take the owner's mail, which leaves its copy to be sent.
 fn rig_with_copy() -> Rig {
-  rig = rig_with_mail()
+  rig = rig_with_mail(copied)
   take_mail_for("bo@example.com")
   answer_with("250 taken")
   rig
@@ -151,8 +132,8 @@ test "a copy has the owner's words, even if the host is renamed or its total gro
   with_server(() => {
     (rig, since) = (add_rig(sign_up("ann"), copied), checkpoint())
     set_peer("smtp", :slow(5s))
-    send_hot_log(rig)
-    expect becomes_true(2s, () => mail_status(rig) == "unconfirmed")
+    rig.upload(hot_log())
+    expect becomes_true(2s, () => rig.mail_status(monday) == "unconfirmed")
     set(rig, "name", "rig-8")
     rig.upload([(at("12:00"), 95), (at("13:00"), 60)])
     expect expect_mail_and_copy(since, monday).starts_with("rig-7 has been throttled for 15m")
@@ -161,7 +142,7 @@ test "a copy has the owner's words, even if the host is renamed or its total gro
 
 test "a mail brings a copy only if there's an address for one at its last line" {
   with_server(() => {
-    rig = rig_with_mail(copy_email: each(none, some("bo@example.com")))
+    rig = rig_with_mail(Setup { copy_email: each(none, some("bo@example.com")) })
     is_early = each(false, true)
     _ = greet()
     if is_early { set(rig, "copy_email", "lab@example.com") }
@@ -209,33 +190,34 @@ test "an owner who was mailed gets no copy, whoever is the owner by then" {
 
 test "a mail that failed brings no copy until it's tried again, so a new owner isn't mailed twice" {
   with_server(() => {
-    rig = rig_with_mail()
+    rig = rig_with_mail(copied)
     for answer in ["451 4.3.0 try later", "552 5.3.4 too big"] {
       take_mail_for("bo@example.com")
       answer_with(answer)
     }
 
-    expect mailed_after_restart() == [] and mail_status(rig) == "failed"
+    expect mailed_after_restart() == [] and rig.mail_status(monday) == "failed"
 
     since = checkpoint()
     (owner, expected) =
       each(("bo@example.com", bo_and_lab), ("lab@example.com", ["lab@example.com"]))
     set(rig, "owner_email", owner)
-    expect rig.manager.post("{rig.path}/periods/{monday}/retry-mail", "").status() == 202
+    expect rig.retry_mail(monday) == 202
     expect mailed(since) == expected
   })
 }
 
 test "a mail that the relay may have taken brings its copy" {
   with_server(() => {
-    rig = rig_with_mail()
+    rig = rig_with_mail(copied)
     take_mail_for("bo@example.com")
     if each(false, true) {
       close("relay")
       wait(1s)
     }
 
-    expect mailed_after_restart() == ["lab@example.com"] and mail_status(rig) == "unconfirmed"
+    expect mailed_after_restart() == ["lab@example.com"]
+      and rig.mail_status(monday) == "unconfirmed"
   })
 }
 
@@ -254,8 +236,8 @@ test "a copy is tried again if it's put off, and is dropped if it's refused or m
 
     expect mailed_after_restart() == if ending == "put off" { ["lab@example.com"] } else { [] }
     expect since.was_logged("copy dropped") == (ending != "put off")
-    expect mail_status(rig) == "sent" and rig.period(monday).body == shown
-    expect rig.manager.post("{rig.path}/periods/{monday}/retry-mail", "").status() == 409
+    expect rig.mail_status(monday) == "sent" and rig.period(monday).body == shown
+    expect rig.retry_mail(monday) == 409
   })
 }
 
@@ -286,27 +268,27 @@ test "a copy is dropped after 30 days of tries" {
     wait(2h, jumps: 10)
     rig.manager = log_in("ann")
     expect stored_rows("copies").is_empty() and since.was_logged("copy dropped")
-    expect mail_status(rig) == "sent"
+    expect rig.mail_status(monday) == "sent"
   })
 }
 
 test "copies that are stuck hold up no owner's mail" {
   with_server(() => {
     // A queue tries eight jobs at a time.
-    rig = rig_with_mail()
+    rig = rig_with_mail(copied)
     for n in 1..=8 {
       take_mail_for("bo@example.com")
       answer_with("250 taken")
       expect greet("stuck {n}").contains("RCPT TO:<lab@example.com>")
-      if n < 8 { send_hot_log(rig, december(7 + n)) }
+      if n < 8 { rig.upload(hot_log(december(7 + n))) }
     }
 
     other = add_rig(rig.manager)
     uploaded_at = checkpoint().at
-    send_hot_log(other)
+    other.upload(hot_log())
     take_mail_for("bo@example.com")
     answer_with("250 taken")
-    expect mail_status(other) == "sent" and checkpoint().at - uploaded_at < 3_000
+    expect other.mail_status(monday) == "sent" and checkpoint().at - uploaded_at < 3_000
   })
 }
 
@@ -317,7 +299,7 @@ test "hosts that pass their budgets together have only their own copies sent to 
       copy_email: Text? = if i < 4 { "lab{i}@example.com" } else { none }
       rig = add_rig(managers[i % 2], Setup { copy_email })
       set(rig, "name", "rig-{i}")
-      send_hot_log(rig)
+      rig.upload(hot_log())
     })
 
     expect mailed(since).size == 10 and since.outgoing_calls("MAIL bo@example.com").size == 6
@@ -332,19 +314,18 @@ test "whatever fails, nobody is mailed twice, and a copy that's lost is logged" 
   set_time_limit(5m)
   with_server(() => {
     (rig, since) = (add_rig(sign_up("ann"), copied), checkpoint())
-    log = "time,celsius\n{at("09:00")},95\n{at("09:15")},60\n"
     simulate(() => {
-      _ = rig.host.post("/logs", log, :text)
+      _ = rig.try_upload(hot_log())
       wait(2s)
     })
 
-    expect rig.host.post("/logs", log, :text).status() is 200 | 201
+    expect rig.try_upload(hot_log()).status() is 200 | 201
     addresses = mailed(since)
     (mails, copies) = (
       addresses.count(it => it == "bo@example.com"),
       addresses.count(it => it == "lab@example.com"),
     )
-    expect (mail_status(rig), mails) is ("sent", 1) | ("unconfirmed", 0 | 1)
+    expect (rig.mail_status(monday), mails) is ("sent", 1) | ("unconfirmed", 0 | 1)
     expect copies == 1 or (copies == 0 and since.was_logged("copy dropped"))
     expect addresses.size == mails + copies
   })

@@ -1,15 +1,8 @@
 import tasks
-import server/scenarios { checkpoint, wait }
-import ./scenes { Readings, Setup, add_rig, at, december, monday, sign_up, with_server }
+import server/scenarios
+import ./scenes { Readings, Setup, add_rig, at, december, mails_sent, monday, sign_up, with_server }
 
 with scenarios
-
-fn mails_sent(scene: fn()) -> Int {
-  since = checkpoint()
-  scene()
-  wait(1m)
-  since.outgoing_calls("MAIL").size
-}
 
 test "the time between logs counts if it's within the host's gap" {
   with_server(() => {

@@ -3,16 +3,12 @@ import server/scenarios {
   DiskFault, becomes_true, checkpoint, close, day, kill, last_as_reply, listen_at, move_clock,
   send_sigterm, set_disk_fault, set_peer, start, wait, write,
 }
-import ./relay { answer_with, greet, greeting, take_text }
-import ./scenes { Readings, Rig, add_rig, at, december, log_in, monday, sign_up, with_server }
+import ./relay { answer_with, greet, greeting, rig_with_mail, take_mail_for, take_text }
+import ./scenes {
+  Readings, Rig, add_rig, at, december, hot_log, log_in, monday, sign_up, with_server,
+}
 
 with scenarios
-
-fn mail_status(rig: Rig) -> Text { rig.period(monday).text_at("alert.mail") }
-
-fn retry_mail(rig: Rig) -> Int {
-  rig.manager.post("{rig.path}/periods/{monday}/retry-mail", "").status()
-}
 
 test "the owner is mailed when a period passes its budget, and never again for that period" {
   with_server(() => {
@@ -23,7 +19,7 @@ test "the owner is mailed when a period passes its budget, and never again for t
     expect since.outgoing_calls("MAIL").is_empty()
 
     rig.upload([(at("00:10"), 101), (at("00:12"), 20)])
-    expect becomes_true(10s, () => mail_status(rig) == "sent")
+    expect becomes_true(10s, () => rig.mail_status(monday) == "sent")
     mail = last_as_reply(since.outgoing_calls("MAIL bo@example.com"))
     expect mail.header("subject") == "rig-7 is over its throttle budget for 2026-12-07"
     expect mail.contains("1. 12m0s, from 2026-12-07T00:00:00Z to 2026-12-07T00:12:00Z")
@@ -59,15 +55,15 @@ test "a mail waits out a relay that's down or says to try later" {
   with_server(() => {
     rig = add_rig(sign_up("ann"))
     set_peer("smtp", each(:down, :status(451)))
-    rig.upload([(at("00:00"), 95), (at("00:20"), 20)])
+    rig.upload(hot_log())
     wait(3m)
-    expect mail_status(rig) == "waiting"
+    expect rig.mail_status(monday) == "waiting"
 
     kill()
     start([])
     set_peer("smtp", :ok)
     since = checkpoint()
-    expect becomes_true(15m, () => mail_status(rig) == "sent")
+    expect becomes_true(15m, () => rig.mail_status(monday) == "sent")
     expect since.outgoing_calls("MAIL").size == 1
   })
 }
@@ -77,21 +73,21 @@ test "a mail fails after 30 days of tries, and can then be tried again" {
   with_server(() => {
     var rig = add_rig(sign_up("ann"))
     set_peer("smtp", each(:down, :status(451)))
-    rig.upload([(at("00:00"), 95), (at("00:20"), 20)])
+    rig.upload(hot_log())
     wait(day * 30 - 1h, jumps: 10)
     rig.manager = log_in("ann")
-    expect mail_status(rig) == "waiting"
+    expect rig.mail_status(monday) == "waiting"
 
     wait(2h, jumps: 10)
-    expect mail_status(rig) == "failed"
+    expect rig.mail_status(monday) == "failed"
 
     // It isn't tried again until the manager asks.
     set_peer("smtp", :ok)
     since = checkpoint()
     wait(1h, jumps: 5)
     expect since.outgoing_calls("MAIL").is_empty()
-    expect retry_mail(rig) == 202
-    expect becomes_true(15m, () => mail_status(rig) == "sent")
+    expect rig.retry_mail(monday) == 202
+    expect becomes_true(15m, () => rig.mail_status(monday) == "sent")
     expect since.outgoing_calls("MAIL").size == 1
   })
 }
@@ -101,7 +97,7 @@ fn expect_an_outcome(last_try: fn(fn())) {
   with_server(() => {
     var rig = add_rig(sign_up("ann"))
     set_peer("smtp", :status(451))
-    rig.upload([(at("00:00"), 95), (at("00:20"), 20)])
+    rig.upload(hot_log())
     wait(5s)
     set_peer("smtp", :ok)
     since = checkpoint()
@@ -113,7 +109,7 @@ fn expect_an_outcome(last_try: fn(fn())) {
     wait(30m, jumps: 10)
     rig.manager = log_in("ann")
     mails = since.outgoing_calls("MAIL").size
-    expect (mail_status(rig), mails) is ("sent", 1) | ("unconfirmed", 0 | 1) | ("failed", 0)
+    expect (rig.mail_status(monday), mails) is ("sent", 1) | ("unconfirmed", 0 | 1) | ("failed", 0)
   })
 }
 
@@ -126,52 +122,44 @@ test "a mail whose last try is canceled isn't left waiting" {
   expect_an_outcome(step => simulate(replay: "cancel(Tls.connect, 1)", () => step()))
 }
 
-// Has the server use a relay that the test plays, and gives it a mail to send.
-fn alerted_rig() -> Rig {
-  start(["LOCAL_SMTP=127.0.0.1:2525"])
-  rig = add_rig(sign_up("ann"))
-  rig.upload([(at("00:00"), 95), (at("00:20"), 20)])
-  rig
-}
-
-// Plays a relay that takes a whole mail, and then gives this answer.
-fn take_mail(rig: Rig, answer: Str) {
-  expect greet().contains("RCPT TO:<bo@example.com>")
-  expect take_text() and mail_status(rig) == "unconfirmed"
+// Answers the last line of the owner's mail, which has to be shown as unconfirmed until then.
+fn answer_unconfirmed(rig: Rig, answer: Str) {
+  take_mail_for("bo@example.com")
+  expect rig.mail_status(monday) == "unconfirmed"
   answer_with(answer)
 }
 
 test "a mail that's turned down after its last line isn't left unconfirmed" {
   with_server(() => {
-    rig = alerted_rig()
-    take_mail(rig, "451 4.3.0 try later")
-    expect becomes_true(5s, () => mail_status(rig) == "waiting")
+    rig = rig_with_mail()
+    answer_unconfirmed(rig, "451 4.3.0 try later")
+    expect becomes_true(5s, () => rig.mail_status(monday) == "waiting")
 
     (answer, status) = each(("250 taken", "sent"), ("552 5.3.4 too big", "failed"))
-    take_mail(rig, answer)
-    expect becomes_true(5s, () => mail_status(rig) == status)
+    answer_unconfirmed(rig, answer)
+    expect becomes_true(5s, () => rig.mail_status(monday) == status)
   })
 }
 
 test "a mail that's put off while the disk is full is sent once there's room" {
   with_server(() => {
-    rig = alerted_rig()
+    rig = rig_with_mail()
     _ = greet()
     expect take_text()
     set_disk_fault(:full)
     answer_with("451 4.3.0 try later")
     wait(1m)
     set_disk_fault(:ok)
-    expect becomes_true(1m, () => mail_status(rig) == "waiting")
-    take_mail(rig, "250 taken")
-    expect becomes_true(5s, () => mail_status(rig) == "sent")
+    expect becomes_true(1m, () => rig.mail_status(monday) == "waiting")
+    answer_unconfirmed(rig, "250 taken")
+    expect becomes_true(5s, () => rig.mail_status(monday) == "sent")
   })
 }
 
 test "however the disk fails, a mail that the relay answered for isn't left unconfirmed" {
   set_time_limit(2m)
   with_server(() => {
-    rig = alerted_rig()
+    rig = rig_with_mail()
     fault = each(DiskFault.full, :error)
     is_early = each(false, true)
     (answer, status) = each(
@@ -190,18 +178,18 @@ test "however the disk fails, a mail that the relay answered for isn't left unco
     wait(each(1m, 2h), jumps: 10)
     set_disk_fault(:ok)
     wait(2m)
-    expect mail_status(rig) == if has_last_line { status } else { "waiting" }
+    expect rig.mail_status(monday) == if has_last_line { status } else { "waiting" }
 
-    if mail_status(rig) == "waiting" {
-      take_mail(rig, "250 taken")
-      expect becomes_true(5s, () => mail_status(rig) == "sent")
+    if rig.mail_status(monday) == "waiting" {
+      answer_unconfirmed(rig, "250 taken")
+      expect becomes_true(5s, () => rig.mail_status(monday) == "sent")
     }
   })
 }
 
 test "a try that's waiting for the disk doesn't hold up a shutdown" {
   with_server(() => {
-    _ = alerted_rig()
+    _ = rig_with_mail()
     _ = greet()
     expect take_text()
     set_disk_fault(:full)
@@ -215,34 +203,34 @@ test "a try that's waiting for the disk doesn't hold up a shutdown" {
 
 test "a mail is tried again if the relay goes silent before its last line" {
   with_server(() => {
-    rig = alerted_rig()
+    rig = rig_with_mail()
     listen_at("silent", 2525)
     for line in greeting[..each(1..=4)] {
       expect write("silent", "{line}\r\n", 10m).any(sent => not sent.body.is_empty())
     }
 
-    take_mail(rig, "250 taken")
-    expect becomes_true(5s, () => mail_status(rig) == "sent")
+    answer_unconfirmed(rig, "250 taken")
+    expect becomes_true(5s, () => rig.mail_status(monday) == "sent")
   })
 }
 
 test "a mail goes to the new owner, if that changes before the relay has it" {
   with_server(() => {
-    rig = alerted_rig()
+    rig = rig_with_mail()
     expect greet().contains("RCPT TO:<bo@example.com>")
     expect rig.manager.patch(rig.path, `{"owner_email":"cy@example.com"}`).status() == 200
     expect not take_text()
     close("relay")
 
-    expect greet().contains("RCPT TO:<cy@example.com>") and take_text()
+    take_mail_for("cy@example.com")
     answer_with("250 taken")
-    expect becomes_true(5s, () => mail_status(rig) == "sent")
+    expect becomes_true(5s, () => rig.mail_status(monday) == "sent")
   })
 }
 
 test "a mail is withheld if its host or its manager goes before the relay has it" {
   with_server(() => {
-    rig = alerted_rig()
+    rig = rig_with_mail()
     _ = greet()
     expect rig.manager.delete(each(rig.path, "/me")).status() == 204
     expect not take_text()
@@ -255,7 +243,7 @@ test "a mail that the relay may have taken isn't sent again" {
     since = checkpoint()
     is_killed = each(false, true)
     set_peer("smtp", if is_killed { :slow(5s) } else { :drop })
-    rig.upload([(at("00:00"), 95), (at("00:20"), 20)])
+    rig.upload(hot_log())
     wait(2s)
     if is_killed {
       kill()
@@ -264,8 +252,8 @@ test "a mail that the relay may have taken isn't sent again" {
 
     set_peer("smtp", :ok)
     wait(30m, jumps: 10)
-    expect mail_status(rig) == "unconfirmed" and since.outgoing_calls("MAIL").size == 1
-    expect retry_mail(rig) == 409
+    expect rig.mail_status(monday) == "unconfirmed" and since.outgoing_calls("MAIL").size == 1
+    expect rig.retry_mail(monday) == 409
   })
 }
 
@@ -273,15 +261,15 @@ test "a mail that was refused can be tried again at a corrected address, once" {
   with_server(() => {
     rig = add_rig(sign_up("ann"))
     set_peer("smtp", :status(550))
-    rig.upload([(at("00:00"), 95), (at("00:20"), 20)])
-    expect becomes_true(10s, () => mail_status(rig) == "failed")
+    rig.upload(hot_log())
+    expect becomes_true(10s, () => rig.mail_status(monday) == "failed")
 
     set_peer("smtp", :ok)
     since = checkpoint()
     expect rig.manager.patch(rig.path, `{"owner_email":"cy@example.com"}`).status() == 200
-    expect tasks.map_index(2, _ => retry_mail(rig)).sorted() == [202, 409]
-    expect becomes_true(10s, () => mail_status(rig) == "sent")
-    expect retry_mail(rig) == 409
+    expect tasks.map_index(2, _ => rig.retry_mail(monday)).sorted() == [202, 409]
+    expect becomes_true(10s, () => rig.mail_status(monday) == "sent")
+    expect rig.retry_mail(monday) == 409
     expect since.outgoing_calls("MAIL").size == 1
       and since.outgoing_calls("MAIL cy@example.com").size == 1
   })
@@ -310,8 +298,8 @@ test "whatever fails, logs are counted once and the owner is mailed at most once
     expect rig.throttled(monday) == 25m
     wait(30m, jumps: 10)
     mails = since.outgoing_calls("MAIL").size
-    expect (mail_status(rig) == "sent" and mails == 1)
-      or (mail_status(rig) == "unconfirmed" and mails <= 1)
+    expect (rig.mail_status(monday) == "sent" and mails == 1)
+      or (rig.mail_status(monday) == "unconfirmed" and mails <= 1)
   })
 }
 

@@ -3,7 +3,7 @@ import server/access_test { Customer }
 import server/request_search
 import server/scenarios { anonymous, set_peer, wait }
 import server/two_worlds
-import ./scenes { Setup, add_model, add_rig, at, log_in, monday, sign_up, with_server }
+import ./scenes { Setup, add_model, add_rig, hot_log, log_in, monday, sign_up, with_server }
 
 with scenarios
 
@@ -20,9 +20,9 @@ fn set_up_customer(name: Str) -> Customer {
 
   // The relay refuses the mail both times, which leaves one that can still be tried again.
   set_peer("smtp", :status(550))
-  rig.upload([(at("00:00"), 95), (at("00:20"), 50)])
+  rig.upload(hot_log())
   wait(1s)
-  _ = manager.post("{rig.path}/periods/{monday}/retry-mail", "")
+  _ = rig.retry_mail(monday)
   wait(1s)
   set_peer("smtp", :ok)
   _ = rig.get("/logs")
@@ -46,13 +46,11 @@ test "nobody else can tell that Ann has a fleet" {
   two_worlds.run(with_server, worlds => {
     (ann, bo) = (sign_up("ann"), sign_up("bo"))
     rig = add_rig(bo, setup_for("bo"))
-    _ = bo.delete(
-      "{rig.path}/logs/{rig.try_upload([(at("00:00"), 95), (at("00:20"), 50)]).text_at("id")}"
-    )
+    _ = bo.delete("{rig.path}/logs/{rig.try_upload(hot_log()).text_at("id")}")
     _ = bo.delete("/models/{add_model(bo).text_at("id")}")
     anns_host = worlds.secretly(owner: ann, outsiders: [bo, rig.host, anonymous()], () => {
       anns = add_rig(ann, setup_for("ann"))
-      anns.upload([(at("00:00"), 95), (at("00:20"), 50)])
+      anns.upload(hot_log())
       anns.get("")
     })
 

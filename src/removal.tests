@@ -3,7 +3,7 @@ import tasks
 import server/scenarios {
   checkpoint, count_files_containing, set_disk_fault, set_peer, stored_rows, wait,
 }
-import ./scenes { Setup, add_rig, at, december, log_text, monday, sign_up, with_server }
+import ./scenes { Setup, add_rig, at, december, hot_log, log_text, monday, sign_up, with_server }
 
 with scenarios
 
@@ -13,7 +13,7 @@ test "a deleted host's key, history, files and waiting mail all go" {
   with_server(() => {
     rig = add_rig(sign_up("ann"))
     set_peer("smtp", :down)
-    rig.upload([(at("00:00"), 95), (at("00:20"), 20)])
+    rig.upload(hot_log())
 
     // That makes more periods than one batch removes.
     for year in 1..=2 {
@@ -23,8 +23,7 @@ test "a deleted host's key, history, files and waiting mail all go" {
 
     expect count_files_containing("time,celsius") == 3
     expect rig.manager.delete(rig.path).status() == 204
-    expect rig.get("").status() == 404
-      and rig.try_upload([(at("00:30"), 95), (at("00:50"), 20)]).status() == 401
+    expect rig.get("").status() == 404 and rig.try_upload(hot_log(december(8))).status() == 401
 
     since = checkpoint()
     set_peer("smtp", :ok)
@@ -38,14 +37,14 @@ test "a deleted host's key, history, files and waiting mail all go" {
 test "a manager who leaves takes their fleet with them, and nobody else's" {
   with_server(() => {
     (anns, bos) = (add_rig(sign_up("ann")), add_rig(sign_up("bo")))
-    for rig in [anns, bos] { rig.upload([(at("00:00"), 95), (at("00:20"), 20)]) }
+    for rig in [anns, bos] { rig.upload(hot_log()) }
 
     expect anns.manager.delete("/me").status() == 204
     wait(10s)
     expect ["models", "hosts", "logs", "segments", "periods", "alerts"].all(
       name => stored_rows(name).size == 1
     )
-    expect bos.throttled(monday) == 20m
+    expect bos.throttled(monday) == 15m
   })
 }
 
@@ -62,10 +61,7 @@ test "whatever a deletion races with, nothing of its host's is taken or mailed a
   set_time_limit(2m)
   with_server(() => {
     rig = add_rig(sign_up("ann"), Setup { copy_email: "lab@example.com" })
-    logs = List.filled_by(4, n => log_text([
-      (at("00:00", december(7 + n)), 95),
-      (at("00:20", december(7 + n)), 20),
-    ]))
+    logs = List.filled_by(4, n => log_text(hot_log(december(7 + n))))
     set_disk_fault(:slow(100ms * sync_time))
 
     // With delays in transit, a mail that left in time could be heard of after the answer.

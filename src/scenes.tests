@@ -2,7 +2,9 @@
 import json
 import time { Date }
 import server/attachments
-import server/scenarios { Reply, TestClient, anonymous, as_user, mail_relay_address }
+import server/scenarios {
+  Reply, TestClient, anonymous, as_user, checkpoint, mail_relay_address, wait,
+}
 import ./logs { HistoryLimit }
 import ./main
 import ./state { max_history_size }
@@ -109,6 +111,9 @@ pub fn at(clock: Str, day: Date = monday) -> Moment {
 // Each sample's time and temperature.
 pub type Readings = List<(Moment, Int)>
 
+// That's 900 s throttled, which passes a budget of 600 s.
+pub fn hot_log(day: Date = monday) -> Readings { [(at("09:00", day), 95), (at("09:15", day), 60)] }
+
 pub fn log_text(readings: Readings) -> Text {
   rows = readings.map(((taken_at, celsius)) => "{taken_at},{celsius}\n")
   "time,celsius\n{rows.join("")}"
@@ -143,4 +148,19 @@ pub fn Rig.stretches(self, day: Date) -> List<Int> {
   period = @period(day)
   count = period.int_at("worst_stretches.size")
   List.filled_by(count, i => period.int_at("worst_stretches.{i}.seconds"))
+}
+
+pub fn Rig.mail_status(self, day: Date) -> Text { @period(day).text_at("alert.mail") }
+
+// Asks for the period's mail to be tried again, and returns the answer's status.
+pub fn Rig.retry_mail(self, day: Date) -> Int {
+  @manager.post("{@path}/periods/{day}/retry-mail", "").status()
+}
+
+// Returns how many mails the relay is given during these steps, and the minute after them.
+pub fn mails_sent(steps: fn()) -> Int {
+  since = checkpoint()
+  steps()
+  wait(1m)
+  since.outgoing_calls("MAIL").size
 }
