@@ -1,8 +1,8 @@
 import server/scenarios { checkpoint, kill, move_clock, start, wait }
 import ./calendar { PeriodKind }
 import ./scenes {
-  Readings, Rig, Setup, add_rig, at, december, hot_log, log_in, mails_sent, monday, sign_up,
-  with_server,
+  Readings, Rig, Setup, add_rig, at, december, hot_log, hot_state, log_in, mails_sent, monday,
+  sign_up, with_server,
 }
 
 with scenarios
@@ -100,6 +100,17 @@ test "until a host has history, a new budget replaces all of its earlier ones" {
     set_clock_to_noon(january(7))
     set_budget(rig, 7_200)
     expect budget_and_mails(rig, december(7)) == (7_200, 0)
+  })
+}
+
+test "lone samples are history too, so a new budget doesn't replace the earlier ones" {
+  with_server(() => {
+    set_clock_to_noon(january(7))
+    rig = add_rig(sign_up("ann"), Setup { states: [hot_state], max_gap_seconds: 900 })
+    rig.upload([(at("09:00", december(6)), 60), (at("12:00", december(6)), 60)])
+    expect rig.get("/periods").int_at("items.size") == 0 and rig.history_size() == 22
+    set_budget(rig, 7_200)
+    expect budget_and_mails(rig, december(7)) == (600, 1)
   })
 }
 

@@ -1,6 +1,8 @@
 import tasks
 import server/scenarios
-import ./scenes { Readings, Setup, add_rig, at, december, mails_sent, monday, sign_up, with_server }
+import ./scenes {
+  Readings, Setup, add_rig, at, december, hot_state, mails_sent, monday, sign_up, with_server,
+}
 
 with scenarios
 
@@ -125,6 +127,24 @@ test "a lone sample stands against a later log that has its moment, or passes ov
     // Those logs cover that time now.
     rig.upload([(at("09:01"), 60), (at("09:02"), 60), (at("09:59"), 95)])
     expect rig.times(monday) == (300, 420) and rig.history_size() == 36
+  })
+}
+
+// This is the exception to rule 17 in NOTES.md.
+test "the beginning of a log that overlaps another can keep a lone sample that the whole loses" {
+  with_server(() => {
+    (ann, setup) = (sign_up("ann"), Setup { states: [hot_state], max_gap_seconds: 900 })
+    (whole, cut) = (add_rig(ann, setup), add_rig(ann, setup))
+    log: Readings = [(at("08:00"), 60), (at("09:55"), 95), (at("10:05"), 95)]
+    expect 0 == mails_sent(() => {
+      for rig in [whole, cut] { rig.upload([(at("10:00"), 60), (at("10:10"), 60)]) }
+
+      whole.upload(log)
+      cut.upload(log[..2])
+      cut.upload(log)
+    })
+
+    expect whole.times(monday) == (0, 600) and cut.times(monday) == (300, 900)
   })
 }
 

@@ -1,5 +1,7 @@
 import server/scenarios { wait }
-import ./scenes { Rig, add_rig, at, new_key, sign_up, with_server }
+import ./scenes {
+  Rig, Setup, add_rig, at, hot_log, hot_state, log_in, mails_sent, new_key, sign_up, with_server,
+}
 
 with scenarios
 
@@ -19,6 +21,16 @@ test "a key ends when it's replaced or revoked, or its manager leaves" {
 
     expect ann.delete("/me").status() == 204
     expect not can_upload(other)
+  })
+}
+
+test "logging out ends that session, but not another or a key that it made" {
+  with_server(() => {
+    (first, second) = (sign_up("ann"), log_in("ann"))
+    rig = add_rig(second, Setup { states: [hot_state], max_gap_seconds: 900 })
+    expect second.post("/logout", "").status() == 204
+    expect second.get("/hosts").status() == 401 and first.get("/hosts").status() == 200
+    expect mails_sent(() => rig.upload(hot_log())) == 1
   })
 }
 

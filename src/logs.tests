@@ -2,8 +2,8 @@ import tasks
 import time { Timestamp }
 import server/scenarios { Reply, anonymous, checkpoint, count_files_containing, kill, start, wait }
 import ./scenes {
-  Readings, Rig, Setup, add_rig, at, log_text, monday, new_key, sign_up, with_server,
-  with_small_histories, with_small_quota,
+  Readings, Rig, Setup, add_rig, at, hot_state, log_text, mails_sent, monday, new_key, sign_up,
+  with_server, with_small_histories, with_small_quota,
 }
 
 with scenarios
@@ -33,6 +33,26 @@ test "a bad log is refused, and isn't kept" {
     reply = rig.try_upload([(at("00:00"), 95), (at("00:04"), 50), (at("00:03"), 50)])
     expect reply.status() == 400 and reply.contains("line 4: time must be later")
     expect rig.get("/logs").int_at("items.size") == 0
+  })
+}
+
+test "a log may have fractions of a second, offsets, and readings from -273.15 to 1000" {
+  with_server(() => {
+    rig = add_rig(sign_up("ann"), Setup { states: [hot_state], max_gap_seconds: 900 })
+    beginning = "time,celsius\n2026-12-07T09:00:00.250Z,1000\n2026-12-07T10:10:00.500+01:00"
+    for celsius in ["-273.16", "1000.01"] {
+      reply = rig.host.post("/logs", "{beginning},{celsius}\n", :text)
+      expect reply.status() == 400 and reply.text_at("error") == "bad_log"
+      expect reply.text_at("message").starts_with("line 3: ")
+    }
+
+    expect 1 == mails_sent(() => {
+      expect rig.host.post("/logs", "{beginning},-273.15\n", :text).status() == 201
+    })
+
+    for field in ["throttled_seconds", "observed_seconds"] {
+      expect rig.period(monday).json_at(field) == "600.25"
+    }
   })
 }
 
@@ -164,7 +184,10 @@ fn flapping(hour: Int, count: Size) -> Readings {
 }
 
 fn is_history_full(reply: Reply) -> Bool {
-  reply.status() == 507 and reply.text_at("error") == "history_full"
+  reply.status() == 507
+    and reply.text_at("error") == "history_full"
+    and reply.text_at("message")
+      == "this log would take the host's history_size over the limit of 3,000,000"
 }
 
 test "a log that a history has no room for leaves no file, total, alert or mail" {

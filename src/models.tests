@@ -1,5 +1,5 @@
 import server/scenarios { TestClient, kill, start }
-import ./scenes { add_model, add_rig, sign_up, with_server }
+import ./scenes { add_model, add_rig, hot_state, sign_up, with_server }
 
 with scenarios
 
@@ -52,6 +52,27 @@ fn expect_bad_exit(reply: scenarios.Reply, field: Str) {
 test "a refused table says which state's exit isn't below its entry" {
   with_server(() => {
     expect_bad_exit(send_table(sign_up("ann"), [(70, 65), (90, 90), (95, 99)]), "states[1]")
+  })
+}
+
+test "a table has up to 16 states, and is refused for its size or order before any exit" {
+  with_server(() => {
+    (ann, rising) = (sign_up("ann"), List.filled_by(17, i => (50 + i, 40)))
+    expect send_table(ann, rising[..16]).status() == 201
+    for reply in [send_table(ann, rising), send_table(ann, [(90, 90), (80, 70)])] {
+      expect reply.status() == 400 and reply.text_at("field") == "states"
+    }
+  })
+}
+
+test "a model's name may have 100 characters, however many bytes those are" {
+  with_server(() => {
+    ann = sign_up("ann")
+    [longest, too_long] = [100, 101].map(
+      count => ann.post("/models", "\{\"name\":\"{"é".repeat(count)}\",\"states\":[{hot_state}]}")
+    ) else panic("there are two")
+    expect longest.status() == 201
+    expect too_long.status() == 400 and too_long.text_at("field") == "name"
   })
 }
 

@@ -2,7 +2,8 @@ import tasks
 import time { Date }
 import server/scenarios { checkpoint, last_as_reply, wait }
 import ./scenes {
-  Readings, Rig, Setup, add_rig, at, december, log_text, monday, sign_up, with_server,
+  Readings, Rig, Setup, add_rig, at, critical_state, december, hot_state, log_text, mails_sent,
+  monday, sign_up, with_server,
 }
 
 with scenarios
@@ -26,9 +27,9 @@ test "a period shows its total and its worst stretches" {
   })
 }
 
-// Expects one stretch of 900 s on 2026-12-07, and returns its hottest state and its peak.
-fn only_stretch(rig: Rig) -> (Text, Int) {
-  expect rig.stretches(monday) == [900] and rig.times(monday) == (900, 900)
+// Expects one stretch of 900 s on Monday, and returns its hottest state and its peak.
+fn only_stretch(rig: Rig, observed_seconds: Int = 900) -> (Text, Int) {
+  expect rig.stretches(monday) == [900] and rig.times(monday) == (900, observed_seconds)
   period = rig.period(monday)
   (
     period.text_at("worst_stretches.0.hottest_state"),
@@ -47,6 +48,20 @@ test "the period and the mail have the last reading of a host that goes off whil
     wait(1m)
     expect last_as_reply(since.outgoing_calls("MAIL"))
       .contains("Hottest state: {state}. Peak: {peak} C.")
+  })
+}
+
+test "a last reading leaves its stretch once another log begins at that moment" {
+  with_server(() => {
+    setup = Setup { states: [hot_state, critical_state], max_gap_seconds: 900 }
+    (rig, since) = (add_rig(sign_up("ann"), setup), checkpoint())
+    expect mails_sent(() => rig.upload([(at("09:00"), 91), (at("09:15"), 110)])) == 1
+    expect only_stretch(rig) == ("critical", 110)
+    expect last_as_reply(since.outgoing_calls("MAIL"))
+      .contains("Hottest state: critical. Peak: 110 C.")
+
+    expect mails_sent(() => rig.upload([(at("09:15"), 60), (at("09:20"), 60)])) == 0
+    expect only_stretch(rig, observed_seconds: 1_200) == ("hot", 91)
   })
 }
 
@@ -83,6 +98,32 @@ test "the first week of 1970, which began in 1969, has its observed time" {
     log = "time,celsius\n1970-01-01T00:00:00Z,95\n1970-01-01T00:01:00Z,95\n"
     expect rig.host.post("/logs", log, :text).status() == 201
     expect rig.times(time.date(Moment.epoch())) == (60, 60)
+  })
+}
+
+test "logs and periods are listed latest first, a page at a time" {
+  with_server(() => {
+    rig = add_rig(sign_up("ann"), Setup { states: [hot_state], max_gap_seconds: 900 })
+    for day in [8, 7, 9] {
+      rig.upload([(at("09:00", december(day)), 95), (at("09:05", december(day)), 60)])
+    }
+
+    for (list, field, clock) in [
+      ("/logs", "first_sample", "09:00"),
+      ("/periods", "start", "00:00"),
+    ] {
+      first = rig.get("{list}?limit=2")
+      second = rig.get("{list}?limit=2&from={first.text_at("next")}")
+      for (page, days) in [(first, [9, 8][..]), (second, [7][..])] {
+        expect List.filled_by(page.int_at("items.size"), i => page.text_at("items.{i}.{field}"))
+          == days.map(day => "{at(clock, december(day))}")
+      }
+
+      expect second.json_at("next") == "null"
+      expect rig.get("{list}?limit=2&from=nonsense").body == first.body
+    }
+
+    expect rig.retry_mail(monday) == 404  // It has no alert.
   })
 }
 

@@ -47,13 +47,10 @@ pub fn log_in(name: Str) -> TestClient {
     .with_login(anonymous().post("/login", "name={name}&password={name}+password", :form))
 }
 
-// Warm is entered at 70 and left below 65, and isn't throttled. Hot is from 90 to 80, and critical
-// from 100 to 95.
-pub const three_states: List<Text> = [
-  `{"name":"warm","enter_celsius":70,"exit_celsius":65,"throttled":false}`,
-  `{"name":"hot","enter_celsius":90,"exit_celsius":80,"throttled":true}`,
-  `{"name":"critical","enter_celsius":100,"exit_celsius":95}`,
-]
+const warm_state = `{"name":"warm","enter_celsius":70,"exit_celsius":65,"throttled":false}`
+pub const hot_state = `{"name":"hot","enter_celsius":90,"exit_celsius":80,"throttled":true}`
+pub const critical_state = `{"name":"critical","enter_celsius":100,"exit_celsius":95}`
+const three_states: List<Text> = [warm_state, hot_state, critical_state]
 
 pub fn add_model(manager: TestClient, states: [Text] = three_states) -> Reply {
   manager.post("/models", "\{\"name\":\"{manager.name} rack\",\"states\":[{states.join(",")}]}")
