@@ -3,6 +3,7 @@ import error
 import json { Json }
 import settings
 import streams
+import time { Date }
 import server/attachments
 import server/http { Request, Response, SignedIn }
 import server/verbs { Verbs }
@@ -105,6 +106,10 @@ fn count_log(
   claim if identical(state.hosts.row(host_id), some(host))
       and history.is_right(old state, host_id) {
     history.is_right(state, host_id)
+  }
+
+  claim every key: (Text, Date) {
+    (old state).periods.row(key) is none or state.periods.row(key) is not none
   }
 
   periods = totals.add_log(edit state, host_id, host, samples, max_size)
