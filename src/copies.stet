@@ -1,7 +1,7 @@
 // Sends a copy of each owner's mail to its host's `copy_email`, at most once.
 //
 // The copy is saved with the mark on the owner's mail, and is queued once that mail is done with.
-// It then gets a mark of its own, just before its last line. Nothing here changes an alert.
+// Its own mark is `may_be_sent`, which src/sending.stet asks for. Nothing here changes an alert.
 part of mailer
 
 // Saves a copy of the mail that the host's owner is about to be given, if anyone is to get one.
@@ -52,17 +52,10 @@ spec fn changes_only_copies(before: State, after: State) -> Bool {
 
 // Returns once the copy has been sent or dropped. It fails to be tried again.
 fn Mailer.deliver_copy(self, operator: Operator, job: jobs.Job<AlertKey>) {
-  // It offers the relay one mail, which can be sent again only if the relay certainly didn't accept
-  // it.
   claim never uses network except [mail.try_send_smtp_if]
   claim mail.try_send_smtp_if.calls.size <= 1
-  claim never uses saved_state.Store except [
-    saved_state.Database.state,
-    saved_state.Database.members,
-    mark_copy,
-    unmark_copy,
-  ]
-  claim before unmark_copy(_, _) { last mail.try_send_smtp_if returned :retry(_) | :busy(_) }
+  claim never uses saved_state.Store except [saved_state.Database.state, Mailer.send_once]
+  claim mark_mail never called and unmark_mail never called
 
   key = job.value
   if database.state().copies.get((key.host_id, key.first_day))?.may_be_sent == true {
@@ -70,30 +63,10 @@ fn Mailer.deliver_copy(self, operator: Operator, job: jobs.Job<AlertKey>) {
   }
 
   message = @waiting_copy(database.state(), key) else return
-  var may_have_marked = false
-  verdict = mail.try_send_smtp_if(@relay, job.idempotency_key, copy message, confirm: () => {
-    // The relay gets the last line only if this very try has saved the mark, and the host was still
-    // in service after that.
-    claim if succeeds and result { mark_copy(key: job.value) returned true }
-    claim if succeeds and result {
-      after mark_copy(_, _, _) returned _ { is_still_wanted(key: job.value) returned true }
-    }
-
-    may_have_marked = true  // A change that fails may still have been saved.
-    may_have_marked = mark_copy(operator, job.value, message)
-    may_have_marked and is_still_wanted(job.value)
-  })
-
-  match verdict {
-    :done(_) => return
-    :outcome_unknown(e) | :give_up(e, _) => return log_drop(key, e.detail())
-    :retry(e) | :busy(e) => if Clock.now() - job.added_at >= max_wait {
-      return log_drop(key, e.detail())
-    }
+  match @send_once(operator, :mail_copy, job, message) {
+    :accepted => {}
+    :unanswered(e) | :given_up(e) => log_drop(key, e.detail())
   }
-
-  if may_have_marked { unmark_copy(operator, key) }
-  jobs.require_sent(verdict)
 }
 
 fn log_drop(key: AlertKey, reason: LogLine) {
@@ -142,7 +115,8 @@ fn mark_copy(operator: Operator, key: AlertKey, message: smtp.Mail) -> Bool {
   })
 }
 
-// If this can't be saved, the next try drops the copy.
+// Unlike `unmark_mail`, this tries just once, since a copy is only a courtesy. If it can't be
+// saved, the next try drops the copy.
 fn unmark_copy(operator: Operator, key: AlertKey) {
   database.change(rules.no_caller(), (state, tx) => {
     claim changes_only_copies(old state, state)

@@ -1,9 +1,8 @@
 // Mails each alert to its host's owner, at most once.
 //
-// Just before the relay is given a mail's last line, the alert is saved as `:unconfirmed`, and only
-// a `:waiting` alert is ever sent. So a crash or a lost reply can't lead to a second copy. The mark
-// is taken back only when it's certain that the relay didn't accept the mail.
-part copies
+// The mail's mark is its alert's `:unconfirmed`, and only a `:waiting` alert is ever sent.
+// src/sending.stet says when a mark is saved and taken back.
+part copies, sending
 
 import backoff
 import error
@@ -41,8 +40,6 @@ fn relay_from_settings() -> mail.Relay {
   }
 }
 
-const max_wait = 24h * 30
-
 // Runs until the server stops.
 pub fn Mailer.run(self, operator: Operator) {
   // `deliver` decides when to give up. If the queue did, as after a last try that was canceled, the
@@ -63,18 +60,12 @@ type Outcome = Delivery where it is not :waiting
 // Returns what became of the mail, or none if there was nothing to send. It fails to be tried
 // again.
 fn Mailer.deliver(self, operator: Operator, job: jobs.Job<AlertKey>) -> Outcome? {
-  // It offers the relay one mail. That can be sent again, now or by a manager, only if the relay
-  // certainly didn't accept it.
   claim never uses network except [mail.try_send_smtp_if]
   claim mail.try_send_smtp_if.calls.size <= 1
-  claim never uses saved_state.Store except [
-    saved_state.Database.state,
-    saved_state.Database.members,
-    mark,
-    take_back_mark,
-  ]
-  claim before take_back_mark(_, _) { last mail.try_send_smtp_if returned :retry(_) | :busy(_) }
+  claim never uses saved_state.Store except [saved_state.Database.state, Mailer.send_once]
+  claim mark_copy never called and unmark_copy never called
 
+  // It can be sent again, now or by a manager, only if the relay certainly didn't accept it.
   claim if mail.try_send_smtp_if returned :done(_) { succeeds and result == :sent }
   claim if mail.try_send_smtp_if returned :outcome_unknown(_) {
     succeeds and result == :unconfirmed
@@ -83,43 +74,14 @@ fn Mailer.deliver(self, operator: Operator, job: jobs.Job<AlertKey>) -> Outcome?
   claim if succeeds and result == :sent { mail.try_send_smtp_if returned :done(_) }
 
   message = try @waiting_mail(database.state(), job.value)
-  var may_have_marked = false
-  verdict = mail.try_send_smtp_if(@relay, job.idempotency_key, copy message, confirm: () => {
-    // The relay gets the last line only if this very try has saved the mark, and the host was still
-    // in service after that.
-    claim if succeeds and result { mark(key: job.value) returned true }
-    claim if succeeds and result {
-      after mark(_, _, _) returned _ { is_still_wanted(key: job.value) returned true }
-    }
-
-    may_have_marked = true  // A change that fails may still have been saved.
-    may_have_marked = mark(operator, job.value, message)
-    may_have_marked and is_still_wanted(job.value)
-  })
-
-  match verdict {
-    :done(_) => return :sent
-    :outcome_unknown(_) => return :unconfirmed
-    :give_up(e, _) => return give_up(job.value, e)
-    :retry(e) | :busy(e) => if Clock.now() - job.added_at >= max_wait {
-      return give_up(job.value, e)
+  match @send_once(operator, :owners_mail, job, message) {
+    :accepted => :sent
+    :unanswered(_) => :unconfirmed
+    :given_up(e) => {
+      logging.error("mail failed", [("host", "{job.value.host_id}"), ("reason", e.detail())])
+      :failed
     }
   }
-
-  if may_have_marked { take_back_mark(operator, job.value) }
-  jobs.require_sent(verdict)
-  panic("a mail that wasn't sent fails its job")
-}
-
-// Saving a mark takes a wait, in which the host or its manager may be deleted. So this has to come
-// last before a mail's last line.
-fn is_still_wanted(key: AlertKey) -> Bool {
-  access.is_in_service(database.state(), database.members(), key.host_id)
-}
-
-fn give_up(key: AlertKey, reason: error.Error) -> Outcome {
-  logging.error("mail failed", [("host", "{key.host_id}"), ("reason", reason.detail())])
-  :failed
 }
 
 fn Mailer.waiting_mail(self, state: State, key: AlertKey) -> smtp.Mail? {
@@ -147,7 +109,7 @@ fn Mailer.write(self, to: Email, subject: Str, text: Str) -> smtp.Mail {
 }
 
 // Saves that this mail may have been sent. Returns false, and changes nothing, if it mustn't be.
-fn mark(operator: Operator, key: AlertKey, message: smtp.Mail) -> Bool {
+fn mark_mail(operator: Operator, key: AlertKey, message: smtp.Mail) -> Bool {
   database.change(rules.no_caller(), (state, tx) => {
     claim if succeeds and not result { identical(state, old state) }
     claim if succeeds and result {
@@ -185,8 +147,9 @@ fn is_only_for(message: smtp.Mail, email: Str) -> Bool {
     and message.bcc.is_empty()
 }
 
-// Only this try knows that the mail wasn't sent, so it goes on until that's saved.
-fn take_back_mark(operator: Operator, key: AlertKey) {
+// Only this try knows that the mail wasn't sent, so it goes on until that's saved, even if it's
+// canceled. Otherwise the alert would stay `:unconfirmed`, and its owner would never be mailed.
+fn unmark_mail(operator: Operator, key: AlertKey) {
   _ = as_cleanup(
     () => backoff.retry_any_failure(
       () => database.change(
