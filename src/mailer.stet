@@ -175,12 +175,21 @@ inline fn move_delivery(
   tx.act_for(operator, mailer_id)
   tx.allow_when_full()
   if not state.hosts.has(key.host_id) { return false }
-  var alert = state.alerts.get((key.host_id, key.first_day)) else return false
-  if alert.delivery != from { return false }
-  alert.delivery = to
-  state.alerts.put((key.host_id, key.first_day), alert)
-  if to is :waiting | :failed { state.copies.remove((key.host_id, key.first_day)) }
+  if state.alerts.read((key.host_id, key.first_day), alert => alert.delivery) != from {
+    return false
+  }
+
+  set_delivery(edit state, key, to)
   true
+}
+
+// An alert that's sent or failed stays as it is. A mail that wasn't sent loses its copy.
+inline fn set_delivery(edit state: State, key: AlertKey, to: Delivery) {
+  _ = state.alerts.update((key.host_id, key.first_day), alert => {
+    if alert.delivery is :waiting | :unconfirmed { alert.delivery = to }
+  })
+
+  if to is :waiting | :failed { state.copies.remove((key.host_id, key.first_day)) }
 }
 
 fn is_waiting(state: State, key: AlertKey) -> Bool {
@@ -210,11 +219,7 @@ fn save_outcome(
   if outcome is none and is_waiting(state, key) { fail error.other("the mail is waiting again") }
   if outcome is some(delivery) {
     tx.act_for(operator, mailer_id)
-    _ = state.alerts.update((key.host_id, key.first_day), alert => {
-      if alert.delivery is :waiting | :unconfirmed { alert.delivery = delivery }
-    })
-
-    if delivery is :failed { state.copies.remove((key.host_id, key.first_day)) }
+    set_delivery(edit state, key, delivery)
   }
 
   // A crash leaves no outcome, but the owner may have been mailed.
