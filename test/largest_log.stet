@@ -1,5 +1,6 @@
-// Tries the built server, for what a simulation can't show: real sockets and files, and the largest
-// log, in which the host changes state at every sample and passes its budget on every day.
+// Sends the largest log, and one that's a byte larger, and then kills the server to see that the
+// totals are really on the disk. The host changes state at every sample, and passes its budget on
+// every day.
 import exec
 import time { Timestamp }
 import unix

@@ -7,7 +7,7 @@ import ./support/lab
 
 // Ann's one host has six hourly logs from 2026-12-07, each of six samples at 95 degrees. She has
 // deleted their files, and its owner has been mailed.
-const old_data = embed "support/old_data/"
+const old_data = embed "support/data_before_gaps/"
 
 data Alert is Json { raised_at: Text, mail: Text }
 data Stretch is Json { seconds: Int }
