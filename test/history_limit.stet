@@ -1,21 +1,13 @@
 // Takes two hosts' histories to the real limit, which the scenes only try a small version of.
 import exec
-import json { Json }
 import tasks
 import web
-import ./support/lab { Alert, Period, Rig }
+import ./support/lab { Rig, Total }
 
 const log_size = 400_000
 const august = 61 * 86_400
 
 fn log(n: Int) -> Text { lab.flapping((n - 1) * log_size, log_size) }
-
-data Listed is Json { id: Text }
-data Logs is Json { items: List<Listed> }
-
-fn log_ids(rig: Rig) -> List<Text> {
-  rig.manager.get_json<Logs>("/hosts/{rig.id}/logs").items.map(listed => listed.id)
-}
 
 fn expect_refused(rig: Rig, text: Str) {
   size = rig.history_size()
@@ -29,10 +21,10 @@ fn fill(rig: Rig) {
   rig.expect_size(2_800_010, 2_850_000)
   expect_refused(rig, log(8))
   rig.wait_for_mails()
-  june = Period { throttled_seconds: 1_296_000, alert: Alert { mail: "sent" } }
-  july = Period { throttled_seconds: 104_000 }
-  if rig.latest_periods() != [july, june] { panic("a total or an alert is wrong") }
-  if log_ids(rig).size != 7 { panic("a refused log was kept") }
+  june = Total { seconds: 1_296_000, mail: "sent" }
+  july = Total { seconds: 104_000 }
+  if rig.latest_totals() != [july, june] { panic("a total or an alert is wrong") }
+  if rig.log_ids().size != 7 { panic("a refused log was kept") }
 }
 
 fn send_what_fits(rig: Rig) {
@@ -42,7 +34,7 @@ fn send_what_fits(rig: Rig) {
   rig.expect_size(size, size)
   rig.expect_upload(lab.log_text([(august, 95), (august + 600, 60)]), 201)
   rig.expect_size(size + 12, size + 12)
-  if rig.latest_periods()[0].throttled_seconds != 600 { panic("August's total is wrong") }
+  if rig.latest_totals()[0].seconds != 600 { panic("August's total is wrong") }
 }
 
 fn race(rig: Rig) {
@@ -76,7 +68,7 @@ fn main() {
 
   // Neither deleting its logs nor a restart makes room.
   size = rig.history_size()
-  for id in log_ids(rig) {
+  for id in rig.log_ids() {
     _ = manager.request("/hosts/{rig.id}/logs/{id}", web.Request { method: "DELETE" })
   }
 

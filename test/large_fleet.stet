@@ -10,9 +10,6 @@ const host_count = 10_000
 const senders = 20
 
 data Row is Json { name: Text, throttled_seconds: Int, observed_seconds: Int }
-data Page is Json { items: List<Row>, next: Text? }
-data Host is Json { id: Text }
-data Hosts is Json { items: List<Host> }
 
 // Host n is throttled for n seconds of June, and is observed for all of it.
 fn add_host(manager: web.Client, model_id: Str, n: Int) {
@@ -33,7 +30,7 @@ fn main() {
   var rows = List<Row>(), from = "", slowest = 0s
   loop {
     began = Clock.monotonic()
-    page = manager.get_json<Page>("/fleet?day=2026-06-15&limit=200&from={from}")
+    page = manager.get_json<lab.Page<Row>>("/fleet?day=2026-06-15&limit=200&from={from}")
     slowest = max(slowest, Clock.monotonic() - began)
     rows.extend(page.items)
     from = page.next else break
@@ -48,7 +45,7 @@ fn main() {
   if slowest >= 1s { panic("a page took {slowest}") }
   Log.line("the slowest page took {slowest}")
 
-  rig = lab.with_new_key(manager, manager.get_json<Hosts>("/hosts?limit=1").items[0].id)
+  rig = lab.with_new_key(manager, lab.hosts(manager)[0].id)
   _ = manager.request("/me", web.Request { method: "DELETE" })
   rig.expect_upload(lab.log_text([(0, 95), (1, 60)]), 401)
   _ = exec.stop(server, :kill, 0s)

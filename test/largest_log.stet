@@ -4,7 +4,7 @@
 import exec
 import time { Timestamp }
 import unix
-import ./support/lab { Alert, Period }
+import ./support/lab { Total }
 
 const max_log_bytes = 16 << 20
 
@@ -34,8 +34,8 @@ fn main() {
   rig.expect_upload(log, 200)
   rig.expect_upload(log.trim_end(), 400)
   rig.expect_upload("{log.trim_end()}\n", 201)
-  expected = Period { throttled_seconds: 43_200, alert: Alert { mail: "sent" } }
-  if rig.latest_periods() != List.filled(200, expected) { panic("a total is wrong") }
+  expected = Total { seconds: 43_200, mail: "sent" }
+  if rig.latest_totals() != List.filled(200, expected) { panic("a total is wrong") }
 
   // On Windows, :term is a kill.
   stopped = exec.stop(server, :term, 10s)

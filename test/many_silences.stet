@@ -17,13 +17,11 @@ fn main() {
 
   rig.expect_upload(lone_samples(20_000), 201)
   rig.expect_size(220_000, 220_000)
-  if not rig.latest_periods().is_empty() { panic("a silence was counted") }
+  if not rig.latest_totals().is_empty() { panic("a silence was counted") }
 
   // This fills every silence, and goes on from every lone sample but the last.
   rig.expect_upload(lab.log_text(List.filled_by(39_999, second => (second, 95))), 201)
-  if rig.latest_periods() != [lab.Period { throttled_seconds: 39_998 }] {
-    panic("the total is wrong")
-  }
+  if rig.latest_totals() != [lab.Total { seconds: 39_998 }] { panic("the total is wrong") }
 
   _ = exec.stop(server, :kill, 0s)
 }

@@ -1,4 +1,4 @@
-// What the scripts share: the built server, and its managers and hosts.
+// What the scripts share: the built server, its replies, and its managers and hosts.
 import exec
 import io
 import json { Json }
@@ -35,6 +35,23 @@ pub fn mails_in(server_log: Path) -> List<Text> {
   log.lines().filter_map(line => line.cut_text("mail: not sent, to ").1.map(rest => "{rest}"))
 }
 
+// The fields of the server's replies that the scripts read.
+pub data Page<T> { items: List<T>, next: Text? }
+pub Page<T: Json> is Json
+
+data Identified is Json { id: Text }
+pub data Host is Json { id: Text, history_size: Int, copy_email: Text?? }
+pub data Alert is Json { raised_at: Text, mail: Text }
+pub data Stretch is Json { seconds: Int, hottest_state: Text, peak_celsius: Int }
+
+pub data Period is Json {
+  throttled_seconds: Int,
+  observed_seconds: Int,
+  budget_seconds: Int,
+  alert: Alert?,
+  worst_stretches: List<Stretch> = [],
+}
+
 fn client(token: Str? = none) -> web.Client {
   url = settings.url("URL") else panic("URL isn't set")
   web.Client { site: web.site(url), auth: token.map(secret => web.bearer_from_secret(secret, url)) }
@@ -56,13 +73,12 @@ pub fn log_in(name: Str, password: Str) -> web.Client {
 // A host, with its manager's client and its own.
 pub data Rig { id: Text, manager: web.Client, host: web.Client }
 
-data Made is Json { id: Text }
 data NewKey is Json { key: Text }
 
 // Adds a model that's throttled from 90 degrees until it falls below 80.
 pub fn add_model(manager: web.Client) -> Text {
   states = `{"name":"rack","states":[{"name":"hot","enter_celsius":90,"exit_celsius":80}]}`
-  manager.post_json<Made>("/models", states).id
+  manager.post_json<Identified>("/models", states).id
 }
 
 // Adds a host with a model of its own.
@@ -90,11 +106,22 @@ pub fn add_host(
     .put("period", period)
     .put("budget_seconds", budget_seconds)
     .put("max_gap_seconds", max_gap_seconds)
-  with_new_key(manager, manager.post_json<Made>("/hosts", host.finish()).id)
+  with_new_key(manager, manager.post_json<Identified>("/hosts", host.finish()).id)
 }
 
 pub fn with_new_key(manager: web.Client, id: Str) -> Rig {
   Rig { id, manager, host: client(manager.post_json<NewKey>("/hosts/{id}/key", `{}`).key) }
+}
+
+// Returns the first page of a manager's hosts.
+pub fn hosts(manager: web.Client) -> List<Host> { manager.get_json<Page<Host>>("/hosts").items }
+
+pub fn Rig.change(self, fields: Str) {
+  _ = @manager.request("/hosts/{@id}", web.Request { method: "PATCH", body: :json(fields) })
+}
+
+pub fn Rig.log_ids(self) -> List<Text> {
+  @manager.get_json<Page<Identified>>("/hosts/{@id}/logs").items.map(log => log.id)
 }
 
 pub fn Rig.upload(self, log: Str) -> web.SendResult {
@@ -108,25 +135,27 @@ pub fn Rig.expect_upload(self, log: Str, status: u16) {
   }
 }
 
-pub data Alert is Json { mail: Text }
-pub data Period is Json { throttled_seconds: Int, alert: Alert? = none }
-data Periods is Json { items: List<Period> }
+pub fn Rig.period(self, day: Str) -> Period {
+  @manager.get_json<Period>("/hosts/{@id}/periods/{day}")
+}
 
-pub fn Rig.latest_periods(self) -> List<Period> {
-  @manager.get_json<Periods>("/hosts/{@id}/periods?limit=200").items
+// A period's total, and the status of its mail if it has an alert.
+pub data Total { seconds: Int, mail: Text? = none }
+
+pub fn Rig.latest_totals(self) -> List<Total> {
+  periods = @manager.get_json<Page<Period>>("/hosts/{@id}/periods?limit=200").items
+  periods.map(period => Total { seconds: period.throttled_seconds, mail: period.alert?.mail })
 }
 
 pub fn Rig.wait_for_mails(self) {
   deadline = Clock.monotonic() + 30s
-  while @latest_periods().any(period => period.alert is some(alert) and alert.mail != "sent") {
+  while @latest_totals().any(total => total.mail is some(mail) and mail != "sent") {
     if Clock.monotonic() > deadline { panic("the mails weren't sent") }
     _ = tasks.sleep(100ms)
   }
 }
 
-data Shown is Json { history_size: Int }
-
-pub fn Rig.history_size(self) -> Int { @manager.get_json<Shown>("/hosts/{@id}").history_size }
+pub fn Rig.history_size(self) -> Int { @manager.get_json<Host>("/hosts/{@id}").history_size }
 
 pub fn Rig.expect_size(self, least: Int, most: Int) {
   size = @history_size()
