@@ -12,8 +12,9 @@ import ./alerts
 import ./history
 import ./log_file
 import ./paging { Listing, Wanted }
-import ./replay { Sample, Span }
-import ./state { Host, Log, State, database }
+import ./replay { Sample }
+import ./state { Host, Log, State, database, history_full_message }
+import ./timeline
 import ./totals { HistoryFull }
 
 const max_log_bytes = 16 << 20
@@ -64,7 +65,7 @@ fn upload(caller: SignedIn<Text>, request: Request, body: http.Body) -> Response
   host_id = access.uploading_host(database.state(), database.members(), caller)
   now = Clock.now()
   samples = request.compute(() => Frozen.of(log_file.read(body.bytes, now)))
-  span = Span { start: samples[0].time, end: samples[samples.size - 1].time }
+  span = timeline.span_of(samples)
   max_size = settings.Given<HistoryLimit>.get().max_size
 
   var position: Size = 0
@@ -120,7 +121,7 @@ fn history_full(host_id: Str) -> error.Error {
   refusal = error.new(507, "its history is full", code: "history_full")
   error.with_client_message(
     error.with_context(refusal, "host {host_id}"),  // so that the server's log says which
-    "this log would take the host's history_size over the limit of 3,000,000",
+    history_full_message,
   )
 }
 

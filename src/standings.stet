@@ -17,16 +17,12 @@ pub data Standing {
 fn standing(state: State, host_id: Str, host: Host, day: Date) -> Standing {
   claim result.host_id == host_id and agrees(state, result, host, day)
 
+  // `State.period` doesn't say whether a period is saved, and asking again slows a page by a fifth.
   first_day = host.period.first_day(day)
-  period = state.periods.get((host_id, first_day)) else return Standing {
-    status: :silent,
-    throttled_micros: 0,
-    budget_seconds: host.budget_for(first_day),
-    host_id,
-  }
-
+  saved = state.periods.get((host_id, first_day))
+  period = saved else host.empty_period(first_day)
   Standing {
-    status: if period.is_over_budget() { :over } else { :within },
+    status: if saved is none { :silent } else if period.is_over_budget() { :over } else { :within },
     throttled_micros: period.throttled.micros(),
     budget_seconds: period.budget_seconds,
     host_id,

@@ -36,8 +36,12 @@ pub fn Period.is_over_budget(self) -> Bool {
 }
 
 // A period has its budget even while it has no total.
+pub fn Host.empty_period(self, first_day: Date) -> Period {
+  Period { budget_seconds: @budget_for(first_day) }
+}
+
 pub fn State.period(self, host_id: Str, host: Host, first_day: Date) -> Period {
-  @periods.get((host_id, first_day)) else Period { budget_seconds: host.budget_for(first_day) }
+  @periods.get((host_id, first_day)) else host.empty_period(first_day)
 }
 
 pub fn State.history_size(self, host_id: Str) -> Size { @segments.sum_by(it => it.size, host_id) }

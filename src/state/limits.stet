@@ -2,6 +2,13 @@
 part of state
 
 pub const max_history_size = 3_000_000
+
+// The library sends a client only a literal, so the `expect` keeps this one in step with the limit.
+pub const history_full_message: Literal =
+  "this log would take the host's history_size over the limit of 3,000,000"
+
+expect history_full_message.ends_with(" {max_history_size.with_commas()}")
+
 const max_models = 1_000
 const max_hosts = 10_000
 
