@@ -7,7 +7,7 @@ import time { Date }
 import server/jobs
 import server/saved_state { Tx }
 import ./state { Alert, Host, Period, State }
-import ./totals
+import ./stretches { worst_stretches }
 
 pub data AlertKey { host_id: Text, first_day: Date }
 pub AlertKey is Json { is_saved = true }
@@ -85,7 +85,7 @@ pub fn save_periods(
     period = state.periods.get((host_id, first_day)) else panic("that period was just saved")
     if not period.is_over_budget() or state.alerts.has((host_id, first_day)) { continue }
 
-    worst = totals.worst_stretches(state, host_id, host, first_day)
+    worst = worst_stretches(state, host_id, host, first_day)
     state.alerts.insert((host_id, first_day), Alert { raised_at: now, period, worst })
   }
 }

@@ -9,8 +9,8 @@ import ./alerts
 import ./paging { Listing, Wanted }
 import ./replay { Stretch }
 import ./state { Delivery, Host, Period, State, database }
+import ./stretches { worst_stretches }
 import ./throttle { Table }
-import ./totals
 
 pub fn add_routes(edit router: http.Router<Text>) {
   router.read("GET /hosts/:id/periods", list)
@@ -84,7 +84,7 @@ fn show(caller: SignedIn<Text>, request: Request, id: Str, day: Date) -> PeriodV
     host = access.managed_host(state, caller.id, id)
     first_day = host.period.first_day(day)
     period = error.found(state.periods.get((id, first_day)))
-    worst = totals.worst_stretches(state, id, host, first_day)
+    worst = worst_stretches(state, id, host, first_day)
     PeriodView {
       ..view(state, id, host, first_day, period),
       worst_stretches: worst.map(stretch => stretch_view(state.table_of(host), stretch)),

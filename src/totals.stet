@@ -9,7 +9,7 @@ import ./history {
   is_joined, is_joined_up, is_new_interval, is_new_lone, is_laid_out, is_part_of, is_sound,
   is_well_formed, keeps_all_new, keeps_samples, micros_of, saved_micros, total_micros,
 }
-import ./replay { Position, Sample, Span, Stretch, is_rising, level_after, throttled_micros }
+import ./replay { Position, Sample, Span, is_rising, level_after, throttled_micros }
 import ./segment { Segment, stands_for }
 import ./state { Host, Period, State }
 import ./throttle { Table }
@@ -365,28 +365,4 @@ fn join_up(edit segments: Segments, host_id: Str, changed: Span, edit tally: Tal
 
     previous_end = next.replay(tally.states).end
   }
-}
-
-pub fn worst_stretches(state: State, host_id: Str, host: Host, first_day: Date) -> List<Stretch> {
-  states = state.table_of(host)
-  window = host.period.span(first_day)
-
-  // A segment's replay may begin shortly before its first sample.
-  lead = gaps.longest_between_logs(host.max_gap_seconds)
-  reach = Span { start: window.start, end: window.end + lead }
-  var ranking = replay.Ranking { window }, previous_end: Position? = none
-  for key in segments_near(state.segments, host_id, reach) {
-    next = stored(state.segments, key)
-    if previous_end is some(end) and end.sample.time < next.observed().start {
-      ranking.add_last_reading(states, end)
-    }
-
-    replayed = next.replay(states)
-    ranking.add(replayed.stretches)
-    previous_end = replayed.end
-  }
-
-  // Any later segment is too far off for the time up to it to count inside the window.
-  if previous_end is some(end) { ranking.add_last_reading(states, end) }
-  ranking.worst()
 }

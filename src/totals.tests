@@ -3,7 +3,9 @@
 import ./fixtures { Reading, minute, minutes, samples, three_states }
 import ./log_file
 import ./plain_history { PlainHistory }
+import ./replay { Stretch }
 import ./state { Model, max_history_size }
+import ./stretches { worst_stretches }
 import ./throttle { ThrottleState }
 
 fn rig() -> Host {
