@@ -2,14 +2,11 @@
 part proofs/history
 
 import time { Date }
-import server/store
 import ./gaps { MaxGap, is_run, is_silence, stands_alone }
 import ./replay { Position, Sample, Span, is_rising, level_after, throttled_micros }
 import ./segment { Segment, stands_for }
-import ./state { SegmentIndexes, State }
+import ./state { Segments, State }
 import ./throttle { Table }
-
-pub type Segments = store.Table<(Text, Moment), Segment, store.InMemory, SegmentIndexes>
 
 // `State.rules` has every route and job prove that it keeps this true.
 pub spec fn all_are_right(state: State) -> Bool {

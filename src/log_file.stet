@@ -8,7 +8,8 @@ import ./throttle { Celsius }
 // A sample from the future would take the place of the real one, when that came.
 const max_clock_skew = 10m
 
-// This bounds the periods, and so the mails, that one upload can bring.
+// This bounds the periods that a log's own samples are in. It doesn't bound an upload's mails,
+// since a late log can change the state in any number of later periods.
 const max_span = 24h * 366
 
 // A log's samples, which are in order of time.

@@ -33,8 +33,7 @@ pub type State {
   pub logs: store.Table<(Text, Text), Log, store.InMemory, LogIndexes> = store.Table(),
 
   // By host and the time of the first sample.
-  pub segments: store.Table<(Text, Moment), Segment, store.InMemory, SegmentIndexes> =
-    store.Table(),
+  pub segments: Segments = store.Table(),
 
   // All three by host and the period's first day.
   pub periods: store.Table<(Text, Date), Period> = store.Table(),

@@ -1,10 +1,9 @@
 // Finds a host's segments by time.
 import ./gaps { MaxGap }
-import ./history {
-  Segments, has_none_before, has_none_between, is_free, is_free_moment, is_laid_out,
-}
+import ./history { has_none_before, has_none_between, is_free, is_free_moment, is_laid_out }
 import ./replay { Sample, Span, is_rising }
 import ./segment { Segment }
+import ./state { Segments }
 
 pub fn stored(segments: Segments, key: (Text, Moment)) -> Segment {
   segments.get(key) else panic("the key was just read from this table")

@@ -5,13 +5,13 @@ import time { Date }
 import ./calendar { PeriodKind }
 import ./gaps { MaxGap }
 import ./history {
-  Segments, adds_only_parts_of, begins_normally, grew_from_lone, has_anything_new, is_free,
-  is_joined, is_joined_up, is_new_interval, is_new_lone, is_laid_out, is_part_of, is_sound,
-  is_well_formed, keeps_all_new, keeps_samples, micros_of, saved_micros, total_micros,
+  adds_only_parts_of, begins_normally, grew_from_lone, has_anything_new, is_free, is_joined,
+  is_joined_up, is_new_interval, is_new_lone, is_laid_out, is_part_of, is_sound, is_well_formed,
+  keeps_all_new, keeps_samples, micros_of, saved_micros, total_micros,
 }
 import ./replay { Position, Sample, Span, is_rising, level_after, throttled_micros }
 import ./segment { Segment, stands_for }
-import ./state { Host, Period, State }
+import ./state { Host, Period, Segments, State }
 import ./throttle { Table }
 import ./timeline { covered_near, segments_near, span_of, stored }
 

@@ -9,6 +9,8 @@ pub LogIndexes is store.Indexes<(Text, Text), Log> {
   fn add_keys(edit self, key: (Text, Text), log: Log) { @start.add((key.0, log.span.start)) }
 }
 
+pub type Segments = store.Table<(Text, Moment), Segment, store.InMemory, SegmentIndexes>
+
 // The store adds these amounts up as it starts and at each edit, so none of them is saved.
 pub data SegmentIndexes { size: store.Index<Text>, observed_micros: store.Index<(Text, Date)> }
 
@@ -57,7 +59,7 @@ pub fn State.observed(self, host_id: Str, period: Span) -> Duration {
 // may change 100,000, which is too many to look up each one's caller and neighbors.
 type ChangedSegments = Map<Text, (Moment, Moment)>
 
-fn changed_segments(before: history.Segments, after: history.Segments) -> ChangedSegments {
+fn changed_segments(before: Segments, after: Segments) -> ChangedSegments {
   var changed: ChangedSegments = Map()
   _ = after.all_changes(before, ((host_id, start), _, _) => {
     edit starts = changed.get_or_insert(host_id, (start, start))
