@@ -13,7 +13,7 @@ pub inline fn change(
 ) {
   // Until a host has history, a new budget replaces all of its others, so a slip can be put right.
   current = host.period.first_day(time.date(now))
-  has_history = state.segments.count_under(host_id) > 0
+  has_history = state.pieces.count_under(host_id) > 0
   host.earlier_budgets = if has_history { budgets_before(host, current) } else { [] }
   host.budget_seconds = seconds
   alerts.save_periods(edit state, now, host_id, host, rebudgeted(state, host_id, current, seconds))
@@ -81,7 +81,7 @@ pub spec fn keeps_past(before: State, after: State, now: Moment) -> Bool {
     every day: Date {
       if before.hosts.row(id) is some(was)
           and after.hosts.row(id) is some(host)
-          and (any start: Moment { before.segments.row((id, start)) is not none })
+          and (any start: Moment { before.pieces.row((id, start)) is not none })
           and day < was.period.first_day(time.date(now)) {
         after.period(id, host, day).budget_seconds == before.period(id, was, day).budget_seconds
       }

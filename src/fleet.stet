@@ -51,7 +51,7 @@ fn row(state: State, manager: Str, standing: Standing, day: Date) -> Row {
     host_id,
     name: host.name,
     period: format.Flat(periods.view(state, host_id, host, first_day, period)),
-    last_sample: timeline.last_sample(state.segments, host_id),
+    last_sample: timeline.last_sample(state.pieces, host_id),
     status,
   }
 }

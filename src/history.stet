@@ -3,9 +3,9 @@ part proofs/history
 
 import time { Date }
 import ./gaps { MaxGap, is_run, is_silence, stands_alone }
+import ./piece { Piece, stands_for }
 import ./replay { Position, Sample, Span, is_rising, level_after, throttled_micros }
-import ./segment { Segment, stands_for }
-import ./state { Segments, State }
+import ./state { Pieces, State }
 import ./throttle { Table }
 
 // `State.rules` has every route and job prove that it keeps this true.
@@ -19,10 +19,10 @@ pub spec fn is_right(state: State, host_id: Str) -> Bool {
   opaque
   host = state.hosts.row(host_id) else return true
   model = state.models.row((host.manager, host.model_id)) else return false
-  is_sound(state.segments, host_id, model.states, host.max_gap_seconds) and every day: Date {
+  is_sound(state.pieces, host_id, model.states, host.max_gap_seconds) and every day: Date {
     if host.period.begins_on(day) {
       saved_micros(state, host_id, day)
-        == total_micros(state.segments, host_id, model.states, host.period.span(day))
+        == total_micros(state.pieces, host_id, model.states, host.period.span(day))
     } else {
       state.periods.row((host_id, day)) is none
     }
@@ -31,8 +31,8 @@ pub spec fn is_right(state: State, host_id: Str) -> Bool {
 
 pub proof fn a_new_server_is_right() { claim all_are_right(State {}) }
 
-pub spec fn is_sound(segments: Segments, host_id: Str, states: Table, max_gap: MaxGap?) -> Bool {
-  is_laid_out(segments, host_id) and is_joined_up(segments, host_id, states, max_gap)
+pub spec fn is_sound(pieces: Pieces, host_id: Str, states: Table, max_gap: MaxGap?) -> Bool {
+  is_laid_out(pieces, host_id) and is_joined_up(pieces, host_id, states, max_gap)
 }
 
 pub spec fn saved_micros(state: State, host_id: Str, first_day: Date) -> Int {
@@ -40,62 +40,53 @@ pub spec fn saved_micros(state: State, host_id: Str, first_day: Date) -> Int {
   period.throttled.micros()
 }
 
-// Each segment is saved under the time of its first sample, and no time is in two of them.
-pub spec fn is_laid_out(segments: Segments, host_id: Str) -> Bool {
+// Each piece is saved under the time of its first sample, and no time is in two of them.
+pub spec fn is_laid_out(pieces: Pieces, host_id: Str) -> Bool {
   (every start: Moment {
-    if segments.row((host_id, start)) is some(segment) {
-      segment.span().start == start and is_well_formed(segment)
+    if pieces.row((host_id, start)) is some(piece) {
+      piece.span().start == start and is_well_formed(piece)
     }
   })
     and every earlier: Moment {
       every later: Moment {
         if earlier < later
-            and segments.row((host_id, earlier)) is some(segment)
-            and segments.row((host_id, later)) is not none {
-          segment.span().end <= later
+            and pieces.row((host_id, earlier)) is some(piece)
+            and pieces.row((host_id, later)) is not none {
+          piece.span().end <= later
         }
       }
     }
 }
 
-// Whether none of a host's segments has any of this time.
-pub spec fn is_free(segments: Segments, host_id: Str, from: Moment, to: Moment) -> Bool {
+// Whether none of a host's pieces has any of this time.
+pub spec fn is_free(pieces: Pieces, host_id: Str, from: Moment, to: Moment) -> Bool {
   every start: Moment {
-    if segments.row((host_id, start)) is some(segment) { segment.span().end <= from or to <= start }
+    if pieces.row((host_id, start)) is some(piece) { piece.span().end <= from or to <= start }
   }
 }
 
-// Whether this moment is in none of a host's segments, and at neither end of one.
-pub spec fn is_free_moment(segments: Segments, host_id: Str, moment: Moment) -> Bool {
+// Whether this moment is in none of a host's pieces, and at neither end of one.
+pub spec fn is_free_moment(pieces: Pieces, host_id: Str, moment: Moment) -> Bool {
   every start: Moment {
-    if segments.row((host_id, start)) is some(segment) {
-      segment.span().end < moment or moment < start
-    }
+    if pieces.row((host_id, start)) is some(piece) { piece.span().end < moment or moment < start }
   }
 }
 
-pub spec fn is_well_formed(segment: Segment) -> Bool {
-  is_rising(segment.samples) and segment.start.sample.time <= segment.span().start
+pub spec fn is_well_formed(piece: Piece) -> Bool {
+  is_rising(piece.samples) and piece.start.sample.time <= piece.span().start
 }
 
-// The first segment begins with the host running normally, and each other one carries on from the
+// The first piece begins with the host running normally, and each other one carries on from the
 // one before it. So replaying them one by one is replaying the whole history.
-pub spec fn is_joined_up(
-  segments: Segments,
-  host_id: Str,
-  states: Table,
-  max_gap: MaxGap?,
-) -> Bool {
-  begins_normally(segments, host_id) and every earlier: Moment {
-    every later: Moment {
-      is_joined(segments, host_id, states, max_gap, earlier, later)
-    }
+pub spec fn is_joined_up(pieces: Pieces, host_id: Str, states: Table, max_gap: MaxGap?) -> Bool {
+  begins_normally(pieces, host_id) and every earlier: Moment {
+    every later: Moment { is_joined(pieces, host_id, states, max_gap, earlier, later) }
   }
 }
 
-pub spec fn begins_normally(segments: Segments, host_id: Str) -> Bool {
+pub spec fn begins_normally(pieces: Pieces, host_id: Str) -> Bool {
   every start: Moment {
-    if segments.row((host_id, start)) is some(first) and has_none_before(segments, host_id, start) {
+    if pieces.row((host_id, start)) is some(first) and has_none_before(pieces, host_id, start) {
       first.start.level == 0 and first.start.sample.time == start
     }
   }
@@ -103,16 +94,16 @@ pub spec fn begins_normally(segments: Segments, host_id: Str) -> Bool {
 
 // If these two are neighbors, the state carries over, and a short enough gap counts.
 pub spec fn is_joined(
-  segments: Segments,
+  pieces: Pieces,
   host_id: Str,
   states: Table,
   max_gap: MaxGap?,
   earlier: Moment,
   later: Moment,
 ) -> Bool {
-  previous = segments.row((host_id, earlier)) else return true
-  next = segments.row((host_id, later)) else return true
-  if earlier >= later or not has_none_between(segments, host_id, earlier, later) { return true }
+  previous = pieces.row((host_id, earlier)) else return true
+  next = pieces.row((host_id, later)) else return true
+  if earlier >= later or not has_none_between(pieces, host_id, earlier, later) { return true }
 
   end = previous.span().end
   is_short = (later - end).micros() <= (max_gap else 300) * 1_000_000
@@ -120,24 +111,19 @@ pub spec fn is_joined(
     and next.start.sample.time == if is_short { end } else { later }
 }
 
-pub spec fn has_none_before(segments: Segments, host_id: Str, end: Moment) -> Bool {
-  every start: Moment { start >= end or segments.row((host_id, start)) is none }
+pub spec fn has_none_before(pieces: Pieces, host_id: Str, end: Moment) -> Bool {
+  every start: Moment { start >= end or pieces.row((host_id, start)) is none }
 }
 
-pub spec fn has_none_between(
-  segments: Segments,
-  host_id: Str,
-  earlier: Moment,
-  later: Moment,
-) -> Bool {
+pub spec fn has_none_between(pieces: Pieces, host_id: Str, earlier: Moment, later: Moment) -> Bool {
   every start: Moment {
-    start <= earlier or start >= later or segments.row((host_id, start)) is none
+    start <= earlier or start >= later or pieces.row((host_id, start)) is none
   }
 }
 
-// Whether the host's segments still have the samples that they had, and the other hosts' are as
+// Whether the host's pieces still have the samples that they had, and the other hosts' are as
 // they were.
-pub spec fn keeps_samples(before: Segments, after: Segments, host_id: Str) -> Bool {
+pub spec fn keeps_samples(before: Pieces, after: Pieces, host_id: Str) -> Bool {
   every key: (Text, Moment) {
     identical(after.row(key), before.row(key))
       or (key.0 == host_id
@@ -148,46 +134,46 @@ pub spec fn keeps_samples(before: Segments, after: Segments, host_id: Str) -> Bo
   }
 }
 
-pub spec fn grew_from_lone(was: Segment, now: Segment) -> Bool {
+pub spec fn grew_from_lone(was: Piece, now: Piece) -> Bool {
   was.samples.size == 1 and now.samples[0] == was.samples[0]
 }
 
-// Whether the interval that ends at this sample of a log counts, and overlaps no segment.
+// Whether the interval that ends at this sample of a log counts, and overlaps no piece.
 pub spec fn is_new_interval(
-  segments: Segments,
+  pieces: Pieces,
   host_id: Str,
   max_gap: MaxGap?,
   samples: [Sample],
   end: Int,
 ) -> Bool {
   not is_silence(max_gap, samples[end - 1], samples[end])
-    and is_free(segments, host_id, samples[end - 1].time, samples[end].time)
+    and is_free(pieces, host_id, samples[end - 1].time, samples[end].time)
 }
 
 pub spec fn is_new_lone(
-  segments: Segments,
+  pieces: Pieces,
   host_id: Str,
   max_gap: MaxGap?,
   samples: [Sample],
   at: Int,
 ) -> Bool {
-  stands_alone(max_gap, samples, at) and is_free_moment(segments, host_id, samples[at].time)
+  stands_alone(max_gap, samples, at) and is_free_moment(pieces, host_id, samples[at].time)
 }
 
 pub spec fn has_anything_new(
-  segments: Segments,
+  pieces: Pieces,
   host_id: Str,
   max_gap: MaxGap?,
   samples: [Sample],
 ) -> Bool {
-  (any end in 1..samples.size { is_new_interval(segments, host_id, max_gap, samples, end) })
-    or any at in 0..samples.size { is_new_lone(segments, host_id, max_gap, samples, at) }
+  (any end in 1..samples.size { is_new_interval(pieces, host_id, max_gap, samples, end) })
+    or any at in 0..samples.size { is_new_lone(pieces, host_id, max_gap, samples, at) }
 }
 
-// Whether each of the log's new intervals is now inside a segment, and each new lone sample is one.
+// Whether each of the log's new intervals is now inside a piece, and each new lone sample is one.
 pub spec fn keeps_all_new(
-  before: Segments,
-  after: Segments,
+  before: Pieces,
+  after: Pieces,
   host_id: Str,
   max_gap: MaxGap?,
   samples: [Sample],
@@ -207,10 +193,10 @@ pub spec fn keeps_all_new(
     }
 }
 
-// Whether each segment that's new, or has grown, stands for a run of the log's samples.
+// Whether each piece that's new, or has grown, stands for a run of the log's samples.
 pub spec fn adds_only_parts_of(
-  before: Segments,
-  after: Segments,
+  before: Pieces,
+  after: Pieces,
   host_id: Str,
   states: Table,
   max_gap: MaxGap?,
@@ -233,67 +219,61 @@ pub spec fn is_part_of(states: Table, max_gap: MaxGap?, part: [Sample], samples:
   }
 }
 
-// The time that all of a host's segments spent throttled inside a window.
-pub spec fn total_micros(segments: Segments, host_id: Str, states: Table, window: Span) -> Int {
-  micros_from(segments, host_id, states, window, -last_micro)
+// The time that all of a host's pieces spent throttled inside a window.
+pub spec fn total_micros(pieces: Pieces, host_id: Str, states: Table, window: Span) -> Int {
+  micros_from(pieces, host_id, states, window, -last_micro)
 }
 
 const last_micro = 1 << 59
 
-// Adds up the segments that begin at this microsecond or at any later one.
-spec fn micros_from(
-  segments: Segments,
-  host_id: Str,
-  states: Table,
-  window: Span,
-  micro: Int,
-) -> Int {
+// Adds up the pieces that begin at this microsecond or at any later one.
+spec fn micros_from(pieces: Pieces, host_id: Str, states: Table, window: Span, micro: Int) -> Int {
   opaque
 
   decreases last_micro + 1 - micro
 
   if micro < -last_micro or micro > last_micro { return 0 }
   start = Moment.checked_from_micros(micro) else return 0
-  micros_of(segments.row((host_id, start)), states, window)
-    + micros_from(segments, host_id, states, window, micro + 1)
+  micros_of(pieces.row((host_id, start)), states, window)
+    + micros_from(pieces, host_id, states, window, micro + 1)
 }
 
-pub spec fn micros_of(row: Segment?, states: Table, window: Span) -> Int {
-  segment = row else return 0
-  throttled_micros(states, segment.start, segment.samples, window)
+pub spec fn micros_of(row: Piece?, states: Table, window: Span) -> Int {
+  piece = row else return 0
+  throttled_micros(states, piece.start, piece.samples, window)
 }
 
-// The time that all of a host's segments count inside a window, throttled or not.
-spec fn observed_micros(segments: Segments, host_id: Str, window: Span) -> Int {
-  observed_from(segments, host_id, window, -last_micro)
+// The time that all of a host's pieces count inside a window, throttled or not.
+spec fn observed_micros(pieces: Pieces, host_id: Str, window: Span) -> Int {
+  observed_from(pieces, host_id, window, -last_micro)
 }
 
-spec fn observed_from(segments: Segments, host_id: Str, window: Span, micro: Int) -> Int {
+spec fn observed_from(pieces: Pieces, host_id: Str, window: Span, micro: Int) -> Int {
   opaque
 
   decreases last_micro + 1 - micro
 
   if micro < -last_micro or micro > last_micro { return 0 }
   start = Moment.checked_from_micros(micro) else return 0
-  later = observed_from(segments, host_id, window, micro + 1)
-  segment = segments.row((host_id, start)) else return later
-  replay.overlap(segment.observed().start, segment.observed().end, window) + later
+  later = observed_from(pieces, host_id, window, micro + 1)
+  piece = pieces.row((host_id, start)) else return later
+  replay.overlap(piece.observed().start, piece.observed().end, window) + later
 }
 
 // However logs overlap or repeat, a host is never charged for more time than was observed, nor
 // observed for more than there was.
 pub proof fn total_fits_its_window(
-  segments: Segments,
+  pieces: Pieces,
   host_id: Str,
   states: Table,
   max_gap: MaxGap?,
   window: Span,
 ) {
-  require is_sound(segments, host_id, states, max_gap), window.start <= window.end
+  require is_sound(pieces, host_id, states, max_gap), window.start <= window.end
   claim 0
-    <= total_micros(segments, host_id, states, window)
-    <= observed_micros(segments, host_id, window)
+    <= total_micros(pieces, host_id, states, window)
+    <= observed_micros(pieces, host_id, window)
     <= window.end.micros() - window.start.micros()
 
-  sum_fits(segments, host_id, states, max_gap, window, -last_micro, -last_micro)
+  sum_fits(pieces, host_id, states, max_gap, window, -last_micro, -last_micro)
 }

@@ -68,7 +68,7 @@ fn create(caller: SignedIn<Text>, request: Request, new: NewHost) -> Response {
     }
 
     id = tx.new_id()
-    if state.segments.count_under(id) > 0 or state.periods.count_under(id) > 0 {
+    if state.pieces.count_under(id) > 0 or state.periods.count_under(id) > 0 {
       panic("a new id has no history")
     }
 

@@ -55,7 +55,7 @@ fn purge(edit state: State, edit tx: Tx, id: Str) {
     models: _,
     hosts: _,
     logs: _,
-    segments: _,
+    pieces: _,
     periods: _,
     alerts: _,
     copies: _,
@@ -63,7 +63,7 @@ fn purge(edit state: State, edit tx: Tx, id: Str) {
   } = state
 
   removed = state.logs.remove_range(:under(id), batch).size
-    + state.segments.remove_range(:under(id), batch).size
+    + state.pieces.remove_range(:under(id), batch).size
     + state.periods.remove_range(:under(id), batch).size
     + state.alerts.remove_range(:under(id), batch).size
     + state.copies.remove_range(:under(id), batch).size

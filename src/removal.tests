@@ -7,6 +7,7 @@ import ./scenes { Setup, add_rig, at, december, hot_log, log_text, monday, sign_
 
 with scenarios
 
+// These are the names that the tables are saved under.
 const history_tables = ["logs", "segments", "periods", "alerts", "removed_hosts"]
 
 test "a deleted host's key, history, files and waiting mail all go" {

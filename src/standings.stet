@@ -13,7 +13,7 @@ pub data Standing {
   host_id: Text,
 }
 
-// This reads one period and no segments, so a long history doesn't slow it.
+// This reads one period and no pieces, so a long history doesn't slow it.
 fn standing(state: State, host_id: Str, host: Host, day: Date) -> Standing {
   claim result.host_id == host_id and agrees(state, result, host, day)
 

@@ -15,8 +15,8 @@ import ./budgets
 import ./calendar { PeriodKind }
 import ./gaps { MaxGap }
 import ./history
+import ./piece { Piece }
 import ./replay { Span, Stretch }
-import ./segment { Segment }
 import ./throttle { Name, Table }
 
 pub data RemovalIndexes { due: store.Due }
@@ -33,7 +33,7 @@ pub type State {
   pub logs: store.Table<(Text, Text), Log, store.InMemory, LogIndexes> = store.Table(),
 
   // By host and the time of the first sample.
-  pub segments: Segments = store.Table(),
+  pub pieces: Pieces = store.Table(),
 
   // All three by host and the period's first day.
   pub periods: store.Table<(Text, Date), Period> = store.Table(),
@@ -44,7 +44,8 @@ pub type State {
   pub removed_hosts: store.Table<Text, Moment, store.InMemory, RemovalIndexes> = store.Table(),
 }
 
-pub State is store.Tables
+// Pieces were once called segments, and are still saved under that name.
+pub State is store.Tables { pieces as "segments" }
 
 pub const database = saved_state.Database<State>.new()
 
@@ -65,14 +66,14 @@ pub State is saved_state.Stored {
       models: _,
       hosts: _,
       logs: _,
-      segments: _,
+      pieces: _,
       periods: _,
       alerts: _,
       copies: _,
       removed_hosts: _,
     } = after
 
-    changed = changed_segments(before.segments, after.segments)
+    changed = changed_pieces(before.pieces, after.pieces)
 
     // state/access.stet
     manager_changes_own_models(before, after, edit tx)
@@ -87,7 +88,7 @@ pub State is saved_state.Stored {
     }
 
     // state/history.stet
-    segments_never_overlap(after, changed, edit tx)
+    pieces_never_overlap(after, changed, edit tx)
     history_lasts_as_long_as_host(before, after, edit tx)
     total_fits_observed_time(before, after, edit tx)
     if not tx.skips_proof {

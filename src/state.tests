@@ -91,32 +91,29 @@ test "a host keeps its model, its kind of period and its gap" {
   }))
 }
 
-fn add_segment(edit state: State, start: Int, end: Int) {
-  state.segments.put(
-    ("h", minute(start)),
-    Segment(three_states(), samples([(start, 95), (end, 95)])),
-  )
+fn add_piece(edit state: State, start: Int, end: Int) {
+  state.pieces.put(("h", minute(start)), Piece(three_states(), samples([(start, 95), (end, 95)])))
 }
 
-test "no time is in two of a host's segments" {
+test "no time is in two of a host's pieces" {
   expect is_allowed(
     "ann",
-    state => for start in [0, 10, 20] { add_segment(edit state, start, start + 10) },
+    state => for start in [0, 10, 20] { add_piece(edit state, start, start + 10) },
   )
   expect not is_allowed(
     "ann",
-    state => for start in [0, 9] { add_segment(edit state, start, start + 10) },
+    state => for start in [0, 9] { add_piece(edit state, start, start + 10) },
   )
 }
 
 type Start = Int where 0 <= it <= 12
 type Length = Int where 1 <= it <= 4
 
-test "new segments are refused exactly if they overlap each other or a saved one" (
+test "new pieces are refused exactly if they overlap each other or a saved one" (
   added: [(Start, Length); 2],
 ) {
   var fleet = anns_fleet(), spans: List<(Int, Int)> = [(2, 4), (7, 8), (13, 15)]
-  for (start, end) in spans { add_segment(edit fleet, start, end) }
+  for (start, end) in spans { add_piece(edit fleet, start, end) }
 
   for (start, length) in added {
     if spans.all(span => span.0 != start) { spans.push((start, start + length)) }
@@ -124,46 +121,46 @@ test "new segments are refused exactly if they overlap each other or a saved one
 
   are_apart = spans.all(a => spans.all(b => a == b or a.1 <= b.0 or b.1 <= a.0))
   expect are_apart == is_allowed_from(fleet, "ann", state => {
-    for (start, end) in spans { add_segment(edit state, start, end) }
+    for (start, end) in spans { add_piece(edit state, start, end) }
   })
 }
 
-test "a segment is saved under the time of its first sample" {
+test "a piece is saved under the time of its first sample" {
   expect not is_allowed("ann", state => {
-    state.segments.put(("h", minute(0)), Segment(three_states(), samples([(1, 95), (2, 95)])))
+    state.pieces.put(("h", minute(0)), Piece(three_states(), samples([(1, 95), (2, 95)])))
   })
 }
 
-// Ann's fleet, in which her host's history has this size, all in one segment before minute 0.
+// Ann's fleet, in which her host's history has this size, all in one piece before minute 0.
 fn with_history(size: Size) -> State {
   kept = List.filled_by(size - 10, i => Sample { time: minute(i - size), celsius: 95.0 })
-  segment = Segment { start: Position { sample: kept[0], level: 0 }, samples: kept }
+  piece = Piece { start: Position { sample: kept[0], level: 0 }, samples: kept }
   var fleet = anns_fleet()
-  fleet.segments.put(("h", minute(-size)), segment)
+  fleet.pieces.put(("h", minute(-size)), piece)
   fleet
 }
 
 test "a history may grow to 3,000,000, and no further" {
   (size, fits) = each((2_999_988, true), (2_999_989, false), (3_000_001, false))
-  expect is_allowed_from(with_history(size), "ann", state => add_segment(edit state, 0, 1)) == fits
+  expect is_allowed_from(with_history(size), "ann", state => add_piece(edit state, 0, 1)) == fits
 }
 
 test "a history that's over its limit can still be replayed or deleted" {
   var fleet = with_history(3_000_001)
-  add_segment(edit fleet, 0, 1)
+  add_piece(edit fleet, 0, 1)
   expect is_allowed_from(fleet, "ann", state => {
-    expect state.segments.update(("h", minute(0)), segment => { segment.start.level = 2 })
+    expect state.pieces.update(("h", minute(0)), piece => { piece.start.level = 2 })
   })
 
   fleet.hosts.remove("h")
-  expect is_allowed_from(fleet, "", state => state.segments.remove(("h", minute(0))))
+  expect is_allowed_from(fleet, "", state => state.pieces.remove(("h", minute(0))))
 }
 
 fn day() -> (Text, Date) { ("h", time.date(minute(0))) }
 
 // Gives the day this total, out of ten minutes that were observed.
 fn set_total(edit state: State, throttled: Total, has_alert: Bool) {
-  add_segment(edit state, 0, 10)
+  add_piece(edit state, 0, 10)
   period = Period { throttled, budget_seconds: 60 }
   state.periods.put(day(), period)
   if has_alert {
@@ -176,10 +173,10 @@ test "only a host's manager and its own key change its history" {
   log = Log { file, uploaded_at: minute(9), sample_count: 2, span: minutes(0, 9) }
   user_id = each("ann", "bo", "", "key:another")
   var observed = anns_fleet()
-  add_segment(edit observed, 0, 10)
+  add_piece(edit observed, 0, 10)
   for is_kept in [
     is_allowed(user_id, state => state.logs.put(("h", file.sha256), log)),
-    is_allowed(user_id, state => add_segment(edit state, 0, 9)),
+    is_allowed(user_id, state => add_piece(edit state, 0, 9)),
     is_allowed_from(observed, user_id, state => set_total(edit state, 1s, has_alert: false)),
     is_allowed_from(alerted(:failed), user_id, set_waiting),
   ] {
@@ -190,23 +187,23 @@ test "only a host's manager and its own key change its history" {
 test "samples and totals last as long as their host" {
   var fleet = anns_fleet()
   set_total(edit fleet, 1s, has_alert: false)
-  expect not is_allowed_from(fleet, "ann", state => state.segments.remove(("h", minute(0))))
-  expect not is_allowed_from(fleet, "ann", state => add_segment(edit state, 0, 5))
+  expect not is_allowed_from(fleet, "ann", state => state.pieces.remove(("h", minute(0))))
+  expect not is_allowed_from(fleet, "ann", state => add_piece(edit state, 0, 5))
   expect not is_allowed_from(fleet, "ann", state => state.periods.remove(day()))
   fleet.hosts.remove("h")
   expect is_allowed_from(fleet, "", state => {
-    state.segments.remove(("h", minute(0)))
+    state.pieces.remove(("h", minute(0)))
     state.periods.remove(day())
   })
 }
 
-test "a lone sample lasts too, but may become the first of a longer segment" {
+test "a lone sample lasts too, but may become the first of a longer piece" {
   var fleet = anns_fleet()
-  fleet.segments.put(("h", minute(0)), Segment(three_states(), samples([(0, 95)])))
-  expect is_allowed_from(fleet, "ann", state => add_segment(edit state, 0, 5))
-  expect not is_allowed_from(fleet, "ann", state => state.segments.remove(("h", minute(0))))
+  fleet.pieces.put(("h", minute(0)), Piece(three_states(), samples([(0, 95)])))
+  expect is_allowed_from(fleet, "ann", state => add_piece(edit state, 0, 5))
+  expect not is_allowed_from(fleet, "ann", state => state.pieces.remove(("h", minute(0))))
   expect not is_allowed_from(fleet, "ann", state => {
-    state.segments.put(("h", minute(0)), Segment(three_states(), samples([(0, 60), (5, 95)])))
+    state.pieces.put(("h", minute(0)), Piece(three_states(), samples([(0, 60), (5, 95)])))
   })
 }
 
@@ -220,9 +217,9 @@ test "a period's observed time fits in it" {
   (lead, fits) = each((0, true), (1, false))
   expect fits == is_allowed("ann", state => {
     set_total(edit state, 1s, has_alert: false)
-    add_segment(edit state, 10, 1440)
-    expect state.segments.update(("h", minute(10)), segment => {
-      segment.start.sample.time = minute(10 - lead)
+    add_piece(edit state, 10, 1440)
+    expect state.pieces.update(("h", minute(10)), piece => {
+      piece.start.sample.time = minute(10 - lead)
     })
   })
 }

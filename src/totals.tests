@@ -159,7 +159,7 @@ fn log_from(drawn: DrawnLog, origin: Origin, tick: Tick) -> List<Sample> {
 
 // The samples that are kept, plus 10 for each piece.
 fn counted_size(state: State) -> Int {
-  pieces = state.segments.all().values()
+  pieces = state.pieces.all().values()
   pieces.sum(piece => piece.samples.size) + 10 * pieces.size
 }
 
@@ -310,17 +310,17 @@ test "a log is refused exactly if it would raise the size to over the limit, and
     log = log_from(drawn, :new_year, tick)
     var unlimited = copy state
     upload(edit unlimited, host, log)
-    (was, size) = (state.segments.all().to_list(), counted_size(unlimited))
+    (was, size) = (state.pieces.all().to_list(), counted_size(unlimited))
     limit = max(size + slack, 0)
     if size > limit and size > counted_size(state) {
       expect upload(edit state, host, log, limit) fails HistoryFull {}
-      expect state.segments.all().to_list() == was
+      expect state.pieces.all().to_list() == was
       upload(edit state, host, log, max_size: size)
     } else {
       upload(edit state, host, log, limit)
     }
 
-    expect state.segments.all().to_list() == unlimited.segments.all().to_list()
+    expect state.pieces.all().to_list() == unlimited.pieces.all().to_list()
     expect state.history_size("h") == size
   }
 }
@@ -355,11 +355,11 @@ test "a late log changes every later log that stays between the thresholds" {
   expect state.periods.get(day)?.throttled == 30m
 }
 
-test "a stretch that's longer than a segment is still one stretch" {
+test "a stretch that's longer than a piece is still one stretch" {
   var state = with_model()
   monthly = Host { ..rig(), period: :month }
   upload(edit state, monthly, samples(List.filled_by(10_001, n => (n, 95))))
-  expect state.segments.size() == 3
+  expect state.pieces.size() == 3
   expect worst_stretches(state, "h", monthly, time.date(minute(0)))
     == [Stretch { span: minutes(0, 10_000), level: 2, peak_celsius: 95.0 }]
 }

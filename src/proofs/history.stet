@@ -1,10 +1,10 @@
-// Lemmas about the sum over a host's segments, and the changes that leave it right.
+// Lemmas about the sum over a host's pieces, and the changes that leave it right.
 part of history
 
-// Changing one segment changes a total by as much as that segment's own time.
+// Changing one piece changes a total by as much as that piece's own time.
 pub proof fn total_after_edit(
-  before: Segments,
-  after: Segments,
+  before: Pieces,
+  after: Pieces,
   host_id: Str,
   states: Table,
   edited: Moment,
@@ -23,8 +23,8 @@ pub proof fn total_after_edit(
 }
 
 proof fn sum_after_edit(
-  before: Segments,
-  after: Segments,
+  before: Pieces,
+  after: Pieces,
   host_id: Str,
   states: Table,
   edited: Moment,
@@ -62,7 +62,7 @@ pub spec fn is_untouched(before: State, after: State, host_id: Str) -> Bool {
     and (before.models.row(model_key) is none
       or identical(after.models.row(model_key), before.models.row(model_key)))
     and (every start: Moment {
-      identical(after.segments.row((host_id, start)), before.segments.row((host_id, start)))
+      identical(after.pieces.row((host_id, start)), before.pieces.row((host_id, start)))
     })
     and every day: Date {
       after.periods.row((host_id, day))?.throttled == before.periods.row((host_id, day))?.throttled
@@ -72,7 +72,7 @@ pub spec fn is_untouched(before: State, after: State, host_id: Str) -> Bool {
 pub spec fn is_new(state: State, host_id: Str) -> Bool {
   state.hosts.row(host_id) is some(host)
     and state.models.row((host.manager, host.model_id)) is not none
-    and (every start: Moment { state.segments.row((host_id, start)) is none })
+    and (every start: Moment { state.pieces.row((host_id, start)) is none })
     and every day: Date { state.periods.row((host_id, day)) is none }
 }
 
@@ -97,14 +97,14 @@ proof fn untouched_is_right(before: State, after: State, host_id: Str) {
 
   if after.hosts.row(host_id) is some(host)
       and after.models.row((host.manager, host.model_id)) is some(model) {
-    total_after_edit(before.segments, after.segments, host_id, model.states, Moment.epoch())
+    total_after_edit(before.pieces, after.pieces, host_id, model.states, Moment.epoch())
   }
 }
 
-// If the next segment's replay begins at `since` or later, the rest fit in what's left of the
+// If the next piece's replay begins at `since` or later, the rest fit in what's left of the
 // window.
 proof fn sum_fits(
-  segments: Segments,
+  pieces: Pieces,
   host_id: Str,
   states: Table,
   max_gap: MaxGap?,
@@ -112,12 +112,12 @@ proof fn sum_fits(
   micro: Int,
   since: Int,
 ) {
-  require is_sound(segments, host_id, states, max_gap), micro >= -last_micro
+  require is_sound(pieces, host_id, states, max_gap), micro >= -last_micro
   require every start: Moment {
     if start.micros() >= micro
-        and segments.row((host_id, start)) is some(next)
+        and pieces.row((host_id, start)) is some(next)
         and every earlier: Moment {
-          earlier.micros() < micro or earlier >= start or segments.row((host_id, earlier)) is none
+          earlier.micros() < micro or earlier >= start or pieces.row((host_id, earlier)) is none
         } {
       next.start.sample.time.micros() >= since
     }
@@ -125,16 +125,16 @@ proof fn sum_fits(
 
   decreases last_micro + 1 - micro
   claim 0
-    <= micros_from(segments, host_id, states, window, micro)
-    <= observed_from(segments, host_id, window, micro)
+    <= micros_from(pieces, host_id, states, window, micro)
+    <= observed_from(pieces, host_id, window, micro)
     <= max(0, window.end.micros() - max(since, window.start.micros()))
 
   if micro <= last_micro and Moment.checked_from_micros(micro) is some(start) {
-    if segments.row((host_id, start)) is some(segment) {
-      replay_fits(states, segment.start, segment.samples, window)
-      sum_fits(segments, host_id, states, max_gap, window, micro + 1, segment.span().end.micros())
+    if pieces.row((host_id, start)) is some(piece) {
+      replay_fits(states, piece.start, piece.samples, window)
+      sum_fits(pieces, host_id, states, max_gap, window, micro + 1, piece.span().end.micros())
     } else {
-      sum_fits(segments, host_id, states, max_gap, window, micro + 1, since)
+      sum_fits(pieces, host_id, states, max_gap, window, micro + 1, since)
     }
   }
 }

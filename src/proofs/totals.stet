@@ -1,8 +1,8 @@
 // Lemmas for the proof that an upload keeps a host's history and totals right.
 part of totals
 
-// Whether all that has changed in this tally since it `was` is what has changed in the segments.
-spec fn Tally.follows(self, was: Tally, before: Segments, after: Segments, host_id: Str) -> Bool {
+// Whether all that has changed in this tally since it `was` is what has changed in the pieces.
+spec fn Tally.follows(self, was: Tally, before: Pieces, after: Pieces, host_id: Str) -> Bool {
   every day: Date {
     if @kind.begins_on(day) {
       (@changes.get(day) else 0) - (was.changes.get(day) else 0)
@@ -12,9 +12,9 @@ spec fn Tally.follows(self, was: Tally, before: Segments, after: Segments, host_
   }
 }
 
-// Whether the only changes are new segments of this host, which begin in `span` with nothing before
+// Whether the only changes are new pieces of this host, which begin in `span` with nothing before
 // them. One may take the place of the lone sample that it begins with.
-spec fn only_adds(before: Segments, after: Segments, host_id: Str, span: Span) -> Bool {
+spec fn only_adds(before: Pieces, after: Pieces, host_id: Str, span: Span) -> Bool {
   every key: (Text, Moment) {
     identical(after.row(key), before.row(key))
       or (key.0 == host_id
@@ -26,7 +26,7 @@ spec fn only_adds(before: Segments, after: Segments, host_id: Str, span: Span) -
   }
 }
 
-spec fn only_moves_starts(before: Segments, after: Segments, host_id: Str) -> Bool {
+spec fn only_moves_starts(before: Pieces, after: Pieces, host_id: Str) -> Bool {
   every key: (Text, Moment) {
     identical(after.row(key), before.row(key))
       or (key.0 == host_id
@@ -37,38 +37,38 @@ spec fn only_moves_starts(before: Segments, after: Segments, host_id: Str) -> Bo
 }
 
 spec fn is_joined_outside(
-  segments: Segments,
+  pieces: Pieces,
   host_id: Str,
   states: Table,
   max_gap: MaxGap?,
   span: Span,
 ) -> Bool {
-  begins_normally(segments, host_id) and every earlier: Moment {
+  begins_normally(pieces, host_id) and every earlier: Moment {
     every later: Moment {
       if later < span.start or earlier > span.end {
-        is_joined(segments, host_id, states, max_gap, earlier, later)
+        is_joined(pieces, host_id, states, max_gap, earlier, later)
       }
     }
   }
 }
 
 spec fn is_joined_through(
-  segments: Segments,
+  pieces: Pieces,
   host_id: Str,
   states: Table,
   max_gap: MaxGap?,
   last: Moment,
 ) -> Bool {
-  begins_normally(segments, host_id) and every earlier: Moment {
+  begins_normally(pieces, host_id) and every earlier: Moment {
     every later: Moment {
-      later > last or is_joined(segments, host_id, states, max_gap, earlier, later)
+      later > last or is_joined(pieces, host_id, states, max_gap, earlier, later)
     }
   }
 }
 
 proof fn joins_one_more(
-  before: Segments,
-  after: Segments,
+  before: Pieces,
+  after: Pieces,
   host_id: Str,
   states: Table,
   max_gap: MaxGap?,
@@ -87,8 +87,8 @@ proof fn joins_one_more(
 }
 
 proof fn stays_joined_outside(
-  before: Segments,
-  after: Segments,
+  before: Pieces,
+  after: Pieces,
   host_id: Str,
   states: Table,
   max_gap: MaxGap?,

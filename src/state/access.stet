@@ -17,7 +17,7 @@ fn manager_changes_own_hosts(before: State, after: State, edit tx: Tx) {
 fn manager_or_key_changes_history(
   before: State,
   after: State,
-  changed: ChangedSegments,
+  changed: ChangedPieces,
   edit tx: Tx,
 ) {
   holds = after.logs.all_changes(before.logs, (key, _, _) => after.may_change_history(tx, key.0))

@@ -1,4 +1,4 @@
-// Each host's logs, the segments that are kept of them and its totals, and the rules on those.
+// Each host's logs, the pieces that are kept of them and its totals, and the rules on those.
 part of state
 
 pub data Log { file: attachments.File, uploaded_at: Moment, sample_count: Size, span: Span }
@@ -9,18 +9,18 @@ pub LogIndexes is store.Indexes<(Text, Text), Log> {
   fn add_keys(edit self, key: (Text, Text), log: Log) { @start.add((key.0, log.span.start)) }
 }
 
-pub type Segments = store.Table<(Text, Moment), Segment, store.InMemory, SegmentIndexes>
+pub type Pieces = store.Table<(Text, Moment), Piece, store.InMemory, PieceIndexes>
 
 // The store adds these amounts up as it starts and at each edit, so none of them is saved.
-pub data SegmentIndexes { size: store.Index<Text>, observed_micros: store.Index<(Text, Date)> }
+pub data PieceIndexes { size: store.Index<Text>, observed_micros: store.Index<(Text, Date)> }
 
-pub SegmentIndexes is store.Indexes<(Text, Moment), Segment> {
-  fn add_keys(edit self, key: (Text, Moment), segment: Segment) {
-    @size.add_amount(key.0, segment.size())
+pub PieceIndexes is store.Indexes<(Text, Moment), Piece> {
+  fn add_keys(edit self, key: (Text, Moment), piece: Piece) {
+    @size.add_amount(key.0, piece.size())
 
     // A row doesn't know its host's kind of period, but every period is made of whole days.
-    for day in PeriodKind.day.periods_in(segment.observed()) {
-      part = segment.observed().cut_to(PeriodKind.day.span(day)) else panic("it has time that day")
+    for day in PeriodKind.day.periods_in(piece.observed()) {
+      part = piece.observed().cut_to(PeriodKind.day.span(day)) else panic("it has time that day")
       @observed_micros.add_amount((key.0, day), part.length().micros())
     }
   }
@@ -46,21 +46,21 @@ pub fn State.period(self, host_id: Str, host: Host, first_day: Date) -> Period {
   @periods.get((host_id, first_day)) else host.empty_period(first_day)
 }
 
-pub fn State.history_size(self, host_id: Str) -> Size { @segments.sum_by(it => it.size, host_id) }
+pub fn State.history_size(self, host_id: Str) -> Size { @pieces.sum_by(it => it.size, host_id) }
 
 // All the time that counts in one of a host's periods, throttled or not.
 pub fn State.observed(self, host_id: Str, period: Span) -> Duration {
   days = time.date(period.start).through(time.date(period.end - 24h))
-  micros = days.sum(day => @segments.sum_by(it => it.observed_micros, (host_id, day)))
+  micros = days.sum(day => @pieces.sum_by(it => it.observed_micros, (host_id, day)))
   Duration.checked_from_micros(micros) else panic("observed time fits in its period")
 }
 
-// Each host whose segments changed, with the starts of the first and the last of those. An upload
+// Each host whose pieces changed, with the starts of the first and the last of those. An upload
 // may change 100,000, which is too many to look up each one's caller and neighbors.
-type ChangedSegments = Map<Text, (Moment, Moment)>
+type ChangedPieces = Map<Text, (Moment, Moment)>
 
-fn changed_segments(before: Segments, after: Segments) -> ChangedSegments {
-  var changed: ChangedSegments = Map()
+fn changed_pieces(before: Pieces, after: Pieces) -> ChangedPieces {
+  var changed: ChangedPieces = Map()
   _ = after.all_changes(before, ((host_id, start), _, _) => {
     edit starts = changed.get_or_insert(host_id, (start, start))
     starts = (min(starts.0, start), max(starts.1, start))
@@ -70,17 +70,17 @@ fn changed_segments(before: Segments, after: Segments) -> ChangedSegments {
   changed
 }
 
-fn segments_never_overlap(after: State, changed: ChangedSegments, edit tx: Tx) {
+fn pieces_never_overlap(after: State, changed: ChangedPieces, edit tx: Tx) {
   holds = changed.all((id, (first, last)) => after.are_apart(id, first, last))
-  tx.guard_rule("no time is in two of a host's segments", holds)
+  tx.guard_rule("no time is in two of a host's pieces", holds)
 }
 
-// Whether the host's segments that begin from `first` to `last`, and their neighbors, are each
+// Whether the host's pieces that begin from `first` to `last`, and their neighbors, are each
 // under the right key and clear of the next.
 fn State.are_apart(self, host_id: Str, first: Moment, last: Moment) -> Bool {
-  earlier = @segments.all().under(host_id).before((host_id, first)).reversed().limit(1).values()
+  earlier = @pieces.all().under(host_id).before((host_id, first)).reversed().limit(1).values()
   var free_from = earlier.first()?.span().end else first
-  for row in @segments.all().under(host_id).from((host_id, first)) {
+  for row in @pieces.all().under(host_id).from((host_id, first)) {
     (start, span) = (row.key().1, row.value().span())
     if start != span.start or start < free_from { return false }
     if start > last { break }
@@ -92,8 +92,8 @@ fn State.are_apart(self, host_id: Str, first: Moment, last: Moment) -> Bool {
 
 // Time that was forgotten would be counted again, if its log were sent again.
 fn history_lasts_as_long_as_host(before: State, after: State, edit tx: Tx) {
-  holds = after.segments.all_changes(
-    before.segments,
+  holds = after.pieces.all_changes(
+    before.pieces,
     ((host_id, _), was, now) => was is none
       or not after.hosts.has(host_id)
       or (was is some(earlier) and now is some(later) and later.keeps(earlier)),

@@ -13,7 +13,7 @@ const max_models = 1_000
 const max_hosts = 10_000
 
 // A history that's older than the limit may be over it, and then keeps all that it has.
-fn history_stays_within_limit(before: State, after: State, changed: ChangedSegments, edit tx: Tx) {
+fn history_stays_within_limit(before: State, after: State, changed: ChangedPieces, edit tx: Tx) {
   holds =
     changed.all((id, _) => after.history_size(id) <= max(max_history_size, before.history_size(id)))
   tx.guard_rule("no history grows to over its limit", holds)

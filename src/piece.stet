@@ -1,7 +1,7 @@
-// A host's history is a row of segments that never overlap. Each is a part of one log with no
+// A host's history is a row of pieces that never overlap. Each is a part of one log with no
 // silence in it, and is kept so that it can be replayed again, since a log that arrives late may
 // change the state it begins in.
-part proofs/segment
+part proofs/piece
 
 import ./gaps { MaxGap, is_lone, is_run, is_silence, stands_alone }
 import ./replay {
@@ -9,37 +9,37 @@ import ./replay {
 }
 import ./throttle { Celsius, Level, Table, next_level }
 
-// Only a lone sample is in a segment by itself.
+// Only a lone sample is in a piece by itself.
 pub type KeptSamples = List<Sample> where it.size >= 1
 
 // `start` is where the replay begins, which is at the first sample or shortly before it.
-pub data Segment { start: Position, samples: KeptSamples }
+pub data Piece { start: Position, samples: KeptSamples }
 
-// Makes a segment that has nothing before it.
-pub fn Segment.new(states: Table, samples: [Sample]) -> Segment {
-  Segment { start: Position { sample: samples[0], level: 0 }, samples: thinned(states, samples) }
+// Makes a piece that has nothing before it.
+pub fn Piece.new(states: Table, samples: [Sample]) -> Piece {
+  Piece { start: Position { sample: samples[0], level: 0 }, samples: thinned(states, samples) }
 }
 
 // The time that its own samples cover.
-pub fn Segment.span(self) -> Span {
+pub fn Piece.span(self) -> Span {
   Span { start: @samples[0].time, end: @samples[@samples.size - 1].time }
 }
 
 // The time that counts because of it, which includes a short gap before its first sample.
-pub fn Segment.observed(self) -> Span { Span { start: @start.sample.time, end: @span().end } }
+pub fn Piece.observed(self) -> Span { Span { start: @start.sample.time, end: @span().end } }
 
-// Whether it has all the samples of the segment that was under its key. A lone sample's may grow.
-pub fn Segment.keeps(self, earlier: Segment) -> Bool {
+// Whether it has all the samples of the piece that was under its key. A lone sample's may grow.
+pub fn Piece.keeps(self, earlier: Piece) -> Bool {
   @samples == earlier.samples or (earlier.samples.size == 1 and @samples[0] == earlier.samples[0])
 }
 
-// Its share of the size of its host's history, where users know it as a piece.
-pub fn Segment.size(self) -> Size { @samples.size + 10 }
+// Its share of the size of its host's history.
+pub fn Piece.size(self) -> Size { @samples.size + 10 }
 
-pub fn Segment.replay(self, states: Table) -> Replay { replay.replay(states, @start, @samples) }
+pub fn Piece.replay(self, states: Table) -> Replay { replay.replay(states, @start, @samples) }
 
-// Returns where its replay should begin, given where the segment before it ended.
-pub fn Segment.start_after(self, previous_end: Position, max_gap: MaxGap?) -> Position {
+// Returns where its replay should begin, given where the piece before it ended.
+pub fn Piece.start_after(self, previous_end: Position, max_gap: MaxGap?) -> Position {
   first = @samples[0]
   if first.time - previous_end.sample.time <= gaps.longest_between_logs(max_gap) {
     return previous_end
@@ -48,7 +48,7 @@ pub fn Segment.start_after(self, previous_end: Position, max_gap: MaxGap?) -> Po
   Position { sample: first, level: previous_end.level }
 }
 
-// This keeps a segment quick to replay.
+// This keeps a piece quick to replay.
 const max_intervals = 4_096
 
 // Returns the parts of a log that count and are new, as the indexes of their first and last
@@ -138,7 +138,7 @@ pub fn new_parts(samples: [Sample], covered: [Span], max_gap: MaxGap?) -> List<(
 }
 
 // Returns a log with the lone samples that it meets. Each takes the place of the log's reading for
-// that moment, or splits an interval that would be kept. `covered` has the other segments' spans.
+// that moment, or splits an interval that would be kept. `covered` has the other pieces' spans.
 pub fn with_lone_samples(
   samples: [Sample],
   lone: [Sample],

@@ -1,5 +1,5 @@
 // Why thinning changes no total: a sample that changes no state only splits an interval in two.
-part of segment
+part of piece
 
 // Whether replaying `kept`, and then staying in that state until the last of `seen`, is as good as
 // replaying `seen`.

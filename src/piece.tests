@@ -21,17 +21,17 @@ expect new_parts(with_silences(), [minutes(-1, 0), minutes(8, 10), minutes(11, 1
 expect new_parts(steady(9), [minutes(4, 4)], 60) == [(0, 4), (4, 9)]
 
 test "a steady log keeps only a few samples" {
-  expect Segment(three_states(), steady(1_000)).samples.size == 3
+  expect Piece(three_states(), steady(1_000)).samples.size == 3
 }
 
-test "a segment begins at the sample before it only if that's within the gap, or five minutes" {
+test "a piece begins at the sample before it only if that's within the gap, or five minutes" {
   (max_gap, near_minute): (MaxGap?, Int) = each((none, 5), (60, 9), (86_400, -1430))
-  segment = Segment(three_states(), samples([(10, 85), (11, 85)]))
+  piece = Piece(three_states(), samples([(10, 85), (11, 85)]))
   (near, far) = (samples([(near_minute, 95)])[0], samples([(near_minute - 1, 95)])[0])
-  expect segment.start_after(Position { sample: near, level: 2 }, max_gap)
+  expect piece.start_after(Position { sample: near, level: 2 }, max_gap)
     == Position { sample: near, level: 2 }
-  expect segment.start_after(Position { sample: far, level: 2 }, max_gap)
-    == Position { sample: segment.samples[0], level: 2 }
+  expect piece.start_after(Position { sample: far, level: 2 }, max_gap)
+    == Position { sample: piece.samples[0], level: 2 }
 }
 
 type SomeLevel = Int where 0 <= it <= 3
