@@ -28,7 +28,7 @@ fn mailbox_of(email: Str) -> Text {
 
 // Runs until the server stops.
 pub fn Mailer.run_copies(self, operator: Operator) {
-  // `deliver_copy` decides when to give up. If the queue did, the copy's row would stay for good.
+  // `send_once` decides when to give up. If the queue did, the copy's row would stay for good.
   options = jobs.Options { try_timeout: mail.try_timeout, give_up: :not_ever }
   Copies {}.run(
     database,

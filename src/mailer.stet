@@ -42,9 +42,9 @@ fn relay_from_settings() -> mail.Relay {
 
 // Runs until the server stops.
 pub fn Mailer.run(self, operator: Operator) {
-  // `deliver` decides when to give up. If the queue did, as after a last try that was canceled, the
-  // alert would be left waiting for good. A try may have to wait out a failing disk, so it has no
-  // time limit, but each step with the relay has one.
+  // `send_once` decides when to give up. If the queue did, as after a last try that was canceled,
+  // the alert would be left waiting for good. A try may have to wait out a failing disk, so it has
+  // no time limit, but each step with the relay has one.
   options = jobs.Options { try_timeout: forever, give_up: :not_ever }
   Mails {}.run(
     database,

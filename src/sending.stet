@@ -1,8 +1,8 @@
 // Gives the relay an owner's mail or a copy, in such a way that neither is ever sent twice.
 //
-// Just before its last line, a mail gets a mark that says that it may have been sent, and a marked
-// mail is never sent. So a crash or a lost reply can't repeat one. The mark is taken back only when
-// it's certain that the relay didn't accept the mail.
+// Just before its last line, a mail gets a mark that says that it may have been sent, and no later
+// try sends a marked one. So a crash or a lost reply can't repeat one. The mark is taken back only
+// when it's certain that the relay didn't accept the mail.
 part of mailer
 
 type Kind = owners_mail | mail_copy
